@@ -1,0 +1,34 @@
+// These break each of `State.rules` on purpose. The routes never do, so nothing else would notice
+// if a rule were weakened.
+
+fn new_project() -> Project {
+  seats: Map<MemberId, Seat> = Map.of_pairs([
+    ("lia", Seat { name: "lia", role: :lead }),
+    ("ana", Seat { name: "ana", role: :author }),
+  ])
+
+  Project { name: "Ipê", created_by: "lia", seats }
+}
+
+// Lia leads the project "p", and Ana is an author in it.
+fn example_state() -> State {
+  var state = State {}
+  state.projects.insert("p", new_project())
+  state
+}
+
+fn is_allowed(member: Str, make_edit: fn(edit State)) -> Bool {
+  before = example_state()
+  var after = copy before, tx = saved_state.fake_tx(member, Moment.epoch())
+  make_edit(edit after)
+  saved_state.run_rules(before, after, edit tx)
+  tx.broken_rule is none
+}
+
+test "a member creates at most 1,000 projects" {
+  expect is_allowed("lia", state => for i in 1..1_000 { state.projects.put("{i}", new_project()) })
+  expect not is_allowed(
+    "lia",
+    state => for i in 0..1_000 { state.projects.put("{i}", new_project()) },
+  )
+}
