@@ -1,5 +1,9 @@
+import json
+import tasks
+import server/access_test { Customer }
+import server/request_search
 import server/scenarios { anonymous }
-import ./scenes { sign_up }
+import ./scenes { Office, open_office, sign_up }
 
 fn with_server(scenario: fn()) { scenarios.run(main, scenario) }
 
@@ -12,4 +16,60 @@ test "whoever creates a project is its lead" with scenarios {
     expect lia.post("/projects", `{"name":" "}`).status() == 400
     expect anonymous().post("/projects", `{"name":"Casa"}`).status() == 401
   })
+}
+
+test "a lead adds and removes members, and nobody else sees the project" with scenarios {
+  with_server(() => {
+    Office { url, lia, ana, .. } = open_office()
+    expect ana.get(url).int_at("members.size") == 3
+    expect ana.get("/projects").text_at("projects.0.name") == "Ipê"
+    expect ana.put("{url}/members/ana", `{"role":"lead"}`).status() == 403
+    expect ana.delete("{url}/members/beto").status() == 403
+    expect lia.put("{url}/members/nobody", `{"role":"author"}`).status() == 404
+
+    expect lia.delete("{url}/members/ana").status() == 204
+    expect ana.get(url).status() == 404
+    expect ana.get("/projects").int_at("projects.size") == 0
+  })
+}
+
+test "when two leads step down at once, one of them has to stay" with scenarios {
+  with_server(() => {
+    Office { url, lia, ana, .. } = open_office()
+    expect lia.put("{url}/members/ana", `{"role":"lead"}`).status() == 200
+    leads = [lia, ana]
+    statuses = simulate(only: [], () => tasks.map_index(2, i => {
+      leads[i].put("{url}/members/{leads[i].name}", `{"role":"author"}`).status()
+    }))
+
+    expect statuses.sorted() == [200, 409]
+  })
+}
+
+// Makes a project with a lead, an author, and a second lead who will be removed. The next two tests
+// find each route by themselves, but need to be shown one working request of the harder ones.
+fn set_up_customer(name: Str) -> Customer {
+  (lead, author, spare) = (sign_up(name), sign_up("{name}author"), sign_up("{name}spare"))
+  project = lead.post("/projects", json.object().put("name", "{name} tower").finish())
+  url = "/projects/{project.text_at("id")}"
+  expect lead.put("{url}/members/{author.name}", `{"role":"author"}`).status() == 200
+  expect lead.put("{url}/members/{spare.name}", `{"role":"lead"}`).status() == 200
+  Customer {
+    people: [lead, author],
+    leavers: [(spare, lead.new_request("DELETE", "{url}/members/{spare.name}", ""))],
+    refused: [(author, "PUT DELETE /projects/:project/members/:name")],
+  }
+}
+
+test "each route keeps projects apart" with scenarios {
+  set_time_limit(5m)
+
+  // Account names belong to the whole server, so a lead may add anyone by theirs.
+  access_test.run(with_server, set_up_customer, [
+    :shared_input("PUT /projects/:project/members/:name", "name"),
+  ])
+}
+
+test "no sequence of requests breaks a rule" (seed: request_search.Seed) with scenarios {
+  request_search.run(with_server, seed, set_up_customer)
 }

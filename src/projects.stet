@@ -1,10 +1,19 @@
 // The routes for projects and their members.
+import error
 import json { Json }
 import server/http { Created, Reply, Request, Response, SignedIn }
 import server/verbs { Verbs }
+import ./access
+import ./paging { Paging }
 import ./state { database, Project, ProjectId, Role, Seat }
 
-pub fn add_routes(edit router: http.Router<Text>) { router.write("POST /projects", create) }
+pub fn add_routes(edit router: http.Router<Text>) {
+  router.write("POST /projects", create)
+  router.read("GET /projects", list)
+  router.read("GET /projects/:project", show)
+  router.write("PUT /projects/:project/members/:name", set_member)
+  router.write("DELETE /projects/:project/members/:name", remove_member)
+}
 
 data MemberView { name: Text, role: Role }
 data ProjectView is Json { id: ProjectId, name: Text, members: List<MemberView> }
@@ -25,5 +34,53 @@ fn create(caller: SignedIn<Text>, request: Request, new: NewProject) -> Response
     id = tx.new_id()
     state.projects.insert(id, project)
     Created(view(id, project)).respond()
+  })
+}
+
+data ProjectsPage is Json { projects: List<ProjectView>, next: Text? }
+
+fn list(caller: SignedIn<Text>, request: Request, paging: Paging) -> ProjectsPage {
+  database.read(request, state => {
+    rows = state.projects.all_with_key(it => it.member, caller.id)
+    page = rows.page(paging.from, paging.limit, (id, project) => view(id, project))
+    ProjectsPage { projects: page.items, next: page.next }
+  })
+}
+
+fn show(caller: SignedIn<Text>, request: Request, project: Str) -> ProjectView {
+  database.read(request, state => {
+    member = access.member(state, caller.id, project)
+    view(member.project, state.project(member.project))
+  })
+}
+
+data NewSeat is Json { role: Role }
+
+fn set_member(
+  caller: SignedIn<Text>,
+  request: Request,
+  project: Str,
+  name: Str,
+  new: NewSeat,
+) -> Response {
+  database.write(request, caller, (state, tx) => {
+    lead = access.lead(state, tx.user_id, project)
+    account = error.found(tx.members.by_name(name))
+    var changed = state.project(lead.project)
+    changed.seats[account.id] = Seat { name: account.name, role: new.role }
+    state.projects.put(lead.project, changed)
+    http.json_of(200, view(lead.project, changed))
+  })
+}
+
+fn remove_member(caller: SignedIn<Text>, request: Request, project: Str, name: Str) -> Response {
+  database.write(request, caller, (state, tx) => {
+    lead = access.lead(state, tx.user_id, project)
+    account = error.found(tx.members.by_name(name))
+    var changed = state.project(lead.project)
+    _ = error.found(changed.seats.swap_remove(account.id))
+    state.projects.put(lead.project, changed)
+    tx.withhold_stored_responses(account.id)
+    http.empty(204)
   })
 }

@@ -4,3 +4,16 @@ import server/scenarios { TestClient, anonymous, as_user }
 pub fn sign_up(name: Str) -> TestClient {
   as_user(name).with_login(anonymous().post("/join", "name={name}&password={name}+password", :form))
 }
+
+// A project whose lead is Lia, with Ana and Beto as authors. `url` is the project's own.
+pub data Office { url: Text, lia: TestClient, ana: TestClient, beto: TestClient }
+
+pub fn open_office() -> Office {
+  (lia, ana, beto) = (sign_up("lia"), sign_up("ana"), sign_up("beto"))
+  url = "/projects/{lia.post("/projects", `{"name":"Ipê"}`).text_at("id")}"
+  for name in ["ana", "beto"] {
+    expect lia.put("{url}/members/{name}", `{"role":"author"}`).status() == 200
+  }
+
+  Office { url, lia, ana, beto }
+}

@@ -29,6 +29,17 @@ pub type State {
 
 pub State is store.Tables
 
+// Returns none if they aren't in the project.
+pub fn State.role(self, project: Str, member: Str) -> Role? {
+  found = try @projects.get(project)
+  found.seats.get(member)?.role
+}
+
+// Nothing removes a project, so use this for one that a `Member` or a row names.
+pub fn State.project(self, id: Str) -> Project {
+  @projects.get(id) else panic("a project is never removed")
+}
+
 pub const database = saved_state.Database<State>.new()
 
 pub State is saved_state.Stored {
@@ -37,6 +48,21 @@ pub State is saved_state.Stored {
   fn rules(before: State, after: State, edit tx: Tx) {
     // A new table won't compile until it's listed here.
     State { projects } = after
+
+    by_a_lead = projects.all_changes(before.projects, (id, old_project, _) => {
+      old_project is none or before.role(id, tx.user_id) == :lead
+    })
+
+    tx.guard_rule("only a lead changes a project", by_a_lead)
+
+    has_a_lead = projects.all_changes(before.projects, (_, _, new_project) => {
+      new_project is some(project) and project.seats.any((_, seat) => seat.role is :lead)
+    })
+
+    tx.guard_rule("a project has a lead", has_a_lead, message: "A project needs a lead.")
+
+    few_members = projects.all_new_values(before.projects, it => it.seats.size, n => n <= 500)
+    tx.guard_rule("members per project", few_members, message: "A project can have 500 members.")
 
     few_projects = projects.all_new_values(
       before.projects,

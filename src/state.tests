@@ -32,3 +32,24 @@ test "a member creates at most 1,000 projects" {
     state => for i in 0..1_000 { state.projects.put("{i}", new_project()) },
   )
 }
+
+test "only a lead changes a project" {
+  renamed = Project { ..new_project(), name: "Jatobá" }
+  expect is_allowed("lia", state => state.projects.put("p", renamed))
+  expect not is_allowed(each("ana", "stranger", ""), state => state.projects.put("p", renamed))
+}
+
+test "a project keeps a lead" {
+  expect not is_allowed("lia", state => state.projects.remove("p"))
+  expect not is_allowed("lia", state => state.projects.put("p", Project {
+    ..new_project(),
+    seats: Map(),
+  }))
+}
+
+test "a project has at most 500 members" {
+  size = each(500, 501)
+  var project = new_project()
+  for i in project.seats.size..size { project.seats["{i}"] = Seat { name: "{i}", role: :author } }
+  expect is_allowed("lia", state => state.projects.put("p", project)) == (size == 500)
+}

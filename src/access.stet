@@ -1,0 +1,26 @@
+// Who may do what. Every key of a project's rows begins with its id, and handlers take that id from
+// a `Member`, which only this module can make.
+import error
+import ./state { MemberId, ProjectId, Role, State }
+
+pub check Member { pub readonly project: ProjectId, pub readonly id: MemberId, role: Role }
+
+// To anyone else, the project looks as if it didn't exist.
+pub fn member(state: State, id: Str, project: Str) -> Member {
+  claim succeeds == (state.role(project, id) is not none)
+  claim if succeeds { result.project == project and result.id == id }
+
+  Member { project, id, role: error.found(state.role(project, id)) }
+}
+
+pub fn lead(state: State, id: Str, project: Str) -> Member {
+  claim succeeds == (state.role(project, id) == :lead)
+  claim if succeeds { result.project == project and result.id == id }
+
+  found = member(state, id, project)
+  if found.role is not :lead {
+    fail error.forbidden("only a lead can do that", code: "not_lead")
+  }
+
+  found
+}
