@@ -4,7 +4,7 @@ import ./paths { FilePath, FolderPath }
 pub fn layout_of(files: List<FilePath>, search_folders: List<FolderPath> = []) -> Layout {
   Layout(
     Map.of(files, file => (copy file, Path.read(file))),
-    search_folders.map(it => Path.read(it)),
+    paths.read_all(search_folders),
   )
 }
 

@@ -68,6 +68,8 @@ pub fn Path.read(text: FolderPath) -> Path {
   Path { keys: names.map(name => key_of(name)), names }
 }
 
+pub fn read_all(texts: [FolderPath]) -> List<Path> { texts.map(text => Path.read(text)) }
+
 pub fn Path.text(self) -> Text {
   if @names.is_empty() { "." } else { @names.join("/") }
 }
@@ -77,6 +79,18 @@ pub fn Path.folder(self) -> [Key] { @keys[..@keys.size - 1] }
 
 // The key of a file's own name.
 pub fn Path.name(self) -> Str { @keys[@keys.size - 1] }
+
+// Whether this is `outer`, or something inside it.
+pub fn Path.is_within(self, outer: Path) -> Bool {
+  outer.keys.size <= @keys.size and @keys[..outer.keys.size] == outer.keys
+}
+
+// Where this ends up when `from`, which it's within, is moved to `to`.
+pub fn Path.rebased(self, from: Path, to: Path) -> Path {
+  require from.keys.size <= @keys.size
+
+  Path { names: to.names + @names[from.keys.size..], keys: to.keys + @keys[from.keys.size..] }
+}
 
 // What a link says: go up `ups` folders, down through `folders`, and open `name`. An absolute link,
 // such as C:\obra\terreo.dwg, is about someone's own machine, so only its name is of use.
