@@ -1,0 +1,46 @@
+// What happens to links when one layout becomes another, by a move or by a new file.
+import json { Json }
+import ./layout { FileId, Layout }
+import ./paths { Link, LinkPath }
+
+// One of a drawing's links. If it has an open repair, `repair_target` is the file that it should
+// reach.
+pub data Reference { drawing: FileId, name: Text, path: LinkPath, repair_target: FileId? = none }
+
+// A link is `restored` when it reaches its repair's target again, and `connected` when one that
+// belonged to no file finds one.
+pub table Outcome | is_harmful: Bool {
+  broken          | true
+  misdirected     | true
+  restored        | false
+  connected       | false
+}
+
+pub Outcome is Json
+
+// `target` is the file that the link belongs to, and `reaches` is the one that it would open.
+pub data Effect { reference: Reference, outcome: Outcome, target: FileId, reaches: FileId? }
+
+// Lists the links that would reach something other than what they do now.
+pub fn between(before: Layout, after: Layout, references: [Reference]) -> List<Effect> {
+  references.filter_map(reference => effect_on(reference, before, after))
+}
+
+fn effect_on(reference: Reference, before: Layout, after: Layout) -> Effect? {
+  link = Link.read(reference.path)
+  reached = before.resolve(reference.drawing, link)?.file
+  reaches = after.resolve(reference.drawing, link)?.file
+  if reaches == reached { return none }
+
+  owner = reference.repair_target else reached
+  target = owner else return Effect { reference, outcome: :connected, target: try reaches, reaches }
+  outcome: Outcome = if reaches is none {
+    :broken
+  } else if reaches == target {
+    :restored
+  } else {
+    :misdirected
+  }
+
+  Effect { reference, outcome, target, reaches }
+}
