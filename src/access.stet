@@ -1,9 +1,11 @@
 // Who may do what. Every key of a project's rows begins with its id, and handlers take that id from
 // a `Member`, which only this module can make.
 import error
-import ./state { MemberId, ProjectId, Role, State }
+import ./state { MemberId, ProjectId, Role, RowKey, State }
 
 pub check Member { pub readonly project: ProjectId, pub readonly id: MemberId, role: Role }
+
+pub fn Member.key(self, id: Str) -> RowKey { (@project, id) }
 
 // To anyone else, the project looks as if it didn't exist.
 pub fn member(state: State, id: Str, project: Str) -> Member {

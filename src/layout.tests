@@ -2,10 +2,7 @@ import ./paths { FilePath, FolderPath }
 
 // Each file's id is the path that it has here.
 pub fn layout_of(files: List<FilePath>, search_folders: List<FolderPath> = []) -> Layout {
-  Layout(
-    Map.of(files, file => (copy file, Path.read(file))),
-    paths.read_all(search_folders),
-  )
+  Layout(Map.of(files, file => (copy file, Path.read(file))), paths.read_all(search_folders))
 }
 
 fn reached(layout: Layout, link: LinkPath) -> Found? {

@@ -3,7 +3,7 @@ import tasks
 import server/access_test { Customer }
 import server/request_search
 import server/scenarios { anonymous }
-import ./scenes { Office, open_office, sign_up }
+import ./scenes { Office, open_office, send_content, sign_up }
 
 fn with_server(scenario: fn()) { scenarios.run(main, scenario) }
 
@@ -46,6 +46,16 @@ test "when two leads step down at once, one of them has to stay" with scenarios 
   })
 }
 
+test "a member sends a file's bytes, and a stranger can't" with scenarios {
+  with_server(() => {
+    Office { url, ana, .. } = open_office()
+    sent = ana.call_with_bytes("POST", "{url}/contents", "abc")
+    expect sent.status() == 201 and sent.int_at("size") == 3
+    expect sent.text_at("sha256").starts_with("ba7816bf8f01cfea")
+    expect sign_up("zeca").call_with_bytes("POST", "{url}/contents", "abc").status() == 404
+  })
+}
+
 // Makes a project with a lead, an author, and a second lead who will be removed. The next two tests
 // find each route by themselves, but need to be shown one working request of the harder ones.
 fn set_up_customer(name: Str) -> Customer {
@@ -54,6 +64,7 @@ fn set_up_customer(name: Str) -> Customer {
   url = "/projects/{project.text_at("id")}"
   expect lead.put("{url}/members/{author.name}", `{"role":"author"}`).status() == 200
   expect lead.put("{url}/members/{spare.name}", `{"role":"lead"}`).status() == 200
+  _ = send_content(author, url, "{name} drawing")
   Customer {
     people: [lead, author],
     leavers: [(spare, lead.new_request("DELETE", "{url}/members/{spare.name}", ""))],

@@ -17,3 +17,8 @@ pub fn open_office() -> Office {
 
   Office { url, lia, ana, beto }
 }
+
+// Sends a file's bytes, and returns their id.
+pub fn send_content(client: TestClient, url: Str, bytes: [u8]) -> Text {
+  client.call_with_bytes("POST", "{url}/contents", bytes).text_at("id")
+}

@@ -1,10 +1,14 @@
 // The stored data, and the rules that every change to it has to pass.
 import json { Json }
+import server/attachments
 import server/saved_state { Tx }
 import server/store
 
 pub type ProjectId = Text
 pub type MemberId = Text
+
+// A row's project, and its id.
+pub type RowKey = (ProjectId, Text)
 
 pub type Role = lead | author
 pub Role is Json
@@ -23,8 +27,18 @@ pub ProjectIndexes is store.Indexes<ProjectId, Project> {
   }
 }
 
+// Bytes that have been received, and that no file has yet.
+pub data Content { bytes: attachments.File, expires: Moment }
+
+pub data ContentIndexes { expires: store.Due }
+
+pub ContentIndexes is store.Indexes<RowKey, Content> {
+  fn add_keys(edit self, _key: RowKey, content: Content) { @expires.add(content.expires) }
+}
+
 pub type State {
   pub projects: store.Table<ProjectId, Project, store.InMemory, ProjectIndexes> = store.Table(),
+  pub contents: store.Table<RowKey, Content, store.InMemory, ContentIndexes> = store.Table(),
 }
 
 pub State is store.Tables
@@ -35,6 +49,8 @@ pub fn State.role(self, project: Str, member: Str) -> Role? {
   found.seats.get(member)?.role
 }
 
+fn State.has_member(self, project: Str, member: Str) -> Bool { @role(project, member) is not none }
+
 // Nothing removes a project, so use this for one that a `Member` or a row names.
 pub fn State.project(self, id: Str) -> Project {
   @projects.get(id) else panic("a project is never removed")
@@ -42,12 +58,31 @@ pub fn State.project(self, id: Str) -> Project {
 
 pub const database = saved_state.Database<State>.new()
 
+pub const max_file_bytes = 2 << 30
+
+// Each project is an owner.
+pub const options = saved_state.Options {
+  files: attachments.Options { max_bytes_per_owner: 100 << 30 },
+}
+
 pub State is saved_state.Stored {
   keeps_members = true
+  keeps_files = true
 
   fn rules(before: State, after: State, edit tx: Tx) {
     // A new table won't compile until it's listed here.
-    State { projects } = after
+    State { projects, contents } = after
+
+    by_a_member = contents.all_changes(
+      before.contents,
+      ((project, _), old_content, new_content) => {
+        has_expired =
+          new_content is none and old_content is some(content) and content.expires <= tx.now
+        has_expired or before.has_member(project, tx.user_id)
+      },
+    )
+
+    tx.guard_rule("only its members change what's in a project", by_a_member)
 
     by_a_lead = projects.all_changes(before.projects, (id, old_project, _) => {
       old_project is none or before.role(id, tx.user_id) == :lead

@@ -10,10 +10,16 @@ fn new_project() -> Project {
   Project { name: "Ipê", created_by: "lia", seats }
 }
 
+fn new_content(lifetime: Duration) -> Content {
+  Content { bytes: attachments.fake_file(), expires: Moment.epoch() + lifetime }
+}
+
 // Lia leads the project "p", and Ana is an author in it.
 fn example_state() -> State {
   var state = State {}
   state.projects.insert("p", new_project())
+  state.contents.insert(("p", "fresh"), new_content(1h))
+  state.contents.insert(("p", "expired"), new_content(0s))
   state
 }
 
@@ -52,4 +58,11 @@ test "a project has at most 500 members" {
   var project = new_project()
   for i in project.seats.size..size { project.seats["{i}"] = Seat { name: "{i}", role: :author } }
   expect is_allowed("lia", state => state.projects.put("p", project)) == (size == 500)
+}
+
+test "only a member adds or takes contents, but a job may remove those that have expired" {
+  expect is_allowed("ana", state => state.contents.insert(("p", "new"), new_content(1h)))
+  expect not is_allowed("stranger", state => state.contents.insert(("p", "new"), new_content(1h)))
+  expect not is_allowed("", state => state.contents.remove(("p", "fresh")))
+  expect is_allowed("", state => state.contents.remove(("p", "expired")))
 }
