@@ -1,13 +1,14 @@
 // The first half of an upload, which is the file's bytes. The request that gives its path and its
 // links comes second, so that if that's refused, a large drawing needn't be sent again.
+import error
 import json { Json }
 import server/attachments
 import server/http { Created, Reply, Request, SignedIn }
 import server/jobs
 import server/rules
 import server/verbs { Verbs }
-import ./access
-import ./state { Content, database, max_file_bytes }
+import ./access { Member }
+import ./state { Content, database, max_file_bytes, State }
 
 const lifetime = 24h
 
@@ -43,4 +44,14 @@ fn receive(caller: SignedIn<Text>, edit out: http.Stream, project: Str, request:
       Created(ContentView { id, size: bytes.blob.size, sha256: bytes.sha256, expires }).respond()
     },
   )
+}
+
+// Removes bytes that were received, and returns them for a file to hold.
+pub fn claim_bytes(edit state: State, member: Member, id: Str) -> attachments.File {
+  content = state.contents.get(member.key(id)) else fail error.with_field(
+    error.not_found("these bytes were never sent, or are used or expired"),
+    "content",
+  )
+  state.contents.remove(member.key(id))
+  content.bytes
 }

@@ -3,9 +3,7 @@ import tasks
 import server/access_test { Customer }
 import server/request_search
 import server/scenarios { anonymous }
-import ./scenes { Office, open_office, send_content, sign_up }
-
-fn with_server(scenario: fn()) { scenarios.run(main, scenario) }
+import ./scenes { Office, open_office, send_content, sign_up, upload, with_server }
 
 test "whoever creates a project is its lead" with scenarios {
   with_server(() => {
@@ -64,6 +62,8 @@ fn set_up_customer(name: Str) -> Customer {
   url = "/projects/{project.text_at("id")}"
   expect lead.put("{url}/members/{author.name}", `{"role":"author"}`).status() == 200
   expect lead.put("{url}/members/{spare.name}", `{"role":"lead"}`).status() == 200
+  _ = upload(author, url, "{name}/base.dwg")
+  _ = upload(author, url, "sheets/{name}.dwg", [("base", "../{name}/base.dwg")])
   _ = send_content(author, url, "{name} drawing")
   Customer {
     people: [lead, author],

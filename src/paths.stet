@@ -80,6 +80,10 @@ pub fn Path.folder(self) -> [Key] { @keys[..@keys.size - 1] }
 // The key of a file's own name.
 pub fn Path.name(self) -> Str { @keys[@keys.size - 1] }
 
+// A path's keys as one text, for an index. A folder's is a prefix of those of all that's inside it,
+// and of no others.
+pub fn sort_key(keys: [Key]) -> Text { keys.map(key => "{key}/").join("") }
+
 // Whether this is `outer`, or something inside it.
 pub fn Path.is_within(self, outer: Path) -> Bool {
   outer.keys.size <= @keys.size and @keys[..outer.keys.size] == outer.keys

@@ -1,5 +1,9 @@
 // Helpers for the tests that run the real server on a simulated network, disk and clock.
-import server/scenarios { TestClient, anonymous, as_user }
+import json
+import server/scenarios { Reply, TestClient, anonymous, as_user }
+import ./main
+
+pub fn with_server(scene: fn()) { scenarios.run(main.main, scene) }
 
 pub fn sign_up(name: Str) -> TestClient {
   as_user(name).with_login(anonymous().post("/join", "name={name}&password={name}+password", :form))
@@ -21,4 +25,19 @@ pub fn open_office() -> Office {
 // Sends a file's bytes, and returns their id.
 pub fn send_content(client: TestClient, url: Str, bytes: [u8]) -> Text {
   client.call_with_bytes("POST", "{url}/contents", bytes).text_at("id")
+}
+
+data SentLink is json.Json { name: Text, path: Text }
+
+fn sent_links(links: [(Text, Text)]) -> List<SentLink> {
+  links.map(((name, path)) => SentLink { name, path })
+}
+
+// Uploads a new file, whose bytes are its path. Each link is a name and a path.
+pub fn upload(client: TestClient, url: Str, path: Str, links: List<(Text, Text)> = []) -> Reply {
+  body = json.object()
+    .put("path", path)
+    .put("content", send_content(client, url, path))
+    .put("links", sent_links(links))
+  client.post("{url}/files", body.finish())
 }

@@ -14,12 +14,21 @@ fn new_content(lifetime: Duration) -> Content {
   Content { bytes: attachments.fake_file(), expires: Moment.epoch() + lifetime }
 }
 
+fn new_file(path: FilePath, revision: Int = 1) -> File {
+  author = Person { id: "ana", name: "ana" }
+  File { path, revision, author, uploaded: Moment.epoch(), bytes: attachments.fake_file() }
+}
+
 // Lia leads the project "p", and Ana is an author in it.
 fn example_state() -> State {
   var state = State {}
   state.projects.insert("p", new_project())
   state.contents.insert(("p", "fresh"), new_content(1h))
   state.contents.insert(("p", "expired"), new_content(0s))
+  state.save_file("p", "base", new_file("base/terreo.dwg"), [])
+  state.save_file("p", "sheet", new_file("01.dwg"), [
+    NamedLink { name: "floor", path: "terreo.dwg" },
+  ])
   state
 }
 
@@ -65,4 +74,16 @@ test "only a member adds or takes contents, but a job may remove those that have
   expect not is_allowed("stranger", state => state.contents.insert(("p", "new"), new_content(1h)))
   expect not is_allowed("", state => state.contents.remove(("p", "fresh")))
   expect is_allowed("", state => state.contents.remove(("p", "expired")))
+}
+
+test "only a member adds a file or changes a link" {
+  member = each("ana", "stranger")
+  expect is_allowed(member, state => state.save_file("p", "new", new_file("x.dwg"), []))
+    == (member == "ana")
+  expect is_allowed(member, state => state.links.remove(("p", "sheet", "floor")))
+    == (member == "ana")
+}
+
+test "not even a lead removes a file" {
+  expect not is_allowed("lia", state => state.files.remove(("p", "base")))
 }

@@ -1,0 +1,45 @@
+// Reads a project's rows into the plain values that layout.stet and effects.stet work on.
+import ./effects { Reference }
+import ./layout { Clash, FileId, Layout }
+import ./paths { Key, Link, Path }
+import ./state { LinkKey, State, StoredLink }
+
+pub fn links_of(state: State, project: Str, drawing: Str) -> List<Reference> {
+  state.links.all().under((project, drawing)).map(row => reference(row.key(), row.value()))
+}
+
+fn reference(key: LinkKey, link: StoredLink) -> Reference {
+  Reference { drawing: key.1, name: key.2, path: link.path }
+}
+
+// A layout with just the files that these links can involve. It resolves them as the whole layout
+// would, because a link only ever reaches a file that has the name it ends in.
+pub fn layout_for(state: State, project: Str, references: [Reference]) -> Layout {
+  var ids = Set<FileId>(), names = Set<Key>()
+  for reference in references {
+    ids.add(reference.drawing)
+    names.add(Link.read(reference.path).name)
+  }
+
+  for name in names { ids.extend(files_named(state, project, name)) }
+  layout_of(state, project, ids.keys())
+}
+
+fn files_named(state: State, project: Str, name: Str) -> List<FileId> {
+  state.files.all_with_key(it => it.name, (project, name)).keys().map(key => key.1)
+}
+
+fn layout_of(state: State, project: Str, ids: [FileId]) -> Layout {
+  places = Map.of(ids, id => (copy id, Path.read(state.file(project, id).path)))
+  Layout(places, paths.read_all(state.project(project).search_folders)) catch Clash(_) {
+    panic("stored files don't clash")
+  }
+}
+
+// Whether a file at `path` would be where a file or a folder already is, or inside a file.
+pub fn is_taken(state: State, project: Str, path: Path) -> Bool {
+  within = state.files.all_by(it => it.path).with_prefix((project, paths.sort_key(path.keys)))
+  within.limit(1).count() > 0 or any depth in 1..path.keys.size {
+    state.files.find(it => it.path, (project, paths.sort_key(path.keys[..depth]))) is not none
+  }
+}

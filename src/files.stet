@@ -1,0 +1,127 @@
+// The routes that add, list and download files.
+import error
+import json { Json }
+import server/attachments
+import server/http { Created, Reply, Request, Response, SignedIn }
+import server/verbs { Verbs }
+import ./access { Member }
+import ./catalog
+import ./contents
+import ./layout { FileId, Layout, Via }
+import ./paging { PageSize }
+import ./paths { FilePath, FolderPath, Link, Path }
+import ./state { database, File, Links, State }
+
+pub fn add_routes(edit router: http.Router<Text>) {
+  router.write("POST /projects/:project/files", add)
+  router.read("GET /projects/:project/files", list)
+  router.read("GET /projects/:project/files/:id", show)
+  router.stream("GET /projects/:project/files/:id/content", download)
+}
+
+// How one reply mentions another file.
+pub data FileName is Json { id: FileId, path: Text }
+
+pub fn name_in(layout: Layout, id: Str) -> FileName {
+  FileName { id, path: layout.path(id).text() }
+}
+
+data LinkView { name: Text, path: Text, reaches: FileName?, via: Via? }
+LinkView is Json { writes_null = true }
+
+data FileView is Json {
+  id: FileId,
+  path: Text,
+  revision: Int,
+  author: Text,
+  uploaded: Moment,
+  size: Int,
+  sha256: Text,
+  links: List<LinkView>? = none,  // A list of files leaves these out.
+}
+
+fn summary(id: Str, file: File) -> FileView {
+  FileView {
+    id,
+    path: file.path,
+    revision: file.revision,
+    author: file.author.name,
+    uploaded: file.uploaded,
+    size: file.bytes.blob.size,
+    sha256: file.bytes.sha256,
+  }
+}
+
+fn view(state: State, member: Member, id: Str) -> FileView {
+  file = error.found(state.files.get(member.key(id)))
+  references = catalog.links_of(state, member.project, id)
+  layout = catalog.layout_for(state, member.project, references)
+  links = references.map(link => {
+    found = layout.resolve(id, Link.read(link.path))
+    reaches = found.map(it => name_in(layout, it.file))
+    LinkView { name: link.name, path: link.path, reaches, via: found?.via }
+  })
+
+  FileView { ..summary(id, file), links }
+}
+
+data NewFile is Json { path: FilePath, content: Text, links: Links }
+
+fn add(caller: SignedIn<Text>, request: Request, project: Str, new: NewFile) -> Response {
+  database.write(request, caller, (state, tx) => {
+    member = access.member(state, tx.user_id, project)
+    bytes = contents.claim_bytes(edit state, member, new.content)
+    if catalog.is_taken(state, member.project, Path.read(new.path)) {
+      fail error.conflict("a file or a folder is in the way", code: "path_taken")
+    }
+
+    id = tx.new_id()
+    file = File { path: new.path, revision: 1, author: member.person(), uploaded: tx.now, bytes }
+    state.save_file(member.project, id, file, new.links)
+    Created(view(state, member, id)).respond()
+  })
+}
+
+// `path` picks one file, or all that's in a folder.
+data Wanted is http.Query { path: FolderPath = ".", from: Text = "", limit: PageSize = 100 }
+data FilesPage is Json { files: List<FileView>, next: Text? }
+
+fn list(caller: SignedIn<Text>, request: Request, project: Str, wanted: Wanted) -> FilesPage {
+  database.read(request, state => {
+    member = access.member(state, caller.id, project)
+    prefix = (member.project, paths.sort_key(Path.read(wanted.path).keys))
+    rows = state.files.all_by(it => it.path).with_prefix(prefix)
+    page = rows.page(wanted.from, wanted.limit, ((_, id), file) => summary(id, file))
+    FilesPage { files: page.items, next: page.next }
+  })
+}
+
+fn show(caller: SignedIn<Text>, request: Request, project: Str, id: Str) -> FileView {
+  database.read(request, state => view(state, access.member(state, caller.id, project), id))
+}
+
+fn download(
+  caller: SignedIn<Text>,
+  edit out: http.Stream,
+  request: Request,
+  project: Str,
+  id: Str,
+) {
+  file = database.read(request, state => {
+    error.found(state.files.get(access.member(state, caller.id, project).key(id)))
+  })
+
+  send(request, file, edit out)
+}
+
+pub fn send(request: Request, file: File, edit out: http.Stream) {
+  name = file.path.split('/').last() else panic("a split has at least one part")
+  attachments.send(
+    request,
+    database.upload_folder(),
+    file.bytes,
+    "application/octet-stream",
+    name,
+    edit out,
+  )
+}
