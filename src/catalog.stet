@@ -8,8 +8,16 @@ pub fn links_of(state: State, project: Str, drawing: Str) -> List<Reference> {
   state.links.all().under((project, drawing)).map(row => reference(row.key(), row.value()))
 }
 
+pub fn all_links(state: State, project: Str) -> List<Reference> {
+  state.links.all().under(project).map(row => reference(row.key(), row.value()))
+}
+
 fn reference(key: LinkKey, link: StoredLink) -> Reference {
   Reference { drawing: key.1, name: key.2, path: link.path }
+}
+
+pub fn whole_layout(state: State, project: Str) -> Layout {
+  layout_of(state, project, state.files.all().under(project).keys().map(key => key.1))
 }
 
 // A layout with just the files that these links can involve. It resolves them as the whole layout

@@ -2,6 +2,8 @@
 // rules that must always hold.
 
 import cores
+import error
+import json
 import settings
 import system
 import server/auth
@@ -12,6 +14,7 @@ import server/saved_state
 import ./accounts
 import ./contents
 import ./files
+import ./previews
 import ./projects
 import ./state { database }
 
@@ -20,11 +23,20 @@ fn add_routes(edit router: http.Router<Text>) {
   projects.add_routes(edit router)
   contents.add_routes(edit router)
   files.add_routes(edit router)
+  previews.add_routes(edit router)
   router.health("/healthz", () => true)
 }
 
 fn sign_in(request: http.SignInRequest) -> auth.SignIn<Text> {
   members.identify_caller(request, database.members())
+}
+
+// The library's format, with any path that the failure is about. That's sent, but never logged.
+fn errors(request: http.Request, failure: error.Error) -> http.Response {
+  (message, values) = failure.sentence() else return http.coded_errors(request, failure)
+  var body = json.object().put("error", failure.client_code()).put("message", message)
+  for (name, value) in values { body = body.put(name, value) }
+  http.json(failure.status, body.finish())
 }
 
 fn main() {
@@ -37,15 +49,7 @@ fn main() {
   http_config.validate(host)
   with saved_state.Store = database.open(options: state.options) {
     cores.each(config.core_count(port), _ => {
-      http.serve(
-        host,
-        port,
-        http_config,
-        sign_in,
-        http.coded_errors,
-        add_routes,
-        store: database.upkeep(),
-      )
+      http.serve(host, port, http_config, sign_in, errors, add_routes, store: database.upkeep())
     })
   }
 }

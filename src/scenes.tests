@@ -41,3 +41,22 @@ pub fn upload(client: TestClient, url: Str, path: Str, links: List<(Text, Text)>
     .put("links", sent_links(links))
   client.post("{url}/files", body.finish())
 }
+
+// Beto uploads base/terreo.dwg, and Ana uploads folhas/01.dwg, whose link "floor" leads to it.
+// Returns their ids, in that order.
+pub fn upload_floor(office: Office) -> (Text, Text) {
+  base = upload(office.beto, office.url, "base/terreo.dwg")
+  sheet = upload(office.ana, office.url, "folhas/01.dwg", [("floor", "../base/terreo.dwg")])
+  (base.text_at("id"), sheet.text_at("id"))
+}
+
+data SentStep is json.Json { from: Text, to: Text }
+
+pub fn move_body(steps: List<(Text, Text)>, search_folders: List<Text>? = none) -> Text {
+  body = json.object().put("steps", steps.map(((from, to)) => SentStep { from, to }))
+  if search_folders is some(folders) {
+    body.put("search_folders", folders).finish()
+  } else {
+    body.finish()
+  }
+}
