@@ -1,7 +1,7 @@
 // Who may do what. Every key of a project's rows begins with its id, and handlers take that id from
 // a `Member`, which only this module can make.
 import error
-import ./state { MemberId, Person, ProjectId, RowKey, Seat, State }
+import ./state { MemberId, Person, ProjectId, Proposal, RowKey, Seat, State }
 
 pub check Member { pub readonly project: ProjectId, pub readonly id: MemberId, seat: Seat }
 
@@ -27,4 +27,10 @@ pub fn lead(state: State, id: Str, project: Str) -> Member {
   }
 
   found
+}
+
+pub fn Member.check_may_reject(self, proposal: Proposal) {
+  if @seat.role is not :lead and proposal.by.id != @id {
+    fail error.forbidden("only a lead or its proposer can reject it", code: "not_lead")
+  }
 }

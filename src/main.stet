@@ -16,6 +16,7 @@ import ./contents
 import ./files
 import ./previews
 import ./projects
+import ./proposals
 import ./state { database }
 
 fn add_routes(edit router: http.Router<Text>) {
@@ -24,6 +25,7 @@ fn add_routes(edit router: http.Router<Text>) {
   contents.add_routes(edit router)
   files.add_routes(edit router)
   previews.add_routes(edit router)
+  proposals.add_routes(edit router)
   router.health("/healthz", () => true)
 }
 

@@ -3,7 +3,9 @@ import tasks
 import server/access_test { Customer }
 import server/request_search
 import server/scenarios { anonymous }
-import ./scenes { Office, move_body, open_office, send_content, sign_up, upload, with_server }
+import ./scenes {
+  Office, move_body, open_office, propose, send_content, sign_up, upload, with_server,
+}
 
 test "whoever creates a project is its lead" with scenarios {
   with_server(() => {
@@ -66,6 +68,7 @@ fn set_up_customer(name: Str) -> Customer {
   _ = upload(author, url, "sheets/{name}.dwg", [("base", "../{name}/base.dwg")])
   _ = send_content(author, url, "{name} drawing")
   expect author.post("{url}/previews", move_body([(name, "{name}/moved")])).status() == 200
+  _ = propose(author, url, [(name, "{name}/moved")])
   Customer {
     people: [lead, author],
     leavers: [(spare, lead.new_request("DELETE", "{url}/members/{spare.name}", ""))],

@@ -11,8 +11,12 @@ pub data Plan { before: Layout, after: Layout, effects: List<Effect> }
 
 pub fn for_move(state: State, project: Str, move: Move) -> Plan {
   before = catalog.whole_layout(state, project)
-  after = move.applied_to(before) catch Refusal(refusal) { fail refused(refusal) }
+  after = moved(before, move)
   Plan { effects: effects.between(before, after, catalog.all_links(state, project)), before, after }
+}
+
+pub fn moved(before: Layout, move: Move) -> Layout {
+  move.applied_to(before) catch Refusal(refusal) { fail refused(refusal) }
 }
 
 // `from` is none for a new file.

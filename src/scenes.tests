@@ -60,3 +60,13 @@ pub fn move_body(steps: List<(Text, Text)>, search_folders: List<Text>? = none) 
     body.finish()
   }
 }
+
+// Proposes a move, and returns the proposal's address.
+pub fn propose(
+  client: TestClient,
+  url: Str,
+  steps: List<(Text, Text)>,
+  search_folders: List<Text>? = none,
+) -> Text {
+  "{url}/proposals/{client.post("{url}/moves", move_body(steps, search_folders)).text_at("id")}"
+}

@@ -4,6 +4,7 @@ import server/attachments
 import server/saved_state { Tx }
 import server/store
 import ./layout { FileId }
+import ./moves { Move }
 import ./paths { FilePath, FolderPath, Key, Link, LinkPath, Path }
 
 pub type ProjectId = Text
@@ -87,11 +88,31 @@ pub LinkIndexes is store.Indexes<LinkKey, StoredLink> {
   }
 }
 
+pub data Decision { is_approved: Bool, by: Person, at: Moment }
+pub data Proposal { move: Move, by: Person, proposed: Moment, decision: Decision? = none }
+
+pub type Status = waiting | approved | rejected
+pub Status is Json
+
+pub fn Proposal.status(self) -> Status {
+  decision = @decision else return :waiting
+  if decision.is_approved { :approved } else { :rejected }
+}
+
+pub data ProposalIndexes { status: store.Index<(ProjectId, Text)> }
+
+pub ProposalIndexes is store.Indexes<RowKey, Proposal> {
+  fn add_keys(edit self, key: RowKey, proposal: Proposal) {
+    @status.add((key.0, proposal.status().name))
+  }
+}
+
 pub type State {
   pub projects: store.Table<ProjectId, Project, store.InMemory, ProjectIndexes> = store.Table(),
   pub contents: store.Table<RowKey, Content, store.InMemory, ContentIndexes> = store.Table(),
   pub files: store.Table<RowKey, File, store.InMemory, FileIndexes> = store.Table(),
   pub links: store.Table<LinkKey, StoredLink, store.InMemory, LinkIndexes> = store.Table(),
+  pub proposals: store.Table<RowKey, Proposal, store.InMemory, ProposalIndexes> = store.Table(),
 }
 
 pub State is store.Tables
@@ -138,7 +159,7 @@ pub State is saved_state.Stored {
 
   fn rules(before: State, after: State, edit tx: Tx) {
     // A new table won't compile until it's listed here.
-    State { projects, contents, files, links } = after
+    State { projects, contents, files, links, proposals } = after
 
     by_a_member = contents.all_changes(
       before.contents,
@@ -156,11 +177,18 @@ pub State is saved_state.Stored {
         before.links,
         ((project, _, _), _, _) => before.has_member(project, tx.user_id),
       )
+      and proposals.all_changes(
+        before.proposals,
+        ((project, _), _, _) => before.has_member(project, tx.user_id),
+      )
 
     tx.guard_rule("only its members change what's in a project", by_a_member)
 
     keeps_files = files.all_changes(before.files, (_, _, new_file) => new_file is not none)
     tx.guard_rule("a file is never removed", keeps_files)
+
+    is_final = proposals.all_old_rows(before.proposals, proposal => proposal.decision is none)
+    tx.guard_rule("a decision is final", is_final)
 
     by_a_lead = projects.all_changes(before.projects, (id, old_project, _) => {
       old_project is none or before.role(id, tx.user_id) == :lead

@@ -19,6 +19,16 @@ fn new_file(path: FilePath, revision: Int = 1) -> File {
   File { path, revision, author, uploaded: Moment.epoch(), bytes: attachments.fake_file() }
 }
 
+fn new_proposal(is_approved: Bool?) -> Proposal {
+  (by, at) = (Person { id: "lia", name: "lia" }, Moment.epoch())
+  Proposal {
+    move: Move {},
+    by,
+    proposed: at,
+    decision: is_approved.map(it => Decision { is_approved: it, by, at }),
+  }
+}
+
 // Lia leads the project "p", and Ana is an author in it.
 fn example_state() -> State {
   var state = State {}
@@ -29,6 +39,8 @@ fn example_state() -> State {
   state.save_file("p", "sheet", new_file("01.dwg"), [
     NamedLink { name: "floor", path: "terreo.dwg" },
   ])
+  state.proposals.insert(("p", "waiting"), new_proposal(none))
+  state.proposals.insert(("p", "rejected"), new_proposal(false))
   state
 }
 
@@ -86,4 +98,13 @@ test "only a member adds a file or changes a link" {
 
 test "not even a lead removes a file" {
   expect not is_allowed("lia", state => state.files.remove(("p", "base")))
+}
+
+test "only a member decides on a proposal, and a decision is final" {
+  expect is_allowed("lia", state => state.proposals.put(("p", "waiting"), new_proposal(false)))
+  expect not is_allowed(
+    "stranger",
+    state => state.proposals.put(("p", "waiting"), new_proposal(false)),
+  )
+  expect not is_allowed("lia", state => state.proposals.put(("p", "rejected"), new_proposal(none)))
 }

@@ -1,0 +1,119 @@
+// The routes for changes that wait for a lead.
+import error
+import json { Json }
+import server/http { Created, Reply, Request, Response, SignedIn }
+import server/verbs { Verbs }
+import ./access { Member }
+import ./catalog
+import ./moves { Move }
+import ./paging { PageSize }
+import ./plans
+import ./previews { Preview }
+import ./state { database, Decision, Proposal, State, Status }
+
+pub fn add_routes(edit router: http.Router<Text>) {
+  router.write("POST /projects/:project/moves", propose_move)
+  router.read("GET /projects/:project/proposals", list)
+  router.read("GET /projects/:project/proposals/:id", show)
+  router.read("GET /projects/:project/proposals/:id/preview", preview)
+  router.write("POST /projects/:project/proposals/:id/reject", reject)
+}
+
+pub data ProposalView is Json {
+  id: Text,
+  status: Status,
+  by: Text,
+  proposed: Moment,
+  move: Move,
+  decided_by: Text?,
+  decided: Moment?,
+}
+
+pub fn view(id: Str, proposal: Proposal) -> ProposalView {
+  ProposalView {
+    id,
+    status: proposal.status(),
+    by: proposal.by.name,
+    proposed: proposal.proposed,
+    move: proposal.move,
+    decided_by: proposal.decision?.by.name,
+    decided: proposal.decision?.at,
+  }
+}
+
+fn waiting(state: State, member: Member, id: Str) -> Proposal {
+  proposal = error.found(state.proposals.get(member.key(id)))
+  if proposal.decision is not none {
+    fail error.conflict("this has been decided", code: "already_decided")
+  }
+
+  proposal
+}
+
+fn propose_move(caller: SignedIn<Text>, request: Request, project: Str, move: Move) -> Response {
+  database.write(request, caller, (state, tx) => {
+    member = access.member(state, tx.user_id, project)
+    if move.steps.is_empty() and move.search_folders is none {
+      fail error.bad_request("a move needs steps or search_folders")
+    }
+
+    // It has to be possible today.
+    _ = plans.moved(catalog.whole_layout(state, member.project), move)
+    (id, proposal) = (tx.new_id(), Proposal { move, by: member.person(), proposed: tx.now })
+    state.proposals.insert(member.key(id), proposal)
+    Created(view(id, proposal)).respond()
+  })
+}
+
+data Wanted is http.Query { status: Status = :waiting, from: Text = "", limit: PageSize = 100 }
+data ProposalsPage is Json { proposals: List<ProposalView>, next: Text? }
+
+fn list(caller: SignedIn<Text>, request: Request, project: Str, wanted: Wanted) -> ProposalsPage {
+  database.read(request, state => {
+    member = access.member(state, caller.id, project)
+    rows = state.proposals.all_with_key(it => it.status, (member.project, wanted.status.name))
+    page = rows.page(wanted.from, wanted.limit, ((_, id), proposal) => view(id, proposal))
+    ProposalsPage { proposals: page.items, next: page.next }
+  })
+}
+
+fn show(caller: SignedIn<Text>, request: Request, project: Str, id: Str) -> ProposalView {
+  database.read(request, state => {
+    member = access.member(state, caller.id, project)
+    view(id, error.found(state.proposals.get(member.key(id))))
+  })
+}
+
+// This is worked out on each call, since the project may have changed since the proposal was made.
+fn preview(caller: SignedIn<Text>, request: Request, project: Str, id: Str) -> Preview {
+  database.read(request, state => {
+    member = access.member(state, caller.id, project)
+    plan = plans.for_move(state, member.project, waiting(state, member, id).move)
+    previews.of_plan(state, member.project, plan)
+  })
+}
+
+fn reject(caller: SignedIn<Text>, request: Request, project: Str, id: Str) -> Response {
+  database.write(request, caller, (state, tx) => {
+    member = access.member(state, tx.user_id, project)
+    proposal = waiting(state, member, id)
+    member.check_may_reject(proposal)
+    decide(edit state, member, id, proposal, Decision {
+      is_approved: false,
+      by: member.person(),
+      at: tx.now,
+    })
+  })
+}
+
+fn decide(
+  edit state: State,
+  member: Member,
+  id: Str,
+  proposal: Proposal,
+  decision: Decision,
+) -> Response {
+  decided = Proposal { ..proposal, decision }
+  state.proposals.put(member.key(id), decided)
+  http.json_of(200, view(id, decided))
+}
