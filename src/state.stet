@@ -1,4 +1,6 @@
-// The stored data, and the rules that every change to it has to pass.
+// The stored data.
+part state_rules
+
 import json { Json }
 import server/attachments
 import server/saved_state { Tx }
@@ -151,66 +153,4 @@ pub const max_file_bytes = 2 << 30
 // Each project is an owner.
 pub const options = saved_state.Options {
   files: attachments.Options { max_bytes_per_owner: 100 << 30 },
-}
-
-pub State is saved_state.Stored {
-  keeps_members = true
-  keeps_files = true
-
-  fn rules(before: State, after: State, edit tx: Tx) {
-    // A new table won't compile until it's listed here.
-    State { projects, contents, files, links, proposals } = after
-
-    by_a_member = contents.all_changes(
-      before.contents,
-      ((project, _), old_content, new_content) => {
-        has_expired =
-          new_content is none and old_content is some(content) and content.expires <= tx.now
-        has_expired or before.has_member(project, tx.user_id)
-      },
-    )
-      and files.all_changes(
-        before.files,
-        ((project, _), _, _) => before.has_member(project, tx.user_id),
-      )
-      and links.all_changes(
-        before.links,
-        ((project, _, _), _, _) => before.has_member(project, tx.user_id),
-      )
-      and proposals.all_changes(
-        before.proposals,
-        ((project, _), _, _) => before.has_member(project, tx.user_id),
-      )
-
-    tx.guard_rule("only its members change what's in a project", by_a_member)
-
-    keeps_files = files.all_changes(before.files, (_, _, new_file) => new_file is not none)
-    tx.guard_rule("a file is never removed", keeps_files)
-
-    is_final = proposals.all_old_rows(before.proposals, proposal => proposal.decision is none)
-    tx.guard_rule("a decision is final", is_final)
-
-    by_a_lead = projects.all_changes(before.projects, (id, old_project, _) => {
-      old_project is none or before.role(id, tx.user_id) == :lead
-    })
-
-    tx.guard_rule("only a lead changes a project", by_a_lead)
-
-    has_a_lead = projects.all_changes(before.projects, (_, _, new_project) => {
-      new_project is some(project) and project.seats.any((_, seat) => seat.role is :lead)
-    })
-
-    tx.guard_rule("a project has a lead", has_a_lead, message: "A project needs a lead.")
-
-    few_members = projects.all_new_values(before.projects, it => it.seats.size, n => n <= 500)
-    tx.guard_rule("members per project", few_members, message: "A project can have 500 members.")
-
-    few_projects = projects.all_new_values(
-      before.projects,
-      project => project.created_by,
-      member => projects.count_by(it => it.creator, member) <= 1_000,
-    )
-
-    tx.guard_rule("projects per member", few_projects, message: "You can create 1,000 projects.")
-  }
 }

@@ -1,0 +1,60 @@
+// The rules that every change has to pass, whichever route or job made it.
+part of state
+
+pub State is saved_state.Stored {
+  keeps_members = true
+  keeps_files = true
+
+  fn rules(before: State, after: State, edit tx: Tx) {
+    // A new table won't compile until it's listed here. Give it a line in `is_by_a_member`.
+    State { projects, contents: _, files, links: _, proposals } = after
+
+    tx.guard_rule("only its members change what's in a project", is_by_a_member(before, after, tx))
+
+    by_a_lead = projects.all_changes(before.projects, (id, old_project, _) => {
+      old_project is none or before.role(id, tx.user_id) == :lead
+    })
+
+    tx.guard_rule("only a lead changes a project", by_a_lead)
+
+    has_a_lead = projects.all_changes(before.projects, (_, _, new_project) => {
+      new_project is some(project) and project.seats.any((_, seat) => seat.role is :lead)
+    })
+
+    tx.guard_rule("a project has a lead", has_a_lead, message: "A project needs a lead.")
+
+    keeps_files = files.all_changes(before.files, (_, _, new_file) => new_file is not none)
+    tx.guard_rule("a file is never removed", keeps_files)
+
+    is_final = proposals.all_old_rows(before.proposals, proposal => proposal.decision is none)
+    tx.guard_rule("a decision is final", is_final)
+
+    guard_quotas(before, after, edit tx)
+  }
+}
+
+fn is_by_a_member(before: State, after: State, tx: Tx) -> Bool {
+  user = tx.user_id
+  contents = after.contents.all_changes(before.contents, (key, old_row, new_row) => {
+    has_expired = new_row is none and old_row is some(content) and content.expires <= tx.now
+    has_expired or before.has_member(key.0, user)
+  })
+
+  contents
+    and after.files.all_changes(before.files, (key, _, _) => before.has_member(key.0, user))
+    and after.links.all_changes(before.links, (key, _, _) => before.has_member(key.0, user))
+    and after.proposals.all_changes(before.proposals, (key, _, _) => before.has_member(key.0, user))
+}
+
+fn guard_quotas(before: State, after: State, edit tx: Tx) {
+  few_members = after.projects.all_new_values(before.projects, it => it.seats.size, n => n <= 500)
+  tx.guard_rule("members per project", few_members, message: "A project can have 500 members.")
+
+  few_projects = after.projects.all_new_values(
+    before.projects,
+    project => project.created_by,
+    member => after.projects.count_by(it => it.creator, member) <= 1_000,
+  )
+
+  tx.guard_rule("projects per member", few_projects, message: "You can create 1,000 projects.")
+}
