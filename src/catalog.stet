@@ -5,27 +5,42 @@ import ./paths { Key, Link, Path }
 import ./state { LinkKey, State, StoredLink }
 
 pub fn links_of(state: State, project: Str, drawing: Str) -> List<Reference> {
-  state.links.all().under((project, drawing)).map(row => reference(row.key(), row.value()))
+  state.links.all().under((project, drawing)).map(row => reference(state, row.key(), row.value()))
 }
 
 pub fn all_links(state: State, project: Str) -> List<Reference> {
-  state.links.all().under(project).map(row => reference(row.key(), row.value()))
+  state.links.all().under(project).map(row => reference(state, row.key(), row.value()))
 }
 
-fn reference(key: LinkKey, link: StoredLink) -> Reference {
-  Reference { drawing: key.1, name: key.2, path: link.path }
+pub fn link(state: State, key: LinkKey) -> Reference? {
+  reference(state, key, try state.links.get(key))
+}
+
+fn reference(state: State, key: LinkKey, stored: StoredLink) -> Reference {
+  Reference {
+    drawing: key.1,
+    name: key.2,
+    path: stored.path,
+    repair_target: state.repairs.get(key)?.target,
+  }
 }
 
 pub fn whole_layout(state: State, project: Str) -> Layout {
   layout_of(state, project, state.files.all().under(project).keys().map(key => key.1))
 }
 
-// A layout with just the files that these links can involve. It resolves them as the whole layout
-// would, because a link only ever reaches a file that has the name it ends in.
-pub fn layout_for(state: State, project: Str, references: [Reference]) -> Layout {
-  var ids = Set<FileId>(), names = Set<Key>()
+// A layout with just `others` and the files that these links can involve. It resolves them as the
+// whole layout would, because a link only ever reaches a file that has the name it ends in.
+pub fn layout_for(
+  state: State,
+  project: Str,
+  references: [Reference],
+  others: [FileId] = [],
+) -> Layout {
+  var ids = Set.of(others), names = Set<Key>()
   for reference in references {
     ids.add(reference.drawing)
+    if reference.repair_target is some(target) { ids.add(target) }
     names.add(Link.read(reference.path).name)
   }
 

@@ -19,7 +19,7 @@ pub table Outcome | is_harmful: Bool {
 pub Outcome is Json
 
 // `target` is the file that the link belongs to, and `reaches` is the one that it would open.
-pub data Effect { reference: Reference, outcome: Outcome, target: FileId, reaches: FileId? }
+pub data Effect is Json { reference: Reference, outcome: Outcome, target: FileId, reaches: FileId? }
 
 // Lists the links that would reach something other than what they do now.
 pub fn between(before: Layout, after: Layout, references: [Reference]) -> List<Effect> {

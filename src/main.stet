@@ -17,6 +17,7 @@ import ./files
 import ./previews
 import ./projects
 import ./proposals
+import ./repairs
 import ./state { database }
 
 fn add_routes(edit router: http.Router<Text>) {
@@ -26,6 +27,7 @@ fn add_routes(edit router: http.Router<Text>) {
   files.add_routes(edit router)
   previews.add_routes(edit router)
   proposals.add_routes(edit router)
+  repairs.add_routes(edit router)
   router.health("/healthz", () => true)
 }
 

@@ -4,7 +4,8 @@ import server/access_test { Customer }
 import server/request_search
 import server/scenarios { anonymous }
 import ./scenes {
-  Office, move_body, open_office, propose, send_content, sign_up, upload, with_server,
+  Office, look_and_approve, move_body, open_office, propose, send_content, sign_up, upload,
+  with_server,
 }
 
 test "whoever creates a project is its lead" with scenarios {
@@ -68,11 +69,15 @@ fn set_up_customer(name: Str) -> Customer {
   _ = upload(author, url, "sheets/{name}.dwg", [("base", "../{name}/base.dwg")])
   _ = send_content(author, url, "{name} drawing")
   expect author.post("{url}/previews", move_body([(name, "{name}/moved")])).status() == 200
-  _ = propose(author, url, [(name, "{name}/moved")])
+  expect look_and_approve(lead, propose(author, url, [(name, "{name}/moved")])).status() == 200
+  _ = propose(author, url, [(name, "{name}/again")])
   Customer {
     people: [lead, author],
     leavers: [(spare, lead.new_request("DELETE", "{url}/members/{spare.name}", ""))],
-    refused: [(author, "PUT DELETE /projects/:project/members/:name")],
+    refused: [
+      (author, "PUT DELETE /projects/:project/members/:name"),
+      (author, "POST /projects/:project/proposals/:id/approve"),
+    ],
   }
 }
 

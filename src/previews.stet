@@ -6,6 +6,7 @@ import ./access
 import ./effects { Effect, Outcome }
 import ./files { FileName }
 import ./moves { Move }
+import ./paths { FolderPath }
 import ./plans { Placement, Plan }
 import ./state { database, State }
 
@@ -28,15 +29,17 @@ data EffectView {
 EffectView is Json { writes_null = true }
 
 pub data Preview is Json {
+  digest: Text,
   files: List<Placement>,
-  search_folders: List<Text>,
+  search_folders: List<FolderPath>,
   links: List<EffectView>,
 }
 
 pub fn of_plan(state: State, project: Str, plan: Plan) -> Preview {
   Preview {
+    digest: plan.digest(),
     files: plan.placements(),
-    search_folders: plan.after.search_folders.map(folder => folder.text()),
+    search_folders: plan.search_folders(),
     links: plan.effects.map(effect => view(state, project, plan, effect)),
   }
 }

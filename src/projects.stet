@@ -5,6 +5,7 @@ import server/http { Created, Reply, Request, Response, SignedIn }
 import server/verbs { Verbs }
 import ./access
 import ./paging { Paging }
+import ./paths { FolderPath }
 import ./state { database, Project, ProjectId, Role, Seat }
 
 pub fn add_routes(edit router: http.Router<Text>) {
@@ -16,11 +17,17 @@ pub fn add_routes(edit router: http.Router<Text>) {
 }
 
 data MemberView { name: Text, role: Role }
-data ProjectView is Json { id: ProjectId, name: Text, members: List<MemberView> }
+
+data ProjectView is Json {
+  id: ProjectId,
+  name: Text,
+  members: List<MemberView>,
+  search_folders: List<FolderPath>,
+}
 
 fn view(id: Str, project: Project) -> ProjectView {
   members = project.seats.map((_, seat) => MemberView { name: seat.name, role: seat.role })
-  ProjectView { id, name: project.name, members }
+  ProjectView { id, name: project.name, members, search_folders: project.search_folders }
 }
 
 type ProjectName = Text where not it.is_blank() and it.char_count() <= 200

@@ -16,6 +16,7 @@ pub fn add_routes(edit router: http.Router<Text>) {
   router.read("GET /projects/:project/proposals", list)
   router.read("GET /projects/:project/proposals/:id", show)
   router.read("GET /projects/:project/proposals/:id/preview", preview)
+  router.write("POST /projects/:project/proposals/:id/approve", approve)
   router.write("POST /projects/:project/proposals/:id/reject", reject)
 }
 
@@ -90,6 +91,35 @@ fn preview(caller: SignedIn<Text>, request: Request, project: Str, id: Str) -> P
     member = access.member(state, caller.id, project)
     plan = plans.for_move(state, member.project, waiting(state, member, id).move)
     previews.of_plan(state, member.project, plan)
+  })
+}
+
+data Approval is Json { digest: Text }
+
+fn approve(
+  caller: SignedIn<Text>,
+  request: Request,
+  project: Str,
+  id: Str,
+  approval: Approval,
+) -> Response {
+  database.write(request, caller, (state, tx) => {
+    lead = access.lead(state, tx.user_id, project)
+    proposal = waiting(state, lead, id)
+    plan = plans.for_move(state, lead.project, proposal.move)
+    if plan.digest() != approval.digest {
+      fail error.conflict(
+        "its effects have changed, so look at its preview again",
+        code: "stale_preview",
+      )
+    }
+
+    plan.carry_out(edit state, lead.project, id, tx.now)
+    decide(edit state, lead, id, proposal, Decision {
+      is_approved: true,
+      by: lead.person(),
+      at: tx.now,
+    })
   })
 }
 

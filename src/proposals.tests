@@ -1,5 +1,9 @@
+import tasks
 import server/scenarios
-import ./scenes { Office, move_body, open_office, propose, upload, upload_floor, with_server }
+import ./scenes {
+  Office, approval, look_and_approve, move_body, open_office, propose, upload, upload_floor,
+  with_server,
+}
 
 with scenarios
 
@@ -44,5 +48,80 @@ test "a lead or its proposer can reject a move, once" {
 
     expect ana.get("{url}/proposals").int_at("proposals.size") == 0
     expect ana.get("{url}/proposals?status=rejected").int_at("proposals.size") == 2
+  })
+}
+
+test "only a lead approves a move, and the file keeps its id and its bytes" {
+  with_server(() => {
+    office = open_office()
+    Office { url, lia, ana, .. } = office
+    (base, _) = upload_floor(office)
+    proposal = propose(ana, url, [("base", "arq")])
+    body = approval(ana, proposal)
+    expect ana.post("{proposal}/approve", body).status() == 403
+    expect lia.post("{proposal}/approve", body).text_at("status") == "approved"
+    expect lia.post("{proposal}/approve", body).text_at("error") == "already_decided"
+    expect ana.get("{url}/files/{base}").text_at("path") == "arq/terreo.dwg"
+    expect ana.get("{url}/files/{base}/content").body == "base/terreo.dwg"
+  })
+}
+
+test "a lead can't approve an effect that they haven't seen, but other uploads don't get in the way" {
+  with_server(() => {
+    office = open_office()
+    Office { url, lia, ana, .. } = office
+    _ = upload_floor(office)
+    proposal = propose(ana, url, [("base", "arq")])
+    body = approval(lia, proposal)
+    _ = upload(ana, url, "memorial.pdf")
+    expect approval(lia, proposal) == body
+
+    _ = if each(true, false) {
+      upload(ana, url, "corte.dwg", [("floor", "base/terreo.dwg")])
+    } else {
+      upload(ana, url, "base/new.dwg")
+    }
+
+    expect lia.post("{proposal}/approve", body).text_at("error") == "stale_preview"
+    expect look_and_approve(lia, proposal).status() == 200
+  })
+}
+
+test "a drawing that arrives during an approval is never broken unseen" {
+  with_server(() => {
+    office = open_office()
+    Office { url, lia, ana, .. } = office
+    _ = upload_floor(office)
+    proposal = propose(ana, url, [("base", "arq")])
+    body = approval(lia, proposal)
+    replies = simulate(only: [], () => tasks.map_index(2, i => {
+      if i == 0 {
+        lia.post("{proposal}/approve", body)
+      } else {
+        upload(ana, url, "corte.dwg", [("floor", "base/terreo.dwg")])
+      }
+    }))
+
+    // If the approval won, the link was already dangling when it was uploaded, and its author saw
+    // so.
+    was_dangling = replies[1].json_at("links.0.reaches") == "null"
+    expect replies[0].status() == if was_dangling { 200 } else { 409 }
+  })
+}
+
+test "of two moves of one folder that are approved at once, one is refused" {
+  with_server(() => {
+    office = open_office()
+    Office { url, lia, ana, .. } = office
+    (base, _) = upload_floor(office)
+    proposals = ["a", "b"].map(folder => propose(ana, url, [("base", folder)]))
+    bodies = proposals.map(proposal => approval(lia, proposal))
+    statuses = simulate(
+      only: [],
+      () => tasks.map_index(2, i => lia.post("{proposals[i]}/approve", bodies[i]).status()),
+    )
+    expect statuses.sorted() == [200, 409]
+    expect ana.get("{url}/files/{base}").text_at("path")
+      == if statuses[0] == 200 { "a/terreo.dwg" } else { "b/terreo.dwg" }
   })
 }

@@ -70,3 +70,19 @@ pub fn propose(
 ) -> Text {
   "{url}/proposals/{client.post("{url}/moves", move_body(steps, search_folders)).text_at("id")}"
 }
+
+// The body that approves a proposal, as its preview is now.
+pub fn approval(client: TestClient, proposal: Str) -> Text {
+  json.object().put("digest", client.get("{proposal}/preview").text_at("digest")).finish()
+}
+
+pub fn look_and_approve(lead: TestClient, proposal: Str) -> Reply {
+  lead.post("{proposal}/approve", approval(lead, proposal))
+}
+
+// Beto proposes a move, and Lia approves it.
+pub fn make_move(office: Office, steps: List<(Text, Text)>, search_folders: List<Text>? = none) {
+  expect look_and_approve(office.lia, propose(office.beto, office.url, steps, search_folders))
+      .status()
+    == 200
+}

@@ -90,6 +90,10 @@ pub LinkIndexes is store.Indexes<LinkKey, StoredLink> {
   }
 }
 
+// An open repair, which has its link's key. `target` is the file that the link reached before
+// `proposal` was approved.
+pub data Repair { target: FileId, proposal: Text, opened: Moment }
+
 pub data Decision { is_approved: Bool, by: Person, at: Moment }
 pub data Proposal { move: Move, by: Person, proposed: Moment, decision: Decision? = none }
 
@@ -115,6 +119,7 @@ pub type State {
   pub files: store.Table<RowKey, File, store.InMemory, FileIndexes> = store.Table(),
   pub links: store.Table<LinkKey, StoredLink, store.InMemory, LinkIndexes> = store.Table(),
   pub proposals: store.Table<RowKey, Proposal, store.InMemory, ProposalIndexes> = store.Table(),
+  pub repairs: store.Table<LinkKey, Repair> = store.Table(),
 }
 
 pub State is store.Tables

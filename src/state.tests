@@ -108,3 +108,11 @@ test "only a member decides on a proposal, and a decision is final" {
   )
   expect not is_allowed("lia", state => state.proposals.put(("p", "rejected"), new_proposal(none)))
 }
+
+test "only a lead moves a file, or approves a proposal" {
+  member = each("lia", "ana")
+  expect is_allowed(member, state => state.files.put(("p", "base"), new_file("x.dwg")))
+    == (member == "lia")
+  expect is_allowed(member, state => state.proposals.put(("p", "waiting"), new_proposal(true)))
+    == (member == "lia")
+}

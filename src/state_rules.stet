@@ -7,7 +7,7 @@ pub State is saved_state.Stored {
 
   fn rules(before: State, after: State, edit tx: Tx) {
     // A new table won't compile until it's listed here. Give it a line in `is_by_a_member`.
-    State { projects, contents: _, files, links: _, proposals } = after
+    State { projects, contents: _, files, links: _, proposals, repairs: _ } = after
 
     tx.guard_rule("only its members change what's in a project", is_by_a_member(before, after, tx))
 
@@ -26,6 +26,20 @@ pub State is saved_state.Stored {
     keeps_files = files.all_changes(before.files, (_, _, new_file) => new_file is not none)
     tx.guard_rule("a file is never removed", keeps_files)
 
+    moved_by_a_lead = files.all_changes(before.files, (key, old_file, new_file) => {
+      old_file is none
+        or new_file?.path == old_file?.path
+        or before.role(key.0, tx.user_id) == :lead
+    })
+
+    tx.guard_rule("only a lead moves a file", moved_by_a_lead)
+
+    approved_by_a_lead = proposals.all_changes(before.proposals, (key, _, proposal) => {
+      proposal?.status() != :approved or before.role(key.0, tx.user_id) == :lead
+    })
+
+    tx.guard_rule("only a lead approves a proposal", approved_by_a_lead)
+
     is_final = proposals.all_old_rows(before.proposals, proposal => proposal.decision is none)
     tx.guard_rule("a decision is final", is_final)
 
@@ -43,6 +57,7 @@ fn is_by_a_member(before: State, after: State, tx: Tx) -> Bool {
   contents
     and after.files.all_changes(before.files, (key, _, _) => before.has_member(key.0, user))
     and after.links.all_changes(before.links, (key, _, _) => before.has_member(key.0, user))
+    and after.repairs.all_changes(before.repairs, (key, _, _) => before.has_member(key.0, user))
     and after.proposals.all_changes(before.proposals, (key, _, _) => before.has_member(key.0, user))
 }
 

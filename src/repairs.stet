@@ -1,0 +1,68 @@
+// The route that gives authors their repair lists.
+import json { Json }
+import server/http { Request, SignedIn }
+import server/verbs { Verbs }
+import ./access
+import ./catalog
+import ./files { FileName }
+import ./paging { PageSize }
+import ./paths { Link }
+import ./state { database, LinkKey, Repair, State }
+
+pub fn add_routes(edit router: http.Router<Text>) {
+  router.read("GET /projects/:project/repairs", list)
+}
+
+// Only the target is stored. The rest is worked out on each call, so that the suggestion is still
+// right after further moves. `path` is none if the drawing no longer has the link.
+data RepairView {
+  drawing: FileName,
+  author: Text,
+  link: Text,
+  path: Text?,
+  reaches: FileName?,
+  target: FileName,
+  suggested: Text,
+  proposal: Text,
+  opened: Moment,
+}
+
+RepairView is Json { writes_null = true }
+
+fn views(state: State, project: Str, repairs: [(LinkKey, Repair)]) -> List<RepairView> {
+  references = repairs.filter_map(((key, _)) => catalog.link(state, key))
+  ends = repairs.flat_map(((key, repair)) => [key.1, repair.target])
+  layout = catalog.layout_for(state, project, references, ends)
+  repairs.map(((key, repair)) => {
+    (_, drawing, link) = key
+    path = state.links.get(key)?.path
+    found = if path is some(text) { layout.resolve(drawing, Link.read(text)) } else { none }
+    RepairView {
+      drawing: files.name_in(layout, drawing),
+      author: state.file(project, drawing).author.name,
+      link,
+      path,
+      reaches: found.map(it => files.name_in(layout, it.file)),
+      target: files.name_in(layout, repair.target),
+      suggested: layout.suggest(drawing, repair.target),
+      proposal: repair.proposal,
+      opened: repair.opened,
+    }
+  })
+}
+
+data Wanted is http.Query { mine: Bool = false, from: Text = "", limit: PageSize = 100 }
+data RepairsPage is Json { repairs: List<RepairView>, next: Text? }
+
+fn list(caller: SignedIn<Text>, request: Request, project: Str, wanted: Wanted) -> RepairsPage {
+  database.read(request, state => {
+    member = access.member(state, caller.id, project)
+    rows = state.repairs.all().under(member.project)
+    page = rows.page<(LinkKey, Repair)>(wanted.from, wanted.limit, (key, repair) => {
+      if wanted.mine and state.file(member.project, key.1).author.id != member.id { return none }
+      (key, repair)
+    })
+
+    RepairsPage { repairs: views(state, member.project, page.items), next: page.next }
+  })
+}
