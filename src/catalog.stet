@@ -1,7 +1,7 @@
 // Reads a project's rows into the plain values that layout.stet and effects.stet work on.
 import ./effects { Reference }
 import ./layout { Clash, FileId, Layout }
-import ./paths { Key, Link, Path }
+import ./paths { Link, LinkPath, Path }
 import ./state { LinkKey, State, StoredLink }
 
 pub fn links_of(state: State, project: Str, drawing: Str) -> List<Reference> {
@@ -12,8 +12,10 @@ pub fn all_links(state: State, project: Str) -> List<Reference> {
   state.links.all().under(project).map(row => reference(state, row.key(), row.value()))
 }
 
-pub fn link(state: State, key: LinkKey) -> Reference? {
-  reference(state, key, try state.links.get(key))
+// The links that end in this name, which are the only ones that can reach a file that has it.
+pub fn links_ending_in(state: State, project: Str, name: Str) -> List<Reference> {
+  rows = state.links.all_with_key(it => it.file_name, (project, name))
+  rows.map(row => reference(state, row.key(), row.value()))
 }
 
 fn reference(state: State, key: LinkKey, stored: StoredLink) -> Reference {
@@ -29,22 +31,14 @@ pub fn whole_layout(state: State, project: Str) -> Layout {
   layout_of(state, project, state.files.all().under(project).keys().map(key => key.1))
 }
 
-// A layout with just `others` and the files that these links can involve. It resolves them as the
-// whole layout would, because a link only ever reaches a file that has the name it ends in.
-pub fn layout_for(
-  state: State,
-  project: Str,
-  references: [Reference],
-  others: [FileId] = [],
-) -> Layout {
-  var ids = Set.of(others), names = Set<Key>()
-  for reference in references {
-    ids.add(reference.drawing)
-    if reference.repair_target is some(target) { ids.add(target) }
-    names.add(Link.read(reference.path).name)
+// A layout with just these files, and those that these links could reach. It resolves the links as
+// the whole layout would, because a link only ever reaches a file that has the name it ends in.
+pub fn layout_for(state: State, project: Str, links: [LinkPath], files: [FileId]) -> Layout {
+  var ids = Set.of(files)
+  for name in Set.of(links.map(link => Link.read(link).name)) {
+    ids.extend(files_named(state, project, name))
   }
 
-  for name in names { ids.extend(files_named(state, project, name)) }
   layout_of(state, project, ids.keys())
 }
 

@@ -44,3 +44,16 @@ fn effect_on(reference: Reference, before: Layout, after: Layout) -> Effect? {
 
   Effect { reference, outcome, target, reaches }
 }
+
+// For a drawing that has waited to join the project. Its link has been harmed meanwhile if it no
+// longer reaches `target`, as it did when the drawing was sent.
+pub fn since_sent(reference: Reference, target: FileId, after: Layout) -> Effect? {
+  reaches = after.resolve(reference.drawing, Link.read(reference.path))?.file
+  if reaches == target { return none }
+  Effect {
+    reference,
+    outcome: if reaches is none { :broken } else { :misdirected },
+    target,
+    reaches,
+  }
+}

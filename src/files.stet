@@ -1,19 +1,17 @@
-// The routes that add, list and download files.
+// The routes that list and download files.
 import error
 import json { Json }
 import server/attachments
-import server/http { Created, Reply, Request, Response, SignedIn }
+import server/http { Request, SignedIn }
 import server/verbs { Verbs }
 import ./access { Member }
 import ./catalog
-import ./contents
 import ./layout { FileId, Layout, Via }
 import ./paging { PageSize }
-import ./paths { FilePath, FolderPath, Link, Path }
-import ./state { database, File, Links, State }
+import ./paths { FolderPath, Link, Path }
+import ./state { database, File, State }
 
 pub fn add_routes(edit router: http.Router<Text>) {
-  router.write("POST /projects/:project/files", add)
   router.read("GET /projects/:project/files", list)
   router.read("GET /projects/:project/files/:id", show)
   router.stream("GET /projects/:project/files/:id/content", download)
@@ -26,10 +24,10 @@ pub fn name_in(layout: Layout, id: Str) -> FileName {
   FileName { id, path: layout.path(id).text() }
 }
 
-data LinkView { name: Text, path: Text, reaches: FileName?, via: Via? }
+pub data LinkView { name: Text, path: Text, reaches: FileName?, via: Via? }
 LinkView is Json { writes_null = true }
 
-data FileView is Json {
+pub data FileView is Json {
   id: FileId,
   path: Text,
   revision: Int,
@@ -52,10 +50,10 @@ fn summary(id: Str, file: File) -> FileView {
   }
 }
 
-fn view(state: State, member: Member, id: Str) -> FileView {
+pub fn view(state: State, member: Member, id: Str) -> FileView {
   file = error.found(state.files.get(member.key(id)))
   references = catalog.links_of(state, member.project, id)
-  layout = catalog.layout_for(state, member.project, references)
+  layout = catalog.layout_for(state, member.project, references.map(link => link.path), [id])
   links = references.map(link => {
     found = layout.resolve(id, Link.read(link.path))
     reaches = found.map(it => name_in(layout, it.file))
@@ -63,23 +61,6 @@ fn view(state: State, member: Member, id: Str) -> FileView {
   })
 
   FileView { ..summary(id, file), links }
-}
-
-data NewFile is Json { path: FilePath, content: Text, links: Links }
-
-fn add(caller: SignedIn<Text>, request: Request, project: Str, new: NewFile) -> Response {
-  database.write(request, caller, (state, tx) => {
-    member = access.member(state, tx.user_id, project)
-    bytes = contents.claim_bytes(edit state, member, new.content)
-    if catalog.is_taken(state, member.project, Path.read(new.path)) {
-      fail error.conflict("a file or a folder is in the way", code: "path_taken")
-    }
-
-    id = tx.new_id()
-    file = File { path: new.path, revision: 1, author: member.person(), uploaded: tx.now, bytes }
-    state.save_file(member.project, id, file, new.links)
-    Created(view(state, member, id)).respond()
-  })
 }
 
 // `path` picks one file, or all that's in a folder.

@@ -19,11 +19,13 @@ import ./projects
 import ./proposals
 import ./repairs
 import ./state { database }
+import ./uploads
 
 fn add_routes(edit router: http.Router<Text>) {
   accounts.add_routes(edit router)
   projects.add_routes(edit router)
   contents.add_routes(edit router)
+  uploads.add_routes(edit router)
   files.add_routes(edit router)
   previews.add_routes(edit router)
   proposals.add_routes(edit router)

@@ -71,6 +71,8 @@ fn set_up_customer(name: Str) -> Customer {
   expect author.post("{url}/previews", move_body([(name, "{name}/moved")])).status() == 200
   expect look_and_approve(lead, propose(author, url, [(name, "{name}/moved")])).status() == 200
   _ = propose(author, url, [(name, "{name}/again")])
+  held = upload(author, url, "{name}/base.dwg")
+  expect lead.get("{url}/proposals/{held.text_at("id")}/content").status() == 200
   Customer {
     people: [lead, author],
     leavers: [(spare, lead.new_request("DELETE", "{url}/members/{spare.name}", ""))],

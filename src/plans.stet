@@ -4,13 +4,13 @@ import error
 import json { Json }
 import sha256
 import ./catalog
-import ./effects { Effect }
-import ./layout { FileId, Layout }
+import ./effects { Effect, Reference }
+import ./layout { Clash, FileId, Layout }
 import ./moves { Move, Refusal }
-import ./paths { FolderPath }
-import ./state { File, LinkKey, Project, Repair, State }
+import ./paths { FolderPath, Link, Path }
+import ./state { Change, File, LinkKey, NamedLink, Project, Repair, State, Upload }
 
-pub data Plan { before: Layout, after: Layout, effects: List<Effect> }
+pub data Plan { before: Layout, after: Layout, effects: List<Effect>, upload: Upload? = none }
 
 pub fn for_move(state: State, project: Str, move: Move) -> Plan {
   before = catalog.whole_layout(state, project)
@@ -20,6 +20,54 @@ pub fn for_move(state: State, project: Str, move: Move) -> Plan {
 
 pub fn moved(before: Layout, move: Move) -> Layout {
   move.applied_to(before) catch Refusal(refusal) { fail refused(refusal) }
+}
+
+pub fn for_upload(state: State, project: Str, id: Str, upload: Upload) -> Plan {
+  path = Path.read(upload.file.path)
+  if catalog.is_taken(state, project, path) {
+    fail refused(Refusal { reason: :path_taken, path: upload.file.path })
+  }
+
+  at_risk = catalog.links_ending_in(state, project, path.name())
+  links = at_risk.map(link => link.path) + upload.links.map(link => link.path)
+  involved = at_risk.map(link => link.drawing)
+    + at_risk.filter_map(link => link.repair_target)
+    + upload.reached.values()
+  before = catalog.layout_for(state, project, links, involved)
+  var places = copy before.paths
+  places[id] = path
+  after = Layout(places, before.search_folders) catch Clash(_) { panic("the path was free") }
+
+  own_effects = upload.links.filter_map(link => {
+    reference = Reference { drawing: id, name: link.name, path: link.path }
+    effects.since_sent(reference, try upload.reached.get(link.name), after)
+  })
+
+  Plan { effects: effects.between(before, after, at_risk) + own_effects, before, after, upload }
+}
+
+pub fn for_proposal(state: State, project: Str, id: Str, change: Change) -> Plan {
+  match change {
+    :move(move) => for_move(state, project, move)
+    :upload(_) => {
+      upload = state.held.get((project, id)) else panic("an upload is held until it's decided")
+      for_upload(state, project, id, upload)
+    }
+  }
+}
+
+pub fn Plan.is_harmless(self) -> Bool { not @effects.any(effect => effect.outcome.is_harmful) }
+
+// The file that each of a drawing's links would reach, by the link's name.
+pub fn Plan.reached_by(self, drawing: Str, links: [NamedLink]) -> Map<Text, FileId> {
+  var reached = Map<Text, FileId>()
+  for link in links {
+    if @after.resolve(drawing, Link.read(link.path)) is some(found) {
+      reached[link.name] = found.file
+    }
+  }
+
+  reached
 }
 
 // `from` is none for a new file.
@@ -48,8 +96,12 @@ pub fn Plan.digest(self) -> Text {
   codec.hex(hash.digest())
 }
 
-// Moves the files, and opens a repair for each link that's harmed.
+// Adds or moves the files, and opens a repair for each link that's harmed.
 pub fn Plan.carry_out(self, edit state: State, project: Str, proposal: Str, now: Moment) {
+  if @upload is some(upload) {
+    state.save_file(project, proposal, upload.file, upload.links)
+  }
+
   for placement in @placements() {
     state.files.put((project, placement.id), File {
       ..state.file(project, placement.id),

@@ -46,10 +46,13 @@ pub fn of_plan(state: State, project: Str, plan: Plan) -> Preview {
 
 fn view(state: State, project: Str, plan: Plan, effect: Effect) -> EffectView {
   drawing = effect.reference.drawing
+  file = state.files.get((project, drawing))
+    else plan.upload?.file
+    else panic("a drawing is stored, or is the upload")
   EffectView {
     outcome: effect.outcome,
     drawing: files.name_in(plan.after, drawing),
-    author: state.file(project, drawing).author.name,
+    author: file.author.name,
     link: effect.reference.name,
     path: effect.reference.path,
     target: files.name_in(plan.after, effect.target),

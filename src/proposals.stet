@@ -5,6 +5,7 @@ import server/http { Created, Reply, Request, Response, SignedIn }
 import server/verbs { Verbs }
 import ./access { Member }
 import ./catalog
+import ./files
 import ./moves { Move }
 import ./paging { PageSize }
 import ./plans
@@ -16,6 +17,7 @@ pub fn add_routes(edit router: http.Router<Text>) {
   router.read("GET /projects/:project/proposals", list)
   router.read("GET /projects/:project/proposals/:id", show)
   router.read("GET /projects/:project/proposals/:id/preview", preview)
+  router.stream("GET /projects/:project/proposals/:id/content", download)
   router.write("POST /projects/:project/proposals/:id/approve", approve)
   router.write("POST /projects/:project/proposals/:id/reject", reject)
 }
@@ -25,7 +27,8 @@ pub data ProposalView is Json {
   status: Status,
   by: Text,
   proposed: Moment,
-  move: Move,
+  move: Move?,
+  upload: Text?,
   decided_by: Text?,
   decided: Moment?,
 }
@@ -36,7 +39,8 @@ pub fn view(id: Str, proposal: Proposal) -> ProposalView {
     status: proposal.status(),
     by: proposal.by.name,
     proposed: proposal.proposed,
-    move: proposal.move,
+    move: if proposal.change is :move(move) { move } else { none },
+    upload: if proposal.change is :upload(path) { path } else { none },
     decided_by: proposal.decision?.by.name,
     decided: proposal.decision?.at,
   }
@@ -60,7 +64,8 @@ fn propose_move(caller: SignedIn<Text>, request: Request, project: Str, move: Mo
 
     // It has to be possible today.
     _ = plans.moved(catalog.whole_layout(state, member.project), move)
-    (id, proposal) = (tx.new_id(), Proposal { move, by: member.person(), proposed: tx.now })
+    (id, proposal) =
+      (tx.new_id(), Proposal { change: :move(move), by: member.person(), proposed: tx.now })
     state.proposals.insert(member.key(id), proposal)
     Created(view(id, proposal)).respond()
   })
@@ -89,9 +94,24 @@ fn show(caller: SignedIn<Text>, request: Request, project: Str, id: Str) -> Prop
 fn preview(caller: SignedIn<Text>, request: Request, project: Str, id: Str) -> Preview {
   database.read(request, state => {
     member = access.member(state, caller.id, project)
-    plan = plans.for_move(state, member.project, waiting(state, member, id).move)
+    plan = plans.for_proposal(state, member.project, id, waiting(state, member, id).change)
     previews.of_plan(state, member.project, plan)
   })
+}
+
+// Lets a lead open a held upload before they decide.
+fn download(
+  caller: SignedIn<Text>,
+  edit out: http.Stream,
+  request: Request,
+  project: Str,
+  id: Str,
+) {
+  file = database.read(request, state => {
+    error.found(state.held.get(access.member(state, caller.id, project).key(id))).file
+  })
+
+  files.send(request, file, edit out)
 }
 
 data Approval is Json { digest: Text }
@@ -106,7 +126,7 @@ fn approve(
   database.write(request, caller, (state, tx) => {
     lead = access.lead(state, tx.user_id, project)
     proposal = waiting(state, lead, id)
-    plan = plans.for_move(state, lead.project, proposal.move)
+    plan = plans.for_proposal(state, lead.project, id, proposal.change)
     if plan.digest() != approval.digest {
       fail error.conflict(
         "its effects have changed, so look at its preview again",
@@ -145,5 +165,6 @@ fn decide(
 ) -> Response {
   decided = Proposal { ..proposal, decision }
   state.proposals.put(member.key(id), decided)
+  state.held.remove(member.key(id))
   http.json_of(200, view(id, decided))
 }

@@ -30,9 +30,9 @@ data RepairView {
 RepairView is Json { writes_null = true }
 
 fn views(state: State, project: Str, repairs: [(LinkKey, Repair)]) -> List<RepairView> {
-  references = repairs.filter_map(((key, _)) => catalog.link(state, key))
+  links = repairs.filter_map(((key, _)) => state.links.get(key)?.path)
   ends = repairs.flat_map(((key, repair)) => [key.1, repair.target])
-  layout = catalog.layout_for(state, project, references, ends)
+  layout = catalog.layout_for(state, project, links, ends)
   repairs.map(((key, repair)) => {
     (_, drawing, link) = key
     path = state.links.get(key)?.path

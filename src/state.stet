@@ -94,8 +94,15 @@ pub LinkIndexes is store.Indexes<LinkKey, StoredLink> {
 // `proposal` was approved.
 pub data Repair { target: FileId, proposal: Text, opened: Moment }
 
+// A new file. Once it's held, `reached` has the file that each of its links reached when it was
+// sent.
+pub data Upload { file: File, links: List<NamedLink>, reached: Map<Text, FileId> = Map() }
+
+// An upload's proposal, its row in `held` and the file that it becomes all have one id.
+pub type Change = move(Move) | upload(FilePath)
+
 pub data Decision { is_approved: Bool, by: Person, at: Moment }
-pub data Proposal { move: Move, by: Person, proposed: Moment, decision: Decision? = none }
+pub data Proposal { change: Change, by: Person, proposed: Moment, decision: Decision? = none }
 
 pub type Status = waiting | approved | rejected
 pub Status is Json
@@ -120,6 +127,7 @@ pub type State {
   pub links: store.Table<LinkKey, StoredLink, store.InMemory, LinkIndexes> = store.Table(),
   pub proposals: store.Table<RowKey, Proposal, store.InMemory, ProposalIndexes> = store.Table(),
   pub repairs: store.Table<LinkKey, Repair> = store.Table(),
+  pub held: store.Table<RowKey, Upload> = store.Table(),
 }
 
 pub State is store.Tables

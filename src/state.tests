@@ -22,7 +22,7 @@ fn new_file(path: FilePath, revision: Int = 1) -> File {
 fn new_proposal(is_approved: Bool?) -> Proposal {
   (by, at) = (Person { id: "lia", name: "lia" }, Moment.epoch())
   Proposal {
-    move: Move {},
+    change: :move(Move {}),
     by,
     proposed: at,
     decision: is_approved.map(it => Decision { is_approved: it, by, at }),

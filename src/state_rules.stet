@@ -7,7 +7,7 @@ pub State is saved_state.Stored {
 
   fn rules(before: State, after: State, edit tx: Tx) {
     // A new table won't compile until it's listed here. Give it a line in `is_by_a_member`.
-    State { projects, contents: _, files, links: _, proposals, repairs: _ } = after
+    State { projects, contents: _, files, links: _, proposals, repairs: _, held: _ } = after
 
     tx.guard_rule("only its members change what's in a project", is_by_a_member(before, after, tx))
 
@@ -58,6 +58,7 @@ fn is_by_a_member(before: State, after: State, tx: Tx) -> Bool {
     and after.files.all_changes(before.files, (key, _, _) => before.has_member(key.0, user))
     and after.links.all_changes(before.links, (key, _, _) => before.has_member(key.0, user))
     and after.repairs.all_changes(before.repairs, (key, _, _) => before.has_member(key.0, user))
+    and after.held.all_changes(before.held, (key, _, _) => before.has_member(key.0, user))
     and after.proposals.all_changes(before.proposals, (key, _, _) => before.has_member(key.0, user))
 }
 

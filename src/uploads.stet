@@ -1,0 +1,41 @@
+// The second half of an upload, which gives bytes a path and a list of links.
+import json { Json }
+import server/http { Accepted, Created, Reply, Request, Response, SignedIn }
+import server/verbs { Verbs }
+import ./access
+import ./contents
+import ./files
+import ./paths { FilePath }
+import ./plans
+import ./proposals
+import ./state { database, File, Links, Proposal, Upload }
+
+pub fn add_routes(edit router: http.Router<Text>) {
+  router.write("POST /projects/:project/files", add)
+}
+
+data NewFile is Json { path: FilePath, content: Text, links: Links }
+
+// Answers 201 with the file, or 202 with a proposal if it would capture another file's links.
+fn add(caller: SignedIn<Text>, request: Request, project: Str, new: NewFile) -> Response {
+  database.write(request, caller, (state, tx) => {
+    member = access.member(state, tx.user_id, project)
+    bytes = contents.claim_bytes(edit state, member, new.content)
+    file = File { path: new.path, revision: 1, author: member.person(), uploaded: tx.now, bytes }
+    (id, upload) = (tx.new_id(), Upload { file, links: new.links })
+    plan = plans.for_upload(state, member.project, id, upload)
+    if plan.is_harmless() {
+      state.save_file(member.project, id, upload.file, upload.links)
+      return Created(files.view(state, member, id)).respond()
+    }
+
+    proposal = Proposal { change: :upload(new.path), by: member.person(), proposed: tx.now }
+    state.proposals.insert(member.key(id), proposal)
+    state.held.insert(member.key(id), Upload {
+      ..upload,
+      reached: plan.reached_by(id, upload.links),
+    })
+
+    Accepted(proposals.view(id, proposal)).respond()
+  })
+}

@@ -1,0 +1,111 @@
+import tasks
+import server/scenarios
+import ./scenes {
+  Office, look_and_approve, make_move, open_office, upload, upload_floor, with_server,
+}
+
+with scenarios
+
+// Ana's folhas/01.dwg finds lib/selo.dwg through a search folder. Returns the sheet's address.
+fn upload_title_block(office: Office) -> Text {
+  make_move(office, [], ["first", "lib"])
+  _ = upload(office.beto, office.url, "lib/selo.dwg")
+  sheet = upload(office.ana, office.url, "folhas/01.dwg", [("selo", "selo.dwg")])
+  "{office.url}/files/{sheet.text_at("id")}"
+}
+
+test "an upload that would capture a link is held, and its approval opens a repair" {
+  with_server(() => {
+    office = open_office()
+    Office { url, lia, ana, beto } = office
+    sheet = upload_title_block(office)
+    path = each("folhas/selo.dwg", "FOLHAS/Selo.DWG", "first/selo.dwg")
+    held = upload(each(beto, lia), url, path)
+    expect held.status() == 202 and held.text_at("upload") == path
+    expect ana.get(sheet).text_at("links.0.reaches.path") == "lib/selo.dwg"
+
+    proposal = "{url}/proposals/{held.text_at("id")}"
+    expect lia.get("{proposal}/content").body == path
+    expect lia.get("{proposal}/preview").text_at("links.0.outcome") == "misdirected"
+    expect look_and_approve(lia, proposal).status() == 200
+    expect ana.get(sheet).text_at("links.0.reaches.id") == held.text_at("id")
+    expect ana.get("{url}/repairs?mine=true").text_at("repairs.0.suggested") == "../lib/selo.dwg"
+  })
+}
+
+test "a rejected upload leaves no file and no bytes" {
+  with_server(() => {
+    office = open_office()
+    Office { url, lia, beto, .. } = office
+    _ = upload_title_block(office)
+    proposal = "{url}/proposals/{upload(beto, url, "folhas/selo.dwg").text_at("id")}"
+    expect lia.post("{proposal}/reject", "").status() == 200
+    expect lia.get("{proposal}/content").status() == 404
+    expect lia.get("{url}/files").int_at("files.size") == 2
+  })
+}
+
+test "a namesake that no link would reach isn't held" {
+  with_server(() => {
+    office = open_office()
+    _ = upload_title_block(office)
+    expect upload(office.beto, office.url, "estudo/selo.dwg").status() == 201
+  })
+}
+
+test "a stale copy at a moved file's old path is held, since the broken link would open it" {
+  with_server(() => {
+    office = open_office()
+    _ = upload_floor(office)
+    make_move(office, [("base", "arq")])
+    expect upload(office.beto, office.url, "base/terreo.dwg").status() == 202
+  })
+}
+
+test "a held upload can't be approved once its path is taken" {
+  with_server(() => {
+    office = open_office()
+    Office { url, lia, beto, .. } = office
+    _ = upload_title_block(office)
+    held = [1, 2].map(_ => "{url}/proposals/{upload(beto, url, "folhas/selo.dwg").text_at("id")}")
+    body = scenes.approval(lia, held[1])
+    expect look_and_approve(lia, held[0]).status() == 200
+    expect lia.post("{held[1]}/approve", body).text_at("error") == "path_taken"
+  })
+}
+
+test "a held drawing gets a repair for a move that was made while it waited" {
+  with_server(() => {
+    office = open_office()
+    Office { url, lia, beto, .. } = office
+    _ = upload_title_block(office)
+    _ = upload(beto, url, "logo/logo.png")
+    held = upload(beto, url, "folhas/selo.dwg", [("logo", "../logo/logo.png")])
+    make_move(office, [("logo", "imagens")])
+
+    proposal = "{url}/proposals/{held.text_at("id")}"
+    expect lia.get("{proposal}/preview").text_at("links.1.author") == "beto"
+    expect look_and_approve(lia, proposal).status() == 200
+    expect beto.get("{url}/repairs?mine=true").text_at("repairs.0.suggested")
+      == "../imagens/logo.png"
+  })
+}
+
+test "when a drawing and a namesake arrive at once, the drawing keeps the file that it first reached" {
+  with_server(() => {
+    office = open_office()
+    Office { url, ana, beto, .. } = office
+    _ = upload_title_block(office)
+    replies = simulate(only: [], () => tasks.map_index(2, i => {
+      if i == 0 {
+        upload(ana, url, "cortes/aa.dwg", [("selo", "selo.dwg")])
+      } else {
+        upload(beto, url, "cortes/selo.dwg")
+      }
+    }))
+
+    now = ana.get("{url}/files/{replies[0].text_at("id")}")
+    expect now.json_at("links") == replies[0].json_at("links")
+    expect (replies[1].status() == 202) == (now.text_at("links.0.via") == "search_folder")
+  })
+}
