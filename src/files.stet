@@ -35,7 +35,10 @@ pub data FileView is Json {
   uploaded: Moment,
   size: Int,
   sha256: Text,
-  links: List<LinkView>? = none,  // A list of files leaves these out.
+
+  // A list of files leaves these out.
+  links: List<LinkView>? = none,
+  open_repairs: List<Text>? = none,  // the names of their links
 }
 
 fn summary(id: Str, file: File) -> FileView {
@@ -60,7 +63,8 @@ pub fn view(state: State, member: Member, id: Str) -> FileView {
     LinkView { name: link.name, path: link.path, reaches, via: found?.via }
   })
 
-  FileView { ..summary(id, file), links }
+  open_repairs = state.repairs.all().under(member.key(id)).keys().map(key => key.2)
+  FileView { ..summary(id, file), links, open_repairs }
 }
 
 // `path` picks one file, or all that's in a folder.

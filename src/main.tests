@@ -5,7 +5,7 @@ import server/request_search
 import server/scenarios { anonymous }
 import ./scenes {
   Office, look_and_approve, move_body, open_office, propose, send_content, sign_up, upload,
-  with_server,
+  upload_revision, with_server,
 }
 
 test "whoever creates a project is its lead" with scenarios {
@@ -66,7 +66,9 @@ fn set_up_customer(name: Str) -> Customer {
   expect lead.put("{url}/members/{author.name}", `{"role":"author"}`).status() == 200
   expect lead.put("{url}/members/{spare.name}", `{"role":"lead"}`).status() == 200
   _ = upload(author, url, "{name}/base.dwg")
-  _ = upload(author, url, "sheets/{name}.dwg", [("base", "../{name}/base.dwg")])
+  links: List<(Text, Text)> = [("base", "../{name}/base.dwg")]
+  sheet = upload(author, url, "sheets/{name}.dwg", links).text_at("id")
+  expect upload_revision(author, url, sheet, 1, links).status() == 200
   _ = send_content(author, url, "{name} drawing")
   expect author.post("{url}/previews", move_body([(name, "{name}/moved")])).status() == 200
   expect look_and_approve(lead, propose(author, url, [(name, "{name}/moved")])).status() == 200
@@ -93,5 +95,6 @@ test "each route keeps projects apart" with scenarios {
 }
 
 test "no sequence of requests breaks a rule" (seed: request_search.Seed) with scenarios {
+  set_time_limit(5m)
   request_search.run(with_server, seed, set_up_customer)
 }

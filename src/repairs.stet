@@ -1,4 +1,4 @@
-// The route that gives authors their repair lists.
+// Gives authors their repair lists, and closes the repairs that they've made.
 import json { Json }
 import server/http { Request, SignedIn }
 import server/verbs { Verbs }
@@ -11,6 +11,17 @@ import ./state { database, LinkKey, Repair, State }
 
 pub fn add_routes(edit router: http.Router<Text>) {
   router.read("GET /projects/:project/repairs", list)
+}
+
+// Call this when a drawing has been uploaded again.
+pub fn close_mended(edit state: State, project: Str, drawing: Str) {
+  links = catalog.links_of(state, project, drawing).filter(link => link.repair_target is not none)
+  layout = catalog.layout_for(state, project, links.map(link => link.path), [drawing])
+  for link in links {
+    if layout.resolve(drawing, Link.read(link.path))?.file == link.repair_target {
+      state.repairs.remove((project, drawing, link.name))
+    }
+  }
 }
 
 // Only the target is stored. The rest is worked out on each call, so that the suggestion is still

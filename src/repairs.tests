@@ -1,5 +1,7 @@
 import server/scenarios
-import ./scenes { Office, make_move, open_office, upload, upload_floor, with_server }
+import ./scenes {
+  Office, make_move, open_office, upload, upload_floor, upload_revision, with_server,
+}
 
 with scenarios
 
@@ -49,5 +51,63 @@ test "a move that takes a search folder along needs no repairs, and one that doe
     expect ana.get("{url}/repairs").int_at("repairs.size") == 0
     make_move(office, [("comum", "outro")])
     expect ana.get("{url}/repairs").text_at("repairs.0.suggested") == "outro/selo.dwg"
+  })
+}
+
+test "a repair stays open until the drawing comes with a link that reaches the target" {
+  with_server(() => {
+    office = open_office()
+    Office { url, ana, .. } = office
+    (_, sheet) = upload_floor(office)
+    _ = upload(ana, url, "estudo/terreo.dwg")
+    make_move(office, [("base", "arq")])
+    attempts: List<List<(Text, Text)>> = [
+      [("floor", "../base/terreo.dwg")],
+      [("floor", "../estudo/terreo.dwg")],
+      [("floor", "../base/terreo.dwg"), ("other", "../arq/terreo.dwg")],
+      [],
+    ]
+
+    for i, links in attempts {
+      expect upload_revision(ana, url, sheet, i + 1, links).json_at("open_repairs") == `["floor"]`
+      expect ana.get("{url}/repairs").text_at("repairs.0.suggested") == "../arq/terreo.dwg"
+    }
+
+    correct = each("../arq/terreo.dwg", `..\ARQ\Terreo.dwg`)
+    expect upload_revision(ana, url, sheet, 5, [("floor", correct)]).json_at("open_repairs") == "[]"
+    expect ana.get("{url}/repairs").int_at("repairs.size") == 0
+  })
+}
+
+test "moving the file back doesn't close a repair, and nor does uploading the target" {
+  with_server(() => {
+    office = open_office()
+    Office { url, ana, .. } = office
+    (base, sheet) = upload_floor(office)
+    make_move(office, [("base", "arq")])
+    make_move(office, [("arq", "base")])
+    expect upload_revision(ana, url, base, 1, []).status() == 200
+    expect ana.get("{url}/repairs").text_at("repairs.0.suggested") == "../base/terreo.dwg"
+    expect upload_revision(ana, url, sheet, 1, [("floor", "../base/terreo.dwg")])
+        .json_at("open_repairs")
+      == "[]"
+  })
+}
+
+test "after two floors trade places, the same two paths are only right the other way around" {
+  with_server(() => {
+    office = open_office()
+    Office { url, ana, beto, .. } = office
+    for path in ["1.dwg", "2.dwg"] { _ = upload(ana, url, path) }
+    links: List<(Text, Text)> = [("lower", "1.dwg"), ("upper", "2.dwg")]
+    section = upload(ana, url, "corte.dwg", links).text_at("id")
+    make_move(office, [("1.dwg", "2.dwg"), ("2.dwg", "1.dwg")])
+
+    // Whoever uploaded the drawing last has its repairs.
+    expect upload_revision(beto, url, section, 1, links).int_at("open_repairs.size") == 2
+    expect beto.get("{url}/repairs?mine=true").int_at("repairs.size") == 2
+    expect upload_revision(beto, url, section, 2, [("lower", "2.dwg"), ("upper", "1.dwg")])
+        .int_at("open_repairs.size")
+      == 0
   })
 }

@@ -42,6 +42,21 @@ pub fn upload(client: TestClient, url: Str, path: Str, links: List<(Text, Text)>
   client.post("{url}/files", body.finish())
 }
 
+// Uploads the revision after `replaces`, whose bytes are the client's name.
+pub fn upload_revision(
+  client: TestClient,
+  url: Str,
+  id: Str,
+  replaces: Int,
+  links: List<(Text, Text)>,
+) -> Reply {
+  body = json.object()
+    .put("replaces", replaces)
+    .put("content", send_content(client, url, client.name))
+    .put("links", sent_links(links))
+  client.put("{url}/files/{id}", body.finish())
+}
+
 // Beto uploads base/terreo.dwg, and Ana uploads folhas/01.dwg, whose link "floor" leads to it.
 // Returns their ids, in that order.
 pub fn upload_floor(office: Office) -> (Text, Text) {

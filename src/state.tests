@@ -29,6 +29,8 @@ fn new_proposal(is_approved: Bool?) -> Proposal {
   }
 }
 
+fn floor_link() -> LinkKey { ("p", "sheet", "floor") }
+
 // Lia leads the project "p", and Ana is an author in it.
 fn example_state() -> State {
   var state = State {}
@@ -39,6 +41,12 @@ fn example_state() -> State {
   state.save_file("p", "sheet", new_file("01.dwg"), [
     NamedLink { name: "floor", path: "terreo.dwg" },
   ])
+  state.repairs.insert(floor_link(), Repair {
+    target: "base",
+    proposal: "",
+    opened: Moment.epoch(),
+  })
+
   state.proposals.insert(("p", "waiting"), new_proposal(none))
   state.proposals.insert(("p", "rejected"), new_proposal(false))
   state
@@ -115,4 +123,23 @@ test "only a lead moves a file, or approves a proposal" {
     == (member == "lia")
   expect is_allowed(member, state => state.proposals.put(("p", "waiting"), new_proposal(true)))
     == (member == "lia")
+}
+
+fn may_close_repair(revision: Int, name: LinkName, path: LinkPath) -> Bool {
+  is_allowed("ana", state => {
+    state.save_file("p", "sheet", new_file("01.dwg", revision), [NamedLink { name, path }])
+    state.repairs.remove(floor_link())
+  })
+}
+
+test "a repair closes only with a new revision, whose link reaches the target" {
+  expect may_close_repair(2, "floor", "base/terreo.dwg")
+  expect not may_close_repair(1, "floor", "base/terreo.dwg")
+  expect not may_close_repair(2, "other", "base/terreo.dwg")
+  expect not may_close_repair(2, "floor", each("terreo.dwg", "01.dwg"))
+}
+
+test "a repair's target never changes" {
+  retargeted = Repair { target: "sheet", proposal: "", opened: Moment.epoch() }
+  expect not is_allowed("lia", state => state.repairs.put(floor_link(), retargeted))
 }

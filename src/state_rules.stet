@@ -7,7 +7,7 @@ pub State is saved_state.Stored {
 
   fn rules(before: State, after: State, edit tx: Tx) {
     // A new table won't compile until it's listed here. Give it a line in `is_by_a_member`.
-    State { projects, contents: _, files, links: _, proposals, repairs: _, held: _ } = after
+    State { projects, contents: _, files, links: _, proposals, repairs, held: _ } = after
 
     tx.guard_rule("only its members change what's in a project", is_by_a_member(before, after, tx))
 
@@ -40,6 +40,13 @@ pub State is saved_state.Stored {
 
     tx.guard_rule("only a lead approves a proposal", approved_by_a_lead)
 
+    stays_open = repairs.all_changes(before.repairs, (key, old_repair, new_repair) => {
+      repair = old_repair else return true
+      new_repair is none and is_mended(before, after, key, repair.target)
+    })
+
+    tx.guard_rule("a repair stays as it is until its drawing comes with a correct link", stays_open)
+
     is_final = proposals.all_old_rows(before.proposals, proposal => proposal.decision is none)
     tx.guard_rule("a decision is final", is_final)
 
@@ -60,6 +67,28 @@ fn is_by_a_member(before: State, after: State, tx: Tx) -> Bool {
     and after.repairs.all_changes(before.repairs, (key, _, _) => before.has_member(key.0, user))
     and after.held.all_changes(before.held, (key, _, _) => before.has_member(key.0, user))
     and after.proposals.all_changes(before.proposals, (key, _, _) => before.has_member(key.0, user))
+}
+
+// This follows the link through the files' index, and not through a Layout as the routes do, so
+// that one slip can't fool both.
+fn is_mended(before: State, after: State, key: LinkKey, target: Str) -> Bool {
+  (project, id, _) = key
+  drawing = after.file(project, id)
+  if drawing.revision <= before.file(project, id).revision { return false }
+  link = Link.read(after.links.get(key)?.path else return false)
+  var folders = after.project(project).search_folders.map(folder => Path.read(folder).keys)
+  if link.folder_from(Path.read(drawing.path).folder()) is some(folder) {
+    folders.insert(0, folder)
+  }
+
+  for folder in folders {
+    place = paths.sort_key(folder) + paths.sort_key([link.name])
+    if after.files.find(it => it.path, (project, place)) is some(((_, found), _)) {
+      return found == target
+    }
+  }
+
+  false
 }
 
 fn guard_quotas(before: State, after: State, edit tx: Tx) {

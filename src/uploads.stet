@@ -1,4 +1,5 @@
 // The second half of an upload, which gives bytes a path and a list of links.
+import error
 import json { Json }
 import server/http { Accepted, Created, Reply, Request, Response, SignedIn }
 import server/verbs { Verbs }
@@ -8,10 +9,12 @@ import ./files
 import ./paths { FilePath }
 import ./plans
 import ./proposals
+import ./repairs
 import ./state { database, File, Links, Proposal, Upload }
 
 pub fn add_routes(edit router: http.Router<Text>) {
   router.write("POST /projects/:project/files", add)
+  router.write("PUT /projects/:project/files/:id", revise)
 }
 
 data NewFile is Json { path: FilePath, content: Text, links: Links }
@@ -37,5 +40,38 @@ fn add(caller: SignedIn<Text>, request: Request, project: Str, new: NewFile) -> 
     })
 
     Accepted(proposals.view(id, proposal)).respond()
+  })
+}
+
+// `replaces` is the revision that the author started from, so that nobody overwrites unseen work.
+data Revision is Json { replaces: Int, content: Text, links: Links }
+
+// A revision stays at its file's path, so it can't capture a link, and is never held.
+fn revise(
+  caller: SignedIn<Text>,
+  request: Request,
+  project: Str,
+  id: Str,
+  new: Revision,
+) -> Response {
+  database.write(request, caller, (state, tx) => {
+    member = access.member(state, tx.user_id, project)
+    current = error.found(state.files.get(member.key(id)))
+    if new.replaces != current.revision {
+      fail error.conflict("the file is at revision {current.revision}", code: "stale_revision")
+    }
+
+    bytes = contents.claim_bytes(edit state, member, new.content)
+    file = File {
+      ..current,
+      revision: current.revision + 1,
+      author: member.person(),
+      uploaded: tx.now,
+      bytes,
+    }
+
+    state.save_file(member.project, id, file, new.links)
+    repairs.close_mended(edit state, member.project, id)
+    http.json_of(200, files.view(state, member, id))
   })
 }

@@ -1,7 +1,8 @@
 import tasks
 import server/scenarios
 import ./scenes {
-  Office, look_and_approve, make_move, open_office, upload, upload_floor, with_server,
+  Office, look_and_approve, make_move, open_office, upload, upload_floor, upload_revision,
+  with_server,
 }
 
 with scenarios
@@ -107,5 +108,22 @@ test "when a drawing and a namesake arrive at once, the drawing keeps the file t
     now = ana.get("{url}/files/{replies[0].text_at("id")}")
     expect now.json_at("links") == replies[0].json_at("links")
     expect (replies[1].status() == 202) == (now.text_at("links.0.via") == "search_folder")
+  })
+}
+
+test "of two revisions of the same one, the later is refused" {
+  with_server(() => {
+    office = open_office()
+    Office { url, ana, beto, .. } = office
+    (base, sheet) = upload_floor(office)
+    authors = [ana, beto]
+    statuses = simulate(
+      only: [],
+      () => tasks.map_index(2, i => upload_revision(authors[i], url, base, 1, []).status()),
+    )
+    expect statuses.sorted() == [200, 409]
+    expect ana.get("{url}/files/{base}/content").body
+      == if statuses[0] == 200 { "ana" } else { "beto" }
+    expect ana.get("{url}/files/{sheet}").text_at("links.0.reaches.id") == base
   })
 }
