@@ -32,7 +32,7 @@ pub fn for_upload(state: State, project: Str, id: Str, upload: Upload) -> Plan {
   links = at_risk.map(link => link.path) + upload.links.map(link => link.path)
   involved = at_risk.map(link => link.drawing)
     + at_risk.filter_map(link => link.repair_target)
-    + upload.reached.values()
+    + upload.reached.values().filter(file => file != id)  // It may link to itself.
   before = catalog.layout_for(state, project, links, involved)
   var places = copy before.paths
   places[id] = path

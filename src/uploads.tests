@@ -127,3 +127,14 @@ test "of two revisions of the same one, the later is refused" {
     expect ana.get("{url}/files/{sheet}").text_at("links.0.reaches.id") == base
   })
 }
+
+test "a held drawing may link to itself" {
+  with_server(() => {
+    office = open_office()
+    _ = upload_title_block(office)
+    held = upload(office.beto, office.url, "folhas/selo.dwg", [("self", "selo.dwg")])
+    expect look_and_approve(office.lia, "{office.url}/proposals/{held.text_at("id")}").status()
+      == 200
+    expect office.beto.get("{office.url}/repairs?mine=true").int_at("repairs.size") == 0
+  })
+}
