@@ -21,8 +21,45 @@ pub Outcome is Json
 // `target` is the file that the link belongs to, and `reaches` is the one that it would open.
 pub data Effect is Json { reference: Reference, outcome: Outcome, target: FileId, reaches: FileId? }
 
+// The file that a link opens, if any.
+fn Reference.file_in(self, layout: Layout) -> FileId? {
+  layout.resolve(@drawing, Link.read(@path))?.file
+}
+
 // Lists the links that would reach something other than what they do now.
 pub fn between(before: Layout, after: Layout, references: [Reference]) -> List<Effect> {
+  // No link silently loses its file, or opens another in its place.
+  claim every reference in references {
+    if reference.repair_target is none
+        and reference.file_in(before) is some(file)
+        and reference.file_in(after) != file {
+      any effect in result {
+        effect.reference == reference and effect.outcome.is_harmful and effect.target == file
+      }
+    }
+  }
+
+  // Nor does one that awaits repair silently come to open a file other than its target.
+  claim every reference in references {
+    if reference.repair_target is some(target)
+        and reference.file_in(after) is some(file)
+        and file != target
+        and reference.file_in(before) != file {
+      any effect in result {
+        effect.reference == reference and effect.outcome.is_harmful and effect.target == target
+      }
+    }
+  }
+
+  // There are no false alarms.
+  claim every effect in result {
+    if effect.outcome.is_harmful {
+      references.has(effect.reference)
+        and effect.target == (effect.reference.repair_target else effect.reference.file_in(before))
+        and effect.reference.file_in(after) != effect.target
+    }
+  }
+
   references.filter_map(reference => effect_on(reference, before, after))
 }
 
@@ -48,7 +85,7 @@ fn effect_on(reference: Reference, before: Layout, after: Layout) -> Effect? {
 // For a drawing that has waited to join the project. Its link has been harmed meanwhile if it no
 // longer reaches `target`, as it did when the drawing was sent.
 pub fn since_sent(reference: Reference, target: FileId, after: Layout) -> Effect? {
-  reaches = after.resolve(reference.drawing, Link.read(reference.path))?.file
+  reaches = reference.file_in(after)
   if reaches == target { return none }
   Effect {
     reference,

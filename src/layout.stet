@@ -4,18 +4,46 @@ import ./paths { Key, Link, LinkPath, Path }
 
 pub type FileId = Text
 
+// Files by their name, and then by their folder.
+type ByName = Map<Key, Map<List<Key>, FileId>>
+
 pub type Layout {
   pub readonly paths: Map<FileId, Path>,
   pub readonly search_folders: List<Path>,
-  by_name: Map<Key, Map<List<Key>, FileId>>,  // and then by folder
+  by_name: ByName,
+}
+  claim has_only(@by_name, @paths)
+  claim every id, path in @paths { is_indexed(@by_name, id, path) }
+
+spec fn is_at(path: Path, folder: [Key], name: Str) -> Bool {
+  path.keys.size > 0 and path.folder() == folder and path.name() == name
+}
+
+spec fn is_indexed(by_name: ByName, id: Str, path: Path) -> Bool {
+  path.keys.size > 0
+    and by_name.get(path.name()) is some(namesakes)
+    and namesakes.get(path.folder()) == id
+}
+
+spec fn has_only(by_name: ByName, paths: Map<FileId, Path>) -> Bool {
+  every name, namesakes in by_name {
+    every folder, id in namesakes { paths.get(id) is some(path) and is_at(path, folder, name) }
+  }
 }
 
 // Two files would be at this path, or a file and a folder would.
 pub data Clash { path: Text }
 
 pub fn Layout.new(take paths: Map<FileId, Path>, take search_folders: List<Path>) -> Layout {
-  var by_name = Map<Key, Map<List<Key>, FileId>>()
+  claim if succeeds {
+    identical(result.paths, old paths) and result.search_folders == old search_folders
+  }
+
+  var by_name: ByName = Map()
   for id, path in paths {
+    invariant has_only(by_name, paths)
+    invariant every other, place in paths { _rest.has(other) or is_indexed(by_name, other, place) }
+
     edit namesakes = by_name.get_or_insert(path.name(), Map())
     if namesakes.has(path.folder()) { fail Clash { path: path.text() } }
     namesakes[copy path.folder()] = id
@@ -34,6 +62,9 @@ pub fn Layout.new(take paths: Map<FileId, Path>, take search_folders: List<Path>
 }
 
 fn Layout.file_at(self, folder: [Key], name: Str) -> FileId? {
+  claim every id, path in @paths { (result == id) == is_at(path, folder, name) }
+  claim if result is some(id) { @paths.has(id) }
+
   namesakes = try @by_name.get(name)
   namesakes.get(folder)
 }
@@ -49,20 +80,55 @@ pub data Found { file: FileId, via: Via }
 
 // Follows a link of `drawing`: by its path, or else by its name in each search folder in turn.
 pub fn Layout.resolve(self, drawing: Str, link: Link) -> Found? {
+  // If a file is where the link points, that's the one.
+  claim every id, path in @paths {
+    (result is some(found) and found.file == id and found.via is :path)
+      == points_at(link, @path(drawing), path)
+  }
+
+  // Otherwise it's the one in the first search folder that has such a file.
+  claim if result is some(found) { @paths.has(found.file) }
+  claim if result is some(found) and found.via is :search_folder {
+    any i, folder in @search_folders {
+      is_at(@paths[found.file], folder.keys, link.name)
+        and @has_none_in(@search_folders[..i], link.name)
+    }
+  }
+
+  claim if result is none { @has_none_in(@search_folders, link.name) }
+
   if link.folder_from(@path(drawing).folder()) is some(folder)
       and @file_at(folder, link.name) is some(file) {
     return Found { file, via: :path }
   }
 
-  for folder in @search_folders {
+  for at, folder in @search_folders {
+    invariant @has_none_in(@search_folders[..at], link.name)
+
     if @file_at(folder.keys, link.name) is some(file) { return Found { file, via: :search_folder } }
   }
 
   none
 }
 
+spec fn points_at(link: Link, drawing: Path, target: Path) -> Bool {
+  link.folder_from(drawing.folder()) is some(folder) and is_at(target, folder, link.name)
+}
+
+spec fn Layout.has_none_in(self, folders: [Path], name: Str) -> Bool {
+  every folder in folders {
+    every _, path in @paths { not is_at(path, folder.keys, name) }
+  }
+}
+
 // The link that `drawing` should have to reach `target`. It never relies on a search folder, so no
 // new file can capture it.
 pub fn Layout.suggest(self, drawing: Str, target: Str) -> LinkPath {
+  claim if Link.read(result) returns link and @resolve(drawing, link) returns found {
+    points_at(link, @path(drawing), @paths[target])
+      and found?.file == target
+      and found?.via == :path
+  }
+
   paths.link_between(@path(drawing).folder(), @path(target))
 }

@@ -25,11 +25,17 @@ fn add_routes(edit router: http.Router<Text>) {
   accounts.add_routes(edit router)
   projects.add_routes(edit router)
   contents.add_routes(edit router)
-  uploads.add_routes(edit router)
   files.add_routes(edit router)
   previews.add_routes(edit router)
-  proposals.add_routes(edit router)
   repairs.add_routes(edit router)
+
+  // These work out a plan inside their change, so that nothing can come between the check and the
+  // save. At the quotas, with the longest paths, that takes seconds.
+  router.with(http.Options { cpu: 10s }, group => {
+    uploads.add_routes(edit group)
+    proposals.add_routes(edit group)
+  })
+
   router.health("/healthz", () => true)
 }
 

@@ -4,8 +4,8 @@ import server/access_test { Customer }
 import server/request_search
 import server/scenarios { anonymous }
 import ./scenes {
-  Office, look_and_approve, move_body, open_office, propose, send_content, sign_up, upload,
-  upload_revision, with_server,
+  Office, approval, look_and_approve, make_move, move_body, open_office, propose, send_content,
+  sign_up, upload, upload_floor, upload_revision, with_server,
 }
 
 test "whoever creates a project is its lead" with scenarios {
@@ -54,6 +54,49 @@ test "a member sends a file's bytes, and a stranger can't" with scenarios {
     expect sent.status() == 201 and sent.int_at("size") == 3
     expect sent.text_at("sha256").starts_with("ba7816bf8f01cfea")
     expect sign_up("zeca").call_with_bytes("POST", "{url}/contents", "abc").status() == 404
+  })
+}
+
+// This runs once for each crash, power loss, full disk and failed sync that could hit the approval.
+test "whatever fails, a move and its repairs are saved together or not at all" with scenarios {
+  with_server(() => {
+    office = open_office()
+    Office { url, lia, ana, .. } = office
+    (base, _) = upload_floor(office)
+    proposal = propose(ana, url, [("base", "arq")])
+    (lead, body) = (lia.with_header("idempotency-key", "k"), approval(lia, proposal))
+    reply = simulate(() => lead.post("{proposal}/approve", body))
+
+    has_moved = ana.get("{url}/files/{base}").text_at("path") == "arq/terreo.dwg"
+    if reply.end is :status(200) { expect has_moved }
+    expect ana.get("{url}/repairs").int_at("repairs.size") == if has_moved { 1 } else { 0 }
+    expect ana.get(proposal).text_at("status") == if has_moved { "approved" } else { "waiting" }
+
+    expect lead.post("{proposal}/approve", body).status() == 200
+    expect ana.get("{url}/repairs").int_at("repairs.size") == 1
+  })
+}
+
+test "whatever fails, a repair only closes along with the revision that mends it" with scenarios {
+  with_server(() => {
+    office = open_office()
+    Office { url, ana, .. } = office
+    (_, sheet) = upload_floor(office)
+    make_move(office, [("base", "arq")])
+    reply = simulate(() => {
+      sent = ana.call_with_bytes("POST", "{url}/contents", "mended")
+      if sent.end is not :status(201) { return sent }
+      links = `[{"name":"floor","path":"../arq/terreo.dwg"}]`
+      ana.put(
+        "{url}/files/{sheet}",
+        "\{\"replaces\":1,\"content\":{sent.json_at("id")},\"links\":{links}}",
+      )
+    })
+
+    is_mended = ana.get("{url}/repairs").int_at("repairs.size") == 0
+    if reply.end is :status(200) { expect is_mended }
+    expect ana.get("{url}/files/{sheet}/content").body
+      == if is_mended { "mended" } else { "folhas/01.dwg" }
   })
 }
 

@@ -20,6 +20,11 @@ data ReadStep { from: Path, to: Path }
 
 // Returns the layout as it would be after the move.
 pub fn Move.applied_to(self, before: Layout) -> Layout {
+  // No file is lost, and a Layout can't have two at one path.
+  claim if succeeds {
+    every id, _ in before.paths { result.paths.has(id) }
+  }
+
   steps = @steps.map(step => ReadStep { from: Path.read(step.from), to: Path.read(step.to) })
   check_sources(steps, before)
   var places = Map<FileId, Path>()

@@ -52,16 +52,27 @@ fn is_printable(text: Str) -> Bool { not text.bytes.any(byte => byte < ' ' or by
 pub type Key = Text
 
 fn key_of(name: Str) -> Key {
-  if name.is_ascii() {
-    name.lower_ascii()
-  } else {
-    unicode.nfc(unicode.fold_simple(unicode.nfd(name)))
-  }
+  if name.is_ascii() { return name.lower_ascii() }
+
+  // Latin-1, which has all of Portuguese, needs no normalizing. Its UTF-8 has no byte over 0xc3.
+  if name.bytes.all(byte => byte <= 0xc3) { return unicode.fold_simple(name) }
+  unicode.nfc(unicode.fold_simple(unicode.nfd(name)))
 }
 
 // The place of a file or a folder. The project's top has no names.
 pub type Path { pub readonly names: List<Text>, pub readonly keys: List<Key> }
   claim @keys.size == @names.size
+  claim every i, name in @names { is_ordinary(name) and @keys[i] == key_of(name) }
+
+// A name that a link can spell as it is, because none of it has a special meaning there.
+spec fn is_ordinary(name: [u8]) -> Bool {
+  name != ""
+    and name != "."
+    and name != ".."
+    and not name.has('/')
+    and not name.has('\\')
+    and not name.has(':')
+}
 
 pub fn Path.read(text: FolderPath) -> Path {
   names: List<Text> = if text == "." { [] } else { text.split('/').map(name => copy name) }
@@ -101,9 +112,38 @@ pub fn Path.rebased(self, from: Path, to: Path) -> Path {
 pub data Link { is_absolute: Bool, ups: Size, folders: List<Key>, name: Key }
 
 pub fn Link.read(text: LinkPath) -> Link {
-  steps = text.split_in(separators)
+  Link.of_steps(text.replace("\\", "/").split('/').list())
+}
+
+// Whether the steps go up `ups` times, and then only down.
+spec fn go_up_then_down(steps: [Str], ups: Int) -> Bool {
+  0 <= ups < steps.size and every i, step in steps {
+    if i < ups { step == ".." } else { is_ordinary(step) }
+  }
+}
+
+fn Link.of_steps(steps: [Str]) -> Link {
+  require steps.size > 0
+  claim every n in 0..steps.size {
+    if go_up_then_down(steps, n) {
+      not result.is_absolute
+        and result.ups == n
+        and result.name == key_of(steps[steps.size - 1])
+        and result.folders.size == steps.size - 1 - n
+        and every i, key in result.folders { key == key_of(steps[n + i]) }
+    }
+  }
+
   var ups: Size = 0, folders = List<Key>()
-  for step in steps[..steps.size - 1] {
+  for at, step in steps[..steps.size - 1] {
+    invariant every n in 0..steps.size {
+      if go_up_then_down(steps, n) {
+        ups == min(at, n)
+          and folders.size == at - ups
+          and every i, key in folders { key == key_of(steps[n + i]) }
+      }
+    }
+
     if step == ".." {
       if folders.pop() is none { ups += 1 }
     } else if step != "" and step != "." {
@@ -127,14 +167,50 @@ pub fn Link.folder_from(self, start: [Key]) -> List<Key>? {
 // The shortest link from a drawing in the folder `start` to the file at `target`.
 pub fn link_between(start: [Key], target: Path) -> LinkPath {
   require target.keys.size > 0
+  claim Link.read(result).folder_from(start) is some(folder) and folder == target.folder()
+  claim Link.read(result).name == target.name()
 
   var shared: Size = 0
   while shared < start.size
       and shared < target.folder().size
       and start[shared] == target.keys[shared] {
+    invariant shared <= start.size
+      and shared < target.keys.size
+      and start[..shared] == target.keys[..shared]
+
     shared += 1
   }
 
-  text = "../".repeat(start.size - shared) + target.names[shared..].join("/")
+  var steps: List<Text> = List.filled(start.size - shared, "..")
+  steps.extend(target.names[shared..])
+  text = joined(steps)
+  prove text.replace("\\", "/") == text
+  prove if text.replace("\\", "/").split('/').list() returns read_back {
+    read_back.size == steps.size
+      and (every i, step in read_back { step == steps[i] })
+      and go_up_then_down(read_back, start.size - shared)
+  }
+
   LinkPath.of(text) else panic("a link between two valid paths is valid")
+}
+
+fn joined(steps: [Text]) -> Text {
+  proved require steps.size > 0
+  proved require every step in steps { not step.has('/') and not step.has('\\') }
+  claim not result.has('\\')
+  claim result.bytes.parts('/').size == steps.size
+  claim every i, part in result.bytes.parts('/') { part == steps[i].bytes }
+
+  var text = steps[0]
+  proof parts_one(text, '/')
+  for at in 1..steps.size {
+    invariant not text.has('\\') and text.bytes.parts('/').size == at
+    invariant every i, part in text.bytes.parts('/') { part == steps[i].bytes }
+
+    proof parts_join(text, '/', steps[at])
+    text.push('/')
+    text.add(steps[at])
+  }
+
+  text
 }

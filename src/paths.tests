@@ -32,6 +32,15 @@ test "case and the way that an accent is written don't matter, but the accent do
   expect Path.read("Fundacao/Terreo.dwg").keys != keys
 }
 
+test "the shortcuts give a Latin-1 name the key that the full rule would" {
+  for first in 0..256 {
+    for second in 0..256 {
+      name = "{Char(u8(first))}{Char(u8(second))}"
+      expect key_of(name) == unicode.nfc(unicode.fold_simple(unicode.nfd(name)))
+    }
+  }
+}
+
 expect followed("a/b/x.dwg", "y.dwg") == "a/b/y.dwg"
 expect followed("a/b/x.dwg", `.\..\C\Y.dwg`) == "a/c/y.dwg"
 expect followed("a/b/x.dwg", "c//d/../../../../y.dwg") == "y.dwg"

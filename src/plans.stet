@@ -29,7 +29,8 @@ pub fn for_upload(state: State, project: Str, id: Str, upload: Upload) -> Plan {
   }
 
   at_risk = catalog.links_ending_in(state, project, path.name())
-  links = at_risk.map(link => link.path) + upload.links.map(link => link.path)
+  var links = upload.links.map(link => link.path)
+  if at_risk.first() is some(link) { links.push(link.path) }  // They all end in the same name.
   involved = at_risk.map(link => link.drawing)
     + at_risk.filter_map(link => link.repair_target)
     + upload.reached.values().filter(file => file != id)  // It may link to itself.
@@ -83,7 +84,9 @@ pub fn Plan.placements(self) -> List<Placement> {
 }
 
 pub fn Plan.search_folders(self) -> List<FolderPath> {
-  @after.search_folders.map(folder => folder.text())
+  @after.search_folders.map(
+    folder => FolderPath.of(folder.text()) else panic("it was read from one")
+  )
 }
 
 // A fingerprint of what would happen. A lead sends it back to approve, so they can't approve an
@@ -98,6 +101,12 @@ pub fn Plan.digest(self) -> Text {
 
 // Adds or moves the files, and opens a repair for each link that's harmed.
 pub fn Plan.carry_out(self, edit state: State, project: Str, proposal: Str, now: Moment) {
+  claim every effect in @effects {
+    if effect.outcome.is_harmful {
+      state.repairs.row((project, effect.reference.drawing, effect.reference.name)) is not none
+    }
+  }
+
   if @upload is some(upload) {
     state.save_file(project, proposal, upload.file, upload.links)
   }
@@ -114,7 +123,13 @@ pub fn Plan.carry_out(self, edit state: State, project: Str, proposal: Str, now:
     search_folders: @search_folders(),
   })
 
-  for effect in @effects {
+  for at, effect in @effects {
+    invariant every done in @effects[..at] {
+      if done.outcome.is_harmful {
+        state.repairs.row((project, done.reference.drawing, done.reference.name)) is not none
+      }
+    }
+
     key: LinkKey = (project, effect.reference.drawing, effect.reference.name)
     if effect.outcome.is_harmful and not state.repairs.has(key) {
       state.repairs.insert(key, Repair { target: effect.target, proposal, opened: now })

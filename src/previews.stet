@@ -6,7 +6,7 @@ import ./access
 import ./effects { Effect, Outcome }
 import ./files { FileName }
 import ./moves { Move }
-import ./paths { FolderPath }
+import ./paths { FolderPath, Link, LinkPath }
 import ./plans { Placement, Plan }
 import ./state { database, State }
 
@@ -23,28 +23,46 @@ data EffectView {
   path: Text,
   target: FileName,
   reaches: FileName?,
-  suggested: Text?,
+  suggested: LinkPath?,
 }
 
 EffectView is Json { writes_null = true }
 
+// The digest and the counts cover every link, and not just those on this page.
 pub data Preview is Json {
   digest: Text,
+  broken: Int,
+  misdirected: Int,
   files: List<Placement>,
   search_folders: List<FolderPath>,
   links: List<EffectView>,
+  next: Int?,
 }
 
-pub fn of_plan(state: State, project: Str, plan: Plan) -> Preview {
+pub type LinksPerPage = Int where 1 <= it <= 10_000
+pub data Page is http.Query { from: Size = 0, limit: LinksPerPage = 1_000 }
+
+pub fn of_plan(state: State, project: Str, plan: Plan, page: Page) -> Preview {
+  remaining = plan.effects[min(page.from, plan.effects.size)..]
   Preview {
     digest: plan.digest(),
+    broken: plan.effects.count(effect => effect.outcome is :broken),
+    misdirected: plan.effects.count(effect => effect.outcome is :misdirected),
     files: plan.placements(),
     search_folders: plan.search_folders(),
-    links: plan.effects.map(effect => view(state, project, plan, effect)),
+    links: remaining.first_items(page.limit).map(effect => view(state, project, plan, effect)),
+    next: if remaining.size > page.limit { page.from + page.limit } else { none },
   }
 }
 
 fn view(state: State, project: Str, plan: Plan, effect: Effect) -> EffectView {
+  claim (result.suggested is not none) == effect.outcome.is_harmful
+  claim if result.suggested is some(path)
+      and Link.read(path) returns link
+      and plan.after.resolve(result.drawing.id, link) returns opened {
+    opened?.file == effect.target
+  }
+
   drawing = effect.reference.drawing
   file = state.files.get((project, drawing))
     else plan.upload?.file
@@ -65,9 +83,15 @@ fn view(state: State, project: Str, plan: Plan, effect: Effect) -> EffectView {
   }
 }
 
-fn try_move(caller: SignedIn<Text>, request: Request, project: Str, move: Move) -> Preview {
+fn try_move(
+  caller: SignedIn<Text>,
+  request: Request,
+  project: Str,
+  move: Move,
+  page: Page,
+) -> Preview {
   database.read(request, state => {
     member = access.member(state, caller.id, project)
-    of_plan(state, member.project, plans.for_move(state, member.project, move))
+    of_plan(state, member.project, plans.for_move(state, member.project, move), page)
   })
 }

@@ -52,3 +52,20 @@ test "a move that can't be made is refused, with the path that's at fault" {
     expect office.ana.post("{office.url}/previews", move_body([("base", "../out")])).status() == 400
   })
 }
+
+test "a preview's links come in pages, which have the same digest and counts" {
+  with_server(() => {
+    Office { url, ana, .. } = open_office()
+    _ = upload(ana, url, "x.dwg")
+    _ = upload(ana, url, "sheet.dwg", [("a", "x.dwg"), ("b", "x.dwg"), ("c", "x.dwg")])
+    body = move_body([("x.dwg", "y.dwg")])
+    first = ana.post("{url}/previews?limit=2", body)
+    expect first.int_at("links.size") == 2
+      and first.int_at("broken") == 3
+      and first.int_at("misdirected") == 0
+    last = ana.post("{url}/previews?limit=1&from={first.int_at("next")}", body)
+    expect last.text_at("links.0.link") == "c" and not last.body.contains(`"next"`)
+    expect last.text_at("digest") == first.text_at("digest")
+    expect ana.post("{url}/previews?from=9", body).int_at("links.size") == 0
+  })
+}

@@ -91,11 +91,17 @@ fn show(caller: SignedIn<Text>, request: Request, project: Str, id: Str) -> Prop
 }
 
 // This is worked out on each call, since the project may have changed since the proposal was made.
-fn preview(caller: SignedIn<Text>, request: Request, project: Str, id: Str) -> Preview {
+fn preview(
+  caller: SignedIn<Text>,
+  request: Request,
+  project: Str,
+  id: Str,
+  page: previews.Page,
+) -> Preview {
   database.read(request, state => {
     member = access.member(state, caller.id, project)
     plan = plans.for_proposal(state, member.project, id, waiting(state, member, id).change)
-    previews.of_plan(state, member.project, plan)
+    previews.of_plan(state, member.project, plan, page)
   })
 }
 

@@ -5,8 +5,9 @@ import server/verbs { Verbs }
 import ./access
 import ./catalog
 import ./files { FileName }
+import ./layout { Layout }
 import ./paging { PageSize }
-import ./paths { Link }
+import ./paths { Link, LinkPath }
 import ./state { database, LinkKey, Repair, State }
 
 pub fn add_routes(edit router: http.Router<Text>) {
@@ -33,7 +34,7 @@ data RepairView {
   path: Text?,
   reaches: FileName?,
   target: FileName,
-  suggested: Text,
+  suggested: LinkPath,
   proposal: Text,
   opened: Moment,
 }
@@ -44,22 +45,29 @@ fn views(state: State, project: Str, repairs: [(LinkKey, Repair)]) -> List<Repai
   links = repairs.filter_map(((key, _)) => state.links.get(key)?.path)
   ends = repairs.flat_map(((key, repair)) => [key.1, repair.target])
   layout = catalog.layout_for(state, project, links, ends)
-  repairs.map(((key, repair)) => {
-    (_, drawing, link) = key
-    path = state.links.get(key)?.path
-    found = if path is some(text) { layout.resolve(drawing, Link.read(text)) } else { none }
-    RepairView {
-      drawing: files.name_in(layout, drawing),
-      author: state.file(project, drawing).author.name,
-      link,
-      path,
-      reaches: found.map(it => files.name_in(layout, it.file)),
-      target: files.name_in(layout, repair.target),
-      suggested: layout.suggest(drawing, repair.target),
-      proposal: repair.proposal,
-      opened: repair.opened,
-    }
-  })
+  repairs.map(((key, repair)) => view(state, layout, key, repair))
+}
+
+fn view(state: State, layout: Layout, key: LinkKey, repair: Repair) -> RepairView {
+  claim if Link.read(result.suggested) returns link
+      and layout.resolve(result.drawing.id, link) returns opened {
+    opened?.file == repair.target
+  }
+
+  (project, drawing, name) = key
+  path = state.links.get(key)?.path
+  found = if path is some(text) { layout.resolve(drawing, Link.read(text)) } else { none }
+  RepairView {
+    drawing: files.name_in(layout, drawing),
+    author: state.file(project, drawing).author.name,
+    link: name,
+    path,
+    reaches: found.map(it => files.name_in(layout, it.file)),
+    target: files.name_in(layout, repair.target),
+    suggested: layout.suggest(drawing, repair.target),
+    proposal: repair.proposal,
+    opened: repair.opened,
+  }
 }
 
 data Wanted is http.Query { mine: Bool = false, from: Text = "", limit: PageSize = 100 }

@@ -143,3 +143,25 @@ test "a repair's target never changes" {
   retargeted = Repair { target: "sheet", proposal: "", opened: Moment.epoch() }
   expect not is_allowed("lia", state => state.repairs.put(floor_link(), retargeted))
 }
+
+// Whether the example may get `count` more of a row, and may not get one more than that.
+fn has_room_for(count: Int, add: fn(edit State, Text)) -> Bool {
+  is_allowed("lia", state => for i in 0..count { add(edit state, "{i}") })
+    and not is_allowed("lia", state => for i in 0..=count { add(edit state, "{i}") })
+}
+
+test "a project has a quota of files, links, repairs and proposals" {
+  set_time_limit(120s)
+  repair = Repair { target: "base", proposal: "", opened: Moment.epoch() }
+  expect has_room_for(10_000 - 2, (state, id) => state.files.put(("p", id), new_file(id)))
+  expect has_room_for(50_000 - 1, (state, id) => state.links.put(("p", "sheet", id), StoredLink {
+    path: "x",
+  }))
+
+  expect has_room_for(100_000 - 1, (state, id) => state.repairs.put(("p", "sheet", id), repair))
+  expect has_room_for(1_000 - 1, (state, id) => state.proposals.put(("p", id), new_proposal(none)))
+  expect has_room_for(
+    100_000 - 2,
+    (state, id) => state.proposals.put(("p", id), new_proposal(false)),
+  )
+}

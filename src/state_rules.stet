@@ -102,4 +102,33 @@ fn guard_quotas(before: State, after: State, edit tx: Tx) {
   )
 
   tx.guard_rule("projects per member", few_projects, message: "You can create 1,000 projects.")
+
+  // These two keep a preview, and the change that approves it, to a size that a request can handle.
+  few_files =
+    after.files.all_changes(before.files, (key, _, _) => after.files.count_under(key.0) <= 10_000)
+  tx.guard_rule("files per project", few_files, message: "A project can have 10,000 files.")
+  few_links =
+    after.links.all_changes(before.links, (key, _, _) => after.links.count_under(key.0) <= 50_000)
+  tx.guard_rule("links per project", few_links, message: "A project can have 50,000 links.")
+
+  // There can be more repairs than links, since one outlasts a link that's dropped.
+  few_repairs = after.repairs.all_changes(
+    before.repairs,
+    (key, _, _) => after.repairs.count_under(key.0) <= 100_000,
+  )
+  tx.guard_rule(
+    "repairs per project",
+    few_repairs,
+    message: "A project can have 100,000 open repairs.",
+  )
+  few_proposals = after.proposals.all_changes(before.proposals, (key, _, _) => {
+    after.proposals.count_under(key.0) <= 100_000
+      and after.proposals.count_by(it => it.status, (key.0, Status.waiting.name)) <= 1_000
+  })
+
+  tx.guard_rule(
+    "proposals per project",
+    few_proposals,
+    message: "A project can have 100,000 proposals, of which 1,000 can be waiting.",
+  )
 }

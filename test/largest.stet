@@ -1,0 +1,123 @@
+// Runs the built server on the largest project that the quotas allow: 10,000 files with the longest
+// and deepest paths, and 50,000 links, every one of which a single move breaks.
+import exec
+import json { Json }
+import settings
+import tasks
+import web
+
+const floor_count = 9_900
+const sheet_count = 100
+const links_per_sheet = 500
+
+data Link is Json { name: Text, path: Text }
+data Step is Json { from: Text, to: Text }
+data Joined is Json { token: Text }
+data Made is Json { id: Text }
+data Preview is Json { digest: Text, broken: Int }
+data Repair is Json { drawing: Made, link: Text, suggested: Text }
+data Repairs is Json { repairs: List<Repair> }
+data Revised is Json { open_repairs: List<Text> }
+
+fn start() -> exec.Child {
+  program = settings.program("PROGRAM") else panic("PROGRAM isn't set")
+  options = exec.Start { output: :pipe, overrides: exec.any_environment() }
+  :started(server) = exec.start(program, options) else panic("the server didn't start")
+  if Exec.stream(server, :output)?.next() is none { panic("the server didn't start") }
+  server
+}
+
+fn timed<T, E>(what: Literal, work: fn() -> T fails E) -> T {
+  began = Clock.monotonic()
+  answer = work()
+  Console.print("{what}: {(Clock.monotonic() - began).ms()} ms")
+  answer
+}
+
+// With a letter before it and a file's name after it, this takes 32 names and nearly 400 bytes.
+fn deep() -> Text { "Fundação0/".repeat(30) }
+
+fn floor_path(i: Int) -> Text { "a/{deep()}Pavimento térreo do bloco {i.zero_pad(4)}.dwg" }
+
+fn send_content(api: web.Client, project: Str, bytes: [u8]) -> Text {
+  reply = api.post("/projects/{project}/contents", :bytes("application/octet-stream", bytes))
+  json.decode<Made>(reply.body).id
+}
+
+fn upload(api: web.Client, project: Str, path: Str, links: List<Link>) -> Text {
+  body = json.object()
+    .put("path", path)
+    .put("content", send_content(api, project, path))
+    .put("links", links)
+  api.post_json<Made>("/projects/{project}/files", body.finish()).id
+}
+
+fn upload_sheet(api: web.Client, project: Str, sheet: Int) -> Text {
+  links = List.filled_by(links_per_sheet, i => Link {
+    name: "{i}".pad_start(255, 'x'),
+    path: "../".repeat(31) + floor_path((sheet * links_per_sheet + i) % floor_count),
+  })
+
+  upload(api, project, "f/{deep()}Folha de detalhamento nº {sheet.zero_pad(4)}.dwg", links)
+}
+
+// Proposes a move, previews it and approves it. Returns how many links it harmed.
+fn make_move(api: web.Client, project: Str, steps: List<Step>, search_folders: List<Text>) -> Int {
+  body = json.object().put("steps", steps).put("search_folders", search_folders).finish()
+  id = timed("propose", () => api.post_json<Made>("/projects/{project}/moves", body).id)
+  reply = timed(
+    "preview",
+    () => api.request("/projects/{project}/proposals/{id}/preview?limit=10000", web.Request {
+      max_body: 256 << 20,
+    }),
+  )
+  preview = json.decode<Preview>(reply.body)
+  approval = json.object().put("digest", preview.digest).finish()
+  _ = timed(
+    "approve",
+    () => api.post_json<Made>("/projects/{project}/proposals/{id}/approve", approval),
+  )
+  preview.broken
+}
+
+fn main() {
+  url = settings.url("URL") else panic("URL isn't set")
+  var server = start(), client = web.Client { site: web.site(url), timeout: 120s }
+  token = client.post_json<Joined>("/join", `{"name":"lia","password":"a long password"}`).token
+  client.auth = web.bearer_from_secret(copy token, url)
+  api = client
+  project = api.post_json<Made>("/projects", `{"name":"Ipê"}`).id
+  _ = timed(
+    "floors",
+    () => tasks.map_index(floor_count, 8, i => upload(api, project, floor_path(i), [])),
+  )
+  _ = timed("sheets", () => tasks.map_index(sheet_count, 4, i => upload_sheet(api, project, i)))
+
+  search_folders = List.filled_by(20, i => "a/{deep()}{i}")
+  harmed = make_move(api, project, [Step { from: "a", to: "b" }], search_folders)
+  if harmed != sheet_count * links_per_sheet { panic("the preview missed some links") }
+
+  // The repairs are really on the disk.
+  _ = exec.stop(server, :kill, 0s)
+  server = timed("restart", () => start())
+  repairs = timed(
+    "repairs",
+    () => api.get_json<Repairs>("/projects/{project}/repairs?mine=true&limit=1000").repairs,
+  )
+  sheet = repairs[0].drawing.id
+  links = repairs
+    .filter(it => it.drawing.id == sheet)
+    .map(it => Link { name: it.link, path: it.suggested })
+  content = timed("64 MiB", () => send_content(api, project, List.filled(64 << 20, u8(7))))
+  body = json.object().put("replaces", 1).put("content", content).put("links", links).finish()
+  reply = timed("revise", () => api.request("/projects/{project}/files/{sheet}", web.Request {
+    method: "PUT",
+    body: :json(body),
+  }))
+
+  if not json.decode<Revised>(reply.body).open_repairs.is_empty() {
+    panic("a repair is still open")
+  }
+
+  if exec.stop(server, :term, 30s) is not :exited(0) { panic("the server didn't stop cleanly") }
+}
