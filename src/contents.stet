@@ -6,9 +6,10 @@ import server/attachments
 import server/http { Created, Reply, Request, SignedIn }
 import server/jobs
 import server/rules
+import server/saved_state { Tx }
 import server/verbs { Verbs }
 import ./access { Member }
-import ./state { Content, database, max_file_bytes, State }
+import ./state { Content, database, max_file_bytes, RowKey, State }
 
 const lifetime = 24h
 
@@ -18,12 +19,15 @@ pub fn add_routes(edit router: http.Router<Text>) {
   })
 
   router.background(() => {
-    jobs.when_due(
-      database,
-      state => state.contents.times(it => it.expires),
-      (state, _, key) => state.contents.remove(key),
-    )
+    jobs.when_due(database, state => state.contents.times(it => it.expires), expire)
   })
+}
+
+fn expire(edit state: State, edit tx: Tx, key: RowKey) {
+  // The clock may have been set back since this came due.
+  if state.contents.get(key) is some(content) and content.expires <= tx.now {
+    state.contents.remove(key)
+  }
 }
 
 data ContentView is Json { id: Text, size: Int, sha256: Text, expires: Moment }

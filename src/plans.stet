@@ -3,6 +3,7 @@ import codec
 import error
 import json { Json }
 import sha256
+import server/store
 import ./catalog
 import ./effects { Effect, Reference }
 import ./layout { Clash, FileId, Layout }
@@ -101,12 +102,6 @@ pub fn Plan.digest(self) -> Text {
 
 // Adds or moves the files, and opens a repair for each link that's harmed.
 pub fn Plan.carry_out(self, edit state: State, project: Str, proposal: Str, now: Moment) {
-  claim every effect in @effects {
-    if effect.outcome.is_harmful {
-      state.repairs.row((project, effect.reference.drawing, effect.reference.name)) is not none
-    }
-  }
-
   if @upload is some(upload) {
     state.save_file(project, proposal, upload.file, upload.links)
   }
@@ -123,18 +118,41 @@ pub fn Plan.carry_out(self, edit state: State, project: Str, proposal: Str, now:
     search_folders: @search_folders(),
   })
 
+  @open_repairs(edit state.repairs, project, proposal, now)
+}
+
+fn Plan.open_repairs(
+  self,
+  edit repairs: store.Table<LinkKey, Repair>,
+  project: Str,
+  proposal: Str,
+  now: Moment,
+) {
+  claim every effect in @effects { has_repair_if_harmed(repairs, project, effect) }
+  claim every key: LinkKey {
+    key.0 == project or identical(repairs.row(key), (old repairs).row(key))
+  }
+
   for at, effect in @effects {
-    invariant every done in @effects[..at] {
-      if done.outcome.is_harmful {
-        state.repairs.row((project, done.reference.drawing, done.reference.name)) is not none
-      }
+    invariant every done in @effects[..at] { has_repair_if_harmed(repairs, project, done) }
+    invariant every key: LinkKey {
+      key.0 == project or identical(repairs.row(key), (old repairs).row(key))
     }
 
-    key: LinkKey = (project, effect.reference.drawing, effect.reference.name)
-    if effect.outcome.is_harmful and not state.repairs.has(key) {
-      state.repairs.insert(key, Repair { target: effect.target, proposal, opened: now })
+    link: LinkKey = (project, effect.reference.drawing, effect.reference.name)
+    if effect.outcome.is_harmful and not repairs.has(link) {
+      repairs.insert(link, Repair { target: effect.target, proposal, opened: now })
     }
   }
+}
+
+spec fn has_repair_if_harmed(
+  repairs: store.Table<LinkKey, Repair>,
+  project: Str,
+  effect: Effect,
+) -> Bool {
+  not effect.outcome.is_harmful
+    or repairs.row((project, effect.reference.drawing, effect.reference.name)) is not none
 }
 
 fn refused(refusal: Refusal) -> error.Error {

@@ -9,13 +9,16 @@ pub State is saved_state.Stored {
     // A new table won't compile until it's listed here. Give it a line in `is_by_a_member`.
     State { projects, contents: _, files, links: _, proposals, repairs, held: _ } = after
 
-    tx.guard_rule("only its members change what's in a project", is_by_a_member(before, after, tx))
+    by_a_member = is_by_a_member(before, after, tx)
+    kept_by_a_member = tx.keeps_rule("only its members change what's in a project", by_a_member)
+    proved require kept_by_a_member
 
     by_a_lead = projects.all_changes(before.projects, (id, old_project, _) => {
       old_project is none or before.role(id, tx.user_id) == :lead
     })
 
-    tx.guard_rule("only a lead changes a project", by_a_lead)
+    kept_by_a_lead = tx.keeps_rule("only a lead changes a project", by_a_lead)
+    proved require kept_by_a_lead
 
     has_a_lead = projects.all_changes(before.projects, (_, _, new_project) => {
       new_project is some(project) and project.seats.any((_, seat) => seat.role is :lead)
@@ -23,8 +26,9 @@ pub State is saved_state.Stored {
 
     tx.guard_rule("a project has a lead", has_a_lead, message: "A project needs a lead.")
 
-    keeps_files = files.all_changes(before.files, (_, _, new_file) => new_file is not none)
-    tx.guard_rule("a file is never removed", keeps_files)
+    files_stay = files.all_changes(before.files, (_, _, new_file) => new_file is not none)
+    kept_files_stay = tx.keeps_rule("a file is never removed", files_stay)
+    proved require kept_files_stay
 
     moved_by_a_lead = files.all_changes(before.files, (key, old_file, new_file) => {
       old_file is none
@@ -32,13 +36,15 @@ pub State is saved_state.Stored {
         or before.role(key.0, tx.user_id) == :lead
     })
 
-    tx.guard_rule("only a lead moves a file", moved_by_a_lead)
+    kept_moved_by_a_lead = tx.keeps_rule("only a lead moves a file", moved_by_a_lead)
+    proved require kept_moved_by_a_lead
 
     approved_by_a_lead = proposals.all_changes(before.proposals, (key, _, proposal) => {
       proposal?.status() != :approved or before.role(key.0, tx.user_id) == :lead
     })
 
-    tx.guard_rule("only a lead approves a proposal", approved_by_a_lead)
+    kept_approved_by_a_lead = tx.keeps_rule("only a lead approves a proposal", approved_by_a_lead)
+    proved require kept_approved_by_a_lead
 
     stays_open = repairs.all_changes(before.repairs, (key, old_repair, new_repair) => {
       repair = old_repair else return true
@@ -48,7 +54,8 @@ pub State is saved_state.Stored {
     tx.guard_rule("a repair stays as it is until its drawing comes with a correct link", stays_open)
 
     is_final = proposals.all_old_rows(before.proposals, proposal => proposal.decision is none)
-    tx.guard_rule("a decision is final", is_final)
+    kept_is_final = tx.keeps_rule("a decision is final", is_final)
+    proved require kept_is_final
 
     guard_quotas(before, after, edit tx)
   }
