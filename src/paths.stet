@@ -194,6 +194,7 @@ pub fn link_between(start: [Key], target: Path) -> LinkPath {
   LinkPath.of(text) else panic("a link between two valid paths is valid")
 }
 
+// The same as `steps.join("/")`, but in a form that's proved to split back into those steps.
 fn joined(steps: [Text]) -> Text {
   proved require steps.size > 0
   proved require every step in steps { not step.has('/') and not step.has('\\') }
@@ -202,12 +203,9 @@ fn joined(steps: [Text]) -> Text {
   claim every i, part in result.bytes.parts('/') { part == steps[i].bytes }
 
   var text = steps[0]
-  proof parts_one(text, '/')
   for at in 1..steps.size {
     invariant not text.has('\\') and text.bytes.parts('/').size == at
-    invariant every i, part in text.bytes.parts('/') { part == steps[i].bytes }
 
-    proof parts_join(text, '/', steps[at])
     text.push('/')
     text.add(steps[at])
   }

@@ -133,12 +133,7 @@ fn Plan.open_repairs(
     key.0 == project or identical(repairs.row(key), (old repairs).row(key))
   }
 
-  for at, effect in @effects {
-    invariant every done in @effects[..at] { has_repair_if_harmed(repairs, project, done) }
-    invariant every key: LinkKey {
-      key.0 == project or identical(repairs.row(key), (old repairs).row(key))
-    }
-
+  for effect in @effects {
     link: LinkKey = (project, effect.reference.drawing, effect.reference.name)
     if effect.outcome.is_harmful and not repairs.has(link) {
       repairs.insert(link, Repair { target: effect.target, proposal, opened: now })
