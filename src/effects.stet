@@ -39,12 +39,11 @@ pub fn between(before: Layout, after: Layout, references: [Reference]) -> List<E
     }
   }
 
-  // Nor does one that awaits repair silently come to open a file other than its target.
+  // Nor does one that awaits repair silently come to open anything but its target.
   claim every reference in references {
     if reference.repair_target is some(target)
-        and reference.file_in(after) is some(file)
-        and file != target
-        and reference.file_in(before) != file {
+        and reference.file_in(after) != target
+        and reference.file_in(after) != reference.file_in(before) {
       any effect in result {
         effect.reference == reference and effect.outcome.is_harmful and effect.target == target
       }
