@@ -23,3 +23,29 @@
 4. When an approved change breaks or misdirects a link, its drawing gets a repair.
 5. A repair stays open until the drawing is uploaded with a correct link.
 6. Only a project's members can see or change it.
+
+## Other rules that a user would notice
+
+- Names are compared without regard to case or to how an accent is encoded, but "terreo" isn't
+  "térreo". A file keeps the spelling that it was given. Links' own names are compared exactly.
+- A file's path uses `/`, and has none of `< > : " | ? * \`, and no name that ends in a dot or a space.
+  "." stands for the project's top, as a search folder or as a folder's destination.
+- A link may use `/` or `\`. One that's absolute, or that climbs out of the project, can only be
+  found through a search folder.
+- A link that reaches nothing may be uploaded. It belongs to no file, so the one that later satisfies
+  it isn't held.
+- A link that still reaches its file after a move needs no repair, even if that's now by a search
+  folder.
+- A move's steps happen at once. It's refused if a step moves nothing, if two steps move one file, or
+  if two files, or a file and a folder, would share a path. Folders merge, and an empty one doesn't exist.
+- A search folder doesn't follow its folder's move, since the architects' own programs wouldn't. List
+  the new search folders in the same move.
+- A lead's own moves and capturing uploads wait too, and they may approve them.
+- A held file has no place in the project yet, and doesn't reserve its path. If its own links are
+  harmed while it waits, its preview shows that, and they get repairs.
+- Any member may upload the next revision of any file, and so becomes its author. The earlier
+  revision's bytes aren't kept.
+- A removed member's files, repairs and waiting proposals stay in the project.
+- Files, projects and accounts can't be deleted.
+- A member may create 1,000 projects. A project may have 100,000 open repairs, and 100,000 proposals, of
+  which 1,000 may be waiting.
