@@ -78,6 +78,7 @@ test "whatever fails, a move and its repairs are saved together or not at all" w
 }
 
 test "whatever fails, a repair only closes along with the revision that mends it" with scenarios {
+  set_time_limit(120s)
   with_server(() => {
     office = open_office()
     Office { url, ana, .. } = office
