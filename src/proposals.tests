@@ -1,8 +1,9 @@
+import json
 import tasks
 import server/scenarios
 import ./scenes {
-  Office, approval, look_and_approve, move_body, open_office, propose, upload, upload_floor,
-  with_server,
+  Office, approval, look_and_approve, make_move, move_body, open_office, propose, upload,
+  upload_floor, upload_revision, with_server,
 }
 
 with scenarios
@@ -123,5 +124,106 @@ test "of two moves of one folder that are approved at once, one is refused" {
     expect statuses.sorted() == [200, 409]
     expect ana.get("{url}/files/{base}").text_at("path")
       == if statuses[0] == 200 { "a/terreo.dwg" } else { "b/terreo.dwg" }
+  })
+}
+
+// The next tests each change one thing in a preview, so each part of the digest has to count.
+// Returns the preview as it is afterward.
+fn expect_stale(office: Office, proposal: Str, change: fn()) -> scenarios.Reply {
+  body = approval(office.lia, proposal)
+  change()
+  expect office.lia.post("{proposal}/approve", body).text_at("error") == "stale_preview"
+  expect office.lia.get(proposal).text_at("status") == "waiting"
+  preview = office.lia.get("{proposal}/preview")
+  expect look_and_approve(office.lia, proposal).status() == 200
+  preview
+}
+
+test "a preview is stale once a link that would break would open another file" {
+  with_server(() => {
+    office = open_office()
+    Office { url, ana, .. } = office
+    _ = upload_floor(office)
+    make_move(office, [], ["first", "lib"])
+    if each(false, true) { _ = upload(ana, url, "lib/terreo.dwg") }
+    preview = expect_stale(office, propose(ana, url, [("base", "arq")]), () => {
+      expect upload(ana, url, "first/terreo.dwg").status() == 201
+    })
+
+    expect preview.int_at("links.size") == 1 and preview.text_at("links.0.outcome") == "misdirected"
+    expect preview.text_at("links.0.reaches.path") == "first/terreo.dwg"
+  })
+}
+
+test "a preview is stale once the same link belongs to another file" {
+  with_server(() => {
+    office = open_office()
+    Office { url, ana, .. } = office
+    (_, sheet) = upload_floor(office)
+    other = upload(ana, url, "estudo/terreo.dwg").text_at("id")
+    preview = expect_stale(office, propose(ana, url, [("folhas", "arq/folhas")]), () => {
+      // The link is away while the floors trade places, so it gets no repair.
+      _ = upload_revision(ana, url, sheet, 1, [])
+      make_move(office, [("base", "estudo"), ("estudo", "base")])
+      _ = upload_revision(ana, url, sheet, 2, [("floor", "../base/terreo.dwg")])
+    })
+
+    expect preview.int_at("links.size") == 1 and preview.text_at("links.0.outcome") == "broken"
+    expect ana.get("{url}/repairs").text_at("repairs.0.target.id") == other
+  })
+}
+
+test "a preview is stale once its link is respelled, renamed or dropped" {
+  with_server(() => {
+    office = open_office()
+    Office { url, ana, .. } = office
+    (_, sheet) = upload_floor(office)
+    revisions: List<List<(Text, Text)>> = [
+      [("floor", `..\base\terreo.dwg`)],
+      [("ground", "../base/terreo.dwg")],
+      [],
+    ]
+    links = revisions[each(0..3)]
+    _ = expect_stale(office, propose(ana, url, [("base", "arq")]), () => {
+      expect upload_revision(ana, url, sheet, 1, links).status() == 200
+    })
+  })
+}
+
+test "a preview is stale once the search folders change, even if no link would notice" {
+  with_server(() => {
+    office = open_office()
+    _ = upload_floor(office)
+    make_move(office, [], ["one", "two"])
+    folders: List<Text> = if each(true, false) { ["two", "one"] } else { [] }
+    proposal = propose(office.ana, office.url, [("base", "arq")])
+    _ = expect_stale(office, proposal, () => make_move(office, [], folders))
+    expect office.ana.get(office.url).json_at("search_folders") == json.encode(folders)
+  })
+}
+
+test "a held upload's preview is stale once it would capture another link" {
+  with_server(() => {
+    office = open_office()
+    Office { url, ana, beto, .. } = office
+    make_move(office, [], ["lib"])
+    _ = upload(beto, url, "lib/selo.dwg")
+    _ = upload(ana, url, "01.dwg", [("selo", "selo.dwg")])
+    proposal = "{url}/proposals/{upload(beto, url, "selo.dwg").text_at("id")}"
+    _ = expect_stale(office, proposal, () => {
+      expect upload(ana, url, "02.dwg", [("selo", "selo.dwg")]).status() == 201
+    })
+
+    expect ana.get("{url}/repairs").int_at("repairs.size") == 2
+  })
+}
+
+test "one move's digest doesn't approve another" {
+  with_server(() => {
+    office = open_office()
+    Office { url, lia, ana, .. } = office
+    _ = upload_floor(office)
+    (seen, unseen) = (propose(ana, url, [("base", "a")]), propose(ana, url, [("base", "b")]))
+    expect lia.post("{unseen}/approve", approval(lia, seen)).text_at("error") == "stale_preview"
   })
 }
