@@ -1,214 +1,389 @@
-// Runs generated uploads, moves and repairs on the real server and on a plain model, and compares
-// them after each one. The model is written from SPEC.md and NOTES.md, and calls none of the code.
+// Runs generated uploads, moves, decisions and repairs on the real server and on a plain model, and
+// compares them after each one. The model is written from SPEC.md and NOTES.md, and calls none of
+// the code.
+import json
 import server/scenarios { Reply }
-import ./scenes {
-  Office, look_and_approve, move_body, open_office, upload, upload_revision, with_server,
-}
+import ./scenes { Office, move_body, open_office, upload, upload_revision, with_server }
 
 type Links = List<(Text, Text)>
 data Drawing { path: Text, links: Links, revision: Int = 1 }
 
-// A repair is a drawing's id and a link's name, and the id of the file that it should reach.
+// A drawing's id and a link's name.
+type LinkId = (Text, Text)
+
+// Each repair has the id of the file that its link should reach.
 data Model {
   files: Map<Text, Drawing> = Map(),
   search: List<Text> = [],
-  repairs: Map<(Text, Text), Text> = Map(),
+  repairs: Map<LinkId, Text> = Map(),
+}
+
+// One spelling for all of those that these tests use for a name.
+fn plain(path: Str) -> Text {
+  path.lower_ascii().replace("É", "é").replace("e\u{301}", "é")
+}
+
+fn is_within(path: Str, outer: Str) -> Bool { "{plain(path)}/".starts_with("{plain(outer)}/") }
+
+fn inside(folder: Str, name: Str) -> Text {
+  if folder == "." { copy name } else { "{folder}/{name}" }
 }
 
 fn Model.file_at(self, path: Str) -> Text? {
   for id, file in @files {
-    if file.path == path { return id }
+    if plain(file.path) == plain(path) { return id }
   }
 
   none
 }
 
+fn Model.has_clash(self) -> Bool {
+  @files.any((_, one) => @files.count((_, other) => is_within(other.path, one.path)) > 1)
+}
+
 fn walk(drawing_path: Str, link: Str) -> Text? {
+  if link.starts_with("/") or link.starts_with("C:") { return none }
   var names = drawing_path.split('/').list()
   _ = names.pop()
   for step in link.split('/') {
-    if step == ".." { _ = try names.pop() } else { names.push(step) }
+    match step {
+      "" | "." => {}
+      ".." => _ = try names.pop()
+      else => names.push(step)
+    }
   }
 
   names.join("/")
 }
 
-fn Model.reached(self, drawing: Str, link: Str) -> Text? {
+fn Model.reached(self, drawing: Str, written: Str) -> Text? {
+  link = written.replace("\\", "/")
   if walk(@files[drawing].path, link) is some(path) and @file_at(path) is some(id) { return id }
   @search
-    .filter_map(folder => @file_at("{folder}/{try link.split('/').last()}"))
+    .filter_map(folder => @file_at(inside(folder, try link.split('/').last())))
     .first()
     .map(id => copy id)
 }
 
-// The links that belong to a file, and that in `next` would newly reach another or none.
-fn Model.harmed_by(self, next: Model) -> Map<(Text, Text), Text> {
-  var harmed = Map<(Text, Text), Text>()
-  for id, file in @files {
-    for (name, link) in file.links {
-      (was, now) = (@reached(id, link), next.reached(id, link))
-      owner = @repairs.get((id, name)) else was else continue
-      if now != was and now != owner { harmed[(id, name)] = owner }
+// A held upload has the file that each of its links reached when it was sent.
+type Change = move(List<(Text, Text)>, List<Text>?) | upload(Drawing, Map<Text, Text>)
+
+// Returns none if the change can't be made. A new file has its proposal's `id`.
+fn Model.after(self, id: Str, change: Change) -> Model? {
+  var next = copy self
+  match change {
+    :upload(drawing, _) => next.files[id] = drawing
+    :move(steps, search) => {
+      next.search = search else @search
+      for (from, to) in steps {
+        sources = @files.filter((_, file) => is_within(file.path, from))
+        if sources.is_empty() or steps.count(step => is_within(from, step.0)) > 1 { return none }
+        for moved, file in sources {
+          rest = file.path.split('/').list()[from.split('/').count()..].join("/")
+          next.files[moved].path = if rest.is_empty() { copy to } else { inside(to, rest) }
+        }
+      }
     }
   }
 
-  harmed
+  if next.has_clash() or next.files.any((_, file) => file.path == ".") { none } else { next }
 }
 
-// So few names make links collide often.
-const places: List<Text> = ["x", "y", "a/x", "a/y", "b/x", "b/y", "a/c/x", "a/c/y"]
-const folders: List<Text> = ["a", "b", "a/c"]
-const link_paths: List<Text> = ["x", "y", "../x", "a/y", "../a/x", "../b/y", "c/x", "../../b/x"]
+// `owner` is none for a link that belonged to no file.
+data Effect { path: Text, awaits_repair: Bool, owner: Text?, reaches: Text? }
 
-type Pick = Int where 0 <= it < 8
-type Folder = Int where 0 <= it < 3
-
-type Action =
-  | add(Pick, Pick, Pick)
-  | revise(Pick, Pick, Pick)
-  | move_file(Pick, Pick)
-  | swap_files(Pick, Pick)
-  | move_folder(Folder, Folder)
-  | search(Folder, Folder)
-  | apply_repairs(Pick)
-
-type Actions = List<Action> where it.size <= 10
-
-fn two_links(first: Pick, second: Pick) -> Links {
-  [("one", link_paths[first]), ("two", link_paths[second])]
+fn Effect.outcome(self) -> Str {
+  if @owner is none { return "connected" }
+  if @reaches is none { return "broken" }
+  if @reaches == @owner { "restored" } else { "misdirected" }
 }
 
-// Checks that the preview has just the harmed links, each with a suggestion that leads to its
-// owner.
-fn check_and_approve(edit model: Model, office: Office, proposal: Reply, next: Model) {
-  harmed = model.harmed_by(next)
-  address = "{office.url}/proposals/{proposal.text_at("id")}"
-  preview = office.lia.get("{address}/preview")
-  var shown = Map<(Text, Text), Text>()
-  for i in 0..preview.int_at("links.size") {
-    if preview.json_at("links.{i}.suggested") == "null" { continue }
-    drawing = preview.text_at("links.{i}.drawing.id")
-    target = next.reached(drawing, preview.text_at("links.{i}.suggested")) else "nothing"
-    shown[(drawing, preview.text_at("links.{i}.link"))] = target
+fn Effect.is_harm(self) -> Bool { @owner is not none and @reaches != @owner }
+
+// All that a lead is asked to approve. `moved` has each file's old and new path.
+data Outlook { moved: Map<Text, (Text?, Text)>, search: List<Text>, effects: Map<LinkId, Effect> }
+
+fn Model.outlook(self, change: Change, next: Model) -> Outlook {
+  var outlook = Outlook { moved: Map(), search: next.search, effects: Map() }
+  for id, file in next.files {
+    old_path = @files.get(id)?.path
+    if old_path != file.path { outlook.moved[id] = (old_path, file.path) }
+    for (name, path) in file.links {
+      was: Text? = if old_path is none and change is :upload(_, reached) {
+        reached.get(name) else continue
+      } else {
+        @reached(id, path)
+      }
+
+      (repair, reaches) = (@repairs.get((id, name)), next.reached(id, path))
+      if reaches == was { continue }
+      outlook.effects[(id, name)] = Effect {
+        path,
+        awaits_repair: repair is not none,
+        owner: repair else was,
+        reaches,
+      }
+    }
   }
 
-  expect shown == harmed
-  expect look_and_approve(office.lia, address).status() == 200
-  model = next
-  for link, owner in harmed { model.repairs[link] = owner }
+  outlook
 }
 
-fn add(edit model: Model, office: Office, path: Str, links: Links) {
-  reply = upload(office.ana, office.url, path, links)
-  if model.file_at(path) is not none {
+// A proposal, with what the lead saw when it was made.
+data Waiting { id: Text, change: Change, seen: Outlook, digest: Text }
+
+data Run { office: Office, model: Model = Model {}, waiting: List<Waiting> = [] }
+
+fn id_at(reply: Reply, field: Str) -> Text? {
+  if reply.json_at(field) == "null" { none } else { reply.text_at("{field}.id") }
+}
+
+// Checks that a proposal's preview is the model's, and that each suggestion leads to its link's
+// owner. Returns none if it can't be made now.
+fn Run.look(self, id: Str, change: Change) -> Waiting? {
+  preview = @office.lia.get("{@office.url}/proposals/{id}/preview")
+  possible = @model.after(id, change)
+  expect preview.status() == if possible is none { 409 } else { 200 }
+  next = try possible
+  seen = @model.outlook(change, next)
+
+  expect preview.json_at("search_folders") == json.encode(seen.search)
+  expect preview.int_at("files.size") == seen.moved.size
+  for i in 0..seen.moved.size {
+    expect preview.text_at("files.{i}.to") == seen.moved[preview.text_at("files.{i}.id")].1
+  }
+
+  var unshown = copy seen.effects
+  for i in 0..preview.int_at("links.size") {
+    (drawing, name) = (preview.text_at("links.{i}.drawing.id"), preview.text_at("links.{i}.link"))
+    effect = unshown.swap_remove((drawing, name)) else panic("the preview has a false alarm")
+    expect preview.text_at("links.{i}.outcome") == effect.outcome()
+    expect id_at(preview, "links.{i}.target") == (effect.owner else effect.reaches)
+    expect id_at(preview, "links.{i}.reaches") == effect.reaches
+    expect (preview.json_at("links.{i}.suggested") != "null") == effect.is_harm()
+    if effect.is_harm() {
+      expect next.reached(drawing, preview.text_at("links.{i}.suggested")) == effect.owner
+    }
+  }
+
+  expect unshown.is_empty()
+  Waiting { id, change, seen, digest: preview.text_at("digest") }
+}
+
+fn Run.send_approval(self, proposal: Waiting) -> Reply {
+  body = json.object().put("digest", proposal.digest).finish()
+  @office.lia.post("{@office.url}/proposals/{proposal.id}/approve", body)
+}
+
+// Lia approves what she saw when it was proposed. If that's stale, she looks again and approves.
+fn Run.approve(edit self, at: Size) {
+  first = @waiting[at]
+  fresh = @look(first.id, first.change) else {
+    expect @send_approval(first).status() == 409
+    return
+  }
+
+  if fresh.seen == first.seen {
+    expect @send_approval(first).status() == 200
+  } else {
+    expect @send_approval(first).text_at("error") == "stale_preview"
+    expect @send_approval(fresh).status() == 200
+  }
+
+  @waiting.remove(at)
+  @model = @model.after(fresh.id, fresh.change) else panic("it had a preview")
+  for link, effect in fresh.seen.effects {
+    if effect.is_harm() and effect.owner is some(owner) { @model.repairs[link] = owner }
+  }
+}
+
+fn Run.reject(edit self, at: Size) {
+  id = @waiting.remove(at).id
+  expect @office.lia.post("{@office.url}/proposals/{id}/reject", "").status() == 200
+}
+
+type Pace = at_once | left_waiting
+
+fn Run.hold(edit self, id: Str, change: Change, pace: Pace) {
+  @waiting.push(@look(id, change) else panic("it was just accepted"))
+  if pace is :at_once { @approve(@waiting.size - 1) }
+}
+
+fn Run.add(edit self, path: Str, links: Links, pace: Pace = :at_once) {
+  reply = upload(@office.ana, @office.url, path, links)
+  id = if reply.status() == 409 { "refused" } else { reply.text_at("id") }
+  drawing = Drawing { path, links }
+  next = @model.after(id, :upload(drawing, Map())) else {
     expect reply.status() == 409
     return
   }
 
-  var next = copy model
-  next.files[reply.text_at("id")] = Drawing { path, links }
-  is_held = not model.harmed_by(next).is_empty()
+  reached =
+    Map.of_pairs(links.filter_map(((name, link)) => (copy name, try next.reached(id, link))))
+  change = Change.upload(drawing, reached)
+  is_held = @model.outlook(change, next).effects.any((_, effect) => effect.is_harm())
   expect reply.status() == if is_held { 202 } else { 201 }
-  if is_held { check_and_approve(edit model, office, reply, next) } else { model = next }
+  if is_held { @hold(id, change, pace) } else { @model = next }
 }
 
-fn revise(edit model: Model, office: Office, id: Str, links: Links) {
-  expect upload_revision(office.ana, office.url, id, model.files[id].revision, links).status()
-    == 200
-  model.files[id] = Drawing {
-    path: model.files[id].path,
-    links,
-    revision: model.files[id].revision + 1,
-  }
+fn Run.move(edit self, steps: List<(Text, Text)>, pace: Pace, search: List<Text>? = none) {
+  reply = @office.beto.post("{@office.url}/moves", move_body(steps, search))
+  change = Change.move(steps, search)
+  is_possible = @model.after("", change) is not none
+  expect reply.status() == if is_possible { 201 } else { 409 }
+  if is_possible { @hold(reply.text_at("id"), change, pace) }
+}
 
+fn Run.revise(edit self, id: Str, links: Links) {
+  current = @model.files[id]
+  expect upload_revision(@office.ana, @office.url, id, current.revision, links).status() == 200
+  @model.files[id] = Drawing { path: current.path, links, revision: current.revision + 1 }
   for (name, link) in links {
-    if model.repairs.get((id, name)) == model.reached(id, link) {
-      _ = model.repairs.swap_remove((id, name))
+    if @model.repairs.get((id, name)) == @model.reached(id, link) {
+      _ = @model.repairs.swap_remove((id, name))
     }
   }
 }
 
-fn move(edit model: Model, office: Office, steps: List<(Text, Text)>, search: List<Text>? = none) {
-  var next = Model { ..model, search: search else model.search }
-  var is_possible = Set.of(steps.map(step => step.0)).size == steps.size
-  for (from, to) in steps {
-    sources = model.files.filter((_, file) => "{file.path}/".starts_with("{from}/"))
-    if sources.is_empty() { is_possible = false }
-    for id, file in sources { next.files[id].path = "{to}{file.path[from.size..]}" }
-  }
-
-  if Set.of(next.files.map((_, file) => file.path)).size < next.files.size { is_possible = false }
-  reply = office.beto.post("{office.url}/moves", move_body(steps, search))
-  expect reply.status() == if is_possible { 201 } else { 409 }
-  if is_possible { check_and_approve(edit model, office, reply, next) }
-}
-
 // Does what the repair list says, which has to close all of the drawing's repairs.
-fn apply_repairs(edit model: Model, office: Office, id: Str) {
-  var links = Map.of_pairs(model.files[id].links)
-  listed = office.ana.get("{office.url}/repairs?mine=true")
+fn Run.apply_repairs(edit self, id: Str) {
+  var links = Map.of_pairs(@model.files[id].links)
+  listed = @office.ana.get("{@office.url}/repairs?mine=true")
   for i in 0..listed.int_at("repairs.size") {
     if listed.text_at("repairs.{i}.drawing.id") != id { continue }
     links[listed.text_at("repairs.{i}.link")] = listed.text_at("repairs.{i}.suggested")
   }
 
-  revise(edit model, office, id, links.map((name, link) => (copy name, copy link)))
-  expect not model.repairs.any((key, _) => key.0 == id)
+  @revise(id, links.map((name, link) => (copy name, copy link)).sorted())
+  expect not @model.repairs.any((key, _) => key.0 == id)
 }
 
-fn compare(model: Model, office: Office) {
-  for id, file in model.files {
-    shown = office.ana.get("{office.url}/files/{id}")
-    expect shown.text_at("path") == file.path
+fn Run.compare(self) {
+  (url, ana) = (@office.url, @office.ana)
+  expect ana.get(url).json_at("search_folders") == json.encode(@model.search)
+  expect ana.get("{url}/files").int_at("files.size") == @model.files.size
+  for id, file in @model.files {
+    shown = ana.get("{url}/files/{id}")
+    expect shown.text_at("path") == file.path and shown.int_at("links.size") == file.links.size
     for i, (_, link) in file.links {
-      reaches = if shown.json_at("links.{i}.reaches") == "null" {
-        none
-      } else {
-        some(shown.text_at("links.{i}.reaches.id"))
-      }
-
-      expect reaches == model.reached(id, link)
+      expect id_at(shown, "links.{i}.reaches") == @model.reached(id, link)
     }
   }
 
-  listed = office.ana.get("{office.url}/repairs")
-  expect listed.int_at("repairs.size") == model.repairs.size
-  for i in 0..model.repairs.size {
+  listed = ana.get("{url}/repairs")
+  expect listed.int_at("repairs.size") == @model.repairs.size
+  for i in 0..@model.repairs.size {
     drawing = listed.text_at("repairs.{i}.drawing.id")
-    target = model.repairs[(drawing, listed.text_at("repairs.{i}.link"))]
-    expect model.reached(drawing, listed.text_at("repairs.{i}.suggested")) == target
+    target = @model.repairs[(drawing, listed.text_at("repairs.{i}.link"))]
+    expect id_at(listed, "repairs.{i}.target") == target
+    expect @model.reached(drawing, listed.text_at("repairs.{i}.suggested")) == target
+  }
+
+  expect ana.get("{url}/proposals").int_at("proposals.size") == @waiting.size
+  for proposal in @waiting { _ = @look(proposal.id, proposal.change) }
+}
+
+// So few names make links collide often. The one file at a/c gets in the way of a folder.
+const places: List<Text> = [
+  "x",
+  "É",
+  "a/x",
+  "A/é",
+  "b/X",
+  "b/e\u{301}",
+  "a/c/x",
+  "a/C/é",
+  "a/X",
+  "a/c",
+]
+
+const folders: List<Text> = ["a", "B", "a/c", "."]
+
+const link_paths: List<Text> = [
+  "x",
+  "é",
+  "../X",
+  "a/É",
+  `..\A\x`,
+  "../b/é",
+  "./c//x",
+  "../../b/x",
+  `C:\b\x`,
+  "/a/e\u{301}",
+  `\\a\x`,
+  `c\..\..\b/E` + "\u{301}",
+]
+
+type Pick = Int where 0 <= it < 8
+type Place = Int where 0 <= it < 10
+type Folder = Int where 0 <= it < 4
+type Source = Int where 0 <= it < 3  // a folder other than the top
+type Written = Int where 0 <= it < 12
+
+type Action =
+  | add(Place, Written, Written, Pace)
+  | revise(Pick, Written, Written)
+  | drop_link(Pick)
+  | move_file(Pick, Place, Pace)
+  | swap_files(Pick, Pick, Pace)
+  | move_folder(Source, Folder, Pace)
+  | swap_folders(Source, Source, Folder, Pace)
+  | search(Folder, Folder, Pace)
+  | approve(Pick)
+  | reject(Pick)
+  | apply_repairs(Pick)
+
+type Actions = List<Action> where it.size <= 10
+
+fn two_links(first: Written, second: Written) -> Links {
+  [("one", link_paths[first]), ("two", link_paths[second])]
+}
+
+fn Run.file(self, pick: Pick) -> Text { @model.files.keys()[pick % @model.files.size] }
+
+fn Run.path(self, pick: Pick) -> Text { @model.files[@file(pick)].path }
+
+fn Run.act(edit self, action: Action) {
+  match action {
+    :add(place, one, two, pace) => @add(places[place], two_links(one, two), pace)
+    :revise(file, one, two) => @revise(@file(file), two_links(one, two))
+    :drop_link(file) => @revise(@file(file), copy @model.files[@file(file)].links.last_items(1))
+    :move_file(file, to, pace) => @move([(@path(file), places[to])], pace)
+    :swap_files(a, b, pace) => @move([(@path(a), @path(b)), (@path(b), @path(a))], pace)
+    :move_folder(from, to, pace) => @move([(folders[from], folders[to])], pace)
+    :swap_folders(a, b, search, pace) =>
+      @move([(folders[a], folders[b]), (folders[b], folders[a])], pace, [folders[search]])
+    :search(one, two, pace) => @move([], pace, [folders[one], folders[two]])
+    :approve(pick) => if not @waiting.is_empty() { @approve(pick % @waiting.size) }
+    :reject(pick) => if not @waiting.is_empty() { @reject(pick % @waiting.size) }
+    :apply_repairs(file) => @apply_repairs(@file(file))
   }
 }
 
-fn Model.picked(self, pick: Pick) -> Text { @files.keys()[pick % @files.size] }
-
-test "the server agrees with a plain model" (actions: Actions) with scenarios {
+test "the server agrees with a plain model" (actions: Actions, last_pick: Pick) with scenarios {
   set_time_limit(5m)
   with_server(() => {
-    office = open_office()
-    var model = Model {}
-    move(edit model, office, [], ["b"])
-    add(edit model, office, "b/x", two_links(1, 4))
-    add(edit model, office, "b/y", two_links(0, 2))
-    add(edit model, office, "a/y", two_links(0, 5))
-    add(edit model, office, "a/c/y", two_links(7, 2))
-    for action in actions {
-      match action {
-        :add(place, one, two) => add(edit model, office, places[place], two_links(one, two))
-        :revise(file, one, two) =>
-          revise(edit model, office, model.picked(file), two_links(one, two))
-        :move_file(file, to) =>
-          move(edit model, office, [(model.files[model.picked(file)].path, places[to])])
-        :swap_files(one, two) => {
-          (a, b) = (model.files[model.picked(one)].path, model.files[model.picked(two)].path)
-          move(edit model, office, [(a, b), (b, a)])
-        }
-        :move_folder(from, to) => move(edit model, office, [(folders[from], folders[to])])
-        :search(one, two) => move(edit model, office, [], [folders[one], folders[two]])
-        :apply_repairs(file) => apply_repairs(edit model, office, model.picked(file))
-      }
+    var run = Run { office: open_office() }
+    run.move([], :at_once, ["b"])
+    run.add("b/x", two_links(1, 4))
+    run.add("b/é", two_links(0, 2))
+    run.add("a/é", two_links(0, 5))
+    run.add("a/c/É", two_links(7, 8))
 
-      compare(model, office)
+    // Three proposals wait from the start, so that even a short run changes the project under them.
+    run.add("a/x", two_links(11, 1), :left_waiting)
+    run.move([("b", "a/c/b")], :left_waiting)
+    run.move([], :left_waiting, ["a", "b"])
+    expect run.waiting.size == 3
+
+    for action in actions {
+      run.act(action)
+      run.compare()
+    }
+
+    for _ in 0..run.waiting.size {
+      run.act(:approve(last_pick))
+      run.compare()
     }
   })
 }
