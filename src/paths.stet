@@ -111,7 +111,34 @@ pub fn Path.rebased(self, from: Path, to: Path) -> Path {
 // such as C:\obra\terreo.dwg, is about someone's own machine, so only its name is of use.
 pub data Link { is_absolute: Bool, ups: Size, folders: List<Key>, name: Key }
 
+// Where a link's steps lead from the folder `start`, if they're taken one at a time as a person
+// would. It's none once they leave the project. A Link only counts its `..`s, and is held to this.
+spec fn walked(start: [Key], steps: [Str]) -> [Key]? {
+  step = steps.last() else return start
+  here = try walked(start, steps[..steps.size - 1])
+  if step == "" or step == "." { return here }
+  if step != ".." { return here + [key_of(step)] }
+  if here.size == 0 { none } else { here[..here.size - 1] }
+}
+
+// The last step is the file's name, and a link that begins with a separator or a drive is absolute.
+spec fn folder_named(start: [Key], steps: [Str]) -> [Key]? {
+  if steps.size == 0 or steps[0] == "" or steps[0].has(':') { return none }
+  walked(start, steps[..steps.size - 1])
+}
+
+spec fn climbed(start: [Key], ups: Int, folders: [Key]) -> [Key]? {
+  if 0 <= ups <= start.size { start[..start.size - ups] + folders } else { none }
+}
+
 pub fn Link.read(text: LinkPath) -> Link {
+  // It means what its text says, with either separator, whichever folder its drawing is in.
+  claim if text.replace("\\", "/").split('/').list() returns steps {
+    result.name == key_of(steps[steps.size - 1]) and every start: List<Key> {
+      if result.folder_from(start) returns folder { folder == folder_named(start, steps) }
+    }
+  }
+
   Link.of_steps(text.replace("\\", "/").split('/').list())
 }
 
@@ -124,6 +151,12 @@ spec fn go_up_then_down(steps: [Str], ups: Int) -> Bool {
 
 fn Link.of_steps(steps: [Str]) -> Link {
   require steps.size > 0
+  claim result.name == key_of(steps[steps.size - 1])
+  claim every start: List<Key> {
+    folder_named(start, steps)
+      == if result.is_absolute { none } else { climbed(start, result.ups, result.folders) }
+  }
+
   claim every n in 0..steps.size {
     if go_up_then_down(steps, n) {
       not result.is_absolute
@@ -136,6 +169,7 @@ fn Link.of_steps(steps: [Str]) -> Link {
 
   var ups: Size = 0, folders = List<Key>()
   for at, step in steps[..steps.size - 1] {
+    invariant every start: List<Key> { walked(start, steps[..at]) == climbed(start, ups, folders) }
     invariant every n in 0..steps.size {
       if go_up_then_down(steps, n) {
         ups == min(at, n)
@@ -158,6 +192,8 @@ fn Link.of_steps(steps: [Str]) -> Link {
 // The folder that the link names when it's in a drawing in `start`, or none if that's outside the
 // project.
 pub fn Link.folder_from(self, start: [Key]) -> List<Key>? {
+  claim result == if @is_absolute { none } else { climbed(start, @ups, @folders) }
+
   if @is_absolute or @ups > start.size { return none }
   var folder = copy start[..start.size - @ups]
   folder.extend(@folders)
@@ -169,6 +205,13 @@ pub fn link_between(start: [Key], target: Path) -> LinkPath {
   require target.keys.size > 0
   claim Link.read(result).folder_from(start) is some(folder) and folder == target.folder()
   claim Link.read(result).name == target.name()
+
+  // Someone who follows it by hand gets there too.
+  claim if result.replace("\\", "/").split('/').list() returns steps
+      and Link.read(result) returns link
+      and link.folder_from(start) returns _ {
+    folder_named(start, steps) == target.folder() and key_of(steps[steps.size - 1]) == target.name()
+  }
 
   var shared: Size = 0
   while shared < start.size
