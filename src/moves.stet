@@ -18,6 +18,18 @@ pub data Refusal { reason: Reason, path: Text }
 
 data ReadStep { from: Path, to: Path }
 
+spec fn Step.covers(self, path: Path) -> Bool { Path.read(@from).keys.is_prefix_of(path.keys) }
+
+// Whether the move takes a file from `path` to `place`. A step replaces the start of the path, and
+// the rest keeps its spelling. A file that no step covers stays where it is.
+pub spec fn Move.sends(self, path: Path, place: Path) -> Bool {
+  (place == path or any step in @steps { step.covers(path) }) and every step in @steps {
+    if step.covers(path) {
+      place.names == Path.read(step.to).names + path.names[Path.read(step.from).keys.size..]
+    }
+  }
+}
+
 // Returns the layout as it would be after the move.
 pub fn Move.applied_to(self, before: Layout) -> Layout {
   // No file is lost, and a Layout can't have two at one path.
@@ -25,10 +37,32 @@ pub fn Move.applied_to(self, before: Layout) -> Layout {
     every id, _ in before.paths { result.paths.has(id) }
   }
 
+  // No file appears, and each one goes just where the move says.
+  claim if succeeds {
+    every id, place in result.paths { before.paths.get(id) is some(path) and @sends(path, place) }
+  }
+
+  claim if succeeds {
+    if @search_folders is some(listed) {
+      result.search_folders.size == listed.size
+        and every i, folder in listed { result.search_folders[i] == Path.read(folder) }
+    } else {
+      result.search_folders == before.search_folders
+    }
+  }
+
   steps = @steps.map(step => ReadStep { from: Path.read(step.from), to: Path.read(step.to) })
   check_sources(steps, before)
   var places = Map<FileId, Path>()
-  for id, path in before.paths { places[id] = destination(steps, path) }
+  for id, path in before.paths {
+    invariant every other, place in places {
+      before.paths.get(other) is some(from) and @sends(from, place)
+    }
+
+    place = destination(steps, path)
+    prove @sends(path, place)
+    places[id] = place
+  }
 
   search_folders = @search_folders.map(it => paths.read_all(it)) else before.search_folders
   Layout(places, search_folders) catch Clash(clash) {
@@ -36,8 +70,23 @@ pub fn Move.applied_to(self, before: Layout) -> Layout {
   }
 }
 
+// No step's source is inside another's, so at most one covers a file.
+spec fn are_apart(steps: [ReadStep]) -> Bool {
+  every i, step in steps {
+    every j, other in steps { i == j or not other.from.keys.is_prefix_of(step.from.keys) }
+  }
+}
+
 fn check_sources(steps: [ReadStep], before: Layout) {
-  for step in steps {
+  claim if succeeds { are_apart(steps) }
+
+  for at, step in steps {
+    invariant every i in 0..at {
+      every j, other in steps {
+        i == j or not other.from.keys.is_prefix_of(steps[i].from.keys)
+      }
+    }
+
     if not before.paths.any((_, path) => path.is_within(step.from)) {
       fail Refusal { reason: :nothing_to_move, path: step.from.text() }
     }
@@ -49,6 +98,16 @@ fn check_sources(steps: [ReadStep], before: Layout) {
 }
 
 fn destination(steps: [ReadStep], path: Path) -> Path {
+  proved require are_apart(steps)
+  claim if succeeds {
+    (result == path or any step in steps { step.from.keys.is_prefix_of(path.keys) })
+      and every step in steps {
+        if step.from.keys.is_prefix_of(path.keys) {
+          result.names == step.to.names + path.names[step.from.keys.size..]
+        }
+      }
+  }
+
   step = steps.first_where(it => path.is_within(it.from)) else return path
   moved = path.rebased(step.from, step.to)
   if not paths.is_file_path(moved.text()) {

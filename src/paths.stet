@@ -75,6 +75,13 @@ spec fn is_ordinary(name: [u8]) -> Bool {
 }
 
 pub fn Path.read(text: FolderPath) -> Path {
+  claim if text == "." {
+    result.names.size == 0
+  } else {
+    result.names.size == text.bytes.parts('/').size
+      and every i, part in text.bytes.parts('/') { result.names[i] == part }
+  }
+
   names: List<Text> = if text == "." { [] } else { text.split('/').map(name => copy name) }
   Path { keys: names.map(name => key_of(name)), names }
 }
@@ -82,7 +89,12 @@ pub fn Path.read(text: FolderPath) -> Path {
 pub fn read_all(texts: [FolderPath]) -> List<Path> { texts.map(text => Path.read(text)) }
 
 pub fn Path.text(self) -> Text {
-  if @names.is_empty() { "." } else { @names.join("/") }
+  // So a path that's saved as text means the same place when it's read again.
+  claim if FolderPath.of(result) is some(text) and Path.read(text) returns read_back {
+    read_back == self
+  }
+
+  if @names.is_empty() { "." } else { joined(@names) }
 }
 
 // The keys of the folder that a file is in.
