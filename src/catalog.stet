@@ -2,20 +2,65 @@
 import ./effects { Reference }
 import ./layout { Clash, FileId, Layout }
 import ./paths { Link, LinkPath, Path }
+import ./sites
 import ./state { LinkKey, State, StoredLink }
 
+pub spec fn is_stored(state: State, project: Str, link: Reference) -> Bool {
+  key: LinkKey = (project, link.drawing, link.name)
+  state.links.row(key)?.path == link.path and state.repairs.row(key)?.target == link.repair_target
+}
+
+pub spec fn is_listed(state: State, key: LinkKey, links: [Reference]) -> Bool {
+  state.links.row(key) is none or any link in links { link.drawing == key.1 and link.name == key.2 }
+}
+
 pub fn links_of(state: State, project: Str, drawing: Str) -> List<Reference> {
-  state.links.all().under((project, drawing)).map(row => reference(state, row.key(), row.value()))
+  claim every found in result {
+    is_stored(state, project, found) and found.drawing == drawing
+  }
+
+  claim every key: LinkKey {
+    if key.0 == project and key.1 == drawing { is_listed(state, key, result) }
+  }
+
+  rows = state.links.all().under((project, drawing)).to_list()
+  rows.map(((key, stored)) => reference(state, key, stored))
 }
 
 pub fn all_links(state: State, project: Str) -> List<Reference> {
-  state.links.all().under(project).map(row => reference(state, row.key(), row.value()))
+  claim every found in result { is_stored(state, project, found) }
+  claim every key: LinkKey {
+    if key.0 == project { is_listed(state, key, result) }
+  }
+
+  var links = List<Reference>()
+  for row in state.links.all().under(project) {
+    invariant every key: LinkKey {
+      if key.0 == project and _rest.rows_left().get(key) is none { is_listed(state, key, links) }
+    }
+
+    links.push(reference(state, row.key(), row.value()))
+  }
+
+  links
 }
 
 // The links that end in this name, which are the only ones that can reach a file that has it.
 pub fn links_ending_in(state: State, project: Str, name: Str) -> List<Reference> {
+  claim every found in result {
+    is_stored(state, project, found) and Link.read(found.path).name == name
+  }
+
+  claim every key: LinkKey {
+    if key.0 == project
+        and state.links.row(key) is some(link)
+        and Link.read(link.path).name == name {
+      is_listed(state, key, result)
+    }
+  }
+
   rows = state.links.all_with_key(it => it.file_name, (project, name))
-  rows.map(row => reference(state, row.key(), row.value()))
+  rows.to_list().map(((key, stored)) => reference(state, key, stored))
 }
 
 fn reference(state: State, key: LinkKey, stored: StoredLink) -> Reference {
@@ -28,26 +73,59 @@ fn reference(state: State, key: LinkKey, stored: StoredLink) -> Reference {
 }
 
 pub fn whole_layout(state: State, project: Str) -> Layout {
+  claim sites.of(state, project).includes(result)
+  claim every id: Text {
+    result.paths.has(id) == (state.files.row((project, id)) is not none)
+  }
+
   layout_of(state, project, state.files.all().under(project).keys().map(key => key.1))
 }
 
 // A layout with just these files, and those that these links could reach. It resolves the links as
 // the whole layout would, because a link only ever reaches a file that has the name it ends in.
 pub fn layout_for(state: State, project: Str, links: [LinkPath], files: [FileId]) -> Layout {
+  spec site = sites.of(state, project)
+  claim site.includes(result)
+  claim every id in files { result.paths.has(id) }
+  claim every link in links { site.namesakes_are_in(result, Link.read(link).name) }
+
   var ids = Set.of(files)
-  for name in Set.of(links.map(link => Link.read(link).name)) {
+  names = Set.of(links.map(link => Link.read(link).name))
+  for name in names {
+    invariant every id in files { ids.has(id) }
+    invariant every done in names {
+      _rest.has(done) or every id: Text {
+        if site.is_named(id, done) { ids.has(id) }
+      }
+    }
+
     ids.extend(files_named(state, project, name))
   }
 
+  prove every link in links { names.has(Link.read(link).name) }
   layout_of(state, project, ids.keys())
 }
 
 fn files_named(state: State, project: Str, name: Str) -> List<FileId> {
+  claim every id: Text {
+    if sites.of(state, project).is_named(id, name) { result.has(id) }
+  }
+
   state.files.all_with_key(it => it.name, (project, name)).keys().map(key => key.1)
 }
 
 fn layout_of(state: State, project: Str, ids: [FileId]) -> Layout {
-  places = Map.of(ids, id => (copy id, Path.read(state.file(project, id).path)))
+  claim sites.of(state, project).includes(result)
+  claim every id: Text { result.paths.has(id) == ids.has(id) }
+
+  var places = Map<FileId, Path>()
+  for at, id in ids {
+    invariant every other, path in places { sites.of(state, project).place(other) == path.keys }
+    invariant every other: Text { places.has(other) == ids[..at].has(other) }
+
+    places[id] = Path.read(state.file(project, id).path)
+  }
+
   Layout(places, paths.read_all(state.project(project).search_folders)) catch Clash(_) {
     panic("stored files don't clash")
   }

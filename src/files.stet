@@ -9,6 +9,7 @@ import ./catalog
 import ./layout { FileId, Layout, Via }
 import ./paging { PageSize }
 import ./paths { FolderPath, Link, Path }
+import ./sites
 import ./state { database, File, State }
 
 pub fn add_routes(edit router: http.Router<Text>) {
@@ -55,16 +56,28 @@ fn summary(id: Str, file: File) -> FileView {
 
 pub fn view(state: State, member: Member, id: Str) -> FileView {
   file = error.found(state.files.get(member.key(id)))
-  references = catalog.links_of(state, member.project, id)
-  layout = catalog.layout_for(state, member.project, references.map(link => link.path), [id])
-  links = references.map(link => {
-    found = layout.resolve(id, Link.read(link.path))
+  links = link_views(state, member.project, id)
+  open_repairs = state.repairs.all().under(member.key(id)).keys().map(key => key.2)
+  FileView { ..summary(id, file), links, open_repairs }
+}
+
+fn link_views(state: State, project: Str, drawing: Str) -> List<LinkView> {
+  // Each is shown to reach the file that it opens in the whole project, or else nothing.
+  claim every link in result {
+    state.links.row((project, drawing, link.name)) is some(stored) and every id: Text {
+      (link.reaches?.id == id)
+        == sites.of(state, project).opens(drawing, Link.read(stored.path), id)
+    }
+  }
+
+  references = catalog.links_of(state, project, drawing)
+  layout = catalog.layout_for(state, project, references.map(link => link.path), [drawing])
+  references.map(link => {
+    proof sites.part_is_enough(sites.of(state, project), layout, drawing, Link.read(link.path))
+    found = layout.resolve(drawing, Link.read(link.path))
     reaches = found.map(it => name_in(layout, it.file))
     LinkView { name: link.name, path: link.path, reaches, via: found?.via }
   })
-
-  open_repairs = state.repairs.all().under(member.key(id)).keys().map(key => key.2)
-  FileView { ..summary(id, file), links, open_repairs }
 }
 
 // `path` picks one file, or all that's in a folder.

@@ -15,7 +15,7 @@ pub type Layout {
   claim has_only(@by_name, @paths)
   claim every id, path in @paths { is_indexed(@by_name, id, path) }
 
-spec fn is_at(path: Path, folder: [Key], name: Str) -> Bool {
+pub spec fn is_at(path: Path, folder: [Key], name: Str) -> Bool {
   path.keys.size > 0 and path.folder() == folder and path.name() == name
 }
 
@@ -115,7 +115,7 @@ spec fn points_at(link: Link, drawing: Path, target: Path) -> Bool {
   link.folder_from(drawing.folder()) is some(folder) and is_at(target, folder, link.name)
 }
 
-spec fn Layout.has_none_in(self, folders: [Path], name: Str) -> Bool {
+pub spec fn Layout.has_none_in(self, folders: [Path], name: Str) -> Bool {
   every folder in folders {
     every _, path in @paths { not is_at(path, folder.keys, name) }
   }

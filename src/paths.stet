@@ -74,7 +74,14 @@ spec fn is_ordinary(name: [u8]) -> Bool {
     and not name.has(':')
 }
 
+// The place that a path's text names.
+pub spec fn keys_in(text: Str) -> [Key] {
+  opaque
+  if text == "." { [] } else { text.bytes.parts('/').map(name => key_of(name)) }
+}
+
 pub fn Path.read(text: FolderPath) -> Path {
+  claim result.keys == keys_in(text)
   claim if text == "." {
     result.names.size == 0
   } else {
@@ -83,13 +90,16 @@ pub fn Path.read(text: FolderPath) -> Path {
   }
 
   names: List<Text> = if text == "." { [] } else { text.split('/').map(name => copy name) }
-  Path { keys: names.map(name => key_of(name)), names }
+  var keys = List<Key>()
+  for name in names { keys.push(key_of(name)) }
+  Path { names, keys }
 }
 
 pub fn read_all(texts: [FolderPath]) -> List<Path> { texts.map(text => Path.read(text)) }
 
 pub fn Path.text(self) -> Text {
   // So a path that's saved as text means the same place when it's read again.
+  claim keys_in(result) == @keys
   claim if FolderPath.of(result) is some(text) and Path.read(text) returns read_back {
     read_back == self
   }
@@ -146,9 +156,8 @@ spec fn climbed(start: [Key], ups: Int, folders: [Key]) -> [Key]? {
 pub fn Link.read(text: LinkPath) -> Link {
   // It means what its text says, with either separator, whichever folder its drawing is in.
   claim if text.replace("\\", "/").split('/').list() returns steps {
-    result.name == key_of(steps[steps.size - 1]) and every start: List<Key> {
-      if result.folder_from(start) returns folder { folder == folder_named(start, steps) }
-    }
+    result.name == key_of(steps[steps.size - 1])
+      and every start: List<Key> { result.named_from(start) == folder_named(start, steps) }
   }
 
   Link.of_steps(text.replace("\\", "/").split('/').list())
@@ -164,10 +173,7 @@ spec fn go_up_then_down(steps: [Str], ups: Int) -> Bool {
 fn Link.of_steps(steps: [Str]) -> Link {
   require steps.size > 0
   claim result.name == key_of(steps[steps.size - 1])
-  claim every start: List<Key> {
-    folder_named(start, steps)
-      == if result.is_absolute { none } else { climbed(start, result.ups, result.folders) }
-  }
+  claim every start: List<Key> { result.named_from(start) == folder_named(start, steps) }
 
   claim every n in 0..steps.size {
     if go_up_then_down(steps, n) {
@@ -201,10 +207,14 @@ fn Link.of_steps(steps: [Str]) -> Link {
   Link { is_absolute, ups, folders, name: key_of(steps[steps.size - 1]) }
 }
 
+pub spec fn Link.named_from(self, start: [Key]) -> [Key]? {
+  if @is_absolute { none } else { climbed(start, @ups, @folders) }
+}
+
 // The folder that the link names when it's in a drawing in `start`, or none if that's outside the
 // project.
 pub fn Link.folder_from(self, start: [Key]) -> List<Key>? {
-  claim result == if @is_absolute { none } else { climbed(start, @ups, @folders) }
+  claim result == @named_from(start)
 
   if @is_absolute or @ups > start.size { return none }
   var folder = copy start[..start.size - @ups]
