@@ -1,7 +1,7 @@
 // Reads a project's rows into the plain values that layout.stet and effects.stet work on.
 import ./effects { Reference }
 import ./layout { Clash, FileId, Layout }
-import ./paths { Link, LinkPath, Path }
+import ./paths { Link, LinkPath, name_in, Path }
 import ./sites
 import ./state { LinkKey, State, StoredLink }
 
@@ -48,13 +48,11 @@ pub fn all_links(state: State, project: Str) -> List<Reference> {
 // The links that end in this name, which are the only ones that can reach a file that has it.
 pub fn links_ending_in(state: State, project: Str, name: Str) -> List<Reference> {
   claim every found in result {
-    is_stored(state, project, found) and Link.read(found.path).name == name
+    is_stored(state, project, found) and name_in(found.path) == name
   }
 
   claim every key: LinkKey {
-    if key.0 == project
-        and state.links.row(key) is some(link)
-        and Link.read(link.path).name == name {
+    if key.0 == project and state.links.row(key) is some(link) and name_in(link.path) == name {
       is_listed(state, key, result)
     }
   }
@@ -87,7 +85,7 @@ pub fn layout_for(state: State, project: Str, links: [LinkPath], files: [FileId]
   spec site = sites.of(state, project)
   claim site.includes(result)
   claim every id in files { result.paths.has(id) }
-  claim every link in links { site.namesakes_are_in(result, Link.read(link).name) }
+  claim every link in links { site.namesakes_are_in(result, name_in(link)) }
 
   var ids = Set.of(files)
   names = Set.of(links.map(link => Link.read(link).name))
@@ -102,7 +100,10 @@ pub fn layout_for(state: State, project: Str, links: [LinkPath], files: [FileId]
     ids.extend(files_named(state, project, name))
   }
 
-  prove every link in links { names.has(Link.read(link).name) }
+  prove every link in links {
+    any name in names { name == name_in(link) }
+  }
+
   layout_of(state, project, ids.keys())
 }
 
@@ -120,7 +121,7 @@ fn layout_of(state: State, project: Str, ids: [FileId]) -> Layout {
 
   var places = Map<FileId, Path>()
   for at, id in ids {
-    invariant every other, path in places { sites.of(state, project).place(other) == path.keys }
+    invariant every other, path in places { sites.of(state, project).has_file(other, path) }
     invariant every other: Text { places.has(other) == ids[..at].has(other) }
 
     places[id] = Path.read(state.file(project, id).path)

@@ -65,15 +65,20 @@ fn link_views(state: State, project: Str, drawing: Str) -> List<LinkView> {
   // Each is shown to reach the file that it opens in the whole project, or else nothing.
   claim every link in result {
     state.links.row((project, drawing, link.name)) is some(stored) and every id: Text {
-      (link.reaches?.id == id)
-        == sites.of(state, project).opens(drawing, Link.read(stored.path), id)
+      (link.reaches?.id == id) == sites.of(state, project).opens(drawing, stored.path, id)
     }
   }
 
   references = catalog.links_of(state, project, drawing)
   layout = catalog.layout_for(state, project, references.map(link => link.path), [drawing])
   references.map(link => {
-    proof sites.part_is_enough(sites.of(state, project), layout, drawing, Link.read(link.path))
+    proof sites.part_is_enough(
+      sites.of(state, project),
+      layout,
+      drawing,
+      link.path,
+      Link.read(link.path),
+    )
     found = layout.resolve(drawing, Link.read(link.path))
     reaches = found.map(it => name_in(layout, it.file))
     LinkView { name: link.name, path: link.path, reaches, via: found?.via }

@@ -1,7 +1,7 @@
 // What a move does to a layout.
 import json { Json }
 import ./layout { Clash, FileId, Layout }
-import ./paths { FilePath, FolderPath, Path }
+import ./paths { FilePath, FolderPath, keys_in, names_in, Path }
 
 // Gives the file or the folder at `from` the path `to`.
 pub data Step is Json { from: FilePath, to: FolderPath }
@@ -18,49 +18,54 @@ pub data Refusal { reason: Reason, path: Text }
 
 data ReadStep { from: Path, to: Path }
 
-spec fn Step.covers(self, path: Path) -> Bool { Path.read(@from).keys.is_prefix_of(path.keys) }
+spec fn Step.covers(self, keys: [[u8]]) -> Bool { keys_in(@from).is_prefix_of(keys) }
 
-// Whether the move takes a file from `path` to `place`. A step replaces the start of the path, and
-// the rest keeps its spelling. A file that no step covers stays where it is.
-pub spec fn Move.sends(self, path: Path, place: Path) -> Bool {
-  (place == path or any step in @steps { step.covers(path) }) and every step in @steps {
-    if step.covers(path) {
-      place.names == Path.read(step.to).names + path.names[Path.read(step.from).keys.size..]
+// Whether the move gives the file that has these keys and names the path `new_names`. A step
+// replaces the start of the path, and the rest keeps its spelling. A file that no step covers
+// stays.
+pub spec fn Move.sends(self, keys: [[u8]], names: [[u8]], new_names: [[u8]]) -> Bool {
+  keys.size == names.size
+    and (new_names == names or any step in @steps { step.covers(keys) })
+    and every step in @steps {
+      if step.covers(keys) {
+        new_names == names_in(step.to) + names[keys_in(step.from).size..]
+      }
     }
-  }
+}
+
+// The same, for paths as they're stored.
+pub spec fn Move.rewrites(self, old_path: Str, new_path: Str) -> Bool {
+  @sends(keys_in(old_path), names_in(old_path), names_in(new_path))
+}
+
+// No file is lost or added, and each one goes just where the move says.
+pub spec fn Move.turns(self, before: Layout, after: Layout) -> Bool {
+  (every id, _ in before.paths { after.paths.has(id) })
+    and (every id, place in after.paths {
+      before.paths.get(id) is some(path) and @sends(path.keys, path.names, place.names)
+    })
+    and if @search_folders is some(listed) {
+      paths.are_written(after.search_folders, listed)
+    } else {
+      after.search_folders == before.search_folders
+    }
 }
 
 // Returns the layout as it would be after the move.
 pub fn Move.applied_to(self, before: Layout) -> Layout {
-  // No file is lost, and a Layout can't have two at one path.
-  claim if succeeds {
-    every id, _ in before.paths { result.paths.has(id) }
-  }
-
-  // No file appears, and each one goes just where the move says.
-  claim if succeeds {
-    every id, place in result.paths { before.paths.get(id) is some(path) and @sends(path, place) }
-  }
-
-  claim if succeeds {
-    if @search_folders is some(listed) {
-      result.search_folders.size == listed.size
-        and every i, folder in listed { result.search_folders[i] == Path.read(folder) }
-    } else {
-      result.search_folders == before.search_folders
-    }
-  }
+  // A Layout can't have two files at one path, so none is overwritten either.
+  claim if succeeds { @turns(before, result) }
 
   steps = @steps.map(step => ReadStep { from: Path.read(step.from), to: Path.read(step.to) })
   check_sources(steps, before)
   var places = Map<FileId, Path>()
   for id, path in before.paths {
     invariant every other, place in places {
-      before.paths.get(other) is some(from) and @sends(from, place)
+      before.paths.get(other) is some(from) and @sends(from.keys, from.names, place.names)
     }
 
     place = destination(steps, path)
-    prove @sends(path, place)
+    prove @sends(path.keys, path.names, place.names)
     places[id] = place
   }
 

@@ -1,6 +1,7 @@
 // Paths inside a project, and the links that drawings write. Both are plain values, which know
 // nothing of which files exist.
 import unicode
+import unicode/forms
 
 const max_path_bytes = 400
 const max_depth = 32
@@ -52,17 +53,31 @@ fn is_printable(text: Str) -> Bool { not text.bytes.any(byte => byte < ' ' or by
 pub type Key = Text
 
 fn key_of(name: Str) -> Key {
+  claim result == key_in(name)
+
   if name.is_ascii() { return name.lower_ascii() }
 
   // Latin-1, which has all of Portuguese, needs no normalizing. Its UTF-8 has no byte over 0xc3.
   if name.bytes.all(byte => byte <= 0xc3) { return unicode.fold_simple(name) }
-  unicode.nfc(unicode.fold_simple(unicode.nfd(name)))
+  decomposed = unicode.nfd(name)
+  proof forms.form_matches_spec(:nfd, name)
+  proof unicode.utf8_round_trips_text(decomposed)
+  unicode.nfc(unicode.fold_simple(decomposed))
+}
+
+// The same, for claims, since the store's rules can't call code that might run out of memory.
+spec fn key_in(name: [u8]) -> [u8] {
+  opaque
+  if name.all(byte => byte < 128) { return name.lower_ascii() }
+  if name.all(byte => byte <= 0xc3) { return unicode.folded(name) }
+  decomposed = unicode.utf8_of_chars(forms.normalize_spec(:nfd, utf8_chars(name)))
+  unicode.nfc_spec(unicode.folded(decomposed))
 }
 
 // The place of a file or a folder. The project's top has no names.
 pub type Path { pub readonly names: List<Text>, pub readonly keys: List<Key> }
   claim @keys.size == @names.size
-  claim every i, name in @names { is_ordinary(name) and @keys[i] == key_of(name) }
+  claim every i, name in @names { is_ordinary(name) and @keys[i] == key_in(name) }
 
 // A name that a link can spell as it is, because none of it has a special meaning there.
 spec fn is_ordinary(name: [u8]) -> Bool {
@@ -74,20 +89,27 @@ spec fn is_ordinary(name: [u8]) -> Bool {
     and not name.has(':')
 }
 
-// The place that a path's text names.
-pub spec fn keys_in(text: Str) -> [Key] {
+// The names in a path's text, and the place that they stand for.
+pub spec fn names_in(text: Str) -> [[u8]] {
   opaque
-  if text == "." { [] } else { text.bytes.parts('/').map(name => key_of(name)) }
+  if text == "." { [] } else { text.bytes.parts('/') }
+}
+
+pub spec fn keys_in(text: Str) -> [[u8]] {
+  opaque
+
+  claim result.size == names_in(text).size
+
+  names_in(text).map(name => key_in(name))
+}
+
+// Whether this is the path that the text names, in the same spelling.
+pub spec fn Path.is_written(self, text: Str) -> Bool {
+  @keys == keys_in(text) and @names == names_in(text)
 }
 
 pub fn Path.read(text: FolderPath) -> Path {
-  claim result.keys == keys_in(text)
-  claim if text == "." {
-    result.names.size == 0
-  } else {
-    result.names.size == text.bytes.parts('/').size
-      and every i, part in text.bytes.parts('/') { result.names[i] == part }
-  }
+  claim result.is_written(text)
 
   names: List<Text> = if text == "." { [] } else { text.split('/').map(name => copy name) }
   var keys = List<Key>()
@@ -95,11 +117,23 @@ pub fn Path.read(text: FolderPath) -> Path {
   Path { names, keys }
 }
 
-pub fn read_all(texts: [FolderPath]) -> List<Path> { texts.map(text => Path.read(text)) }
+pub spec fn are_written(paths: [Path], texts: [FolderPath]) -> Bool {
+  paths.size == texts.size and every i, text in texts { paths[i].is_written(text) }
+}
+
+pub spec fn are_same(ones: [FolderPath], others: [FolderPath]) -> Bool {
+  ones.size == others.size and every i, one in ones { keys_in(one) == keys_in(others[i]) }
+}
+
+pub fn read_all(texts: [FolderPath]) -> List<Path> {
+  claim are_written(result, texts)
+
+  texts.map(text => Path.read(text))
+}
 
 pub fn Path.text(self) -> Text {
   // So a path that's saved as text means the same place when it's read again.
-  claim keys_in(result) == @keys
+  claim @is_written(result)
   claim if FolderPath.of(result) is some(text) and Path.read(text) returns read_back {
     read_back == self
   }
@@ -135,16 +169,16 @@ pub data Link { is_absolute: Bool, ups: Size, folders: List<Key>, name: Key }
 
 // Where a link's steps lead from the folder `start`, if they're taken one at a time as a person
 // would. It's none once they leave the project. A Link only counts its `..`s, and is held to this.
-spec fn walked(start: [Key], steps: [Str]) -> [Key]? {
+spec fn walked(start: [[u8]], steps: [[u8]]) -> [[u8]]? {
   step = steps.last() else return start
   here = try walked(start, steps[..steps.size - 1])
   if step == "" or step == "." { return here }
-  if step != ".." { return here + [key_of(step)] }
+  if step != ".." { return here + [key_in(step)] }
   if here.size == 0 { none } else { here[..here.size - 1] }
 }
 
 // The last step is the file's name, and a link that begins with a separator or a drive is absolute.
-spec fn folder_named(start: [Key], steps: [Str]) -> [Key]? {
+spec fn folder_named(start: [[u8]], steps: [[u8]]) -> [[u8]]? {
   if steps.size == 0 or steps[0] == "" or steps[0].has(':') { return none }
   walked(start, steps[..steps.size - 1])
 }
@@ -153,12 +187,27 @@ spec fn climbed(start: [Key], ups: Int, folders: [Key]) -> [Key]? {
   if 0 <= ups <= start.size { start[..start.size - ups] + folders } else { none }
 }
 
+// Either separator will do.
+spec fn steps_in(link: Str) -> [[u8]] { link.bytes.replace("\\", "/").parts('/') }
+
+// The folder that a link's text leads to from `start`, and the key of the name that it ends in.
+pub spec fn folder_in(link: Str, start: [[u8]]) -> [[u8]]? {
+  opaque
+  folder_named(start, steps_in(link))
+}
+
+pub spec fn name_in(link: Str) -> [u8] {
+  opaque
+  key_in(steps_in(link).last() else [])
+}
+
+// Whether this means what the text says, whichever folder its drawing is in.
+pub spec fn Link.is_written(self, text: Str) -> Bool {
+  @name == name_in(text) and every start: List<Key> { @named_from(start) == folder_in(text, start) }
+}
+
 pub fn Link.read(text: LinkPath) -> Link {
-  // It means what its text says, with either separator, whichever folder its drawing is in.
-  claim if text.replace("\\", "/").split('/').list() returns steps {
-    result.name == key_of(steps[steps.size - 1])
-      and every start: List<Key> { result.named_from(start) == folder_named(start, steps) }
-  }
+  claim result.is_written(text)
 
   Link.of_steps(text.replace("\\", "/").split('/').list())
 }
@@ -172,16 +221,16 @@ spec fn go_up_then_down(steps: [Str], ups: Int) -> Bool {
 
 fn Link.of_steps(steps: [Str]) -> Link {
   require steps.size > 0
-  claim result.name == key_of(steps[steps.size - 1])
+  claim result.name == key_in(steps[steps.size - 1])
   claim every start: List<Key> { result.named_from(start) == folder_named(start, steps) }
 
   claim every n in 0..steps.size {
     if go_up_then_down(steps, n) {
       not result.is_absolute
         and result.ups == n
-        and result.name == key_of(steps[steps.size - 1])
+        and result.name == key_in(steps[steps.size - 1])
         and result.folders.size == steps.size - 1 - n
-        and every i, key in result.folders { key == key_of(steps[n + i]) }
+        and every i, key in result.folders { key == key_in(steps[n + i]) }
     }
   }
 
@@ -192,7 +241,7 @@ fn Link.of_steps(steps: [Str]) -> Link {
       if go_up_then_down(steps, n) {
         ups == min(at, n)
           and folders.size == at - ups
-          and every i, key in folders { key == key_of(steps[n + i]) }
+          and every i, key in folders { key == key_in(steps[n + i]) }
       }
     }
 
@@ -229,10 +278,8 @@ pub fn link_between(start: [Key], target: Path) -> LinkPath {
   claim Link.read(result).name == target.name()
 
   // Someone who follows it by hand gets there too.
-  claim if result.replace("\\", "/").split('/').list() returns steps
-      and Link.read(result) returns link
-      and link.folder_from(start) returns _ {
-    folder_named(start, steps) == target.folder() and key_of(steps[steps.size - 1]) == target.name()
+  claim if Link.read(result) returns link and link.folder_from(start) returns _ {
+    folder_in(result, start) == target.folder() and name_in(result) == target.name()
   }
 
   var shared: Size = 0

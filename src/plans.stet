@@ -9,11 +9,43 @@ import ./effects { Effect, Reference }
 import ./layout { Clash, FileId, Layout }
 import ./moves { Move, Refusal }
 import ./paths { FolderPath, Link, Path }
-import ./state { Change, File, LinkKey, NamedLink, Project, Repair, State, Upload }
+import ./sites { Site }
+import ./state { Change, File, Files, LinkKey, NamedLink, Project, Repair, RowKey, State, Upload }
 
 pub data Plan { before: Layout, after: Layout, effects: List<Effect>, upload: Upload? = none }
 
+// Whether the plan starts from the project as it is, and loses no file. A new one gets `id`.
+pub spec fn Plan.starts_from(self, site: Site, id: Text) -> Bool {
+  site.includes(@before)
+    and (every file, _ in @before.paths { @after.paths.has(file) })
+    and if @upload is some(upload) {
+      site.place(id) is none
+        and @after.search_folders == @before.search_folders
+        and @after.paths.get(id) is some(place)
+        and place.is_written(upload.file.path)
+        and every file, path in @after.paths { file == id or @before.paths.get(file) == path }
+    } else {
+      (every file, _ in @after.paths { @before.paths.has(file) })
+        and every file: Text { @before.paths.has(file) or site.place(file) is none }
+    }
+}
+
+// Whether the project has become what the plan shows, and is otherwise as it was.
+pub spec fn Plan.leads_to(self, before: Site, after: Site) -> Bool {
+  after.includes(@after) and every file: Text {
+    @after.paths.has(file) or after.place(file) == before.place(file)
+  }
+}
+
 pub fn for_move(state: State, project: Str, move: Move) -> Plan {
+  claim if succeeds {
+    result.upload is none and move.turns(result.before, result.after)
+  }
+
+  claim if succeeds {
+    every id: Text { result.starts_from(sites.of(state, project), id) }
+  }
+
   before = catalog.whole_layout(state, project)
   after = moved(before, move)
   Plan { effects: effects.between(before, after, catalog.all_links(state, project)), before, after }
@@ -24,6 +56,11 @@ pub fn moved(before: Layout, move: Move) -> Layout {
 }
 
 pub fn for_upload(state: State, project: Str, id: Str, upload: Upload) -> Plan {
+  claim if succeeds {
+    identical(result.upload, some(upload)) and result.starts_from(sites.of(state, project), id)
+  }
+
+  if state.files.has((project, id)) { panic("a new id is in use") }
   path = Path.read(upload.file.path)
   if catalog.is_taken(state, project, path) {
     fail refused(Refusal { reason: :path_taken, path: upload.file.path })
@@ -49,6 +86,15 @@ pub fn for_upload(state: State, project: Str, id: Str, upload: Upload) -> Plan {
 }
 
 pub fn for_proposal(state: State, project: Str, id: Str, change: Change) -> Plan {
+  claim if succeeds { result.starts_from(sites.of(state, project), id) }
+  claim if succeeds {
+    if change is :move(move) {
+      result.upload is none and move.turns(result.before, result.after)
+    } else {
+      result.upload is not none
+    }
+  }
+
   match change {
     :move(move) => for_move(state, project, move)
     :upload(_) => {
@@ -77,6 +123,14 @@ pub data Placement is Json { id: FileId, from: Text?, to: Text }
 
 // The files whose paths change.
 pub fn Plan.placements(self) -> List<Placement> {
+  claim every placement in result {
+    @after.paths.get(placement.id) is some(path) and path.is_written(placement.to)
+  }
+
+  claim every id, path in @after.paths {
+    @before.paths.get(id) == path or any placement in result { placement.id == id }
+  }
+
   @after.paths.filter_map((id, path) => {
     old_path = @before.paths.get(id)
     if old_path == path { return none }
@@ -85,6 +139,8 @@ pub fn Plan.placements(self) -> List<Placement> {
 }
 
 pub fn Plan.search_folders(self) -> List<FolderPath> {
+  claim paths.are_written(@after.search_folders, result)
+
   @after.search_folders.map(
     folder => FolderPath.of(folder.text()) else panic("it was read from one")
   )
@@ -102,23 +158,84 @@ pub fn Plan.digest(self) -> Text {
 
 // Adds or moves the files, and opens a repair for each link that's harmed.
 pub fn Plan.carry_out(self, edit state: State, project: Str, proposal: Str, now: Moment) {
+  proved require @starts_from(sites.of(state, project), proposal)
+  claim @leads_to(sites.of(old state, project), sites.of(state, project))
+  claim state.differs_only_in(old state, project)
+  claim if @upload is none {
+    every key: RowKey { @has_placed((old state).files, state.files, project, key) }
+  } else {
+    state.files.differs_only_at((old state).files, (project, proposal))
+      and identical(state.projects, (old state).projects)
+  }
+
+  spec site = sites.of(state, project)
   if @upload is some(upload) {
     state.save_file(project, proposal, upload.file, upload.links)
-  }
-
-  for placement in @placements() {
-    state.files.put((project, placement.id), File {
-      ..state.file(project, placement.id),
-      path: placement.to,
+    prove every id, path in @after.paths { sites.of(state, project).has_file(id, path) }
+    prove @leads_to(site, sites.of(state, project))
+  } else {
+    @move_files(edit state.files, project)
+    state.projects.put(project, Project {
+      ..state.project(project),
+      search_folders: @search_folders(),
     })
-  }
 
-  state.projects.put(project, Project {
-    ..state.project(project),
-    search_folders: @search_folders(),
-  })
+    prove every id, path in @after.paths { sites.of(state, project).has_file(id, path) }
+    prove @leads_to(site, sites.of(state, project))
+  }
 
   @open_repairs(edit state.repairs, project, proposal, now)
+}
+
+// Once a move's plan is carried out, the rows are as that move says.
+pub proof fn move_is_obeyed(plan: Plan, move: Move, before: State, after: State, project: Text) {
+  require plan.upload is none, move.turns(plan.before, plan.after)
+  require sites.of(before, project).includes(plan.before),
+    sites.of(after, project).includes(plan.after)
+  require every key: RowKey { plan.has_placed(before.files, after.files, project, key) }
+  claim every key: RowKey {
+    if before.files.row(key) is some(was) {
+      after.files.row(key) is some(now)
+        and (now.path == was.path or (key.0 == project and move.rewrites(was.path, now.path)))
+    }
+  }
+
+  claim paths.are_same(
+    sites.of(after, project).search_folders,
+    move.search_folders else sites.of(before, project).search_folders,
+  )
+}
+
+fn Plan.move_files(self, edit files: Files, project: Str) {
+  claim every key: RowKey { @has_placed(old files, files, project, key) }
+  claim every id, path in @after.paths {
+    @before.paths.get(id) == path
+      or (files.row((project, id)) is some(file) and path.is_written(file.path))
+  }
+
+  spec original = files
+  placements = @placements()
+  for at, placement in placements {
+    invariant every key: RowKey { @has_placed(original, files, project, key) }
+    invariant every i in 0..at {
+      files.row((project, placements[i].id)) is some(file)
+        and @after.paths[placements[i].id].is_written(file.path)
+    }
+
+    file = files.get((project, placement.id)) else panic("a file is never removed")
+    files.put((project, placement.id), File { ..file, path: placement.to })
+  }
+}
+
+// The row is as it was, or has only been given the path that the plan has for it.
+pub spec fn Plan.has_placed(self, before: Files, after: Files, project: Text, key: RowKey) -> Bool {
+  identical(after.row(key), before.row(key))
+    or (key.0 == project
+      and before.row(key) is some(old_file)
+      and after.row(key) is some(file)
+      and identical(file, File { ..old_file, path: file.path })
+      and @after.paths.get(key.1) is some(path)
+      and path.is_written(file.path))
 }
 
 fn Plan.open_repairs(

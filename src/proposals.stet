@@ -140,7 +140,12 @@ fn approve(
       )
     }
 
+    spec before = state
     plan.carry_out(edit state, lead.project, id, tx.now)
+    proof if proposal.change is :move(move) {
+      plans.move_is_obeyed(plan, move, before, state, lead.project)
+    }
+
     decide(edit state, lead, id, proposal, Decision {
       is_approved: true,
       by: lead.person(),

@@ -1,16 +1,11 @@
 // What a stored link opens, said directly of a project's rows. Only claims use this. The code works
 // on a Layout, often of just a few files, and is proved to give these answers.
-import server/store
 import ./layout { is_at, Layout }
-import ./paths { FolderPath, Key, keys_in, Link }
-import ./state { File, FileIndexes, RowKey, State }
+import ./paths { FolderPath, folder_in, Key, keys_in, Link, name_in, Path }
+import ./state { Files, State }
 
 // All that decides which files a project's links open.
-pub data Site {
-  project: Text,
-  files: store.Table<RowKey, File, store.InMemory, FileIndexes>,
-  search_folders: List<FolderPath>,
-}
+pub data Site { project: Text, files: Files, search_folders: List<FolderPath> }
 
 pub spec fn of(state: State, project: Text) -> Site {
   search_folders: List<FolderPath> = state.projects.row(project)?.search_folders else []
@@ -18,66 +13,71 @@ pub spec fn of(state: State, project: Text) -> Site {
 }
 
 // The keys of a file's path, or none if the project has no such file.
-pub spec fn Site.place(self, id: Text) -> [Key]? {
+pub spec fn Site.place(self, id: Text) -> [[u8]]? {
   file = try @files.row((@project, id))
   keys_in(file.path)
 }
 
-pub spec fn Site.has_at(self, id: Text, folder: [Key], name: Key) -> Bool {
+pub spec fn Site.has_at(self, id: Text, folder: [[u8]], name: [u8]) -> Bool {
   @place(id) is some(keys)
     and keys.size > 0
     and keys[..keys.size - 1] == folder
     and keys[keys.size - 1] == name
 }
 
-pub spec fn Site.has_none_at(self, folder: [Key], name: Key) -> Bool {
+pub spec fn Site.has_none_at(self, folder: [[u8]], name: [u8]) -> Bool {
   every id: Text { not @has_at(id, folder, name) }
 }
 
 // Whether a link in `drawing` opens the file `id`: by its path, or else by its name in the first
 // search folder that has it.
-pub spec fn Site.opens(self, drawing: Text, link: Link, id: Text) -> Bool {
+pub spec fn Site.opens(self, drawing: Text, link: Str, id: Text) -> Bool {
   opaque
   keys = @place(drawing) else return false
   if keys.size == 0 { return false }
-  if link.named_from(keys[..keys.size - 1]) is some(folder)
-      and not @has_none_at(folder, link.name) {
-    return @has_at(id, folder, link.name)
+  if folder_in(link, keys[..keys.size - 1]) is some(folder)
+      and not @has_none_at(folder, name_in(link)) {
+    return @has_at(id, folder, name_in(link))
   }
 
   any i, folder in @search_folders {
-    @has_at(id, keys_in(folder), link.name)
-      and every j in 0..i { @has_none_at(keys_in(@search_folders[j]), link.name) }
+    @has_at(id, keys_in(folder), name_in(link))
+      and every j in 0..i { @has_none_at(keys_in(@search_folders[j]), name_in(link)) }
   }
+}
+
+pub spec fn Site.has_file(self, id: Text, path: Path) -> Bool {
+  @files.row((@project, id)) is some(file) and path.is_written(file.path)
 }
 
 // Whether the layout has this project's search folders, and some of its files in their places.
 pub spec fn Site.includes(self, part: Layout) -> Bool {
-  (every id, path in part.paths { @place(id) == path.keys })
-    and part.search_folders.size == @search_folders.size
-    and every i, folder in @search_folders { part.search_folders[i].keys == keys_in(folder) }
+  (every id, path in part.paths { @has_file(id, path) })
+    and paths.are_written(part.search_folders, @search_folders)
 }
 
-pub spec fn Site.is_named(self, id: Text, name: Key) -> Bool {
+pub spec fn Site.is_named(self, id: Text, name: [u8]) -> Bool {
   @place(id) is some(keys) and keys.size > 0 and keys[keys.size - 1] == name
 }
 
-pub spec fn Site.namesakes_are_in(self, part: Layout, name: Key) -> Bool {
+pub spec fn Site.namesakes_are_in(self, part: Layout, name: [u8]) -> Bool {
   every id: Text {
     if @is_named(id, name) { part.paths.has(id) }
   }
 }
 
 // A layout with every file of a link's name resolves it as the whole project does.
-pub proof fn part_is_enough(site: Site, part: Layout, drawing: Text, link: Link) {
+pub proof fn part_is_enough(site: Site, part: Layout, drawing: Text, text: Str, link: Link) {
+  require link.is_written(text)
   require site.includes(part), site.namesakes_are_in(part, link.name), part.paths.has(drawing)
   claim if part.resolve(drawing, link) returns found {
-    every id: Text { (found?.file == id) == site.opens(drawing, link, id) }
+    every id: Text { (found?.file == id) == site.opens(drawing, text, id) }
   }
 
   spec name = link.name
   spec own = part.paths[drawing]
   prove own.keys.size > 0 and site.place(drawing) == own.keys
+  prove link.named_from(own.folder()) == folder_in(text, own.folder())
   prove every i, folder in site.search_folders { keys_in(folder) == part.search_folders[i].keys }
   prove every folder in part.search_folders { site.agrees_at(part, folder.keys, name) } by {
     same_files_at(site, part, folder.keys, name)
@@ -88,9 +88,9 @@ pub proof fn part_is_enough(site: Site, part: Layout, drawing: Text, link: Link)
     prove link.folder_from(own.folder()) == link.named_from(own.folder())
     if found is some(hit) and hit.via is :path {
       prove link.named_from(own.folder()) is some(folder) and site.has_at(hit.file, folder, name)
-      prove site.opens(drawing, link, hit.file)
+      prove site.opens(drawing, text, hit.file)
       prove every id: Text {
-        if site.opens(drawing, link, id) { id == hit.file }
+        if site.opens(drawing, text, id) { id == hit.file }
       }
     } else {
       prove if link.named_from(own.folder()) is some(folder) { site.has_none_at(folder, name) }
@@ -103,13 +103,13 @@ pub proof fn part_is_enough(site: Site, part: Layout, drawing: Text, link: Link)
           }
         }
 
-        prove site.opens(drawing, link, hit.file)
+        prove site.opens(drawing, text, hit.file)
         prove every id: Text {
-          if site.opens(drawing, link, id) { id == hit.file }
+          if site.opens(drawing, text, id) { id == hit.file }
         }
       } else {
         prove every i, folder in site.search_folders { site.has_none_at(keys_in(folder), name) }
-        prove every id: Text { not site.opens(drawing, link, id) }
+        prove every id: Text { not site.opens(drawing, text, id) }
       }
     }
   }

@@ -67,6 +67,8 @@ pub FileIndexes is store.Indexes<RowKey, File> {
   }
 }
 
+pub type Files = store.Table<RowKey, File, store.InMemory, FileIndexes>
+
 // The drawing's own name for a link, such as an xref's. It says which link is which from one
 // revision to the next, which their paths can't once two files have traded places.
 pub type LinkName = Text where 1 <= it.size <= 255
@@ -123,7 +125,7 @@ pub ProposalIndexes is store.Indexes<RowKey, Proposal> {
 pub type State {
   pub projects: store.Table<ProjectId, Project, store.InMemory, ProjectIndexes> = store.Table(),
   pub contents: store.Table<RowKey, Content, store.InMemory, ContentIndexes> = store.Table(),
-  pub files: store.Table<RowKey, File, store.InMemory, FileIndexes> = store.Table(),
+  pub files: Files = store.Table(),
   pub links: store.Table<LinkKey, StoredLink, store.InMemory, LinkIndexes> = store.Table(),
   pub proposals: store.Table<RowKey, Proposal, store.InMemory, ProposalIndexes> = store.Table(),
   pub repairs: store.Table<LinkKey, Repair> = store.Table(),
@@ -157,6 +159,21 @@ pub fn State.save_file(edit self, project: Str, id: Str, take file: File, links:
   for link in links {
     @links.put((project, id, link.name), StoredLink { path: link.path })
   }
+}
+
+// Whether other projects' rows are all as they were, along with this one's members.
+pub spec fn State.differs_only_in(self, before: State, project: Text) -> Bool {
+  @projects.differs_only_at(before.projects, project)
+    and identical(@projects.row(project)?.seats, before.projects.row(project)?.seats)
+    and (every key: RowKey {
+      key.0 == project or identical(@files.row(key), before.files.row(key))
+    })
+    and (every key: LinkKey {
+      key.0 == project or identical(@links.row(key), before.links.row(key))
+    })
+    and every key: LinkKey {
+      key.0 == project or identical(@repairs.row(key), before.repairs.row(key))
+    }
 }
 
 pub const database = saved_state.Database<State>.new()

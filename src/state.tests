@@ -19,10 +19,10 @@ fn new_file(path: FilePath, revision: Int = 1) -> File {
   File { path, revision, author, uploaded: Moment.epoch(), bytes: attachments.fake_file() }
 }
 
-fn new_proposal(is_approved: Bool?) -> Proposal {
+fn new_proposal(is_approved: Bool?, change: Change = :move(Move {})) -> Proposal {
   (by, at) = (Person { id: "lia", name: "lia" }, Moment.epoch())
   Proposal {
-    change: :move(Move {}),
+    change,
     by,
     proposed: at,
     decision: is_approved.map(it => Decision { is_approved: it, by, at }),
@@ -31,7 +31,7 @@ fn new_proposal(is_approved: Bool?) -> Proposal {
 
 fn floor_link() -> LinkKey { ("p", "sheet", "floor") }
 
-// Lia leads the project "p", and Ana is an author in it.
+// Lia leads the projects "p" and "q", and Ana is an author in them.
 fn example_state() -> State {
   var state = State {}
   state.projects.insert("p", new_project())
@@ -48,7 +48,10 @@ fn example_state() -> State {
   })
 
   state.proposals.insert(("p", "waiting"), new_proposal(none))
+  state.proposals.insert(("p", "held"), new_proposal(none, :upload("y.dwg")))
   state.proposals.insert(("p", "rejected"), new_proposal(false))
+  state.projects.insert("q", Project { ..new_project(), created_by: "ana" })
+  state.proposals.insert(("q", "waiting"), new_proposal(none))
   state
 }
 
@@ -117,12 +120,45 @@ test "only a member decides on a proposal, and a decision is final" {
   expect not is_allowed("lia", state => state.proposals.put(("p", "rejected"), new_proposal(none)))
 }
 
+fn State.approve_move(edit self) { @proposals.put(("p", "waiting"), new_proposal(true)) }
+
 test "only a lead moves a file, or approves a proposal" {
   member = each("lia", "ana")
-  expect is_allowed(member, state => state.files.put(("p", "base"), new_file("x.dwg")))
-    == (member == "lia")
-  expect is_allowed(member, state => state.proposals.put(("p", "waiting"), new_proposal(true)))
-    == (member == "lia")
+  expect is_allowed(member, state => {
+    state.files.put(("p", "base"), new_file("x.dwg"))
+    state.approve_move()
+  }) == (member == "lia")
+
+  expect is_allowed(member, state => state.approve_move()) == (member == "lia")
+}
+
+type Alongside =
+  | nothing
+  | approval
+  | rejection
+  | approval_of_upload
+  | approval_elsewhere
+  | own_proposal
+
+test "even a lead moves a file or the search folders only by approving a move that was waiting" {
+  (alongside, moves_file) = (each(Alongside.all), each(true, false))
+  expect is_allowed("lia", state => {
+    if moves_file {
+      state.files.put(("p", "base"), new_file("x.dwg"))
+    } else {
+      state.projects.put("p", Project { ..new_project(), search_folders: ["base"] })
+    }
+
+    match alongside {
+      :nothing => {}
+      :approval => state.approve_move()
+      :rejection => state.proposals.put(("p", "waiting"), new_proposal(false))
+      :approval_of_upload =>
+        state.proposals.put(("p", "held"), new_proposal(true, :upload("y.dwg")))
+      :approval_elsewhere => state.proposals.put(("q", "waiting"), new_proposal(true))
+      :own_proposal => state.proposals.put(("p", "new"), new_proposal(true))
+    }
+  }) == (alongside is :approval)
 }
 
 fn may_close_repair(revision: Int, name: LinkName, path: LinkPath) -> Bool {
@@ -159,9 +195,9 @@ test "a project has a quota of files, links, repairs and proposals" {
   }))
 
   expect has_room_for(100_000 - 1, (state, id) => state.repairs.put(("p", "sheet", id), repair))
-  expect has_room_for(1_000 - 1, (state, id) => state.proposals.put(("p", id), new_proposal(none)))
+  expect has_room_for(1_000 - 2, (state, id) => state.proposals.put(("p", id), new_proposal(none)))
   expect has_room_for(
-    100_000 - 2,
+    100_000 - 3,
     (state, id) => state.proposals.put(("p", id), new_proposal(false)),
   )
 }

@@ -46,6 +46,19 @@ pub State is saved_state.Stored {
     kept_approved_by_a_lead = tx.keeps_rule("only a lead approves a proposal", approved_by_a_lead)
     proved require kept_approved_by_a_lead
 
+    moved_by_approval = files.all_changes(before.files, (key, old_file, new_file) => {
+      old_file is none or new_file?.path == old_file?.path or approves_a_move(before, after, key.0)
+    })
+      and projects.all_changes(before.projects, (id, old_project, new_project) => {
+        old_project is none
+          or new_project?.search_folders == old_project?.search_folders
+          or approves_a_move(before, after, id)
+      })
+
+    kept_moved_by_approval =
+      tx.keeps_rule("files and search folders move only as a move is approved", moved_by_approval)
+    proved require kept_moved_by_approval
+
     stays_open = repairs.all_changes(before.repairs, (key, old_repair, new_repair) => {
       repair = old_repair else return true
       new_repair is none and is_mended(before, after, key, repair.target)
@@ -58,6 +71,49 @@ pub State is saved_state.Stored {
     proved require kept_is_final
 
     guard_quotas(before, after, edit tx)
+
+    // These are about whole projects, which would take too long to test at each change. So they're
+    // proved, and never run. The `if` only leaves out the tests that break a rule on purpose.
+    if not tx.skips_proof {
+      proved require every key: RowKey { is_where_it_was_sent(before, after, key) }
+      proved require every project: Text { has_approved_search_folders(before, after, project) }
+    }
+  }
+}
+
+// Whether this change approves the proposal, which was waiting.
+spec fn approves(before: State, after: State, key: RowKey) -> Bool {
+  before.proposals.row(key) is some(was)
+    and was.decision is none
+    and after.proposals.row(key) is some(now)
+    and now.decision is some(decision)
+    and decision.is_approved
+}
+
+spec fn approved_move(before: State, after: State, key: RowKey) -> Move? {
+  if approves(before, after, key) and before.proposals.row(key)?.change is some(:move(move)) {
+    move
+  } else {
+    none
+  }
+}
+
+// A file's path is as it was, or is the one that an approved move gives it.
+spec fn is_where_it_was_sent(before: State, after: State, key: RowKey) -> Bool {
+  old_file = before.files.row(key) else return true
+  new_file = after.files.row(key) else return false
+  new_file.path == old_file.path or any id: Text {
+    approved_move(before, after, (key.0, id)) is some(move)
+      and move.rewrites(old_file.path, new_file.path)
+  }
+}
+
+spec fn has_approved_search_folders(before: State, after: State, project: Text) -> Bool {
+  old_folders = before.projects.row(project)?.search_folders else return true
+  new_folders = after.projects.row(project)?.search_folders else return false
+  new_folders == old_folders or any id: Text {
+    approved_move(before, after, (project, id)) is some(move)
+      and paths.are_same(new_folders, move.search_folders else old_folders)
   }
 }
 
@@ -74,6 +130,15 @@ fn is_by_a_member(before: State, after: State, tx: Tx) -> Bool {
     and after.repairs.all_changes(before.repairs, (key, _, _) => before.has_member(key.0, user))
     and after.held.all_changes(before.held, (key, _, _) => before.has_member(key.0, user))
     and after.proposals.all_changes(before.proposals, (key, _, _) => before.has_member(key.0, user))
+}
+
+// Whether this change approves a move that was waiting in the project.
+fn approves_a_move(before: State, after: State, project: Str) -> Bool {
+  not after.proposals.all_changes(before.proposals, (key, old_row, new_row) => {
+    was_waiting_move =
+      old_row is some(proposal) and proposal.decision is none and proposal.change is :move(_)
+    not (key.0 == project and was_waiting_move and new_row?.status() == :approved)
+  })
 }
 
 // This follows the link through the files' index, and not through a Layout as the routes do, so

@@ -28,8 +28,7 @@ fn add(caller: SignedIn<Text>, request: Request, project: Str, new: NewFile) -> 
     (id, upload) = (tx.new_id(), Upload { file, links: new.links })
     plan = plans.for_upload(state, member.project, id, upload)
     if plan.is_harmless() {
-      if state.files.has(member.key(id)) { panic("a new id is in use") }
-      state.save_file(member.project, id, upload.file, upload.links)
+      plan.carry_out(edit state, member.project, id, tx.now)
       return Created(files.view(state, member, id)).respond()
     }
 
