@@ -2,6 +2,7 @@
 import json { Json }
 import ./layout { FileId, Layout }
 import ./paths { Link, LinkPath }
+import ./sites { Site }
 
 // One of a drawing's links. If it has an open repair, `repair_target` is the file that it should
 // reach.
@@ -24,6 +25,36 @@ pub data Effect is Json { reference: Reference, outcome: Outcome, target: FileId
 // The file that a link opens, if any.
 fn Reference.file_in(self, layout: Layout) -> FileId? {
   layout.resolve(@drawing, Link.read(@path))?.file
+}
+
+// Whether it's reported as harmful just if it is, and then with the file that the link belongs to.
+pub spec fn Effect.is_true_of(self, was: Site, now: Site) -> Bool {
+  every owner: Text {
+    sites.harms(was, now, @reference, owner) == (@outcome.is_harmful and @target == owner)
+  }
+}
+
+pub spec fn are_exact(
+  effects: [Effect],
+  references: [Reference],
+  before: Layout,
+  after: Layout,
+) -> Bool {
+  (every effect in effects { references.has(effect.reference) }) and every was: Site {
+    every now: Site {
+      if every link in references {
+        was.is_served_by(before, link.path) and now.is_served_by(after, link.path)
+      } {
+        (every effect in effects { effect.is_true_of(was, now) }) and every link in references {
+          every owner: Text {
+            if sites.harms(was, now, link, owner) {
+              any effect in effects { effect.reference == link }
+            }
+          }
+        }
+      }
+    }
+  }
 }
 
 // Lists the links that would reach something other than what they do now.
@@ -59,13 +90,37 @@ pub fn between(before: Layout, after: Layout, references: [Reference]) -> List<E
     }
   }
 
+  // So if the layouts have enough of a project, these are just the links that are harmed in it.
+  claim are_exact(result, references, before, after)
+
   references.filter_map(reference => effect_on(reference, before, after))
 }
 
 fn effect_on(reference: Reference, before: Layout, after: Layout) -> Effect? {
+  claim if result is some(effect) { effect.reference == reference }
+  claim every was: Site {
+    every now: Site {
+      if was.is_served_by(before, reference.path) and now.is_served_by(after, reference.path) {
+        if result is some(effect) {
+          effect.is_true_of(was, now)
+        } else {
+          every owner: Text { not sites.harms(was, now, reference, owner) }
+        }
+      }
+    }
+  }
+
   link = Link.read(reference.path)
   reached = before.resolve(reference.drawing, link)?.file
   reaches = after.resolve(reference.drawing, link)?.file
+  prove sites.all_open(before, reference.drawing, reference.path, reached) by {
+    sites.parts_are_enough(before, reference.drawing, reference.path, link)
+  }
+
+  prove sites.all_open(after, reference.drawing, reference.path, reaches) by {
+    sites.parts_are_enough(after, reference.drawing, reference.path, link)
+  }
+
   if reaches == reached { return none }
 
   owner = reference.repair_target else reached

@@ -80,6 +80,8 @@ pub data Found { file: FileId, via: Via }
 
 // Follows a link of `drawing`: by its path, or else by its name in each search folder in turn.
 pub fn Layout.resolve(self, drawing: Str, link: Link) -> Found? {
+  claim @paths.has(drawing)
+
   // If a file is where the link points, that's the one.
   claim every id, path in @paths {
     (result is some(found) and found.file == id and found.via is :path)

@@ -1,4 +1,6 @@
 // Works out all that a change would do to a project as it is now, and carries it out.
+part plan_proofs
+
 import codec
 import error
 import json { Json }
@@ -8,36 +10,14 @@ import ./catalog
 import ./effects { Effect, Reference }
 import ./layout { Clash, FileId, Layout }
 import ./moves { Move, Refusal }
-import ./paths { FolderPath, Link, Path }
+import ./paths { FolderPath, Link, name_in, Path }
 import ./sites { Site }
 import ./state { Change, File, Files, LinkKey, NamedLink, Project, Repair, RowKey, State, Upload }
 
 pub data Plan { before: Layout, after: Layout, effects: List<Effect>, upload: Upload? = none }
 
-// Whether the plan starts from the project as it is, and loses no file. A new one gets `id`.
-pub spec fn Plan.starts_from(self, site: Site, id: Text) -> Bool {
-  site.includes(@before)
-    and (every file, _ in @before.paths { @after.paths.has(file) })
-    and if @upload is some(upload) {
-      site.place(id) is none
-        and @after.search_folders == @before.search_folders
-        and @after.paths.get(id) is some(place)
-        and place.is_written(upload.file.path)
-        and every file, path in @after.paths { file == id or @before.paths.get(file) == path }
-    } else {
-      (every file, _ in @after.paths { @before.paths.has(file) })
-        and every file: Text { @before.paths.has(file) or site.place(file) is none }
-    }
-}
-
-// Whether the project has become what the plan shows, and is otherwise as it was.
-pub spec fn Plan.leads_to(self, before: Site, after: Site) -> Bool {
-  after.includes(@after) and every file: Text {
-    @after.paths.has(file) or after.place(file) == before.place(file)
-  }
-}
-
 pub fn for_move(state: State, project: Str, move: Move) -> Plan {
+  claim if succeeds { result.is_complete(state, project) }
   claim if succeeds {
     result.upload is none and move.turns(result.before, result.after)
   }
@@ -48,7 +28,10 @@ pub fn for_move(state: State, project: Str, move: Move) -> Plan {
 
   before = catalog.whole_layout(state, project)
   after = moved(before, move)
-  Plan { effects: effects.between(before, after, catalog.all_links(state, project)), before, after }
+  links = catalog.all_links(state, project)
+  plan = Plan { effects: effects.between(before, after, links), before, after }
+  proof move_is_complete(plan, state, project, links)
+  plan
 }
 
 pub fn moved(before: Layout, move: Move) -> Layout {
@@ -56,6 +39,7 @@ pub fn moved(before: Layout, move: Move) -> Layout {
 }
 
 pub fn for_upload(state: State, project: Str, id: Str, upload: Upload) -> Plan {
+  claim if succeeds { result.is_complete(state, project) }
   claim if succeeds {
     identical(result.upload, some(upload)) and result.starts_from(sites.of(state, project), id)
   }
@@ -82,10 +66,16 @@ pub fn for_upload(state: State, project: Str, id: Str, upload: Upload) -> Plan {
     effects.since_sent(reference, try upload.reached.get(link.name), after)
   })
 
-  Plan { effects: effects.between(before, after, at_risk) + own_effects, before, after, upload }
+  captures = effects.between(before, after, at_risk)
+  spec own = own_effects
+  spec found = captures
+  plan = Plan { effects: captures + own_effects, before, after, upload }
+  proof upload_is_complete(plan, state, project, id, at_risk, found, own)
+  plan
 }
 
 pub fn for_proposal(state: State, project: Str, id: Str, change: Change) -> Plan {
+  claim if succeeds { result.is_complete(state, project) }
   claim if succeeds { result.starts_from(sites.of(state, project), id) }
   claim if succeeds {
     if change is :move(move) {
@@ -159,6 +149,12 @@ pub fn Plan.digest(self) -> Text {
 // Adds or moves the files, and opens a repair for each link that's harmed.
 pub fn Plan.carry_out(self, edit state: State, project: Str, proposal: Str, now: Moment) {
   proved require @starts_from(sites.of(state, project), proposal)
+  proved require @is_complete(state, project)
+  claim every other: Text { state.has_repairs_for_harm(old state, other) }
+  claim every other: Text {
+    (other == project and not @is_harmless()) or state.harms_nothing(old state, other)
+  }
+
   claim @leads_to(sites.of(old state, project), sites.of(state, project))
   claim state.differs_only_in(old state, project)
   claim if @upload is none {
@@ -168,6 +164,7 @@ pub fn Plan.carry_out(self, edit state: State, project: Str, proposal: Str, now:
       and identical(state.projects, (old state).projects)
   }
 
+  spec before = state
   spec site = sites.of(state, project)
   if @upload is some(upload) {
     state.save_file(project, proposal, upload.file, upload.links)
@@ -185,25 +182,16 @@ pub fn Plan.carry_out(self, edit state: State, project: Str, proposal: Str, now:
   }
 
   @open_repairs(edit state.repairs, project, proposal, now)
-}
-
-// Once a move's plan is carried out, the rows are as that move says.
-pub proof fn move_is_obeyed(plan: Plan, move: Move, before: State, after: State, project: Text) {
-  require plan.upload is none, move.turns(plan.before, plan.after)
-  require sites.of(before, project).includes(plan.before),
-    sites.of(after, project).includes(plan.after)
-  require every key: RowKey { plan.has_placed(before.files, after.files, project, key) }
-  claim every key: RowKey {
-    if before.files.row(key) is some(was) {
-      after.files.row(key) is some(now)
-        and (now.path == was.path or (key.0 == project and move.rewrites(was.path, now.path)))
+  prove @foresees(before, project, sites.of(state, project))
+  prove every other: Text {
+    if other != project {
+      sites.is_harmless(sites.of(before, other), sites.of(state, other))
     }
+  } by {
+    sites.staying_is_harmless(sites.of(before, other), sites.of(state, other))
   }
 
-  claim paths.are_same(
-    sites.of(after, project).search_folders,
-    move.search_folders else sites.of(before, project).search_folders,
-  )
+  prove state.has_repairs_for_harm(before, project)
 }
 
 fn Plan.move_files(self, edit files: Files, project: Str) {
@@ -227,17 +215,6 @@ fn Plan.move_files(self, edit files: Files, project: Str) {
   }
 }
 
-// The row is as it was, or has only been given the path that the plan has for it.
-pub spec fn Plan.has_placed(self, before: Files, after: Files, project: Text, key: RowKey) -> Bool {
-  identical(after.row(key), before.row(key))
-    or (key.0 == project
-      and before.row(key) is some(old_file)
-      and after.row(key) is some(file)
-      and identical(file, File { ..old_file, path: file.path })
-      and @after.paths.get(key.1) is some(path)
-      and path.is_written(file.path))
-}
-
 fn Plan.open_repairs(
   self,
   edit repairs: store.Table<LinkKey, Repair>,
@@ -246,25 +223,18 @@ fn Plan.open_repairs(
   now: Moment,
 ) {
   claim every effect in @effects { has_repair_if_harmed(repairs, project, effect) }
-  claim every key: LinkKey {
-    key.0 == project or identical(repairs.row(key), (old repairs).row(key))
-  }
+  claim every key: LinkKey { @has_opened_at_most(old repairs, repairs, project, key) }
 
-  for effect in @effects {
+  spec original = repairs
+  for at, effect in @effects {
+    invariant every i in 0..at { has_repair_if_harmed(repairs, project, @effects[i]) }
+    invariant every key: LinkKey { @has_opened_at_most(original, repairs, project, key) }
+
     link: LinkKey = (project, effect.reference.drawing, effect.reference.name)
     if effect.outcome.is_harmful and not repairs.has(link) {
       repairs.insert(link, Repair { target: effect.target, proposal, opened: now })
     }
   }
-}
-
-spec fn has_repair_if_harmed(
-  repairs: store.Table<LinkKey, Repair>,
-  project: Str,
-  effect: Effect,
-) -> Bool {
-  not effect.outcome.is_harmful
-    or repairs.row((project, effect.reference.drawing, effect.reference.name)) is not none
 }
 
 fn refused(refusal: Refusal) -> error.Error {

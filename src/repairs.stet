@@ -16,6 +16,11 @@ pub fn add_routes(edit router: http.Router<Text>) {
 
 // Call this when a drawing has been uploaded again.
 pub fn close_mended(edit state: State, project: Str, drawing: Str) {
+  claim every key: LinkKey {
+    identical(state.repairs.row(key), (old state).repairs.row(key))
+      or (state.repairs.row(key) is none and key.0 == project)
+  }
+
   links = catalog.links_of(state, project, drawing).filter(link => link.repair_target is not none)
   layout = catalog.layout_for(state, project, links.map(link => link.path), [drawing])
   for link in links {

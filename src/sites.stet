@@ -1,5 +1,6 @@
 // What a stored link opens, said directly of a project's rows. Only claims use this. The code works
 // on a Layout, often of just a few files, and is proved to give these answers.
+import ./effects { Reference }
 import ./layout { is_at, Layout }
 import ./paths { FolderPath, folder_in, Key, keys_in, Link, name_in, Path }
 import ./state { Files, State }
@@ -66,10 +67,108 @@ pub spec fn Site.namesakes_are_in(self, part: Layout, name: [u8]) -> Bool {
   }
 }
 
+pub spec fn Site.is_served_by(self, part: Layout, link: Str) -> Bool {
+  @includes(part) and @namesakes_are_in(part, name_in(link))
+}
+
+// Whether a change harms a link that belongs to `owner`: it comes to open another file, or none. A
+// link belongs to the target of its open repair, or else to the file that it opens.
+pub spec fn harms(before: Site, after: Site, link: Reference, owner: Text) -> Bool {
+  (drawing, path) = (link.drawing, link.path)
+  before.place(drawing) is not none
+    and (if link.repair_target is some(target) {
+      target == owner
+    } else {
+      before.opens(drawing, path, owner)
+    })
+    and not after.opens(drawing, path, owner)
+    and any id: Text {
+      before.opens(drawing, path, id) != after.opens(drawing, path, id)
+    }
+}
+
+// Whether the files with a link's name, its drawing and the search folders are where they were.
+pub spec fn are_alike_for(before: Site, after: Site, drawing: Text, link: Str) -> Bool {
+  before.place(drawing) == after.place(drawing)
+    and paths.are_same(before.search_folders, after.search_folders)
+    and every id: Text {
+      before.place(id) == after.place(id)
+        or not (before.is_named(id, name_in(link)) or after.is_named(id, name_in(link)))
+    }
+}
+
+// No other file matters to a link.
+pub proof fn only_namesakes_matter(before: Site, after: Site, drawing: Text, link: Str) {
+  require are_alike_for(before, after, drawing, link)
+  claim every id: Text {
+    before.opens(drawing, link, id) == after.opens(drawing, link, id)
+  }
+
+  spec name = name_in(link)
+  prove every folder in before.search_folders { are_alike_at(before, after, keys_in(folder), name) }
+  if before.place(drawing) is some(keys)
+      and keys.size > 0
+      and folder_in(link, keys[..keys.size - 1]) is some(folder) {
+    prove are_alike_at(before, after, folder, name)
+  }
+}
+
+pub spec fn are_alike(before: Site, after: Site) -> Bool {
+  paths.are_same(before.search_folders, after.search_folders)
+    and every id: Text { before.place(id) == after.place(id) }
+}
+
+pub spec fn is_harmless(before: Site, after: Site) -> Bool {
+  every link: Reference {
+    every owner: Text { not harms(before, after, link, owner) }
+  }
+}
+
+pub proof fn staying_is_harmless(before: Site, after: Site) {
+  require are_alike(before, after)
+  claim is_harmless(before, after)
+
+  prove every link: Reference {
+    every owner: Text { not harms(before, after, link, owner) }
+  } by {
+    only_namesakes_matter(before, after, link.drawing, link.path)
+  }
+}
+
+spec fn are_alike_at(before: Site, after: Site, folder: [[u8]], name: [u8]) -> Bool {
+  before.has_none_at(folder, name) == after.has_none_at(folder, name) and every id: Text {
+    before.has_at(id, folder, name) == after.has_at(id, folder, name)
+  }
+}
+
+// Whether the link opens `file` in every project that the layout has enough of.
+pub spec fn all_open(part: Layout, drawing: Text, link: Str, file: Text?) -> Bool {
+  part.paths.has(drawing) and every site: Site {
+    if site.is_served_by(part, link) {
+      every id: Text { site.opens(drawing, link, id) == (file == id) }
+    }
+  }
+}
+
+pub proof fn parts_are_enough(part: Layout, drawing: Text, text: Str, link: Link) {
+  require link.is_written(text), part.paths.has(drawing)
+  claim if part.resolve(drawing, link) returns found { all_open(part, drawing, text, found?.file) }
+
+  if part.resolve(drawing, link) returns found {
+    prove every site: Site {
+      if site.is_served_by(part, text) {
+        every id: Text { site.opens(drawing, text, id) == (found?.file == id) }
+      }
+    } by {
+      part_is_enough(site, part, drawing, text, link)
+    }
+  }
+}
+
 // A layout with every file of a link's name resolves it as the whole project does.
 pub proof fn part_is_enough(site: Site, part: Layout, drawing: Text, text: Str, link: Link) {
   require link.is_written(text)
-  require site.includes(part), site.namesakes_are_in(part, link.name), part.paths.has(drawing)
+  require site.is_served_by(part, text), part.paths.has(drawing)
   claim if part.resolve(drawing, link) returns found {
     every id: Text { (found?.file == id) == site.opens(drawing, text, id) }
   }

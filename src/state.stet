@@ -5,9 +5,12 @@ import json { Json }
 import server/attachments
 import server/saved_state { Tx }
 import server/store
+import ./catalog
+import ./effects { Reference }
 import ./layout { FileId }
 import ./moves { Move }
 import ./paths { FilePath, FolderPath, Key, Link, LinkPath, Path }
+import ./sites
 
 pub type ProjectId = Text
 pub type MemberId = Text

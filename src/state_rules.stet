@@ -77,6 +77,11 @@ pub State is saved_state.Stored {
     if not tx.skips_proof {
       proved require every key: RowKey { is_where_it_was_sent(before, after, key) }
       proved require every project: Text { has_approved_search_folders(before, after, project) }
+      proved require every project: Text { after.has_repairs_for_harm(before, project) }
+      proved require every project: Text {
+        after.harms_nothing(before, project)
+          or any id: Text { approves(before, after, (project, id)) }
+      }
     }
   }
 }
@@ -114,6 +119,34 @@ spec fn has_approved_search_folders(before: State, after: State, project: Text) 
   new_folders == old_folders or any id: Text {
     approved_move(before, after, (project, id)) is some(move)
       and paths.are_same(new_folders, move.search_folders else old_folders)
+  }
+}
+
+// Whether no link of the project has been broken or captured since `before`.
+pub spec fn State.harms_nothing(self, before: State, project: Text) -> Bool {
+  every link: Reference {
+    every owner: Text {
+      not (catalog.is_stored(before, project, link)
+        and sites.harms(sites.of(before, project), sites.of(self, project), link, owner))
+    }
+  }
+}
+
+// Whether each link that's been harmed has a repair, which leads to the file that it belongs to,
+// and no other link of those drawings has been given one.
+pub spec fn State.has_repairs_for_harm(self, before: State, project: Text) -> Bool {
+  (was, now) = (sites.of(before, project), sites.of(self, project))
+  every link: Reference {
+    if catalog.is_stored(before, project, link) and was.place(link.drawing) is not none {
+      target = @repairs.row((project, link.drawing, link.name))?.target
+      every owner: Text {
+        if sites.harms(was, now, link, owner) {
+          target == owner
+        } else {
+          target != owner or link.repair_target == owner
+        }
+      }
+    }
   }
 }
 

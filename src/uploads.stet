@@ -10,7 +10,8 @@ import ./paths { FilePath }
 import ./plans
 import ./proposals
 import ./repairs
-import ./state { database, File, Links, Proposal, Upload }
+import ./sites
+import ./state { database, File, Links, Proposal, RowKey, State, Upload }
 
 pub fn add_routes(edit router: http.Router<Text>) {
   router.write("POST /projects/:project/files", add)
@@ -70,8 +71,26 @@ fn revise(
       bytes,
     }
 
-    state.save_file(member.project, id, file, new.links)
-    repairs.close_mended(edit state, member.project, id)
+    save_revision(edit state, member.project, id, file, new.links)
     http.json_of(200, files.view(state, member, id))
   })
+}
+
+fn save_revision(edit state: State, project: Str, id: Str, take file: File, links: Links) {
+  proved require state.files.row((project, id))?.path == file.path
+  claim every other: Text { state.harms_nothing(old state, other) }
+  claim every other: Text { state.has_repairs_for_harm(old state, other) }
+  claim state.differs_only_in(old state, project)
+  claim every key: RowKey {
+    state.files.row(key)?.path == (old state).files.row(key)?.path
+  }
+
+  spec before = state
+  state.save_file(project, id, file, links)
+  repairs.close_mended(edit state, project, id)
+  prove every other: Text {
+    sites.is_harmless(sites.of(before, other), sites.of(state, other))
+  } by {
+    sites.staying_is_harmless(sites.of(before, other), sites.of(state, other))
+  }
 }

@@ -1,0 +1,175 @@
+// The terms that a plan's claims use, and the lemmas that prove them. None of this runs.
+part of plans
+
+// Whether the plan starts from the project as it is, and loses no file. A new one gets `id`.
+pub spec fn Plan.starts_from(self, site: Site, id: Text) -> Bool {
+  site.includes(@before)
+    and (every file, _ in @before.paths { @after.paths.has(file) })
+    and if @upload is some(upload) {
+      site.place(id) is none
+        and @after.search_folders == @before.search_folders
+        and @after.paths.get(id) is some(place)
+        and place.is_written(upload.file.path)
+        and every file, path in @after.paths { file == id or @before.paths.get(file) == path }
+    } else {
+      (every file, _ in @after.paths { @before.paths.has(file) })
+        and every file: Text { @before.paths.has(file) or site.place(file) is none }
+    }
+}
+
+// Whether the project has become what the plan shows, and is otherwise as it was.
+pub spec fn Plan.leads_to(self, before: Site, after: Site) -> Bool {
+  after.includes(@after) and every file: Text {
+    @after.paths.has(file) or after.place(file) == before.place(file)
+  }
+}
+
+// Whether its effects have just the stored links that carrying it out would harm, in the whole
+// project. The rest of its effects are on a new drawing's own links.
+pub spec fn Plan.foresees(self, state: State, project: Text, after: Site) -> Bool {
+  before = sites.of(state, project)
+  (every effect in @effects {
+    before.place(effect.reference.drawing) is none
+      or (catalog.is_stored(state, project, effect.reference) and effect.is_true_of(before, after))
+  })
+    and every link: Reference {
+      every owner: Text {
+        if catalog.is_stored(state, project, link) and sites.harms(before, after, link, owner) {
+          any effect in @effects { effect.reference == link }
+        }
+      }
+    }
+}
+
+pub spec fn Plan.is_complete(self, state: State, project: Text) -> Bool {
+  opaque
+  every after: Site {
+    if @leads_to(sites.of(state, project), after) { @foresees(state, project, after) }
+  }
+}
+
+// The row is as it was, or has only been given the path that the plan has for it.
+pub spec fn Plan.has_placed(self, before: Files, after: Files, project: Text, key: RowKey) -> Bool {
+  identical(after.row(key), before.row(key))
+    or (key.0 == project
+      and before.row(key) is some(old_file)
+      and after.row(key) is some(file)
+      and identical(file, File { ..old_file, path: file.path })
+      and @after.paths.get(key.1) is some(path)
+      and path.is_written(file.path))
+}
+
+// The row is as it was, or is a new repair for a harmed link, with that link's target.
+spec fn Plan.has_opened_at_most(
+  self,
+  before: store.Table<LinkKey, Repair>,
+  after: store.Table<LinkKey, Repair>,
+  project: Text,
+  key: LinkKey,
+) -> Bool {
+  identical(after.row(key), before.row(key))
+    or (before.row(key) is none and key.0 == project and any effect in @effects {
+      effect.outcome.is_harmful
+        and effect.reference.drawing == key.1
+        and effect.reference.name == key.2
+        and after.row(key)?.target == effect.target
+    })
+}
+
+spec fn has_repair_if_harmed(
+  repairs: store.Table<LinkKey, Repair>,
+  project: Str,
+  effect: Effect,
+) -> Bool {
+  not effect.outcome.is_harmful
+    or repairs.row((project, effect.reference.drawing, effect.reference.name)) is not none
+}
+
+// Once a move's plan is carried out, the rows are as that move says.
+pub proof fn move_is_obeyed(plan: Plan, move: Move, before: State, after: State, project: Text) {
+  require plan.upload is none, move.turns(plan.before, plan.after)
+  require sites.of(before, project).includes(plan.before),
+    sites.of(after, project).includes(plan.after)
+  require every key: RowKey { plan.has_placed(before.files, after.files, project, key) }
+  claim every key: RowKey {
+    if before.files.row(key) is some(was) {
+      after.files.row(key) is some(now)
+        and (now.path == was.path or (key.0 == project and move.rewrites(was.path, now.path)))
+    }
+  }
+
+  claim paths.are_same(
+    sites.of(after, project).search_folders,
+    move.search_folders else sites.of(before, project).search_folders,
+  )
+}
+
+// A move is tried on the whole layout, and on every link.
+proof fn move_is_complete(plan: Plan, state: State, project: Text, links: [Reference]) {
+  require plan.upload is none, plan.starts_from(sites.of(state, project), "")
+  require effects.are_exact(plan.effects, links, plan.before, plan.after)
+  require every link in links { catalog.is_stored(state, project, link) }
+  require every key: LinkKey { key.0 != project or catalog.is_listed(state, key, links) }
+  claim plan.is_complete(state, project)
+
+  spec site = sites.of(state, project)
+  prove every link: Reference {
+    if catalog.is_stored(state, project, link) { links.has(link) }
+  }
+
+  prove every next: Site {
+    if plan.leads_to(site, next) { plan.foresees(state, project, next) }
+  } by {
+    prove every link in links {
+      site.is_served_by(plan.before, link.path) and next.is_served_by(plan.after, link.path)
+    }
+  }
+}
+
+// A new file is only tried on the links that end in its name, and it makes no difference to the
+// rest.
+proof fn upload_is_complete(
+  plan: Plan,
+  state: State,
+  project: Text,
+  id: Text,
+  at_risk: [Reference],
+  captures: [Effect],
+  own_effects: [Effect],
+) {
+  spec site = sites.of(state, project)
+
+  require plan.upload is not none, plan.starts_from(site, id)
+  require plan.effects == captures + own_effects
+  require effects.are_exact(captures, at_risk, plan.before, plan.after)
+  require every effect in own_effects { effect.reference.drawing == id }
+  require every link in at_risk {
+    catalog.is_stored(state, project, link) and site.is_served_by(plan.before, link.path)
+  }
+
+  require every link: Reference {
+    if catalog.is_stored(state, project, link)
+        and name_in(link.path) == plan.after.paths[id].name() {
+      at_risk.has(link)
+    }
+  }
+
+  claim plan.is_complete(state, project)
+
+  prove every next: Site {
+    if plan.leads_to(site, next) { plan.foresees(state, project, next) }
+  } by {
+    prove every file: Text { file == id or next.place(file) == site.place(file) }
+    prove next.place(id) == plan.after.paths[id].keys
+    prove paths.are_same(site.search_folders, next.search_folders)
+    prove every link in at_risk { next.is_served_by(plan.after, link.path) }
+    prove every effect in captures { effect.is_true_of(site, next) }
+    prove every link: Reference {
+      if name_in(link.path) != plan.after.paths[id].name() and link.drawing != id {
+        every owner: Text { not sites.harms(site, next, link, owner) }
+      }
+    } by {
+      sites.only_namesakes_matter(site, next, link.drawing, link.path)
+    }
+  }
+}
