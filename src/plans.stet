@@ -155,6 +155,7 @@ pub fn Plan.carry_out(self, edit state: State, project: Str, proposal: Str, now:
     (other == project and not @is_harmless()) or state.harms_nothing(old state, other)
   }
 
+  claim every key: LinkKey { state.keeps_repair(old state, key) }
   claim @leads_to(sites.of(old state, project), sites.of(state, project))
   claim state.differs_only_in(old state, project)
   claim if @upload is none {

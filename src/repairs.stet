@@ -8,6 +8,7 @@ import ./files { FileName }
 import ./layout { Layout }
 import ./paging { PageSize }
 import ./paths { Link, LinkPath }
+import ./sites
 import ./state { database, LinkKey, Repair, State }
 
 pub fn add_routes(edit router: http.Router<Text>) {
@@ -16,14 +17,39 @@ pub fn add_routes(edit router: http.Router<Text>) {
 
 // Call this when a drawing has been uploaded again.
 pub fn close_mended(edit state: State, project: Str, drawing: Str) {
+  // It closes each repair whose link now opens its target, and no other.
   claim every key: LinkKey {
-    identical(state.repairs.row(key), (old state).repairs.row(key))
-      or (state.repairs.row(key) is none and key.0 == project)
+    if key.0 == project and key.1 == drawing and (old state).is_correct(key) {
+      state.repairs.row(key) is none
+    } else {
+      identical(state.repairs.row(key), (old state).repairs.row(key))
+    }
   }
 
+  spec before = state
   links = catalog.links_of(state, project, drawing).filter(link => link.repair_target is not none)
   layout = catalog.layout_for(state, project, links.map(link => link.path), [drawing])
-  for link in links {
+  for at, link in links {
+    invariant every key: LinkKey {
+      identical(state.repairs.row(key), before.repairs.row(key))
+        or (state.repairs.row(key) is none
+          and key.0 == project
+          and key.1 == drawing
+          and before.is_correct(key))
+    }
+
+    invariant every i in 0..at {
+      not before.is_correct((project, drawing, links[i].name))
+        or state.repairs.row((project, drawing, links[i].name)) is none
+    }
+
+    proof sites.part_is_enough(
+      sites.of(before, project),
+      layout,
+      drawing,
+      link.path,
+      Link.read(link.path),
+    )
     if layout.resolve(drawing, Link.read(link.path))?.file == link.repair_target {
       state.repairs.remove((project, drawing, link.name))
     }

@@ -175,6 +175,15 @@ test "a repair closes only with a new revision, whose link reaches the target" {
   expect not may_close_repair(2, "floor", each("terreo.dwg", "01.dwg"))
 }
 
+test "a link that climbs too far, or is absolute, doesn't close a repair" {
+  expect may_close_repair(2, "floor", each(`x\..\BASE\terreo.dwg`, "base/x/.././terreo.dwg"))
+  expect not may_close_repair(
+    2,
+    "floor",
+    each("../base/terreo.dwg", "base/../terreo.dwg", "/base/terreo.dwg"),
+  )
+}
+
 test "a repair's target never changes" {
   retargeted = Repair { target: "sheet", proposal: "", opened: Moment.epoch() }
   expect not is_allowed("lia", state => state.repairs.put(floor_link(), retargeted))

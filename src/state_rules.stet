@@ -77,6 +77,7 @@ pub State is saved_state.Stored {
     if not tx.skips_proof {
       proved require every key: RowKey { is_where_it_was_sent(before, after, key) }
       proved require every project: Text { has_approved_search_folders(before, after, project) }
+      proved require every key: LinkKey { after.keeps_repair(before, key) }
       proved require every project: Text { after.has_repairs_for_harm(before, project) }
       proved require every project: Text {
         after.harms_nothing(before, project)
@@ -148,6 +149,25 @@ pub spec fn State.has_repairs_for_harm(self, before: State, project: Text) -> Bo
       }
     }
   }
+}
+
+// Whether a repair is as it was, or has closed with a new revision whose link opens its target.
+pub spec fn State.keeps_repair(self, before: State, key: LinkKey) -> Bool {
+  repair = before.repairs.row(key) else return true
+  if @repairs.row(key) is not none { return identical(@repairs.row(key), before.repairs.row(key)) }
+  was = before.files.row((key.0, key.1)) else return false
+  @files.row((key.0, key.1)) is some(now)
+    and now.revision > was.revision
+    and @opens(key, repair.target)
+}
+
+pub spec fn State.opens(self, key: LinkKey, file: Text) -> Bool {
+  @links.row(key) is some(link) and sites.of(self, key.0).opens(key.1, link.path, file)
+}
+
+// Whether the link awaits repair, and opens its target.
+pub spec fn State.is_correct(self, key: LinkKey) -> Bool {
+  @repairs.row(key) is some(repair) and @opens(key, repair.target)
 }
 
 fn is_by_a_member(before: State, after: State, tx: Tx) -> Bool {

@@ -11,7 +11,7 @@ import ./plans
 import ./proposals
 import ./repairs
 import ./sites
-import ./state { database, File, Links, Proposal, RowKey, State, Upload }
+import ./state { database, File, LinkKey, Links, Proposal, RowKey, State, Upload }
 
 pub fn add_routes(edit router: http.Router<Text>) {
   router.write("POST /projects/:project/files", add)
@@ -77,7 +77,16 @@ fn revise(
 }
 
 fn save_revision(edit state: State, project: Str, id: Str, take file: File, links: Links) {
-  proved require state.files.row((project, id))?.path == file.path
+  proved require state.files.row((project, id)) is some(current)
+    and file.path == current.path
+    and file.revision > current.revision
+  claim every key: LinkKey { state.keeps_repair(old state, key) }
+
+  // An author who uploads a correct link isn't left with its repair.
+  claim every key: LinkKey {
+    not (key.0 == project and key.1 == id and state.is_correct(key))
+  }
+
   claim every other: Text { state.harms_nothing(old state, other) }
   claim every other: Text { state.has_repairs_for_harm(old state, other) }
   claim state.differs_only_in(old state, project)
