@@ -1,6 +1,7 @@
 // Where a project's files are, and so which file a link reaches.
 import json { Json }
 import ./paths { Key, Link, LinkPath, Path }
+import ./sites { Site }
 
 pub type FileId = Text
 
@@ -130,6 +131,11 @@ pub fn Layout.suggest(self, drawing: Str, target: Str) -> LinkPath {
     points_at(link, @path(drawing), @paths[target])
       and found?.file == target
       and found?.via == :path
+  }
+
+  // It does so in the whole project, however few of its files this layout has.
+  claim every site: Site {
+    if site.includes(self) { site.opens(drawing, result, target) }
   }
 
   paths.link_between(@path(drawing).folder(), @path(target))

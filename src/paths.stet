@@ -278,9 +278,7 @@ pub fn link_between(start: [Key], target: Path) -> LinkPath {
   claim Link.read(result).name == target.name()
 
   // Someone who follows it by hand gets there too.
-  claim if Link.read(result) returns link and link.folder_from(start) returns _ {
-    folder_in(result, start) == target.folder() and name_in(result) == target.name()
-  }
+  claim folder_in(result, start) == target.folder() and name_in(result) == target.name()
 
   var shared: Size = 0
   while shared < start.size
@@ -303,7 +301,27 @@ pub fn link_between(start: [Key], target: Path) -> LinkPath {
       and go_up_then_down(read_back, start.size - shared)
   }
 
+  spec parts = steps_in(text)
+  spec ups = start.size - shared
+  prove parts.size == steps.size and every i, part in parts { part == steps[i] }
+  proof walks_up_then_down(start, parts[..parts.size - 1], ups)
+  prove parts[ups..parts.size - 1].map(step => key_in(step))
+    == target.keys[shared..target.keys.size - 1]
+  prove walked(start, parts[..parts.size - 1]) == target.folder()
   LinkPath.of(text) else panic("a link between two valid paths is valid")
+}
+
+proof fn walks_up_then_down(start: [[u8]], steps: [[u8]], ups: Int) {
+  require 0 <= ups <= start.size and ups <= steps.size
+  require every i, step in steps {
+    if i < ups { step == ".." } else { is_ordinary(step) }
+  }
+
+  claim walked(start, steps) == start[..start.size - ups] + steps[ups..].map(step => key_in(step))
+
+  if steps.size > 0 {
+    walks_up_then_down(start, steps[..steps.size - 1], min(ups, steps.size - 1))
+  }
 }
 
 // The same as `steps.join("/")`, but in a form that's proved to split back into those steps.

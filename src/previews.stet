@@ -8,7 +8,8 @@ import ./files { FileName }
 import ./moves { Move }
 import ./paths { FolderPath, Link, LinkPath }
 import ./plans { Placement, Plan }
-import ./state { database, State }
+import ./sites { Site }
+import ./state { database, LinkKey, State }
 
 pub fn add_routes(edit router: http.Router<Text>) {
   router.read("POST /projects/:project/previews", try_move)
@@ -43,6 +44,16 @@ pub type LinksPerPage = Int where 1 <= it <= 10_000
 pub data Page is http.Query { from: Size = 0, limit: LinksPerPage = 1_000 }
 
 pub fn of_plan(state: State, project: Str, plan: Plan, page: Page) -> Preview {
+  proved require plan.is_complete(state, project)
+
+  // In the project as the plan would leave it, each suggestion opens the file that its link belongs
+  // to now.
+  claim every after: Site {
+    if plan.leads_to(sites.of(state, project), after) {
+      every shown in result.links { shown.is_good_advice(state, project, after) }
+    }
+  }
+
   remaining = plan.effects[min(page.from, plan.effects.size)..]
   Preview {
     digest: plan.digest(),
@@ -55,8 +66,30 @@ pub fn of_plan(state: State, project: Str, plan: Plan, page: Page) -> Preview {
   }
 }
 
+spec fn EffectView.is_good_advice(self, state: State, project: Text, after: Site) -> Bool {
+  path = @suggested else return true
+  key: LinkKey = (project, @drawing.id, @link)
+  belongs_to_target = if state.repairs.row(key) is some(repair) {
+    repair.target == @target.id
+  } else {
+    state.opens(key, @target.id)
+  }
+
+  is_held = state.files.row((project, @drawing.id)) is none
+  after.opens(@drawing.id, path, @target.id) and (belongs_to_target or is_held)
+}
+
 fn view(state: State, project: Str, plan: Plan, effect: Effect) -> EffectView {
+  claim result.drawing.id == effect.reference.drawing
+    and result.link == effect.reference.name
+    and result.target.id == effect.target
   claim (result.suggested is not none) == effect.outcome.is_harmful
+  claim every site: Site {
+    if site.includes(plan.after) and result.suggested is some(path) {
+      site.opens(result.drawing.id, path, effect.target)
+    }
+  }
+
   claim if result.suggested is some(path)
       and Link.read(path) returns link
       and plan.after.resolve(result.drawing.id, link) returns opened {

@@ -8,7 +8,7 @@ import ./files { FileName }
 import ./layout { Layout }
 import ./paging { PageSize }
 import ./paths { Link, LinkPath }
-import ./sites
+import ./sites { Site }
 import ./state { database, LinkKey, Repair, State }
 
 pub fn add_routes(edit router: http.Router<Text>) {
@@ -73,6 +73,13 @@ data RepairView {
 RepairView is Json { writes_null = true }
 
 fn views(state: State, project: Str, repairs: [(LinkKey, Repair)]) -> List<RepairView> {
+  claim result.size == repairs.size and every i, shown in result {
+    shown.drawing.id == repairs[i].0.1
+      and shown.link == repairs[i].0.2
+      and shown.target.id == repairs[i].1.target
+      and sites.of(state, project).opens(shown.drawing.id, shown.suggested, shown.target.id)
+  }
+
   links = repairs.filter_map(((key, _)) => state.links.get(key)?.path)
   ends = repairs.flat_map(((key, repair)) => [key.1, repair.target])
   layout = catalog.layout_for(state, project, links, ends)
@@ -80,6 +87,11 @@ fn views(state: State, project: Str, repairs: [(LinkKey, Repair)]) -> List<Repai
 }
 
 fn view(state: State, layout: Layout, key: LinkKey, repair: Repair) -> RepairView {
+  claim result.drawing.id == key.1 and result.link == key.2 and result.target.id == repair.target
+  claim every site: Site {
+    if site.includes(layout) { site.opens(key.1, result.suggested, repair.target) }
+  }
+
   claim if Link.read(result.suggested) returns link
       and layout.resolve(result.drawing.id, link) returns opened {
     opened?.file == repair.target
