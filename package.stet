@@ -8,3 +8,7 @@ limits src/main.stet
   may edit ($DATA or data) including $MORE_DATA
   // Some of `State.rules` are only proved, so no change may skip that.
   nobody may use saved_state.Tx.skip_proof
+  // Routes go through src/access, which lets only a project's members in.
+  only src/access may use saved_state.Database.read, saved_state.Database.write
+  only src/access may use saved_state.Database.state, saved_state.Database.change, saved_state.Database.watch
+  only src/access, src/contents may use src/access.member

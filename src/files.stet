@@ -90,8 +90,7 @@ data Wanted is http.Query { path: FolderPath = ".", from: Text = "", limit: Page
 data FilesPage is Json { files: List<FileView>, next: Text? }
 
 fn list(caller: SignedIn<Text>, request: Request, project: Str, wanted: Wanted) -> FilesPage {
-  database.read(request, state => {
-    member = access.member(state, caller.id, project)
+  access.read(caller, request, project, (state, member) => {
     prefix = (member.project, paths.sort_key(Path.read(wanted.path).keys))
     rows = state.files.all_by(it => it.path).with_prefix(prefix)
     page = rows.page(wanted.from, wanted.limit, ((_, id), file) => summary(id, file))
@@ -100,7 +99,7 @@ fn list(caller: SignedIn<Text>, request: Request, project: Str, wanted: Wanted) 
 }
 
 fn show(caller: SignedIn<Text>, request: Request, project: Str, id: Str) -> FileView {
-  database.read(request, state => view(state, access.member(state, caller.id, project), id))
+  access.read(caller, request, project, (state, member) => view(state, member, id))
 }
 
 fn download(
@@ -110,8 +109,8 @@ fn download(
   project: Str,
   id: Str,
 ) {
-  file = database.read(request, state => {
-    error.found(state.files.get(access.member(state, caller.id, project).key(id)))
+  file = access.read(caller, request, project, (state, member) => {
+    error.found(state.files.get(member.key(id)))
   })
 
   send(request, file, edit out)

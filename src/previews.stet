@@ -123,8 +123,7 @@ fn try_move(
   move: Move,
   page: Page,
 ) -> Preview {
-  database.read(request, state => {
-    member = access.member(state, caller.id, project)
+  access.read(caller, request, project, (state, member) => {
     of_plan(state, member.project, plans.for_move(state, member.project, move), page)
   })
 }

@@ -34,29 +34,23 @@ type ProjectName = Text where not it.is_blank() and it.char_count() <= 200
 data NewProject is Json { name: ProjectName }
 
 fn create(caller: SignedIn<Text>, request: Request, new: NewProject) -> Response {
-  database.write(request, caller, (state, tx) => {
-    account = tx.members.get(tx.user_id) else panic("a signed-in caller has an account")
-    seats = Map.of_pairs([(tx.user_id, Seat { name: account.name, role: :lead })])
-    project = Project { name: new.name, created_by: tx.user_id, seats }
-    id = tx.new_id()
-    state.projects.insert(id, project)
-    Created(view(id, project)).respond()
-  })
+  access.create_project(
+    caller,
+    request,
+    new.name,
+    (id, project) => Created(view(id, project)).respond(),
+  )
 }
 
 data ProjectsPage is Json { projects: List<ProjectView>, next: Text? }
 
 fn list(caller: SignedIn<Text>, request: Request, paging: Paging) -> ProjectsPage {
-  database.read(request, state => {
-    rows = state.projects.all_with_key(it => it.member, caller.id)
-    page = rows.page(paging.from, paging.limit, (id, project) => view(id, project))
-    ProjectsPage { projects: page.items, next: page.next }
-  })
+  page = access.own_projects(caller, request, paging)
+  ProjectsPage { projects: page.items.map(((id, project)) => view(id, project)), next: page.next }
 }
 
 fn show(caller: SignedIn<Text>, request: Request, project: Str) -> ProjectView {
-  database.read(request, state => {
-    member = access.member(state, caller.id, project)
+  access.read(caller, request, project, (state, member) => {
     view(member.project, state.project(member.project))
   })
 }
@@ -70,8 +64,7 @@ fn set_member(
   name: Str,
   new: NewSeat,
 ) -> Response {
-  database.write(request, caller, (state, tx) => {
-    lead = access.lead(state, tx.user_id, project)
+  access.write_as_lead(caller, request, project, (state, tx, lead) => {
     account = error.found(tx.members.by_name(name))
     var changed = state.project(lead.project)
     changed.seats[account.id] = Seat { name: account.name, role: new.role }
@@ -81,8 +74,7 @@ fn set_member(
 }
 
 fn remove_member(caller: SignedIn<Text>, request: Request, project: Str, name: Str) -> Response {
-  database.write(request, caller, (state, tx) => {
-    lead = access.lead(state, tx.user_id, project)
+  access.write_as_lead(caller, request, project, (state, tx, lead) => {
     account = error.found(tx.members.by_name(name))
     var changed = state.project(lead.project)
     _ = error.found(changed.seats.swap_remove(account.id))

@@ -56,8 +56,7 @@ fn waiting(state: State, member: Member, id: Str) -> Proposal {
 }
 
 fn propose_move(caller: SignedIn<Text>, request: Request, project: Str, move: Move) -> Response {
-  database.write(request, caller, (state, tx) => {
-    member = access.member(state, tx.user_id, project)
+  access.write(caller, request, project, (state, tx, member) => {
     if move.steps.is_empty() and move.search_folders is none {
       fail error.bad_request("a move needs steps or search_folders")
     }
@@ -75,8 +74,7 @@ data Wanted is http.Query { status: Status = :waiting, from: Text = "", limit: P
 data ProposalsPage is Json { proposals: List<ProposalView>, next: Text? }
 
 fn list(caller: SignedIn<Text>, request: Request, project: Str, wanted: Wanted) -> ProposalsPage {
-  database.read(request, state => {
-    member = access.member(state, caller.id, project)
+  access.read(caller, request, project, (state, member) => {
     rows = state.proposals.all_with_key(it => it.status, (member.project, wanted.status.name))
     page = rows.page(wanted.from, wanted.limit, ((_, id), proposal) => view(id, proposal))
     ProposalsPage { proposals: page.items, next: page.next }
@@ -84,8 +82,7 @@ fn list(caller: SignedIn<Text>, request: Request, project: Str, wanted: Wanted) 
 }
 
 fn show(caller: SignedIn<Text>, request: Request, project: Str, id: Str) -> ProposalView {
-  database.read(request, state => {
-    member = access.member(state, caller.id, project)
+  access.read(caller, request, project, (state, member) => {
     view(id, error.found(state.proposals.get(member.key(id))))
   })
 }
@@ -98,8 +95,7 @@ fn preview(
   id: Str,
   page: previews.Page,
 ) -> Preview {
-  database.read(request, state => {
-    member = access.member(state, caller.id, project)
+  access.read(caller, request, project, (state, member) => {
     plan = plans.for_proposal(state, member.project, id, waiting(state, member, id).change)
     previews.of_plan(state, member.project, plan, page)
   })
@@ -113,8 +109,8 @@ fn download(
   project: Str,
   id: Str,
 ) {
-  file = database.read(request, state => {
-    error.found(state.held.get(access.member(state, caller.id, project).key(id))).file
+  file = access.read(caller, request, project, (state, member) => {
+    error.found(state.held.get(member.key(id))).file
   })
 
   files.send(request, file, edit out)
@@ -129,8 +125,7 @@ fn approve(
   id: Str,
   approval: Approval,
 ) -> Response {
-  database.write(request, caller, (state, tx) => {
-    lead = access.lead(state, tx.user_id, project)
+  access.write_as_lead(caller, request, project, (state, tx, lead) => {
     proposal = waiting(state, lead, id)
     plan = plans.for_proposal(state, lead.project, id, proposal.change)
     if plan.digest() != approval.digest {
@@ -155,8 +150,7 @@ fn approve(
 }
 
 fn reject(caller: SignedIn<Text>, request: Request, project: Str, id: Str) -> Response {
-  database.write(request, caller, (state, tx) => {
-    member = access.member(state, tx.user_id, project)
+  access.write(caller, request, project, (state, tx, member) => {
     proposal = waiting(state, member, id)
     member.check_may_reject(proposal)
     decide(edit state, member, id, proposal, Decision {

@@ -117,8 +117,7 @@ data Wanted is http.Query { mine: Bool = false, from: Text = "", limit: PageSize
 data RepairsPage is Json { repairs: List<RepairView>, next: Text? }
 
 fn list(caller: SignedIn<Text>, request: Request, project: Str, wanted: Wanted) -> RepairsPage {
-  database.read(request, state => {
-    member = access.member(state, caller.id, project)
+  access.read(caller, request, project, (state, member) => {
     rows = state.repairs.all().under(member.project)
     page = rows.page<(LinkKey, Repair)>(wanted.from, wanted.limit, (key, repair) => {
       if wanted.mine and state.file(member.project, key.1).author.id != member.id { return none }

@@ -35,6 +35,10 @@ pub data ProjectIndexes { member: store.Index<MemberId>, creator: store.Index<Me
 
 pub ProjectIndexes is store.Indexes<ProjectId, Project> {
   fn add_keys(edit self, _id: ProjectId, project: Project) {
+    claim every id: MemberId {
+      @member.has(id) == ((old @member).has(id) or project.seats.has(id))
+    }
+
     @creator.add(project.created_by)
     for member, _ in project.seats { @member.add(member) }
   }

@@ -22,8 +22,7 @@ data NewFile is Json { path: FilePath, content: Text, links: Links }
 
 // Answers 201 with the file, or 202 with a proposal if it would capture another file's links.
 fn add(caller: SignedIn<Text>, request: Request, project: Str, new: NewFile) -> Response {
-  database.write(request, caller, (state, tx) => {
-    member = access.member(state, tx.user_id, project)
+  access.write(caller, request, project, (state, tx, member) => {
     bytes = contents.claim_bytes(edit state, member, new.content)
     file = File { path: new.path, revision: 1, author: member.person(), uploaded: tx.now, bytes }
     (id, upload) = (tx.new_id(), Upload { file, links: new.links })
@@ -55,8 +54,7 @@ fn revise(
   id: Str,
   new: Revision,
 ) -> Response {
-  database.write(request, caller, (state, tx) => {
-    member = access.member(state, tx.user_id, project)
+  access.write(caller, request, project, (state, tx, member) => {
     current = error.found(state.files.get(member.key(id)))
     if new.replaces != current.revision {
       fail error.conflict("the file is at revision {current.revision}", code: "stale_revision")
