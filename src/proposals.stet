@@ -74,11 +74,19 @@ data Wanted is http.Query { status: Status = :waiting, from: Text = "", limit: P
 data ProposalsPage is Json { proposals: List<ProposalView>, next: Text? }
 
 fn list(caller: SignedIn<Text>, request: Request, project: Str, wanted: Wanted) -> ProposalsPage {
-  access.read(caller, request, project, (state, member) => {
-    rows = state.proposals.all_with_key(it => it.status, (member.project, wanted.status.name))
-    page = rows.page(wanted.from, wanted.limit, ((_, id), proposal) => view(id, proposal))
-    ProposalsPage { proposals: page.items, next: page.next }
-  })
+  access.read(caller, request, project, (state, member) => page_of(state, member, wanted))
+}
+
+fn page_of(state: State, member: Member, wanted: Wanted) -> ProposalsPage {
+  // No cursor brings in another project's proposal.
+  claim every shown in result.proposals {
+    state.proposals.row((member.project, shown.id)) is some(proposal)
+      and identical(shown, view(shown.id, proposal))
+  }
+
+  rows = state.proposals.all_with_key(it => it.status, (member.project, wanted.status.name))
+  page = rows.page(wanted.from, wanted.limit, ((_, id), proposal) => view(id, proposal))
+  ProposalsPage { proposals: page.items, next: page.next }
 }
 
 fn show(caller: SignedIn<Text>, request: Request, project: Str, id: Str) -> ProposalView {

@@ -2,7 +2,7 @@
 import json { Json }
 import server/http { Request, SignedIn }
 import server/verbs { Verbs }
-import ./access
+import ./access { Member }
 import ./catalog
 import ./files { FileName }
 import ./layout { Layout }
@@ -117,13 +117,25 @@ data Wanted is http.Query { mine: Bool = false, from: Text = "", limit: PageSize
 data RepairsPage is Json { repairs: List<RepairView>, next: Text? }
 
 fn list(caller: SignedIn<Text>, request: Request, project: Str, wanted: Wanted) -> RepairsPage {
-  access.read(caller, request, project, (state, member) => {
-    rows = state.repairs.all().under(member.project)
-    page = rows.page<(LinkKey, Repair)>(wanted.from, wanted.limit, (key, repair) => {
-      if wanted.mine and state.file(member.project, key.1).author.id != member.id { return none }
-      (key, repair)
-    })
+  access.read(caller, request, project, (state, member) => page_of(state, member, wanted))
+}
 
-    RepairsPage { repairs: views(state, member.project, page.items), next: page.next }
+fn page_of(state: State, member: Member, wanted: Wanted) -> RepairsPage {
+  // Each is one of this project's open repairs, and its suggestion opens the target that was saved.
+  claim every shown in result.repairs {
+    state.repairs.row((member.project, shown.drawing.id, shown.link)) is some(repair)
+      and sites.of(state, member.project).opens(shown.drawing.id, shown.suggested, repair.target)
+  }
+
+  rows = state.repairs.all().under(member.project)
+  page = rows.page<(LinkKey, Repair)>(wanted.from, wanted.limit, (key, repair) => {
+    if wanted.mine and state.files.get(member.key(key.1))?.author.id != member.id { return none }
+    (key, repair)
   })
+
+  prove every item in page.items {
+    item.0.0 == member.project and identical(state.repairs.row(item.0), some(item.1))
+  }
+
+  RepairsPage { repairs: views(state, member.project, page.items), next: page.next }
 }
