@@ -133,6 +133,9 @@ fn approve(
   id: Str,
   approval: Approval,
 ) -> Response {
+  // Nothing is carried out but the plan whose digest the lead sent.
+  claim before plans.Plan.carry_out(done, _, _, _, _) { done.digest() == approval.digest }
+
   access.write_as_lead(caller, request, project, (state, tx, lead) => {
     proposal = waiting(state, lead, id)
     plan = plans.for_proposal(state, lead.project, id, proposal.change)
