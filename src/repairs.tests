@@ -1,6 +1,8 @@
+import tasks
 import server/scenarios
 import ./scenes {
-  Office, make_move, open_office, upload, upload_floor, upload_revision, with_server,
+  Office, approval, make_move, open_office, propose, send_content, upload, upload_floor,
+  upload_revision, with_server,
 }
 
 with scenarios
@@ -109,5 +111,35 @@ test "after two floors trade places, the same two paths are only right the other
     expect upload_revision(beto, url, section, 2, [("lower", "2.dwg"), ("upper", "1.dwg")])
         .int_at("open_repairs.size")
       == 0
+  })
+}
+
+test "a repair that's applied just as its target moves again stays open, or is previewed again" {
+  with_server(() => {
+    office = open_office()
+    Office { url, lia, ana, .. } = office
+    (base, sheet) = upload_floor(office)
+    make_move(office, [("base", "arq")])
+    proposal = propose(ana, url, [("arq", "final")])
+    digest = approval(lia, proposal)
+    links = `[{"name":"floor","path":"../arq/terreo.dwg"}]`
+    revision =
+      "\{\"replaces\":1,\"content\":\"{send_content(ana, url, "mended")}\",\"links\":{links}}"
+    replies = simulate(only: [], () => tasks.map_index(2, i => {
+      if i == 0 {
+        lia.post("{proposal}/approve", digest)
+      } else {
+        ana.put("{url}/files/{sheet}", revision)
+      }
+    }))
+
+    repairs = ana.get("{url}/repairs")
+    expect replies[1].status() == 200
+    if replies[0].status() == 200 {
+      expect repairs.text_at("repairs.0.suggested") == "../final/terreo.dwg"
+    } else {
+      expect replies[0].text_at("error") == "stale_preview" and repairs.int_at("repairs.size") == 0
+      expect ana.get("{url}/files/{sheet}").text_at("links.0.reaches.id") == base
+    }
   })
 }

@@ -33,13 +33,23 @@ fn sent_links(links: [(Text, Text)]) -> List<SentLink> {
   links.map(((name, path)) => SentLink { name, path })
 }
 
-// Uploads a new file, whose bytes are its path. Each link is a name and a path.
-pub fn upload(client: TestClient, url: Str, path: Str, links: List<(Text, Text)> = []) -> Reply {
-  body = json.object()
+// Sends a new file's bytes, which are its path, and returns the body that finishes its upload. Each
+// link is a name and a path.
+pub fn begin_upload(
+  client: TestClient,
+  url: Str,
+  path: Str,
+  links: List<(Text, Text)> = [],
+) -> Text {
+  json.object()
     .put("path", path)
     .put("content", send_content(client, url, path))
     .put("links", sent_links(links))
-  client.post("{url}/files", body.finish())
+    .finish()
+}
+
+pub fn upload(client: TestClient, url: Str, path: Str, links: List<(Text, Text)> = []) -> Reply {
+  client.post("{url}/files", begin_upload(client, url, path, links))
 }
 
 // Uploads the revision after `replaces`, whose bytes are the client's name.

@@ -1,8 +1,8 @@
 import tasks
 import server/scenarios
 import ./scenes {
-  Office, look_and_approve, make_move, open_office, upload, upload_floor, upload_revision,
-  with_server,
+  Office, begin_upload, look_and_approve, make_move, open_office, upload, upload_floor,
+  upload_revision, with_server,
 }
 
 with scenarios
@@ -97,13 +97,13 @@ test "when a drawing and a namesake arrive at once, the drawing keeps the file t
     office = open_office()
     Office { url, ana, beto, .. } = office
     _ = upload_title_block(office)
-    replies = simulate(only: [], () => tasks.map_index(2, i => {
-      if i == 0 {
-        upload(ana, url, "cortes/aa.dwg", [("selo", "selo.dwg")])
-      } else {
-        upload(beto, url, "cortes/selo.dwg")
-      }
-    }))
+    authors = [ana, beto]
+    bodies = [
+      begin_upload(ana, url, "cortes/aa.dwg", [("selo", "selo.dwg")]),
+      begin_upload(beto, url, "cortes/selo.dwg"),
+    ]
+    replies =
+      simulate(only: [], () => tasks.map_index(2, i => authors[i].post("{url}/files", bodies[i])))
 
     now = ana.get("{url}/files/{replies[0].text_at("id")}")
     expect now.json_at("links") == replies[0].json_at("links")
