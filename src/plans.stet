@@ -81,7 +81,7 @@ pub fn for_proposal(state: State, project: Str, id: Str, change: Change) -> Plan
     if change is :move(move) {
       result.upload is none and move.turns(result.before, result.after)
     } else {
-      result.upload is not none
+      result.upload is not none and identical(result.upload, state.held.row((project, id)))
     }
   }
 
@@ -162,6 +162,7 @@ pub fn Plan.carry_out(self, edit state: State, project: Str, proposal: Str, now:
     every key: RowKey { @has_placed((old state).files, state.files, project, key) }
   } else {
     state.files.differs_only_at((old state).files, (project, proposal))
+      and identical(state.files.row((project, proposal)), @upload?.file)
       and identical(state.projects, (old state).projects)
   }
 

@@ -77,6 +77,7 @@ pub State is saved_state.Stored {
     if not tx.skips_proof {
       proved require every key: RowKey { is_where_it_was_sent(before, after, key) }
       proved require every project: Text { has_approved_search_folders(before, after, project) }
+      proved require every key: RowKey { arrives_safely(before, after, key) }
       proved require every key: LinkKey { after.keeps_repair(before, key) }
       proved require every project: Text { after.has_repairs_for_harm(before, project) }
       proved require every project: Text {
@@ -112,6 +113,15 @@ spec fn is_where_it_was_sent(before: State, after: State, key: RowKey) -> Bool {
     approved_move(before, after, (key.0, id)) is some(move)
       and move.rewrites(old_file.path, new_file.path)
   }
+}
+
+// A new file harms no link, or else it's the very one that was held and is now approved.
+spec fn arrives_safely(before: State, after: State, key: RowKey) -> Bool {
+  before.files.row(key) is not none
+    or after.files.row(key) is none
+    or after.harms_nothing(before, key.0)
+    or (approves(before, after, key)
+      and identical(after.files.row(key), before.held.row(key)?.file))
 }
 
 spec fn has_approved_search_folders(before: State, after: State, project: Text) -> Bool {
