@@ -5,11 +5,13 @@ import ./paths { Link, LinkPath, name_in, Path }
 import ./sites
 import ./state { LinkKey, State, StoredLink }
 
+// Whether the project has this link, with this path and this repair.
 pub spec fn is_stored(state: State, project: Str, link: Reference) -> Bool {
   key: LinkKey = (project, link.drawing, link.name)
   state.links.row(key)?.path == link.path and state.repairs.row(key)?.target == link.repair_target
 }
 
+// Whether the link with this key is among `links`, if there is one.
 pub spec fn is_listed(state: State, key: LinkKey, links: [Reference]) -> Bool {
   state.links.row(key) is none or any link in links { link.drawing == key.1 and link.name == key.2 }
 }

@@ -34,6 +34,8 @@ pub spec fn Effect.is_true_of(self, was: Site, now: Site) -> Bool {
   }
 }
 
+// Whether the effects have each of these links that's harmed, and call no other harmed, in any
+// project that the layouts have enough of.
 pub spec fn are_exact(
   effects: [Effect],
   references: [Reference],
@@ -113,10 +115,13 @@ fn effect_on(reference: Reference, before: Layout, after: Layout) -> Effect? {
   link = Link.read(reference.path)
   reached = before.resolve(reference.drawing, link)?.file
   reaches = after.resolve(reference.drawing, link)?.file
+
+  // Each layout's answer is the whole project's.
   prove sites.all_open(before, reference.drawing, reference.path, reached) by {
     sites.parts_are_enough(before, reference.drawing, reference.path, link)
   }
 
+  // The same goes for afterward.
   prove sites.all_open(after, reference.drawing, reference.path, reaches) by {
     sites.parts_are_enough(after, reference.drawing, reference.path, link)
   }

@@ -105,9 +105,7 @@ pub fn Layout.resolve(self, drawing: Str, link: Link) -> Found? {
     return Found { file, via: :path }
   }
 
-  for at, folder in @search_folders {
-    invariant @has_none_in(@search_folders[..at], link.name)
-
+  for folder in @search_folders {
     if @file_at(folder.keys, link.name) is some(file) { return Found { file, via: :search_folder } }
   }
 

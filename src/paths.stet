@@ -121,6 +121,7 @@ pub spec fn are_written(paths: [Path], texts: [FolderPath]) -> Bool {
   paths.size == texts.size and every i, text in texts { paths[i].is_written(text) }
 }
 
+// Whether two lists name the same folders, in any spelling.
 pub spec fn are_same(ones: [FolderPath], others: [FolderPath]) -> Bool {
   ones.size == others.size and every i, one in ones { keys_in(one) == keys_in(others[i]) }
 }
@@ -334,8 +335,6 @@ fn joined(steps: [Text]) -> Text {
 
   var text = steps[0]
   for at in 1..steps.size {
-    invariant not text.has('\\') and text.bytes.parts('/').size == at
-
     text.push('/')
     text.add(steps[at])
   }

@@ -41,6 +41,7 @@ pub spec fn Plan.foresees(self, state: State, project: Text, after: Site) -> Boo
     }
 }
 
+// The same, for whichever project carrying it out could leave.
 pub spec fn Plan.is_complete(self, state: State, project: Text) -> Bool {
   opaque
   every after: Site {
@@ -119,10 +120,6 @@ proof fn move_is_complete(plan: Plan, state: State, project: Text, links: [Refer
 
   prove every next: Site {
     if plan.leads_to(site, next) { plan.foresees(state, project, next) }
-  } by {
-    prove every link in links {
-      site.is_served_by(plan.before, link.path) and next.is_served_by(plan.after, link.path)
-    }
   }
 }
 
@@ -161,9 +158,7 @@ proof fn upload_is_complete(
   } by {
     prove every file: Text { file == id or next.place(file) == site.place(file) }
     prove next.place(id) == plan.after.paths[id].keys
-    prove paths.are_same(site.search_folders, next.search_folders)
     prove every link in at_risk { next.is_served_by(plan.after, link.path) }
-    prove every effect in captures { effect.is_true_of(site, next) }
     prove every link: Reference {
       if name_in(link.path) != plan.after.paths[id].name() and link.drawing != id {
         every owner: Text { not sites.harms(site, next, link, owner) }

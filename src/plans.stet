@@ -150,12 +150,16 @@ pub fn Plan.digest(self) -> Text {
 pub fn Plan.carry_out(self, edit state: State, project: Str, proposal: Str, now: Moment) {
   proved require @starts_from(sites.of(state, project), proposal)
   proved require @is_complete(state, project)
+
+  // It keeps the store's rules on links and repairs, in this project and in every other.
   claim every other: Text { state.has_repairs_for_harm(old state, other) }
   claim every other: Text {
     (other == project and not @is_harmless()) or state.harms_nothing(old state, other)
   }
 
   claim every key: LinkKey { state.keeps_repair(old state, key) }
+
+  // The project becomes what the plan shows.
   claim @leads_to(sites.of(old state, project), sites.of(state, project))
   claim state.differs_only_in(old state, project)
   claim if @upload is none {
@@ -203,10 +207,8 @@ fn Plan.move_files(self, edit files: Files, project: Str) {
       or (files.row((project, id)) is some(file) and path.is_written(file.path))
   }
 
-  spec original = files
   placements = @placements()
   for at, placement in placements {
-    invariant every key: RowKey { @has_placed(original, files, project, key) }
     invariant every i in 0..at {
       files.row((project, placements[i].id)) is some(file)
         and @after.paths[placements[i].id].is_written(file.path)
@@ -227,11 +229,7 @@ fn Plan.open_repairs(
   claim every effect in @effects { has_repair_if_harmed(repairs, project, effect) }
   claim every key: LinkKey { @has_opened_at_most(old repairs, repairs, project, key) }
 
-  spec original = repairs
-  for at, effect in @effects {
-    invariant every i in 0..at { has_repair_if_harmed(repairs, project, @effects[i]) }
-    invariant every key: LinkKey { @has_opened_at_most(original, repairs, project, key) }
-
+  for effect in @effects {
     link: LinkKey = (project, effect.reference.drawing, effect.reference.name)
     if effect.outcome.is_harmful and not repairs.has(link) {
       repairs.insert(link, Repair { target: effect.target, proposal, opened: now })

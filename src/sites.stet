@@ -67,6 +67,7 @@ pub spec fn Site.namesakes_are_in(self, part: Layout, name: [u8]) -> Bool {
   }
 }
 
+// Whether the layout has enough of the project to follow this link.
 pub spec fn Site.is_served_by(self, part: Layout, link: Str) -> Bool {
   @includes(part) and @namesakes_are_in(part, name_in(link))
 }
@@ -128,6 +129,7 @@ pub proof fn staying_is_harmless(before: Site, after: Site) {
   require are_alike(before, after)
   claim is_harmless(before, after)
 
+  // Each link opens what it did.
   prove every link: Reference {
     every owner: Text { not harms(before, after, link, owner) }
   } by {
@@ -176,21 +178,14 @@ pub proof fn part_is_enough(site: Site, part: Layout, drawing: Text, text: Str, 
   spec name = link.name
   spec own = part.paths[drawing]
   prove own.keys.size > 0 and site.place(drawing) == own.keys
-  prove link.named_from(own.folder()) == folder_in(text, own.folder())
   prove every i, folder in site.search_folders { keys_in(folder) == part.search_folders[i].keys }
-  prove every folder in part.search_folders { site.agrees_at(part, folder.keys, name) } by {
-    same_files_at(site, part, folder.keys, name)
-  }
+  prove every folder in part.search_folders { site.agrees_at(part, folder.keys, name) }
 
   if link.named_from(own.folder()) is some(folder) { same_files_at(site, part, folder, name) }
   if part.resolve(drawing, link) returns found {
     prove link.folder_from(own.folder()) == link.named_from(own.folder())
     if found is some(hit) and hit.via is :path {
       prove link.named_from(own.folder()) is some(folder) and site.has_at(hit.file, folder, name)
-      prove site.opens(drawing, text, hit.file)
-      prove every id: Text {
-        if site.opens(drawing, text, id) { id == hit.file }
-      }
     } else {
       prove if link.named_from(own.folder()) is some(folder) { site.has_none_at(folder, name) }
       if found is some(hit) {
@@ -201,19 +196,12 @@ pub proof fn part_is_enough(site: Site, part: Layout, drawing: Text, text: Str, 
               and every j in 0..i { site.has_none_at(keys_in(site.search_folders[j]), name) }
           }
         }
-
-        prove site.opens(drawing, text, hit.file)
-        prove every id: Text {
-          if site.opens(drawing, text, id) { id == hit.file }
-        }
-      } else {
-        prove every i, folder in site.search_folders { site.has_none_at(keys_in(folder), name) }
-        prove every id: Text { not site.opens(drawing, text, id) }
       }
     }
   }
 }
 
+// Whether the layout has the same file at this place as the project, and there's at most one.
 spec fn Site.agrees_at(self, part: Layout, folder: [Key], name: Key) -> Bool {
   (every id: Text {
     @has_at(id, folder, name) == (part.paths.get(id) is some(path) and is_at(path, folder, name))

@@ -124,6 +124,7 @@ spec fn arrives_safely(before: State, after: State, key: RowKey) -> Bool {
       and identical(after.files.row(key), before.held.row(key)?.file))
 }
 
+// The search folders are as they were, or are those that an approved move lists.
 spec fn has_approved_search_folders(before: State, after: State, project: Text) -> Bool {
   old_folders = before.projects.row(project)?.search_folders else return true
   new_folders = after.projects.row(project)?.search_folders else return false
@@ -144,7 +145,7 @@ pub spec fn State.harms_nothing(self, before: State, project: Text) -> Bool {
 }
 
 // Whether each link that's been harmed has a repair, which leads to the file that it belongs to,
-// and no other link of those drawings has been given one.
+// and no other stored link has been given one.
 pub spec fn State.has_repairs_for_harm(self, before: State, project: Text) -> Bool {
   (was, now) = (sites.of(before, project), sites.of(self, project))
   every link: Reference {
