@@ -41,6 +41,8 @@
 - A search folder doesn't follow its folder's move, since the architects' own programs wouldn't. List
   the new search folders in the same move.
 - A lead's own moves and capturing uploads wait too, and they may approve them.
+- An approval is stale if the files that would move, the search folders, or a listed link's name, text,
+  repair, target or outcome have changed. A new author, or a new path for a file that stays, doesn't count.
 - A held file has no place in the project yet, and doesn't reserve its path. If its own links are
   harmed while it waits, its preview shows that, and they get repairs.
 - Any member may upload the next revision of any file, and so becomes its author. The earlier
