@@ -34,10 +34,12 @@ fn timed<T, E>(what: Literal, work: fn() -> T fails E) -> T {
   answer
 }
 
-// With a letter before it and a file's name after it, this takes 32 names and nearly 400 bytes.
-fn deep() -> Text { "Fundação0/".repeat(30) }
+// How the project's paths are spelled. Each should come to nearly 400 bytes.
+pub data Names { folder: Text, file: Text }
 
-fn floor_path(i: Int) -> Text { "a/{deep()}Pavimento térreo do bloco {i.zero_pad(4)}.dwg" }
+fn Names.deep(self, top: Str) -> Text { top + "/{@folder}".repeat(30) }
+
+fn Names.path(self, top: Str, i: Int) -> Text { "{@deep(top)}/{i.zero_pad(4)}{@file}" }
 
 fn send_content(api: web.Client, project: Str, bytes: [u8]) -> Text {
   reply = api.post("/projects/{project}/contents", :bytes("application/octet-stream", bytes))
@@ -52,13 +54,13 @@ fn upload(api: web.Client, project: Str, path: Str, links: List<Link>) -> Text {
   api.post_json<Made>("/projects/{project}/files", body.finish()).id
 }
 
-fn upload_sheet(api: web.Client, project: Str, sheet: Int) -> Text {
+fn upload_sheet(api: web.Client, project: Str, names: Names, sheet: Int) -> Text {
   links = List.filled_by(links_per_sheet, i => Link {
     name: "{i}".pad_start(255, 'x'),
-    path: "../".repeat(31) + floor_path((sheet * links_per_sheet + i) % floor_count),
+    path: "../".repeat(31) + names.path("a", (sheet * links_per_sheet + i) % floor_count),
   })
 
-  upload(api, project, "f/{deep()}Folha de detalhamento nº {sheet.zero_pad(4)}.dwg", links)
+  upload(api, project, names.path("f", sheet), links)
 }
 
 // Proposes a move, previews it and approves it. Returns how many links it harmed.
@@ -80,7 +82,7 @@ fn make_move(api: web.Client, project: Str, steps: List<Step>, search_folders: L
   preview.broken
 }
 
-fn main() {
+pub fn run(names: Names) {
   url = settings.url("URL") else panic("URL isn't set")
   var server = start(), client = web.Client { site: web.site(url), timeout: 120s }
   token = client.post_json<Joined>("/join", `{"name":"lia","password":"a long password"}`).token
@@ -89,12 +91,16 @@ fn main() {
   project = api.post_json<Made>("/projects", `{"name":"Ipê"}`).id
   _ = timed(
     "floors",
-    () => tasks.map_index(floor_count, 8, i => upload(api, project, floor_path(i), [])),
+    () => tasks.map_index(floor_count, 8, i => upload(api, project, names.path("a", i), [])),
   )
-  _ = timed("sheets", () => tasks.map_index(sheet_count, 4, i => upload_sheet(api, project, i)))
+  _ = timed(
+    "sheets",
+    () => tasks.map_index(sheet_count, 4, i => upload_sheet(api, project, names, i)),
+  )
 
-  search_folders = List.filled_by(20, i => "a/{deep()}{i}")
-  harmed = make_move(api, project, [Step { from: "a", to: "b" }], search_folders)
+  search_folders = List.filled_by(20, i => "{names.deep("a")}/{i}")
+  steps = [Step { from: "a", to: "b" }, Step { from: "f", to: "g" }]
+  harmed = make_move(api, project, steps, search_folders)
   if harmed != sheet_count * links_per_sheet { panic("the preview missed some links") }
 
   // The repairs are really on the disk.
@@ -120,4 +126,8 @@ fn main() {
   }
 
   if exec.stop(server, :term, 30s) is not :exited(0) { panic("the server didn't stop cleanly") }
+}
+
+fn main() {
+  run(Names { folder: "Fundação0", file: " Pavimento térreo do bloco.dwg" })
 }
