@@ -63,9 +63,15 @@ fn upload_sheet(api: web.Client, project: Str, names: Names, sheet: Int) -> Text
   upload(api, project, names.path("f", sheet), links)
 }
 
-// Proposes a move, previews it and approves it. Returns how many links it harmed.
+// Tries a move, proposes it, previews it and approves it. Returns how many links it harmed.
 fn make_move(api: web.Client, project: Str, steps: List<Step>, search_folders: List<Text>) -> Int {
   body = json.object().put("steps", steps).put("search_folders", search_folders).finish()
+  tried = timed("try", () => api.request("/projects/{project}/previews?limit=10000", web.Request {
+    method: "POST",
+    body: :json(body),
+    max_body: 256 << 20,
+  }))
+
   id = timed("propose", () => api.post_json<Made>("/projects/{project}/moves", body).id)
   reply = timed(
     "preview",
@@ -73,6 +79,7 @@ fn make_move(api: web.Client, project: Str, steps: List<Step>, search_folders: L
       max_body: 256 << 20,
     }),
   )
+  if reply.body != tried.body { panic("the two previews differ") }
   preview = json.decode<Preview>(reply.body)
   approval = json.object().put("digest", preview.digest).finish()
   _ = timed(
@@ -82,12 +89,17 @@ fn make_move(api: web.Client, project: Str, steps: List<Step>, search_folders: L
   preview.broken
 }
 
-pub fn run(names: Names) {
+// Each spelling gets a project of its own.
+pub fn run(spellings: [Names]) {
   url = settings.url("URL") else panic("URL isn't set")
   var server = start(), client = web.Client { site: web.site(url), timeout: 120s }
   token = client.post_json<Joined>("/join", `{"name":"lia","password":"a long password"}`).token
   client.auth = web.bearer_from_secret(copy token, url)
-  api = client
+  for names in spellings { fill_and_move(edit server, client, names) }
+  if exec.stop(server, :term, 30s) is not :exited(0) { panic("the server didn't stop cleanly") }
+}
+
+fn fill_and_move(edit server: exec.Child, api: web.Client, names: Names) {
   project = api.post_json<Made>("/projects", `{"name":"Ipê"}`).id
   _ = timed(
     "floors",
@@ -124,10 +136,8 @@ pub fn run(names: Names) {
   if not json.decode<Revised>(reply.body).open_repairs.is_empty() {
     panic("a repair is still open")
   }
-
-  if exec.stop(server, :term, 30s) is not :exited(0) { panic("the server didn't stop cleanly") }
 }
 
 fn main() {
-  run(Names { folder: "Fundação0", file: " Pavimento térreo do bloco.dwg" })
+  run([Names { folder: "Fundação0", file: " Pavimento térreo do bloco.dwg" }])
 }
