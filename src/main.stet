@@ -27,12 +27,12 @@ fn add_routes(edit router: http.Router<Text>) {
   projects.add_routes(edit router)
   contents.add_routes(edit router)
   files.add_routes(edit router)
-  previews.add_routes(edit router)
   repairs.add_routes(edit router)
 
-  // These work out a plan inside their change, so that nothing can come between the check and the
-  // save. At the quotas, with the longest paths, that takes seconds.
-  router.with(http.Options { cpu: 10s }, group => {
+  // These work out a plan, and a write does so inside its change, so that nothing can come between
+  // the check and the save. slow/run tries these limits on the costliest projects.
+  router.with(http.Options { cpu: 30s, memory: 1 << 30 }, group => {
+    previews.add_routes(edit group)
     uploads.add_routes(edit group)
     proposals.add_routes(edit group)
   })
