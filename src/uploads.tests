@@ -92,6 +92,24 @@ test "a held drawing gets a repair for a move that was made while it waited" {
   })
 }
 
+test "a held drawing gets a repair for a file that arrived, and then moved, while it waited" {
+  with_server(() => {
+    office = open_office()
+    Office { url, lia, beto, .. } = office
+    _ = upload_title_block(office)
+    held = upload(beto, url, "folhas/selo.dwg", [("logo", "../logo/logo.png")])
+    _ = upload(beto, url, "logo/logo.png")
+    _ = upload(beto, url, "antigo/logo.png")
+    make_move(office, [("logo", "imagens"), ("antigo", "logo")])
+
+    proposal = "{url}/proposals/{held.text_at("id")}"
+    expect lia.get("{proposal}/preview").int_at("misdirected") == 2  // Ana's link, and Beto's
+    expect look_and_approve(lia, proposal).status() == 200
+    expect beto.get("{url}/repairs?mine=true").text_at("repairs.0.suggested")
+      == "../imagens/logo.png"
+  })
+}
+
 test "when a drawing and a namesake arrive at once, the drawing keeps the file that it first reached" {
   with_server(() => {
     office = open_office()
