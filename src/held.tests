@@ -1,0 +1,68 @@
+import server/scenarios { Reply }
+import ./scenes { Office, look_and_approve, make_move, move_body, open_office, upload, with_server }
+
+const folders: List<Text> = ["a", "b", "c"]
+
+type Folder = Int where 0 <= it < 3
+
+// Every file that comes or goes is called x.
+type Event = add(Folder) | move(Folder, Folder) | swap(Folder, Folder) | search(Folder, Folder)
+type Events = List<Event> where it.size <= 6
+
+// Lia approves whatever needs it. An event that's impossible is refused, and changes nothing.
+fn carry_out(office: Office, event: Event) {
+  Office { url, lia, beto, .. } = office
+  reply = match event {
+    :add(at) => upload(beto, url, "{folders[at]}/x")
+    :move(from, to) => beto.post("{url}/moves", move_body([(folders[from], folders[to])]))
+    :swap(a, b) =>
+      beto.post("{url}/moves", move_body([(folders[a], folders[b]), (folders[b], folders[a])]))
+    :search(a, b) => beto.post("{url}/moves", move_body([], [folders[a], folders[b], "lib"]))
+  }
+
+  if reply.status() == 409 or (event is :add(_) and reply.status() == 201) { return }
+  expect look_and_approve(lia, "{url}/proposals/{reply.text_at("id")}").status() == 200
+}
+
+// The target of each of a drawing's repairs, by the link's name.
+fn repairs_of(listed: Reply, drawing: Str) -> Map<Text, Text> {
+  var targets = Map<Text, Text>()
+  for i in 0..listed.int_at("repairs.size") {
+    if listed.text_at("repairs.{i}.drawing.id") != drawing { continue }
+    targets[listed.text_at("repairs.{i}.link")] = listed.text_at("repairs.{i}.target.id")
+  }
+
+  targets
+}
+
+// Two drawings with the same links are sent to one folder, and only one of them is held.
+test "a drawing that waits loses no repair that its twin in the project gets" (
+  earlier: Events,
+  meanwhile: Events,
+) with scenarios {
+  set_time_limit(5m)
+  with_server(() => {
+    office = open_office()
+    Office { url, lia, ana, .. } = office
+    make_move(office, [], ["lib"])
+    _ = upload(ana, url, "lib/selo.dwg")
+    _ = upload(ana, url, "folhas/01.dwg", [("selo", "selo.dwg")])
+    for event in earlier { carry_out(office, event) }
+
+    links: List<(Text, Text)> = [("a", "../a/x"), ("b", `..\B\X`), ("c", "../c/x"), ("d", "x")]
+    twin = upload(ana, url, "folhas/twin.dwg", links).text_at("id")
+    held = upload(ana, url, "folhas/selo.dwg", links).text_at("id")
+    for event in meanwhile { carry_out(office, event) }
+    expect look_and_approve(lia, "{url}/proposals/{held}").status() == 200
+
+    // A link that's right again by the time it joins the project has nothing to repair.
+    shown = ana.get("{url}/files/{held}")
+    var needed = repairs_of(ana.get("{url}/repairs"), twin)
+    for i, (name, _) in links {
+      if shown.json_at("links.{i}.reaches") == "null" { continue }
+      if needed.get(name) == shown.text_at("links.{i}.reaches.id") { _ = needed.swap_remove(name) }
+    }
+
+    expect repairs_of(ana.get("{url}/repairs"), held) == needed
+  })
+}
