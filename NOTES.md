@@ -43,8 +43,10 @@
 - A lead's own moves and capturing uploads wait too, and they may approve them.
 - An approval is stale if the files that would move, the search folders, or a listed link's name, text,
   repair, target or outcome have changed. A new author, or a new path for a file that stays, doesn't count.
-- A held file has no place in the project yet, and doesn't reserve its path. If its own links are
-  harmed while it waits, its preview shows that, and they get repairs.
+- A held file has no place in the project yet, and doesn't reserve its path. Each of its links belongs
+  to the first file that it would have opened since it was sent. If one has come to open another, or
+  none, the held file's own preview shows that, and its approval opens a repair.
+- A project's held files may have 50,000 links between them.
 - Any member may upload the next revision of any file, and so becomes its author. The earlier
   revision's bytes aren't kept.
 - A removed member's files, repairs and waiting proposals stay in the project.

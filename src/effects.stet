@@ -142,7 +142,7 @@ fn effect_on(reference: Reference, before: Layout, after: Layout) -> Effect? {
 }
 
 // For a drawing that has waited to join the project. Its link has been harmed meanwhile if it no
-// longer reaches `target`, as it did when the drawing was sent.
+// longer reaches `target`, the first file that it would have opened.
 pub fn since_sent(reference: Reference, target: FileId, after: Layout) -> Effect? {
   reaches = reference.file_in(after)
   if reaches == target { return none }

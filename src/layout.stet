@@ -100,8 +100,12 @@ pub fn Layout.resolve(self, drawing: Str, link: Link) -> Found? {
 
   claim if result is none { @has_none_in(@search_folders, link.name) }
 
-  if link.folder_from(@path(drawing).folder()) is some(folder)
-      and @file_at(folder, link.name) is some(file) {
+  @resolve_from(@path(drawing).folder(), link)
+}
+
+// The same for a drawing in the folder `start`, which needn't be in the layout.
+pub inline fn Layout.resolve_from(self, start: [Key], link: Link) -> Found? {
+  if link.folder_from(start) is some(folder) and @file_at(folder, link.name) is some(file) {
     return Found { file, via: :path }
   }
 

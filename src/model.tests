@@ -57,15 +57,19 @@ fn walk(drawing_path: Str, link: Str) -> Text? {
 }
 
 fn Model.reached(self, drawing: Str, written: Str) -> Text? {
+  @reached_from(@files[drawing].path, written)
+}
+
+fn Model.reached_from(self, drawing_path: Str, written: Str) -> Text? {
   link = written.replace("\\", "/")
-  if walk(@files[drawing].path, link) is some(path) and @file_at(path) is some(id) { return id }
+  if walk(drawing_path, link) is some(path) and @file_at(path) is some(id) { return id }
   @search
     .filter_map(folder => @file_at(inside(folder, try link.split('/').last())))
     .first()
     .map(id => copy id)
 }
 
-// A held upload has the file that each of its links reached when it was sent.
+// A held upload has the file that each of its links would first have opened.
 type Change = move(List<(Text, Text)>, List<Text>?) | upload(Drawing, Map<Text, Text>)
 
 // Returns none if the change can't be made. A new file has its proposal's `id`.
@@ -134,6 +138,20 @@ data Waiting { id: Text, change: Change, seen: Outlook, digest: Text }
 
 data Run { office: Office, model: Model = Model {}, waiting: List<Waiting> = [] }
 
+fn Run.advance(edit self, take next: Model) {
+  for edit proposal in @waiting {
+    if edit proposal.change is :upload(drawing, reached) {
+      for (name, link) in drawing.links {
+        if not reached.has(name) and next.reached_from(drawing.path, link) is some(id) {
+          reached[name] = id
+        }
+      }
+    }
+  }
+
+  @model = next
+}
+
 fn id_at(reply: Reply, field: Str) -> Text? {
   if reply.json_at(field) == "null" { none } else { reply.text_at("{field}.id") }
 }
@@ -191,7 +209,7 @@ fn Run.approve(edit self, at: Size) {
   }
 
   @waiting.remove(at)
-  @model = @model.after(fresh.id, fresh.change) else panic("it had a preview")
+  @advance(@model.after(fresh.id, fresh.change) else panic("it had a preview"))
   for link, effect in fresh.seen.effects {
     if effect.is_harm() and effect.owner is some(owner) { @model.repairs[link] = owner }
   }
@@ -223,7 +241,7 @@ fn Run.add(edit self, path: Str, links: Links, pace: Pace = :at_once) {
   change = Change.upload(drawing, reached)
   is_held = @model.outlook(change, next).effects.any((_, effect) => effect.is_harm())
   expect reply.status() == if is_held { 202 } else { 201 }
-  if is_held { @hold(id, change, pace) } else { @model = next }
+  if is_held { @hold(id, change, pace) } else { @advance(next) }
 }
 
 fn Run.move(edit self, steps: List<(Text, Text)>, pace: Pace, search: List<Text>? = none) {

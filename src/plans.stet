@@ -8,6 +8,7 @@ import sha256
 import server/store
 import ./catalog
 import ./effects { Effect, Reference }
+import ./held
 import ./layout { Clash, FileId, Layout }
 import ./moves { Move, Refusal }
 import ./paths { FolderPath, Link, name_in, Path }
@@ -146,7 +147,8 @@ pub fn Plan.digest(self) -> Text {
   codec.hex(hash.digest())
 }
 
-// Adds or moves the files, and opens a repair for each link that's harmed.
+// Adds or moves the files, opens a repair for each link that's harmed, and connects the links of
+// held drawings that now reach a file.
 pub fn Plan.carry_out(self, edit state: State, project: Str, proposal: Str, now: Moment) {
   proved require @starts_from(sites.of(state, project), proposal)
   proved require @is_complete(state, project)
@@ -188,6 +190,7 @@ pub fn Plan.carry_out(self, edit state: State, project: Str, proposal: Str, now:
   }
 
   @open_repairs(edit state.repairs, project, proposal, now)
+  held.connect_links(edit state, project, @upload.map(it => copy Path.read(it.file.path).name()))
   prove @foresees(before, project, sites.of(state, project))
   prove every other: Text {
     if other != project {

@@ -103,9 +103,23 @@ pub LinkIndexes is store.Indexes<LinkKey, StoredLink> {
 // `proposal` was approved.
 pub data Repair { target: FileId, proposal: Text, opened: Moment }
 
-// A new file. Once it's held, `reached` has the file that each of its links reached when it was
-// sent.
+// A new file. Once it's held, `reached` has the first file that each of its links would have opened
+// since it was sent.
 pub data Upload { file: File, links: List<NamedLink>, reached: Map<Text, FileId> = Map() }
+
+// The links that belong to no file yet.
+pub fn Upload.loose_links(self) -> List<NamedLink> {
+  @links.filter(link => not @reached.has(link.name))
+}
+
+pub data HeldIndexes { missing_name: store.Index<(ProjectId, Key)>, links: store.Index<ProjectId> }
+
+pub HeldIndexes is store.Indexes<RowKey, Upload> {
+  fn add_keys(edit self, key: RowKey, upload: Upload) {
+    for link in upload.loose_links() { @missing_name.add((key.0, Link.read(link.path).name)) }
+    @links.add_amount(key.0, upload.links.size)
+  }
+}
 
 // An upload's proposal, its row in `held` and the file that it becomes all have one id.
 pub type Change = move(Move) | upload(FilePath)
@@ -136,7 +150,7 @@ pub type State {
   pub links: store.Table<LinkKey, StoredLink, store.InMemory, LinkIndexes> = store.Table(),
   pub proposals: store.Table<RowKey, Proposal, store.InMemory, ProposalIndexes> = store.Table(),
   pub repairs: store.Table<LinkKey, Repair> = store.Table(),
-  pub held: store.Table<RowKey, Upload> = store.Table(),
+  pub held: store.Table<RowKey, Upload, store.InMemory, HeldIndexes> = store.Table(),
 }
 
 pub State is store.Tables
@@ -178,8 +192,11 @@ pub spec fn State.differs_only_in(self, before: State, project: Text) -> Bool {
     and (every key: LinkKey {
       key.0 == project or identical(@links.row(key), before.links.row(key))
     })
-    and every key: LinkKey {
+    and (every key: LinkKey {
       key.0 == project or identical(@repairs.row(key), before.repairs.row(key))
+    })
+    and every key: RowKey {
+      key.0 == project or identical(@held.row(key), before.held.row(key))
     }
 }
 
@@ -187,7 +204,10 @@ pub const database = saved_state.Database<State>.new()
 
 pub const max_file_bytes = 2 << 30
 
-// Each project is an owner.
 pub const options = saved_state.Options {
+  // At the quotas, one approval can open 50,000 repairs and connect as many held links.
+  max_change_bytes: 128 << 20,
+
+  // Each project is an owner.
   files: attachments.Options { max_bytes_per_owner: 100 << 30 },
 }

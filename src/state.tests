@@ -210,3 +210,9 @@ test "a project has a quota of files, links, repairs and proposals" {
     (state, id) => state.proposals.put(("p", id), new_proposal(false)),
   )
 }
+
+test "held files can have as many links between them as the project could take" {
+  links = List.filled_by(500, i => NamedLink { name: "{i}", path: "x" })
+  upload = Upload { file: new_file("y.dwg"), links }
+  expect has_room_for(50_000 / 500, (state, id) => state.held.put(("p", id), upload))
+}

@@ -247,6 +247,17 @@ fn guard_quotas(before: State, after: State, edit tx: Tx) {
     after.links.all_changes(before.links, (key, _, _) => after.links.count_under(key.0) <= 50_000)
   tx.guard_rule("links per project", few_links, message: "A project can have 50,000 links.")
 
+  // A plan follows these links too. No more than this could all be approved.
+  few_held_links = after.held.all_changes(before.held, (key, old_row, _) => {
+    old_row is not none or after.held.sum_by(it => it.links, key.0) <= 50_000
+  })
+
+  tx.guard_rule(
+    "held links per project",
+    few_held_links,
+    message: "A project's held files can have 50,000 links between them.",
+  )
+
   // There can be more repairs than links, since one outlasts a link that's dropped.
   few_repairs = after.repairs.all_changes(
     before.repairs,

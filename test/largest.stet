@@ -1,12 +1,13 @@
 // Runs the built server on the largest project that the quotas allow: 10,000 files with the longest
-// and deepest paths, and 50,000 links, every one of which a single move breaks.
+// and deepest paths, and 50,000 links, every one of which a single move breaks. That move also
+// connects the 50,000 links of the held files.
 import exec
 import json { Json }
 import settings
 import tasks
 import web
 
-const floor_count = 9_900
+const floor_count = 9_899
 const sheet_count = 100
 const links_per_sheet = 500
 
@@ -54,12 +55,18 @@ fn upload(api: web.Client, project: Str, path: Str, links: List<Link>) -> Text {
   api.post_json<Made>("/projects/{project}/files", body.finish()).id
 }
 
-fn upload_sheet(api: web.Client, project: Str, names: Names, sheet: Int) -> Text {
-  links = List.filled_by(links_per_sheet, i => Link {
+// A sheet's links to floors in the folder `top`.
+fn Names.links(self, top: Str, sheet: Int) -> List<Link> {
+  List.filled_by(links_per_sheet, i => Link {
     name: "{i}".pad_start(255, 'x'),
-    path: "../".repeat(31) + names.path("a", (sheet * links_per_sheet + i) % floor_count),
+    path: "../".repeat(31) + @path(top, (sheet * links_per_sheet + i) % floor_count),
   })
+}
 
+// Its first link finds lib/selo.dwg through a search folder, so a namesake beside it is held.
+fn upload_sheet(api: web.Client, project: Str, names: Names, sheet: Int) -> Text {
+  var links = names.links("a", sheet)
+  links[0].path = "selo.dwg"
   upload(api, project, names.path("f", sheet), links)
 }
 
@@ -101,6 +108,8 @@ pub fn run(spellings: [Names]) {
 
 fn fill_and_move(edit server: exec.Child, api: web.Client, names: Names) {
   project = api.post_json<Made>("/projects", `{"name":"Ipê"}`).id
+  _ = make_move(api, project, [], ["lib"])
+  _ = upload(api, project, "lib/selo.dwg", [])
   _ = timed(
     "floors",
     () => tasks.map_index(floor_count, 8, i => upload(api, project, names.path("a", i), [])),
@@ -109,6 +118,10 @@ fn fill_and_move(edit server: exec.Child, api: web.Client, names: Names) {
     "sheets",
     () => tasks.map_index(sheet_count, 4, i => upload_sheet(api, project, names, i)),
   )
+
+  held = timed("held", () => tasks.map_index(sheet_count, 4, i => {
+    upload(api, project, "{names.deep("f")}/selo.dwg", names.links("b", i))
+  }))
 
   search_folders = List.filled_by(20, i => "{names.deep("a")}/{i}")
   steps = [Step { from: "a", to: "b" }, Step { from: "f", to: "g" }]
@@ -136,6 +149,11 @@ fn fill_and_move(edit server: exec.Child, api: web.Client, names: Names) {
   if not json.decode<Revised>(reply.body).open_repairs.is_empty() {
     panic("a repair is still open")
   }
+
+  // The held links now belong to the floors, so moving those again breaks them.
+  _ = make_move(api, project, [Step { from: "b", to: "c" }], [])
+  preview = api.get_json<Preview>("/projects/{project}/proposals/{held[0]}/preview?limit=1")
+  if preview.broken != links_per_sheet { panic("a held file's preview missed some links") }
 }
 
 fn main() {

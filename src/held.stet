@@ -1,0 +1,35 @@
+// Keeps track of which file each link of a held drawing belongs to.
+import ./catalog
+import ./paths { Key, Link, Path }
+import ./state { RowKey, State, Upload }
+
+// Gives each link that belongs to no file the one that it would open now, so that a later change
+// can't harm it unseen. If all that's changed is one new file, `new_name` is its name.
+pub fn connect_links(edit state: State, project: Str, new_name: Key?) {
+  claim every key: RowKey {
+    key.0 == project or identical(state.held.row(key), (old state).held.row(key))
+  }
+
+  uploads: List<(RowKey, Upload)> = if new_name is some(name) {
+    state.held.all_with_key(it => it.missing_name, (project, name)).to_list()
+  } else {
+    state.held.all().under(project).to_list()
+  }
+
+  missing = uploads.flat_map(((_, upload)) => upload.loose_links().map(link => link.path))
+  if missing.is_empty() { return }
+  layout = catalog.layout_for(state, project, missing, [])
+  for ((_, id), upload) in uploads {
+    var reached = copy upload.reached
+    path = Path.read(upload.file.path)
+    for link in upload.loose_links() {
+      if layout.resolve_from(path.folder(), Link.read(link.path)) is some(found) {
+        reached[link.name] = found.file
+      }
+    }
+
+    if reached.size > upload.reached.size {
+      state.held.put((project, id), Upload { ..upload, reached })
+    }
+  }
+}
