@@ -216,3 +216,18 @@ test "held files can have as many links between them as the project could take" 
   upload = Upload { file: new_file("y.dwg"), links }
   expect has_room_for(50_000 / 500, (state, id) => state.held.put(("p", id), upload))
 }
+
+fn proposed_by(member: Str, take proposal: Proposal) -> Proposal {
+  Proposal { ..proposal, by: Person { id: member, name: member } }
+}
+
+test "an author's 100,000 rejected moves don't stop a lead from proposing one" {
+  set_time_limit(120s)
+  expect is_allowed("lia", state => {
+    for i in 0..100_000 - 3 {
+      state.proposals.put(("p", "{i}"), proposed_by("ana", new_proposal(false)))
+    }
+
+    state.proposals.put(("p", "new"), new_proposal(none))
+  })
+}
