@@ -56,7 +56,10 @@ fn example_state() -> State {
 }
 
 fn is_allowed(member: Str, make_edit: fn(edit State)) -> Bool {
-  before = example_state()
+  is_allowed_in(example_state(), member, make_edit)
+}
+
+fn is_allowed_in(before: State, member: Str, make_edit: fn(edit State)) -> Bool {
   var after = copy before, tx = saved_state.fake_tx(member, Moment.epoch())
   make_edit(edit after)
   saved_state.run_rules(before, after, edit tx)
@@ -230,4 +233,20 @@ test "an author's 100,000 rejected moves don't stop a lead from proposing one" {
 
     state.proposals.put(("p", "new"), new_proposal(none))
   })
+}
+
+test "whatever one member has proposed and had decided, the others can still propose and decide" {
+  set_time_limit(120s)
+  (busy, other) = each(("ana", "lia"), ("lia", "ana"))
+  (is_approved, change) = (each(true, false), each(Change.move(Move {}), Change.upload("y.dwg")))
+  var full = example_state()
+  for i in full.proposals.count_under("p")..100_000 {
+    full.proposals.put(("p", "{i}"), proposed_by(busy, new_proposal(is_approved, change)))
+  }
+
+  expect is_allowed_in(full, other, state => {
+    state.proposals.put(("p", "new"), proposed_by(other, new_proposal(none, change)))
+  })
+
+  expect is_allowed_in(full, "lia", state => state.approve_move())
 }
