@@ -51,5 +51,5 @@
   revision's bytes aren't kept.
 - A removed member's files, repairs and waiting proposals stay in the project.
 - Files, projects and accounts can't be deleted.
-- A member may create 1,000 projects. A project may have 100,000 open repairs, and 100,000 proposals, of
-  which 1,000 may be waiting.
+- A member may create 1,000 projects, and make 100,000 proposals in each project that they're in. A
+  project may have 100,000 open repairs, and 1,000 proposals waiting.

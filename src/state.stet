@@ -135,11 +135,15 @@ pub fn Proposal.status(self) -> Status {
   if decision.is_approved { :approved } else { :rejected }
 }
 
-pub data ProposalIndexes { status: store.Index<(ProjectId, Text)> }
+pub data ProposalIndexes {
+  status: store.Index<(ProjectId, Text)>,
+  proposer: store.Index<(ProjectId, MemberId)>,
+}
 
 pub ProposalIndexes is store.Indexes<RowKey, Proposal> {
   fn add_keys(edit self, key: RowKey, proposal: Proposal) {
     @status.add((key.0, proposal.status().name))
+    @proposer.add((key.0, proposal.by.id))
   }
 }
 

@@ -268,14 +268,26 @@ fn guard_quotas(before: State, after: State, edit tx: Tx) {
     few_repairs,
     message: "A project can have 100,000 open repairs.",
   )
-  few_proposals = after.proposals.all_changes(before.proposals, (key, _, _) => {
-    after.proposals.count_under(key.0) <= 100_000
-      and after.proposals.count_by(it => it.status, (key.0, Status.waiting.name)) <= 1_000
+
+  few_waiting = after.proposals.all_changes(before.proposals, (key, _, _) => {
+    after.proposals.count_by(it => it.status, (key.0, Status.waiting.name)) <= 1_000
   })
 
   tx.guard_rule(
-    "proposals per project",
+    "waiting proposals per project",
+    few_waiting,
+    message: "A project can have 1,000 proposals waiting.",
+  )
+
+  // A decided proposal stays for good, so a quota that members shared could be used up by one.
+  few_proposals = after.proposals.all_changes(before.proposals, (key, _, new_row) => {
+    proposal = new_row else return true
+    after.proposals.count_by(it => it.proposer, (key.0, proposal.by.id)) <= 100_000
+  })
+
+  tx.guard_rule(
+    "proposals per member",
     few_proposals,
-    message: "A project can have 100,000 proposals, of which 1,000 can be waiting.",
+    message: "You can make 100,000 proposals in a project.",
   )
 }
