@@ -156,3 +156,12 @@ test "a held drawing may link to itself" {
     expect office.beto.get("{office.url}/repairs?mine=true").int_at("repairs.size") == 0
   })
 }
+
+test "the longest list of links fits when its accents are escaped, as Python's JSON has them" {
+  with_server(() => {
+    Office { url, ana, .. } = open_office()
+    links = List.filled_by(500, i => (i.zero_pad(3) + "é".repeat(126), "é".repeat(250)))
+    body = begin_upload(ana, url, "01.dwg", links).replace("é", `\u00e9`)
+    expect ana.post("{url}/files", body).status() == 201
+  })
+}
