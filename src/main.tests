@@ -4,8 +4,8 @@ import server/access_test { Customer }
 import server/request_search
 import server/scenarios { anonymous }
 import ./scenes {
-  Office, approval, look_and_approve, make_move, move_body, open_office, propose, send_content,
-  sign_up, upload, upload_floor, upload_revision, with_server,
+  Office, approval, begin_revision, begin_upload, look_and_approve, make_move, move_body,
+  open_office, propose, send_content, sign_up, upload, upload_floor, upload_revision, with_server,
 }
 
 test "whoever creates a project is its lead" with scenarios {
@@ -141,4 +141,40 @@ test "each route keeps projects apart" with scenarios {
 test "no sequence of requests breaks a rule" (seed: request_search.Seed) with scenarios {
   set_time_limit(5m)
   request_search.run(with_server, seed, set_up_customer)
+}
+
+// The longest way to write a body whose texts have no escapes yet.
+fn fully_escaped(body: Str) -> Text {
+  var escaped = "", is_in_text = false
+  for char in body.chars {
+    if char == '"' { is_in_text = not is_in_text }
+    if is_in_text and char != '"' {
+      escaped.add(`\u` + Int(char).hex(4))
+    } else {
+      escaped.push_char(char)
+    }
+  }
+
+  escaped
+}
+
+fn filled(number: Int, size: Size) -> Text { "{number}".pad_start(size, 'x') }
+
+test "each route takes its largest body, however its JSON is spelled" with scenarios {
+  set_time_limit(120s)
+  with_server(() => {
+    Office { url, ana, .. } = open_office()
+    links = List.filled_by(500, i => (filled(i, 255), filled(i, 500)))
+    added = ana.post("{url}/files", fully_escaped(begin_upload(ana, url, filled(0, 400), links)))
+    expect added.status() == 201 and added.int_at("links.size") == 500
+
+    revision = fully_escaped(begin_revision(ana, url, 1, links))
+    expect ana.put("{url}/files/{added.text_at("id")}", revision).status() == 200
+
+    for i in 1..200 { _ = upload(ana, url, filled(i, 400)) }
+    steps = List.filled_by(200, i => (filled(i, 400), filled(200 + i, 400)))
+    move = fully_escaped(move_body(steps, List.filled_by(20, i => filled(400 + i, 400))))
+    expect ana.post("{url}/previews", move).int_at("files.size") == 200
+    expect ana.post("{url}/moves", move).int_at("move.steps.size") == 200
+  })
 }

@@ -48,11 +48,19 @@ pub fn begin_upload(
     .finish()
 }
 
+// The same for the revision after `replaces`, whose bytes are the client's name.
+pub fn begin_revision(client: TestClient, url: Str, replaces: Int, links: List<(Text, Text)>) -> Text {
+  json.object()
+    .put("replaces", replaces)
+    .put("content", send_content(client, url, client.name))
+    .put("links", sent_links(links))
+    .finish()
+}
+
 pub fn upload(client: TestClient, url: Str, path: Str, links: List<(Text, Text)> = []) -> Reply {
   client.post("{url}/files", begin_upload(client, url, path, links))
 }
 
-// Uploads the revision after `replaces`, whose bytes are the client's name.
 pub fn upload_revision(
   client: TestClient,
   url: Str,
@@ -60,11 +68,7 @@ pub fn upload_revision(
   replaces: Int,
   links: List<(Text, Text)>,
 ) -> Reply {
-  body = json.object()
-    .put("replaces", replaces)
-    .put("content", send_content(client, url, client.name))
-    .put("links", sent_links(links))
-  client.put("{url}/files/{id}", body.finish())
+  client.put("{url}/files/{id}", begin_revision(client, url, replaces, links))
 }
 
 // Beto uploads base/terreo.dwg, and Ana uploads folhas/01.dwg, whose link "floor" leads to it.
