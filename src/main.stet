@@ -30,8 +30,9 @@ fn add_routes(edit router: http.Router<Text>) {
   repairs.add_routes(edit router)
 
   // These work out a plan, and a write does so inside its change, so that nothing can come between
-  // the check and the save. slow/run tries these limits on the costliest projects.
-  router.with(http.Options { cpu: 30s, memory: 1 << 30 }, group => {
+  // the check and the save. slow/run tries these limits on the costliest projects. The longest
+  // list of links is 2.3 MB, if all of its JSON is escaped.
+  router.with(http.Options { max_body: 4 << 20, cpu: 30s, memory: 1 << 30 }, group => {
     previews.add_routes(edit group)
     uploads.add_routes(edit group)
     proposals.add_routes(edit group)

@@ -49,7 +49,12 @@ pub fn begin_upload(
 }
 
 // The same for the revision after `replaces`, whose bytes are the client's name.
-pub fn begin_revision(client: TestClient, url: Str, replaces: Int, links: List<(Text, Text)>) -> Text {
+pub fn begin_revision(
+  client: TestClient,
+  url: Str,
+  replaces: Int,
+  links: List<(Text, Text)>,
+) -> Text {
   json.object()
     .put("replaces", replaces)
     .put("content", send_content(client, url, client.name))
