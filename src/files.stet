@@ -10,7 +10,7 @@ import ./layout { FileId, Layout, Via }
 import ./paging { PageSize }
 import ./paths { FolderPath, Link, Path }
 import ./sites
-import ./state { database, File, State }
+import ./state { database, File, LinkKey, State }
 
 pub fn add_routes(edit router: http.Router<Text>) {
   router.read("GET /projects/:project/files", list)
@@ -66,6 +66,13 @@ fn link_views(state: State, project: Str, drawing: Str) -> List<LinkView> {
   claim every link in result {
     state.links.row((project, drawing, link.name)) is some(stored) and every id: Text {
       (link.reaches?.id == id) == sites.of(state, project).opens(drawing, stored.path, id)
+    }
+  }
+
+  // None is left out.
+  claim every key: LinkKey {
+    if key.0 == project and key.1 == drawing and state.links.row(key) is not none {
+      any link in result { link.name == key.2 }
     }
   }
 
