@@ -14,6 +14,17 @@
    longer wants the link has to upload it correctly once, and then drop it.
 5. **Can a capture be meant?** An approved capture opens repairs that lead back to the old file. To
    replace a drawing on purpose, upload a revision of it.
+6. **Who may sign up?** Anyone who can reach the server. The quotas are for each project and member, and
+   nothing limits their sum, so one stranger can fill its memory or disk, and other projects' writes then
+   get 507. Many accounts can also queue up large approvals, and delay everyone's writes. The alternative
+   is to let people in by invitation. Until then, run it where only the office can reach it.
+7. **May a file be deleted?** No, since the spec has no such thing. So an author can use up a project's
+   10,000 files for good. The alternative is a deletion that's previewed and approved, like a move.
+8. **Does a person agree to join a project?** No, any lead may add any account. Being removed from one
+   also makes a repeat of their earlier `Idempotency-Key`s, in any project, get `already_done` in place of
+   the first reply. The alternative is an invitation that they accept.
+9. **Should links be read just as Windows reads them?** Not in every case. `C:terreo.dwg` and
+   `terreo.dwg.` are taken as those very names, which no file can have, so they reach nothing.
 
 ## Rules that must always hold
 
@@ -36,17 +47,19 @@
   it isn't held.
 - A link that still reaches its file after a move needs no repair, even if that's now by a search
   folder.
-- A move's steps happen at once. It's refused if a step moves nothing, if two steps move one file, or
-  if two files, or a file and a folder, would share a path. Folders merge, and an empty one doesn't exist.
+- A move's steps happen at once. It's refused if a step's `from` has no file, if two steps move one file,
+  or if two files, or a file and a folder, would share a path. Folders merge, and an empty one doesn't exist.
 - A search folder doesn't follow its folder's move, since the architects' own programs wouldn't. List
   the new search folders in the same move.
 - A lead's own moves and capturing uploads wait too, and they may approve them.
-- An approval is stale if the files that would move, the search folders, or a listed link's name, text,
-  repair, target or outcome have changed. A new author, or a new path for a file that stays, doesn't count.
+- An approval is stale if the files that would move, the search folders that it would leave, or a listed
+  link's name, text, repair, target or outcome have changed. A new author, or a new path for a file that
+  stays, doesn't count. So a move's own list of search folders replaces one that was approved meanwhile.
 - A held file has no place in the project yet, and doesn't reserve its path. Each of its links belongs
   to the first file that it would have opened since it was sent. If one has come to open another, or
   none, the held file's own preview shows that, and its approval opens a repair.
-- A project's held files may have 50,000 links between them.
+- A project's held files may have 50,000 links between them. They count toward its own files and links
+  only when they're approved, so a full project can hold a file, and then refuses to approve it.
 - Any member may upload the next revision of any file, and so becomes its author. The earlier
   revision's bytes aren't kept.
 - A removed member's files, repairs and waiting proposals stay in the project.
