@@ -14,16 +14,12 @@
    longer wants the link has to upload it correctly once, and then drop it.
 5. **Can a capture be meant?** An approved capture opens repairs that lead back to the old file. To
    replace a drawing on purpose, upload a revision of it.
-6. **Who may sign up?** Anyone who can reach the server. The quotas are for each project and member, and
-   nothing limits their sum, so one stranger can fill its memory or disk, and other projects' writes then
-   get 507. Many accounts can also queue up large approvals, and delay everyone's writes. The alternative
-   is to let people in by invitation. Until then, run it where only the office can reach it.
-7. **May a file be deleted?** No, since the spec has no such thing. So an author can use up a project's
+6. **May a file be deleted?** No, since the spec has no such thing. So an author can use up a project's
    10,000 files for good. The alternative is a deletion that's previewed and approved, like a move.
-8. **Does a person agree to join a project?** No, any lead may add any account. Being removed from one
+7. **Does a person agree to join a project?** No, any lead may add any account. Being removed from one
    also makes a repeat of their earlier `Idempotency-Key`s, in any project, get `already_done` in place of
    the first reply. The alternative is an invitation that they accept.
-9. **Should links be read just as Windows reads them?** Not in every case. `C:terreo.dwg` and
+8. **Should links be read just as Windows reads them?** Not in every case. `C:terreo.dwg` and
    `terreo.dwg.` are taken as those very names, which no file can have, so they reach nothing.
 
 ## Rules that must always hold
@@ -34,9 +30,12 @@
 4. When an approved change breaks or misdirects a link, its drawing gets a repair.
 5. A repair stays open until the drawing is uploaded with a correct link.
 6. Only a project's members can see or change it.
+7. While a join code is set, nobody gets an account without it.
 
 ## Other rules that a user would notice
 
+- A join code is checked before anything else in the body, so one that can't be read, or whose `code`
+  isn't text, gets `bad_join_code` too. Spaces and the encoding of accents have to match.
 - Names are compared without regard to case or to how an accent is encoded, but "terreo" isn't
   "térreo". A file keeps the spelling that it was given. Links' own names are compared exactly.
 - A file's path uses `/`, and has none of `< > : " | ? * \`, and no name that ends in a dot or a space.

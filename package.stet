@@ -12,6 +12,8 @@ limits src/main.stet
   only src/access may use saved_state.Database.read, saved_state.Database.write
   only src/access may use saved_state.Database.state, saved_state.Database.change, saved_state.Database.watch
   only src/access, src/contents may use src/access.member
+  // The join code's text stays in one module.
+  only src/joining may use settings.Secret.expose
   // The library has many ways to make an account, and only the one that `POST /join` takes is open.
   only src/accounts may use members.sign_up_by_name
   nobody may use server/members except members.sign_up_by_name, members.log_in_by_name, members.log_out, members.identify_caller, members.Members.get, members.Members.by_name

@@ -1,7 +1,9 @@
 // Signing up, logging in and logging out.
+import settings
 import server/http { Anyone, NoLimit, Request, Response, SignedIn }
 import server/members
 import server/verbs { Verbs }
+import ./joining { Door }
 import ./state { database }
 
 pub fn add_routes(edit router: http.Router<Text>) {
@@ -14,8 +16,9 @@ pub fn add_routes(edit router: http.Router<Text>) {
   })
 }
 
-// server/members limits the rate of these two itself.
+// server/members limits the rate of sign-ups and of wrong passwords itself.
 fn join(_: Anyone<NoLimit>, request: Request) -> Response {
+  settings.Given<Door>.get().check(request)
   members.sign_up_by_name(request, database)
 }
 

@@ -1,5 +1,8 @@
 import json
-import server/scenarios { Reply, anonymous, stored_rows }
+import server/scenarios {
+  Reply, TestClient, anonymous, as_user, checkpoint, count_writes_containing, run_command,
+  send_sigterm, start, start_command, stored_rows, wait_for,
+}
 import ./main
 
 with scenarios
@@ -36,6 +39,115 @@ test "while a join code is set, joining takes that very code" {
     expect try_login("lia").status() == 401
     joined = try_join("lia", office_code)
     expect joined.status() == 200 and not joined.text_at("token").is_empty()
+  })
+}
+
+test "a wrong code hides whether the name is taken, or the password will do" {
+  with_join_code(office_code, () => {
+    expect try_join("lia", office_code).status() == 200
+    refusals = [try_join("lia", "no"), try_join("ana", "no"), try_join("ana", "no", "x")]
+    expect refusals.all(reply => is_kept_out(reply) and reply.body == refusals[0].body)
+
+    taken = try_join("lia", office_code)
+    expect taken.status() == 409 and taken.text_at("error") == "taken"
+    expect try_join("ana", office_code).status() == 200
+    weak = try_join("beto", office_code, "x")
+    expect weak.status() == 400 and weak.text_at("error") == "bad_password"
+  })
+}
+
+test "the code has to be the body's own, and a body that can't be read has none" {
+  with_join_code(office_code, () => {
+    login = "name=lia&password=a+long+password"
+    expect is_kept_out(anonymous().post("/join?code={office_code}", login, :form))
+    for body in ["", "\{}", "[]", "nonsense"] {
+      expect is_kept_out(anonymous().post("/join", body))
+    }
+
+    for end in ["", " ", "\n", "\u{0}"] {
+      expect is_kept_out(try_join("lia", end))
+      if not end.is_empty() { expect is_kept_out(try_join("lia", "{office_code}{end}")) }
+    }
+
+    expect anonymous().post("/join", "{login}&code={office_code}", :form).status() == 200
+  })
+}
+
+// Runs the server on the scene's disk with these variables, which unlike `start`'s don't last.
+fn while_serving(variables: Str, steps: fn()) {
+  server = start_command("PORT={scenarios.port} DATA=data {variables}")
+  wait_for(30s, () => anonymous().get("/healthz").end is :status(200))
+  steps()
+  server.signal(:term)
+  expect server.wait_for_exit(1m) == 0
+}
+
+test "changing the code, or setting none, leaves accounts and their tokens working" {
+  scenarios.run(main.main, autostart: false, () => {
+    new_code = "jatoba-do-cerrado-28"
+    var clients = List<TestClient>()
+    while_serving("", () => clients.push(as_user("rui").with_login(try_join("rui", none))))
+    while_serving("JOIN_CODE={office_code}", () => {
+      clients.push(as_user("lia").with_login(try_join("lia", office_code)))
+    })
+
+    while_serving("JOIN_CODE={new_code}", () => {
+      for client in clients {
+        expect client.get("/projects").status() == 200
+        expect try_login(client.name).status() == 200
+      }
+
+      expect is_kept_out(try_join("beto", office_code))
+      expect try_join("beto", new_code).status() == 200
+    })
+
+    while_serving("", () => expect try_join("zeca", none).status() == 200)
+  })
+}
+
+test "with no code set, any that's sent is ignored" {
+  scenarios.run(main.main, () => {
+    for i, code in [`"anything"`, `""`, `"\u0000"`, "2027", "null", "[]"] {
+      body = "\{\"name\":\"lia{i}\",\"password\":\"{good_password}\",\"code\":{code}}"
+      expect anonymous().post("/join", body).status() == 200
+    }
+  })
+}
+
+test "the server doesn't start with a code of under 16 characters, and doesn't show it" {
+  scenarios.run(main.main, autostart: false, () => {
+    for code in ["", "ipe-amarelo-202", "ipê-amarelo-202"] {
+      run = run_command("PORT={scenarios.port} DATA=data JOIN_CODE={code}")
+      expect run.exit_code == 2
+      expect run.stderr.contains("JOIN_CODE: must have at least 16 characters")
+      expect not (run.stdout + run.stderr).contains("amarelo")
+    }
+
+    for code in ["ipe-amarelo-2027", "ipê-amarelo-2027"] {
+      while_serving("JOIN_CODE={code}", () => expect try_join(code[..4], code).status() == 200)
+    }
+  })
+}
+
+test "the code is in no reply, no log and no file" {
+  scenarios.run(main.main, autostart: false, () => {
+    since = checkpoint()
+    start(["JOIN_CODE={office_code}"])
+    replies = [
+      try_join("lia", none),
+      try_join("lia", "{office_code}x"),
+      try_join("lia", office_code),
+      try_join("lia", office_code),
+      try_join("", office_code),
+      try_join("ana", office_code, "x"),
+      try_login("lia"),
+    ]
+
+    send_sigterm()
+    expect not replies.any(reply => reply.contains(office_code))
+    expect since.places_reached(office_code).is_empty()
+    expect not since.output().contains(office_code)
+    expect count_writes_containing(office_code) == 0
   })
 }
 

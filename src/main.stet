@@ -15,12 +15,18 @@ import ./access
 import ./accounts
 import ./contents
 import ./files
+import ./joining { Door }
 import ./previews
 import ./projects
 import ./proposals
 import ./repairs
 import ./state { database }
 import ./uploads
+
+// No route signs anyone up until that very request has got past the join code.
+claim before members.sign_up_by_name(request, _) inside http.run_route {
+  Door.check(_, request) returned _
+}
 
 fn add_routes(edit router: http.Router<Text>) {
   accounts.add_routes(edit router)
@@ -57,11 +63,13 @@ fn main() {
   system.private_file_modes()  // so that this machine's other users can't read what it saves
   host = settings.host("HOST") else "127.0.0.1"
   port = settings.port("PORT") else 8080
+  door = Door.from_settings()
   http_config = http.Config { max_body: 1 << 20, logged_params: ["project", "id"] }
 
   // Check the settings first, since opening the data may upgrade it, and that can't be undone.
   http_config.validate(host)
-  with saved_state.Store = database.open(options: state.options) {
+  with saved_state.Store = database.open(options: state.options),
+      settings.Given = settings.give(door) {
     cores.each(config.core_count(port), _ => {
       http.serve(host, port, http_config, sign_in, errors, add_routes, store: database.upkeep())
     })
