@@ -205,3 +205,21 @@ test "whatever a stranger sends, they get one refusal and nothing is stored" (st
     expect stored_rows() == rows
   })
 }
+
+test "a password that's too short or too long is told the limit" {
+  scenarios.run(main.main, () => {
+    (password, message, count) = each(
+      ("x", "The password is too short. It needs at least 8 characters.", "8"),
+      ("x".repeat(5_000), "The password is too long. It can be at most 4096 bytes.", "4096"),
+    )
+
+    reply = try_join("lia", none, password)
+    expect reply.status() == 400
+    expect reply.body
+      == json.object()
+        .put("error", "bad_password")
+        .put("message", message)
+        .put("count", count)
+        .finish()
+  })
+}
