@@ -2,7 +2,7 @@ import json
 import tasks
 import server/access_test { Customer }
 import server/request_search
-import server/scenarios { anonymous }
+import server/scenarios { Reply, anonymous }
 import ./scenes {
   Office, approval, begin_revision, begin_upload, look_and_approve, make_move, move_body,
   open_office, propose, send_content, sign_up, upload, upload_floor, upload_revision, with_server,
@@ -176,5 +176,57 @@ test "each route takes its largest body, however its JSON is spelled" with scena
     move = fully_escaped(move_body(steps, List.filled_by(20, i => filled(400 + i, 400))))
     expect ana.post("{url}/previews", move).int_at("files.size") == 200
     expect ana.post("{url}/moves", move).int_at("move.steps.size") == 200
+  })
+}
+
+// Whether an error's message is in words, with neither a blank nor a code left in it.
+fn is_finished(reply: Reply) -> Bool {
+  (message, code) = (reply.text_at("message"), reply.text_at("error"))
+  not (message.is_blank() or message.has('{') or (code.has('_') and message.contains(code)))
+}
+
+// What may be sent as a name, a password or a path.
+type Sent = nothing | number | text(Text) | lia | common | blank | long | very_long
+
+fn Sent.as_field(self, name: Str) -> Text? {
+  value = match self {
+    :nothing => return none
+    :number => "2027"
+    :text(text) => json.quote(text)
+    :lia => `"lia"`
+    :common => `"password"`
+    :blank => `"{path} {count}"`
+    :long => json.quote("x".repeat(300))
+    :very_long => json.quote("x".repeat(5_000))
+  }
+
+  "{json.quote(name)}:{value}"
+}
+
+fn object_of(fields: [(Text, Sent)]) -> Text {
+  "\{{fields.filter_map(((name, sent)) => sent.as_field(name)).join(",")}}"
+}
+
+type SentPairs = List<(Sent, Sent)> where it.size <= 12
+
+test "whatever is sent, a refusal's message is finished" (pairs: SentPairs) with scenarios {
+  set_time_limit(120s)
+  with_server(() => {
+    office = open_office()
+    Office { url, ana, .. } = office
+    _ = upload_floor(office)
+    for (first, second) in pairs {
+      login = object_of([("name", first), ("password", second)])
+      step = object_of([("from", first), ("to", second)])
+      replies = [
+        anonymous().post("/join", login),
+        anonymous().post("/login", login),
+        ana.post("/projects", object_of([("name", first)])),
+        ana.post("{url}/files", object_of([("path", first), ("content", second)])),
+        ana.post("{url}/moves", "\{\"steps\":[{step}]}"),
+      ]
+
+      for reply in replies { expect reply.status() < 400 or is_finished(reply) }
+    }
   })
 }
