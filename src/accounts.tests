@@ -223,3 +223,12 @@ test "a password that's too short or too long is told the limit" {
         .finish()
   })
 }
+
+test "a missing name is refused in words" {
+  scenarios.run(main.main, () => {
+    reply = anonymous().post(each("/join", "/login"), `{"password":"a long password"}`)
+    expect reply.status() == 400
+    expect reply.body
+      == `{"error":"bad_name","message":"The name is missing or isn't valid.","field":"name"}`
+  })
+}

@@ -51,12 +51,25 @@ fn sign_in(request: http.SignInRequest) -> auth.SignIn<Text> {
   members.identify_caller(request, database.members())
 }
 
-// The library's format, with any path that the failure is about. That's sent, but never logged.
+// The library's format, with any values that the failure is about, such as a path. Those are sent,
+// but never logged.
 fn errors(request: http.Request, failure: error.Error) -> http.Response {
-  (message, values) = failure.sentence() else return http.coded_errors(request, failure)
+  (sentence, values) = sentence_for(failure) else return http.coded_errors(request, failure)
+  var message = copy sentence
+  for (name, value) in values { message = message.replace("\{{name}}", value) }
   var body = json.object().put("error", failure.client_code()).put("message", message)
   for (name, value) in values { body = body.put(name, value) }
   http.json(failure.status, body.finish())
+}
+
+// Returns a sentence, which may have blanks such as {count}, and the values that go with it.
+fn sentence_for(failure: error.Error) -> (Text, List<(Text, Text)>)? {
+  // The library has no words for this one, and would send its code.
+  if failure.client_code() == "bad_name" and error.field_of(failure) == "name" {
+    return ("The name is missing or isn't valid.", [("field", "name")])
+  }
+
+  failure.sentence()
 }
 
 fn main() {
