@@ -110,6 +110,14 @@ test "only a member adds a file or changes a link" {
     == (member == "ana")
 }
 
+test "a link isn't dropped or rewritten while its drawing stays at its revision" {
+  member = each("ana", "lia")
+  expect not is_allowed(member, state => state.links.remove(floor_link()))
+  expect not is_allowed(member, state => state.links.put(floor_link(), StoredLink {
+    path: "x.dwg",
+  }))
+}
+
 test "not even a lead removes a file" {
   expect not is_allowed("lia", state => state.files.remove(("p", "base")))
 }
