@@ -31,6 +31,7 @@
 5. A repair stays open until the drawing is uploaded with a correct link.
 6. Only a project's members can see or change it.
 7. While a join code is set, nobody gets an account without it.
+8. What a file holds and links to changes only by a new revision.
 
 ## Other rules that a user would notice
 

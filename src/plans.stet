@@ -172,6 +172,12 @@ pub fn Plan.carry_out(self, edit state: State, project: Str, proposal: Str, now:
       and identical(state.projects, (old state).projects)
   }
 
+  // No links change but a new file's own.
+  claim every key: LinkKey {
+    identical(state.links.row(key), (old state).links.row(key))
+      or (@upload is not none and key.0 == project and key.1 == proposal)
+  }
+
   spec before = state
   spec site = sites.of(state, project)
   if @upload is some(upload) {

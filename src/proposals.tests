@@ -67,6 +67,21 @@ test "only a lead approves a move, and the file keeps its id and its bytes" {
   })
 }
 
+test "a move of a floor previews its sheet's link as broken, and opens one repair" {
+  with_server(() => {
+    Office { url, lia, ana, beto } = open_office()
+    base = upload(ana, url, "base/terreo.dwg").text_at("id")
+    sheet = upload(beto, url, "folhas/01.dwg", [("floor", "../base/terreo.dwg")])
+    expect sheet.int_at("revision") == 1 and sheet.text_at("links.0.reaches.id") == base
+
+    proposal = propose(ana, url, [("base", "arq/base")])
+    preview = lia.get("{proposal}/preview")
+    expect preview.int_at("broken") == 1 and preview.int_at("links.size") == 1
+    expect look_and_approve(lia, proposal).text_at("by") == "ana"
+    expect beto.get("{url}/repairs?mine=true").int_at("repairs.size") == 1
+  })
+}
+
 test "a lead can't approve an effect that they haven't seen, but other uploads don't get in the way" {
   with_server(() => {
     office = open_office()

@@ -106,7 +106,7 @@ test "only a member adds a file or changes a link" {
   member = each("ana", "stranger")
   expect is_allowed(member, state => state.save_file("p", "new", new_file("x.dwg"), []))
     == (member == "ana")
-  expect is_allowed(member, state => state.links.remove(("p", "sheet", "floor")))
+  expect is_allowed(member, state => state.save_file("p", "sheet", new_file("01.dwg", 2), []))
     == (member == "ana")
 }
 
@@ -116,6 +116,37 @@ test "a link isn't dropped or rewritten while its drawing stays at its revision"
   expect not is_allowed(member, state => state.links.put(floor_link(), StoredLink {
     path: "x.dwg",
   }))
+}
+
+type LinkEdit = drop | rewrite | add | rename
+type Saved = nothing | same_revision | earlier_revision | next_revision | other_file | move
+
+test "a drawing's links change with its own next revision, and with nothing else" {
+  (link_edit, saved) = (each(LinkEdit.all), each(Saved.all))
+  expect is_allowed("lia", state => {
+    if link_edit is :drop | :rename { state.links.remove(floor_link()) }
+    if link_edit is :rewrite { state.links.put(floor_link(), StoredLink { path: "x.dwg" }) }
+    if link_edit is :add | :rename {
+      state.links.put(("p", "sheet", "ground"), StoredLink { path: "terreo.dwg" })
+    }
+
+    match saved {
+      :nothing => {}
+      :same_revision => state.files.put(("p", "sheet"), new_file("01.dwg"))
+      :earlier_revision => state.files.put(("p", "sheet"), new_file("01.dwg", 0))
+      :next_revision => state.files.put(("p", "sheet"), new_file("01.dwg", 2))
+      :other_file => state.files.put(("p", "base"), new_file("base/terreo.dwg", 2))
+      :move => {
+        state.files.put(("p", "sheet"), new_file("02.dwg"))
+        state.approve_move()
+      }
+    }
+  }) == (saved is :next_revision)
+}
+
+test "a link isn't stored without its drawing" {
+  link = StoredLink { path: "x.dwg" }
+  expect not is_allowed("lia", state => state.links.put(("p", "none", "floor"), link))
 }
 
 test "not even a lead removes a file" {
@@ -186,6 +217,12 @@ test "a repair closes only with a new revision, whose link reaches the target" {
   expect not may_close_repair(2, "floor", each("terreo.dwg", "01.dwg"))
 }
 
+test "a repair doesn't close without a revision, even if its link is right already" {
+  var before = example_state()
+  before.links.put(floor_link(), StoredLink { path: "base/terreo.dwg" })
+  expect not is_allowed_in(before, "ana", state => state.repairs.remove(floor_link()))
+}
+
 test "a link that climbs too far, or is absolute, doesn't close a repair" {
   expect may_close_repair(2, "floor", each(`x\..\BASE\terreo.dwg`, "base/x/.././terreo.dwg"))
   expect not may_close_repair(
@@ -210,9 +247,10 @@ test "a project has a quota of files, links, repairs and proposals" {
   set_time_limit(120s)
   repair = Repair { target: "base", proposal: "", opened: Moment.epoch() }
   expect has_room_for(10_000 - 2, (state, id) => state.files.put(("p", id), new_file(id)))
-  expect has_room_for(50_000 - 1, (state, id) => state.links.put(("p", "sheet", id), StoredLink {
-    path: "x",
-  }))
+  expect has_room_for(50_000 - 1, (state, id) => {
+    state.files.put(("p", "sheet"), new_file("01.dwg", 2))
+    state.links.put(("p", "sheet", id), StoredLink { path: "x" })
+  })
 
   expect has_room_for(100_000 - 1, (state, id) => state.repairs.put(("p", "sheet", id), repair))
   expect has_room_for(1_000 - 2, (state, id) => state.proposals.put(("p", id), new_proposal(none)))

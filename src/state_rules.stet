@@ -7,7 +7,7 @@ pub State is saved_state.Stored {
 
   fn rules(before: State, after: State, edit tx: Tx) {
     // A new table won't compile until it's listed here. Give it a line in `is_by_a_member`.
-    State { projects, contents: _, files, links: _, proposals, repairs, held: _ } = after
+    State { projects, contents: _, files, links, proposals, repairs, held: _ } = after
 
     by_a_member = is_by_a_member(before, after, tx)
     kept_by_a_member = tx.keeps_rule("only its members change what's in a project", by_a_member)
@@ -29,6 +29,12 @@ pub State is saved_state.Stored {
     files_stay = files.all_changes(before.files, (_, _, new_file) => new_file is not none)
     kept_files_stay = tx.keeps_rule("a file is never removed", files_stay)
     proved require kept_files_stay
+
+    linked_by_revision =
+      links.all_changes(before.links, (key, _, _) => is_revised(before, after, (key.0, key.1)))
+    kept_linked_by_revision =
+      tx.keeps_rule("a drawing's links change only with a new revision", linked_by_revision)
+    proved require kept_linked_by_revision
 
     moved_by_a_lead = files.all_changes(before.files, (key, old_file, new_file) => {
       old_file is none
@@ -194,6 +200,13 @@ fn is_by_a_member(before: State, after: State, tx: Tx) -> Bool {
     and after.repairs.all_changes(before.repairs, (key, _, _) => before.has_member(key.0, user))
     and after.held.all_changes(before.held, (key, _, _) => before.has_member(key.0, user))
     and after.proposals.all_changes(before.proposals, (key, _, _) => before.has_member(key.0, user))
+}
+
+// Whether this change adds the file, or gives it its next revision.
+fn is_revised(before: State, after: State, key: RowKey) -> Bool {
+  new_file = after.files.get(key) else return false
+  old_file = before.files.get(key) else return true
+  new_file.revision == old_file.revision + 1
 }
 
 // Whether this change approves a move that was waiting in the project.
