@@ -149,6 +149,18 @@ test "a link isn't stored without its drawing" {
   expect not is_allowed("lia", state => state.links.put(("p", "none", "floor"), link))
 }
 
+test "a file doesn't get other bytes at the same revision" {
+  floor = File { ..new_file("base/terreo.dwg"), bytes: attachments.fake_file("a floor") }
+  var before = example_state()
+  before.files.put(("p", "base"), floor)
+  swapped = File { ..floor, bytes: attachments.fake_file("another floor") }
+  expect not is_allowed_in(
+    before,
+    each("ana", "lia"),
+    state => state.files.put(("p", "base"), swapped),
+  )
+}
+
 test "not even a lead removes a file" {
   expect not is_allowed("lia", state => state.files.remove(("p", "base")))
 }
