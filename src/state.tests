@@ -161,6 +161,27 @@ test "a file doesn't get other bytes at the same revision" {
   )
 }
 
+type FileEdit = nothing | bytes | author | authors_name | uploaded
+
+fn File.edited(self, file_edit: FileEdit) -> File {
+  match file_edit {
+    :nothing => self
+    :bytes => File { ..self, bytes: attachments.fake_file("other") }
+    :author => File { ..self, author: Person { ..@author, id: "beto" } }
+    :authors_name => File { ..self, author: Person { ..@author, name: "beto" } }
+    :uploaded => File { ..self, uploaded: @uploaded + 1s }
+  }
+}
+
+test "a file's bytes, author and upload time change with its next revision, and not with a move" {
+  (file_edit, revision, is_moved) = (each(FileEdit.all), each(0..=3), each(true, false))
+  path: FilePath = if is_moved { "x.dwg" } else { "base/terreo.dwg" }
+  expect is_allowed("lia", state => {
+    state.files.put(("p", "base"), new_file(path, revision).edited(file_edit))
+    if is_moved { state.approve_move() }
+  }) == (revision == 2 or (revision == 1 and file_edit is :nothing))
+}
+
 test "not even a lead removes a file" {
   expect not is_allowed("lia", state => state.files.remove(("p", "base")))
 }

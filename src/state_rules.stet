@@ -30,6 +30,19 @@ pub State is saved_state.Stored {
     kept_files_stay = tx.keeps_rule("a file is never removed", files_stay)
     proved require kept_files_stay
 
+    edited_by_revision = files.all_changes(before.files, (key, old_file, new_file) => {
+      is_revised(before, after, key)
+        or (old_file is some(was)
+          and new_file is some(now)
+          and now == File { ..was, path: now.path })
+    })
+
+    kept_edited_by_revision = tx.keeps_rule(
+      "all of a file but its path changes only with its next revision",
+      edited_by_revision,
+    )
+    proved require kept_edited_by_revision
+
     linked_by_revision =
       links.all_changes(before.links, (key, _, _) => is_revised(before, after, (key.0, key.1)))
     kept_linked_by_revision =

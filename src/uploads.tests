@@ -1,8 +1,8 @@
 import tasks
-import server/scenarios
+import server/scenarios { wait }
 import ./scenes {
-  Office, begin_upload, look_and_approve, make_move, open_office, upload, upload_floor,
-  upload_revision, with_server,
+  Office, begin_upload, look_and_approve, make_move, open_office, send_content, upload,
+  upload_floor, upload_revision, with_server,
 }
 
 with scenarios
@@ -143,6 +143,28 @@ test "of two revisions of the same one, the later is refused" {
     expect ana.get("{url}/files/{base}/content").body
       == if statuses[0] == 200 { "ana" } else { "beto" }
     expect ana.get("{url}/files/{sheet}").text_at("links.0.reaches.id") == base
+  })
+}
+
+test "a revision changes a file's bytes, author and upload time, and a move changes none" {
+  with_server(() => {
+    office = open_office()
+    Office { url, ana, beto, .. } = office
+    new = json.object().put("path", "base/terreo.dwg").put("links", List<Text>())
+    first = ana.post("{url}/files", new.put("content", send_content(ana, url, "a floor")).finish())
+    expect first.int_at("revision") == 1
+    file = "{url}/files/{first.text_at("id")}"
+
+    wait(1s)
+    next = json.object().put("replaces", 1).put("links", List<Text>())
+    revised = beto.put(file, next.put("content", send_content(beto, url, "another floor")).finish())
+    expect revised.int_at("revision") == 2 and revised.text_at("author") == "beto"
+    expect revised.text_at("uploaded") != first.text_at("uploaded")
+
+    wait(1s)
+    make_move(office, [("base", "arq/base")])
+    expect ana.get(file).body == revised.body.replace("base/", "arq/base/")
+    expect ana.get("{file}/content").body == "another floor"
   })
 }
 
