@@ -1,5 +1,6 @@
 // These break each of `State.rules` on purpose. The routes never do, so nothing else would notice
 // if a rule were weakened.
+import ./moves { Step }
 
 fn new_project() -> Project {
   seats: Map<MemberId, Seat> = Map.of_pairs([
@@ -328,4 +329,46 @@ test "whatever one member has proposed and had decided, the others can still pro
   })
 
   expect is_allowed_in(full, "lia", state => state.approve_move())
+}
+
+fn move_of_base(to: FolderPath) -> Change { :move(Move { steps: [Step { from: "base", to }] }) }
+
+fn new_upload() -> Upload {
+  links = [
+    NamedLink { name: "floor", path: "base/terreo.dwg" },
+    NamedLink { name: "logo", path: "logo.png" },
+  ]
+  Upload { file: new_file("y.dwg"), links, reached: Map.of_pairs([("floor", "base")]) }
+}
+
+// Ana has proposed moving base to arq/base, and has sent a drawing that's held.
+fn state_with_anas_proposals() -> State {
+  var state = example_state()
+  state.proposals.put(
+    ("p", "waiting"),
+    proposed_by("ana", new_proposal(none, move_of_base("arq/base"))),
+  )
+  state.proposals.put(("p", "held"), proposed_by("ana", new_proposal(none, :upload("y.dwg"))))
+  state.held.put(("p", "held"), new_upload())
+  state
+}
+
+test "a waiting move isn't given another destination or proposer" {
+  edited = each(
+    proposed_by("ana", new_proposal(none, move_of_base("lixo/base"))),
+    proposed_by("lia", new_proposal(none, move_of_base("arq/base"))),
+  )
+
+  expect not is_allowed_in(state_with_anas_proposals(), each("ana", "lia"), state => {
+    state.proposals.put(("p", "waiting"), edited)
+  })
+}
+
+test "a held file's bytes and links aren't swapped" {
+  upload = new_upload()
+  swapped =
+    each(Upload { ..upload, file: upload.file.edited(:bytes) }, Upload { ..upload, links: [] })
+  expect not is_allowed_in(state_with_anas_proposals(), each("ana", "lia"), state => {
+    state.held.put(("p", "held"), swapped)
+  })
 }
