@@ -32,6 +32,7 @@
 6. Only a project's members can see or change it.
 7. While a join code is set, nobody gets an account without it.
 8. What a file holds and links to changes only by a new revision.
+9. A proposal that a lead decides on is the one that its proposer sent.
 
 ## Other rules that a user would notice
 

@@ -306,13 +306,12 @@ fn proposed_by(member: Str, take proposal: Proposal) -> Proposal {
 
 test "an author's 100,000 rejected moves don't stop a lead from proposing one" {
   set_time_limit(120s)
-  expect is_allowed("lia", state => {
-    for i in 0..100_000 - 3 {
-      state.proposals.put(("p", "{i}"), proposed_by("ana", new_proposal(false)))
-    }
+  var full = example_state()
+  for i in 0..100_000 - 3 {
+    full.proposals.put(("p", "{i}"), proposed_by("ana", new_proposal(false)))
+  }
 
-    state.proposals.put(("p", "new"), new_proposal(none))
-  })
+  expect is_allowed_in(full, "lia", state => state.proposals.put(("p", "new"), new_proposal(none)))
 }
 
 test "whatever one member has proposed and had decided, the others can still propose and decide" {
@@ -362,6 +361,40 @@ test "a waiting move isn't given another destination or proposer" {
   expect not is_allowed_in(state_with_anas_proposals(), each("ana", "lia"), state => {
     state.proposals.put(("p", "waiting"), edited)
   })
+}
+
+type ProposalEdit = nothing | steps | search_folders | kind | proposer | proposers_name | time
+
+fn Proposal.edited(self, proposal_edit: ProposalEdit) -> Proposal {
+  :move(move) = @change else panic("it's a move")
+  match proposal_edit {
+    :nothing => self
+    :steps => Proposal { ..self, change: move_of_base("lixo/base") }
+    :search_folders => Proposal { ..self, change: :move(Move { ..move, search_folders: ["lixo"] }) }
+    :kind => Proposal { ..self, change: :upload("y.dwg") }
+    :proposer => Proposal { ..self, by: Person { ..@by, id: "lia" } }
+    :proposers_name => Proposal { ..self, by: Person { ..@by, name: "lia" } }
+    :time => Proposal { ..self, proposed: @proposed + 1s }
+  }
+}
+
+test "a proposal only gains a decision, and isn't edited along with it" {
+  (proposal_edit, is_approved) = (each(ProposalEdit.all), each(none, some(true), some(false)))
+  sent = proposed_by("ana", new_proposal(is_approved, move_of_base("arq/base")))
+  expect is_allowed_in(state_with_anas_proposals(), "lia", state => {
+    state.proposals.put(("p", "waiting"), sent.edited(proposal_edit))
+  }) == (proposal_edit is :nothing)
+}
+
+test "a proposal isn't removed, since another could then take its id" {
+  expect not is_allowed("lia", state => state.proposals.remove(("p", "waiting")))
+}
+
+test "nobody proposes in another's name" {
+  by = Person { id: each("ana", "lia"), name: each("ana", "lia") }
+  proposal = Proposal { ..new_proposal(none), by }
+  expect is_allowed("lia", state => state.proposals.put(("p", "new"), proposal))
+    == (by == Person { id: "lia", name: "lia" })
 }
 
 test "a held file's bytes and links aren't swapped" {

@@ -89,6 +89,15 @@ pub State is saved_state.Stored {
     kept_is_final = tx.keeps_rule("a decision is final", is_final)
     proved require kept_is_final
 
+    as_proposed = proposals.all_changes(before.proposals, (key, old_row, new_row) => {
+      now = new_row else return false
+      was = old_row else return is_user(before, key.0, now.by, tx)
+      now == Proposal { ..was, decision: now.decision }
+    })
+
+    kept_as_proposed = tx.keeps_rule("a proposal is what its proposer sent", as_proposed)
+    proved require kept_as_proposed
+
     guard_quotas(before, after, edit tx)
 
     // These are about whole projects, which would take too long to test at each change. So they're
@@ -213,6 +222,11 @@ fn is_by_a_member(before: State, after: State, tx: Tx) -> Bool {
     and after.repairs.all_changes(before.repairs, (key, _, _) => before.has_member(key.0, user))
     and after.held.all_changes(before.held, (key, _, _) => before.has_member(key.0, user))
     and after.proposals.all_changes(before.proposals, (key, _, _) => before.has_member(key.0, user))
+}
+
+// Whether this is who makes the change, under their own name.
+fn is_user(before: State, project: Str, person: Person, tx: Tx) -> Bool {
+  person.id == tx.user_id and before.seat(project, tx.user_id)?.name == person.name
 }
 
 // Whether this change adds the file, or gives it its next revision.
