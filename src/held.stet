@@ -10,6 +10,8 @@ pub fn connect_links(edit state: State, project: Str, new_name: Key?) {
     key.0 == project or identical(state.held.row(key), (old state).held.row(key))
   }
 
+  claim every key: RowKey { state.keeps_held(old state, key) }
+
   uploads: List<(RowKey, Upload)> = if new_name is some(name) {
     state.held.all_with_key(it => it.missing_name, (project, name)).to_list()
   } else {
@@ -19,10 +21,16 @@ pub fn connect_links(edit state: State, project: Str, new_name: Key?) {
   missing = uploads.flat_map(((_, upload)) => upload.loose_links().map(link => link.path))
   if missing.is_empty() { return }
   layout = catalog.layout_for(state, project, missing, [])
+  spec before = state
+  prove every row in uploads { identical(before.held.row((project, row.0.1)), some(row.1)) }
   for ((_, id), upload) in uploads {
+    invariant every key: RowKey { state.keeps_held(before, key) }
+
     var reached = copy upload.reached
     path = Path.read(upload.file.path)
     for link in upload.loose_links() {
+      invariant every name, file in upload.reached { reached.get(name) == file }
+
       if layout.resolve_from(path.folder(), Link.read(link.path)) is some(found) {
         reached[link.name] = found.file
       }

@@ -160,6 +160,7 @@ pub fn Plan.carry_out(self, edit state: State, project: Str, proposal: Str, now:
   }
 
   claim every key: LinkKey { state.keeps_repair(old state, key) }
+  claim every key: RowKey { state.keeps_held(old state, key) }
 
   // The project becomes what the plan shows.
   claim @leads_to(sites.of(old state, project), sites.of(state, project))

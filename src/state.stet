@@ -112,10 +112,21 @@ pub fn Upload.loose_links(self) -> List<NamedLink> {
   @links.filter(link => not @reached.has(link.name))
 }
 
+// Whether it's the same upload, though more of its links may have come to belong to a file.
+pub fn Upload.continues(self, earlier: Upload) -> Bool {
+  @file == earlier.file
+    and @links == earlier.links
+    and earlier.reached.all((name, file) => @reached.get(name) == file)
+}
+
 pub data HeldIndexes { missing_name: store.Index<(ProjectId, Key)>, links: store.Index<ProjectId> }
 
 pub HeldIndexes is store.Indexes<RowKey, Upload> {
   fn add_keys(edit self, key: RowKey, upload: Upload) {
+    claim every name: (ProjectId, Key) {
+      if @missing_name.has(name) { (old @missing_name).has(name) or name.0 == key.0 }
+    }
+
     for link in upload.loose_links() { @missing_name.add((key.0, Link.read(link.path).name)) }
     @links.add_amount(key.0, upload.links.size)
   }

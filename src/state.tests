@@ -294,10 +294,20 @@ test "a project has a quota of files, links, repairs and proposals" {
   )
 }
 
+fn lias_file() -> File {
+  File { ..new_file("y.dwg"), author: Person { id: "lia", name: "lia" } }
+}
+
+// Lia proposes a file at y.dwg.
+fn State.hold(edit self, id: Str, upload: Upload) {
+  @proposals.put(("p", id), new_proposal(none, :upload("y.dwg")))
+  @held.put(("p", id), upload)
+}
+
 test "held files can have as many links between them as the project could take" {
   links = List.filled_by(500, i => NamedLink { name: "{i}", path: "x" })
-  upload = Upload { file: new_file("y.dwg"), links }
-  expect has_room_for(50_000 / 500, (state, id) => state.held.put(("p", id), upload))
+  upload = Upload { file: lias_file(), links }
+  expect has_room_for(50_000 / 500, (state, id) => state.hold(id, upload))
 }
 
 fn proposed_by(member: Str, take proposal: Proposal) -> Proposal {
@@ -404,4 +414,63 @@ test "a held file's bytes and links aren't swapped" {
   expect not is_allowed_in(state_with_anas_proposals(), each("ana", "lia"), state => {
     state.held.put(("p", "held"), swapped)
   })
+}
+
+type UploadEdit =
+  | file(FileEdit)
+  | path
+  | revision
+  | link_path
+  | link_name
+  | extra_link
+  | forgotten
+  | retargeted
+
+fn Upload.edited(self, upload_edit: UploadEdit) -> Upload {
+  var edited = copy self
+  match upload_edit {
+    :file(file_edit) => edited.file = @file.edited(file_edit)
+    :path => edited.file.path = "z.dwg"
+    :revision => edited.file.revision += 1
+    :link_path => edited.links[1].path = "x.png"
+    :link_name => edited.links[1].name = "selo"
+    :extra_link => edited.links.push(NamedLink { name: "selo", path: "selo.dwg" })
+    :forgotten => _ = edited.reached.swap_remove("floor")
+    :retargeted => edited.reached["floor"] = "sheet"
+  }
+
+  edited
+}
+
+test "all that changes in a held file is that a link which reached nothing comes to belong to one" (
+  upload_edit: UploadEdit,
+  is_connected: Bool,
+) {
+  var upload = new_upload().edited(upload_edit)
+  if is_connected { upload.reached["logo"] = "base" }
+  expect is_allowed_in(
+    state_with_anas_proposals(),
+    "lia",
+    state => state.held.put(("p", "held"), upload),
+  ) == (upload_edit is :file(:nothing))
+}
+
+test "a held file goes only as its proposal is decided" {
+  is_approved = each(none, some(true), some(false))
+  expect is_allowed_in(state_with_anas_proposals(), "lia", state => {
+    state.proposals.put(
+      ("p", "held"),
+      proposed_by("ana", new_proposal(is_approved, :upload("y.dwg"))),
+    )
+    state.held.remove(("p", "held"))
+  }) == (is_approved is not none)
+}
+
+test "a held file comes only with a new proposal, of its path and by its author" {
+  upload = Upload { file: lias_file(), links: [] }
+  expect is_allowed("lia", state => state.hold("new", upload))
+  expect not is_allowed("lia", state => state.held.put(("p", each("new", "held")), upload))
+  other =
+    upload.edited(each(UploadEdit.path, UploadEdit.file(:author), UploadEdit.file(:authors_name)))
+  expect not is_allowed("lia", state => state.hold("new", other))
 }

@@ -7,7 +7,7 @@ pub State is saved_state.Stored {
 
   fn rules(before: State, after: State, edit tx: Tx) {
     // A new table won't compile until it's listed here. Give it a line in `is_by_a_member`.
-    State { projects, contents: _, files, links, proposals, repairs, held: _ } = after
+    State { projects, contents: _, files, links, proposals, repairs, held } = after
 
     by_a_member = is_by_a_member(before, after, tx)
     kept_by_a_member = tx.keeps_rule("only its members change what's in a project", by_a_member)
@@ -97,6 +97,21 @@ pub State is saved_state.Stored {
 
     kept_as_proposed = tx.keeps_rule("a proposal is what its proposer sent", as_proposed)
     proved require kept_as_proposed
+
+    held_as_sent = held.all_changes(before.held, (key, old_row, new_row) => {
+      proposal = proposals.get(key)
+      now = new_row else return proposal?.decision is not none
+      if old_row is some(was) { return now.continues(was) }
+      not before.proposals.has(key)
+        and proposal?.change == :upload(now.file.path)
+        and proposal?.by == now.file.author
+    })
+
+    kept_held_as_sent = tx.keeps_rule(
+      "a held file comes with its proposal, and stays as it is until that's decided",
+      held_as_sent,
+    )
+    proved require kept_held_as_sent
 
     guard_quotas(before, after, edit tx)
 
@@ -198,6 +213,12 @@ pub spec fn State.keeps_repair(self, before: State, key: LinkKey) -> Bool {
   @files.row((key.0, key.1)) is some(now)
     and now.revision > was.revision
     and @opens(key, repair.target)
+}
+
+// Whether the same file is held under this key as before, if any.
+pub spec fn State.keeps_held(self, before: State, key: RowKey) -> Bool {
+  was = before.held.row(key) else return @held.row(key) is none
+  @held.row(key) is some(now) and now.continues(was)
 }
 
 pub spec fn State.opens(self, key: LinkKey, file: Text) -> Bool {
