@@ -173,7 +173,8 @@ pub fn Plan.carry_out(self, edit state: State, project: Str, proposal: Str, now:
       and identical(state.projects, (old state).projects)
   }
 
-  // No links change but a new file's own.
+  // A new file gets the links that were sent, and no others change.
+  claim if @upload is some(upload) { state.has_just_links(project, proposal, upload.links) }
   claim every key: LinkKey {
     identical(state.links.row(key), (old state).links.row(key))
       or (@upload is not none and key.0 == project and key.1 == proposal)

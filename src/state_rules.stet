@@ -121,6 +121,7 @@ pub State is saved_state.Stored {
       proved require every key: RowKey { is_where_it_was_sent(before, after, key) }
       proved require every project: Text { has_approved_search_folders(before, after, project) }
       proved require every key: RowKey { arrives_safely(before, after, key) }
+      proved require every key: RowKey { is_approved_as_held(before, after, key) }
       proved require every key: LinkKey { after.keeps_repair(before, key) }
       proved require every project: Text { after.has_repairs_for_harm(before, project) }
       proved require every project: Text {
@@ -165,6 +166,25 @@ spec fn arrives_safely(before: State, after: State, key: RowKey) -> Bool {
     or after.harms_nothing(before, key.0)
     or (approves(before, after, key)
       and identical(after.files.row(key), before.held.row(key)?.file))
+}
+
+// Approving an upload stores the very file that was held, with its links.
+spec fn is_approved_as_held(before: State, after: State, key: RowKey) -> Bool {
+  is_upload = before.proposals.row(key)?.change is some(:upload(_))
+  not (is_upload and approves(before, after, key))
+    or (before.held.row(key) is some(upload)
+      and identical(after.files.row(key), some(upload.file))
+      and after.has_just_links(key.0, key.1, upload.links))
+}
+
+// Whether the drawing has a link by each of these names, and every link of it is one of these.
+pub spec fn State.has_just_links(self, project: Text, drawing: Text, links: [NamedLink]) -> Bool {
+  (every link in links { @links.row((project, drawing, link.name)) is not none })
+    and every name: Text {
+      if @links.row((project, drawing, name)) is some(stored) {
+        any link in links { link.name == name and link.path == stored.path }
+      }
+    }
 }
 
 // The search folders are as they were, or are those that an approved move lists.
