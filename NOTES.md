@@ -2,25 +2,7 @@
 
 ## Open questions about the spec
 
-1. **Does a harmless move need approval?** The spec says both that leads approve moves, and that a
-   move which captures links is held. Every move waits for a lead here, which satisfies both.
-2. **What is looked for in a search folder?** Only the link's file name, without its folders. The
-   first search folder that has a file of that name wins.
-3. **What does a link mean while its repair is open?** The file that it reached before it first
-   went wrong, whatever it reaches now. So a later move suggests a path to that file, and an upload
-   that takes the broken link's place is a capture.
-4. **Can a repair end without a correct link?** No, as the spec is written. It stays open if the
-   author drops the link, or if a later move happens to put the file back. So an author who no
-   longer wants the link has to upload it correctly once, and then drop it.
-5. **Can a capture be meant?** An approved capture opens repairs that lead back to the old file. To
-   replace a drawing on purpose, upload a revision of it.
-6. **May a file be deleted?** No, since the spec has no such thing. So an author can use up a project's
-   10,000 files for good. The alternative is a deletion that's previewed and approved, like a move.
-7. **Does a person agree to join a project?** No, any lead may add any account. Being removed from one
-   also makes a repeat of their earlier `Idempotency-Key`s, in any project, get `already_done` in place of
-   the first reply. The alternative is an invitation that they accept.
-8. **Should links be read just as Windows reads them?** Not in every case. `C:terreo.dwg` and
-   `terreo.dwg.` are taken as those very names, which no file can have, so they reach nothing.
+None.
 
 ## Rules that must always hold
 
@@ -44,18 +26,31 @@
   "." stands for the project's top, as a search folder or as a folder's destination.
 - A link may use `/` or `\`. One that's absolute, or that climbs out of the project, can only be
   found through a search folder.
+- Links aren't read as Windows reads them in every case. `C:terreo.dwg` and `terreo.dwg.` are taken as
+  those very names, which no file can have, so they reach nothing.
+- Only a link's file name is looked for in the search folders, without its folders. The first search
+  folder that has a file of that name wins.
 - A link that reaches nothing may be uploaded. It belongs to no file, so the one that later satisfies
   it isn't held.
 - A link that still reaches its file after a move needs no repair, even if that's now by a search
   folder.
+- While its repair is open, a link belongs to its original file, which is the one that it reached before
+  it first went wrong. So a later move suggests a path to that file, and an upload that takes the broken
+  link's place is a capture.
+- A repair stays open if the author drops the link, or if a later move happens to put the file back. So
+  an author who no longer wants the link has to upload it correctly once, and then drop it.
+- An approved capture opens repairs that lead back to the old file. To replace a drawing on purpose,
+  upload a revision of it.
 - A move's steps happen at once. It's refused if a step's `from` has no file, if two steps move one file,
   or if two files, or a file and a folder, would share a path. Folders merge, and an empty one doesn't exist.
 - A search folder doesn't follow its folder's move, since the architects' own programs wouldn't. List
   the new search folders in the same move.
-- A lead's own moves and capturing uploads wait too, and they may approve them.
+- Every move waits for a lead, even a harmless one. A lead's own moves and capturing uploads wait too,
+  and they may approve them.
 - An approval is stale if the files that would move, the search folders that it would leave, or a listed
-  link's name, text, repair, target or outcome have changed. A new author, or a new path for a file that
-  stays, doesn't count. So a move's own list of search folders replaces one that was approved meanwhile.
+  link's name, text, repair, target or outcome have changed. A new author, a new path for a file that
+  stays, or a new text for a suggestion doesn't count. So a move's own list of search folders replaces
+  one that was approved meanwhile.
 - A held file has no place in the project yet, and doesn't reserve its path. Each of its links belongs
   to the first file that it would have opened since it was sent. If one has come to open another, or
   none, the held file's own preview shows that, and its approval opens a repair.
@@ -63,7 +58,9 @@
   only when they're approved, so a full project can hold a file, and then refuses to approve it.
 - Any member may upload the next revision of any file, and so becomes its author. The earlier
   revision's bytes aren't kept.
-- A removed member's files, repairs and waiting proposals stay in the project.
-- Files, projects and accounts can't be deleted.
+- Any lead may add any account to their project, without that person's consent.
+- A removed member's files, repairs and waiting proposals stay in the project. A repeat of one of their
+  earlier `Idempotency-Key`s, in any project, gets `already_done` in place of the first reply.
+- Files, projects and accounts can't be deleted. So an author can use up a project's 10,000 files for good.
 - A member may create 1,000 projects, and make 100,000 proposals in each project that they're in. A
   project may have 100,000 open repairs, and 1,000 proposals waiting.

@@ -233,6 +233,21 @@ test "a held upload's preview is stale once it would capture another link" {
   })
 }
 
+test "a preview isn't stale when only a suggestion's text has changed" {
+  with_server(() => {
+    office = open_office()
+    Office { url, lia, ana, .. } = office
+    _ = upload_floor(office)
+    proposal = propose(ana, url, [("base", "arq")])
+    body = approval(lia, proposal)
+    expect lia.get("{proposal}/preview").text_at("links.0.suggested") == "../arq/terreo.dwg"
+
+    make_move(office, [("folhas", "arq")])
+    expect lia.get("{proposal}/preview").text_at("links.0.suggested") == "terreo.dwg"
+    expect lia.post("{proposal}/approve", body).status() == 200
+  })
+}
+
 test "one move's digest doesn't approve another" {
   with_server(() => {
     office = open_office()
