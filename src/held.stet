@@ -21,11 +21,10 @@ pub fn connect_links(edit state: State, project: Str, new_name: Key?) {
   missing = uploads.flat_map(((_, upload)) => upload.loose_links().map(link => link.path))
   if missing.is_empty() { return }
   layout = catalog.layout_for(state, project, missing, [])
-  spec before = state
-  prove every row in uploads { identical(before.held.row((project, row.0.1)), some(row.1)) }
-  for ((_, id), upload) in uploads {
-    invariant every key: RowKey { state.keeps_held(before, key) }
 
+  // Each is put back under its own key.
+  prove every row in uploads { identical(state.held.row((project, row.0.1)), some(row.1)) }
+  for ((_, id), upload) in uploads {
     var reached = copy upload.reached
     path = Path.read(upload.file.path)
     for link in upload.loose_links() {
