@@ -10,11 +10,15 @@ None.
 2. No file takes over another file's links until a lead has seen that, and approved it.
 3. Nothing moves without a lead's approval, and a move loses no file.
 4. When an approved change breaks or misdirects a link, its drawing gets a repair.
-5. A repair stays open until the drawing is uploaded with a correct link.
+5. A repair stays open until the drawing is uploaded, or restored, with a correct link.
 6. Only a project's members can see or change it.
 7. While a join code is set, nobody gets an account without it.
 8. What a file holds and links to changes only by a new revision.
 9. A proposal that a lead decides on is the one that its proposer sent.
+10. An earlier revision stays exactly as it was, and its bytes go only when a lead discards that very revision.
+11. An old link that comes back opens the file that it belonged to, or has a repair, unless its author
+    says it's relinked or it has just mended a repair.
+12. A restore gives back the very bytes and links that I chose.
 
 ## Other rules that a user would notice
 
@@ -30,8 +34,8 @@ None.
   those very names, which no file can have, so they reach nothing.
 - Only a link's file name is looked for in the search folders, without its folders. The first search
   folder that has a file of that name wins.
-- A link that reaches nothing may be uploaded. It belongs to no file, so the one that later satisfies
-  it isn't held.
+- A link that reaches nothing may be uploaded. Unless it has a repair, it belongs to no file, so the one
+  that later satisfies it isn't held.
 - A link that still reaches its file after a move needs no repair, even if that's now by a search
   folder.
 - While its repair is open, a link belongs to its original file, which is the one that it reached before
@@ -56,8 +60,17 @@ None.
   none, the held file's own preview shows that, and its approval opens a repair.
 - A project's held files may have 50,000 links between them. They count toward its own files and links
   only when they're approved, so a full project can hold a file, and then refuses to approve it.
-- Any member may upload the next revision of any file, and so becomes its author. The earlier
-  revision's bytes aren't kept.
+- Any member may upload the next revision of any file, and so becomes its author.
+- A file's history has every revision, from the one that it was at when the server began to keep them.
+- An uploaded link is an old one only if that drawing once had exactly its name and text, so another
+  case or separator makes it new. It belongs to its target in the newest such revision, and a restored
+  link to its target in the restored one.
+- `relinked` only speaks for the revision that it's sent with. It may repeat a name, or name a link that
+  needed no repair, and null is the same as leaving it out.
+- A restore is refused for a stale `replaces`, then for its `revision`, and then for `relinked`. An author
+  who tries to discard gets `not_lead` whichever revision they name.
+- A restored revision shares its bytes with the one that it came from, so their room is freed once both
+  are discarded. The same bytes, uploaded twice, count twice.
 - Any lead may add any account to their project, without that person's consent.
 - A removed member's files, repairs and waiting proposals stay in the project. A repeat of one of their
   earlier `Idempotency-Key`s, in any project, gets `already_done` in place of the first reply.
