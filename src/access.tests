@@ -8,17 +8,22 @@ import ./scenes {
 
 with scenarios
 
-// This plays the scene with its secret part and without it, and fails if any route sends an
+type Outsider = stranger | removed_member
+
+// This plays the scene with its secret part and without it, and fails if any route sends the
 // outsider a byte that differs.
-test "an outsider can't tell what happens in a project, even from a project with the same paths" {
-  set_time_limit(5m)
+//
+// Each client tries every combination of the scene's words and numbers in each route's path, and
+// stet ends a run at about 280,000 requests. So a run has one outsider, and the paths here are of
+// just two lengths, since a file's size is one of those numbers.
+fn keep_secrets_from(kind: Outsider) {
   two_worlds.run(with_server, worlds => {
     office = open_office()
     Office { url, lia, ana, .. } = office
     (_, sheet) = upload_floor(office)
     waiting = propose(ana, url, [("base", "arq")])
     make_move(office, [], ["base"])
-    _ = upload(ana, url, "01.dwg", [("floor", "terreo.dwg")])
+    _ = upload(ana, url, "obra/0001.dwg", [("floor", "terreo.dwg")])
 
     // Zeca's drawing has links that the other project's files would satisfy.
     zeca = sign_up("zeca")
@@ -27,9 +32,10 @@ test "an outsider can't tell what happens in a project, even from a project with
     _ = propose(zeca, own, [("folhas", "base")])
     expect lia.delete("{url}/members/beto").status() == 204
 
-    _ = worlds.secretly(owner: lia, outsiders: [zeca, office.beto], () => {
+    outsider = if kind is :stranger { zeca } else { office.beto }
+    _ = worlds.secretly(owner: lia, outsiders: [outsider], () => {
       expect upload(lia, url, "folhas/selo.dwg").status() == 201
-      expect upload(lia, url, "terreo.dwg").status() == 202
+      expect upload(lia, url, "obra/terreo.dwg").status() == 202
       expect upload_revision(lia, url, sheet, 1, [("floor", "../base/terreo.dwg")]).status() == 200
       expect look_and_approve(lia, waiting).status() == 200
       expect lia.delete("{url}/members/ana").status() == 204
@@ -38,10 +44,18 @@ test "an outsider can't tell what happens in a project, even from a project with
 
     // The test can't make up a revision by itself. Only one world has had this one.
     body = `{"replaces":1,"content":"none","links":[]}`
-    for outsider in [zeca, office.beto] {
-      for project in [url, own] { _ = outsider.put("{project}/files/{sheet}", body) }
-    }
+    for project in [url, own] { _ = outsider.put("{project}/files/{sheet}", body) }
   })
+}
+
+test "an outsider can't tell what happens in a project, even from a project with the same paths" {
+  set_time_limit(10m)
+  keep_secrets_from(:stranger)
+}
+
+test "a removed member can't tell what happens in a project" {
+  set_time_limit(10m)
+  keep_secrets_from(:removed_member)
 }
 
 test "a cursor from one project shows nothing of it in another" {

@@ -120,15 +120,15 @@ fn download(
     error.found(state.files.get(member.key(id)))
   })
 
-  send(request, file, edit out)
+  send(request, file.path, file.bytes, edit out)
 }
 
-pub fn send(request: Request, file: File, edit out: http.Stream) {
-  name = file.path.split('/').last() else panic("a split has at least one part")
+pub fn send(request: Request, path: Str, bytes: attachments.File, edit out: http.Stream) {
+  name = path.split('/').last() else panic("a split has at least one part")
   attachments.send(
     request,
     database.upload_folder(),
-    file.bytes,
+    bytes,
     "application/octet-stream",
     name,
     edit out,

@@ -20,6 +20,7 @@ import ./previews
 import ./projects
 import ./proposals
 import ./repairs
+import ./revisions
 import ./state { database }
 import ./uploads
 
@@ -34,6 +35,7 @@ fn add_routes(edit router: http.Router<Text>) {
   contents.add_routes(edit router)
   files.add_routes(edit router)
   repairs.add_routes(edit router)
+  revisions.add_routes(edit router)
 
   // These work out a plan, and a write does so inside its change, so that nothing can come between
   // the check and the save. slow/run tries these limits on the costliest projects. The longest

@@ -121,7 +121,7 @@ fn download(
     error.found(state.held.get(member.key(id))).file
   })
 
-  files.send(request, file, edit out)
+  files.send(request, file.path, file.bytes, edit out)
 }
 
 data Approval is Json { digest: Text }

@@ -27,9 +27,9 @@ pub fn send_content(client: TestClient, url: Str, bytes: [u8]) -> Text {
   client.call_with_bytes("POST", "{url}/contents", bytes).text_at("id")
 }
 
-data SentLink is json.Json { name: Text, path: Text }
+pub data SentLink is json.Json { name: Text, path: Text }
 
-fn sent_links(links: [(Text, Text)]) -> List<SentLink> {
+pub fn sent_links(links: [(Text, Text)]) -> List<SentLink> {
   links.map(((name, path)) => SentLink { name, path })
 }
 

@@ -99,6 +99,28 @@ pub LinkIndexes is store.Indexes<LinkKey, StoredLink> {
   }
 }
 
+// A revision's project, its file and its number.
+pub type RevisionKey = (ProjectId, FileId, Int)
+
+// What a file was until it was replaced. `bytes` is none once a lead has discarded them.
+pub data Revision {
+  author: Person,
+  uploaded: Moment,
+  size: Int,
+  sha256: Text,
+  bytes: attachments.File?,
+}
+
+pub fn File.as_revision(self) -> Revision {
+  Revision {
+    author: @author,
+    uploaded: @uploaded,
+    size: @bytes.blob.size,
+    sha256: @bytes.sha256,
+    bytes: @bytes,
+  }
+}
+
 // An open repair, which has its link's key. `target` is the file that the link reached before
 // `proposal` was approved.
 pub data Repair { target: FileId, proposal: Text, opened: Moment }
@@ -166,6 +188,7 @@ pub type State {
   pub proposals: store.Table<RowKey, Proposal, store.InMemory, ProposalIndexes> = store.Table(),
   pub repairs: store.Table<LinkKey, Repair> = store.Table(),
   pub held: store.Table<RowKey, Upload, store.InMemory, HeldIndexes> = store.Table(),
+  pub revisions: store.Table<RevisionKey, Revision> = store.Table(),
 }
 
 pub State is store.Tables
@@ -209,6 +232,9 @@ pub spec fn State.differs_only_in(self, before: State, project: Text) -> Bool {
     })
     and (every key: LinkKey {
       key.0 == project or identical(@repairs.row(key), before.repairs.row(key))
+    })
+    and (every key: RevisionKey {
+      key.0 == project or identical(@revisions.row(key), before.revisions.row(key))
     })
     and every key: RowKey {
       key.0 == project or identical(@held.row(key), before.held.row(key))

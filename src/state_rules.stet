@@ -7,7 +7,7 @@ pub State is saved_state.Stored {
 
   fn rules(before: State, after: State, edit tx: Tx) {
     // A new table won't compile until it's listed here. Give it a line in `is_by_a_member`.
-    State { projects, contents: _, files, links, proposals, repairs, held } = after
+    State { projects, contents: _, files, links, proposals, repairs, held, revisions: _ } = after
 
     by_a_member = is_by_a_member(before, after, tx)
     kept_by_a_member = tx.keeps_rule("only its members change what's in a project", by_a_member)
@@ -263,6 +263,7 @@ fn is_by_a_member(before: State, after: State, tx: Tx) -> Bool {
     and after.repairs.all_changes(before.repairs, (key, _, _) => before.has_member(key.0, user))
     and after.held.all_changes(before.held, (key, _, _) => before.has_member(key.0, user))
     and after.proposals.all_changes(before.proposals, (key, _, _) => before.has_member(key.0, user))
+    and after.revisions.all_changes(before.revisions, (key, _, _) => before.has_member(key.0, user))
 }
 
 // Whether this is who makes the change, under their own name.

@@ -6,6 +6,7 @@ import server/verbs { Verbs }
 import ./access
 import ./contents
 import ./files
+import ./history
 import ./paths { FilePath }
 import ./plans
 import ./proposals
@@ -93,6 +94,7 @@ fn save_revision(edit state: State, project: Str, id: Str, take file: File, link
   }
 
   spec before = state
+  history.keep_current(edit state, project, id)
   state.save_file(project, id, file, links)
   repairs.close_mended(edit state, project, id)
   prove every other: Text {

@@ -1,0 +1,26 @@
+// A file's revisions. The current one is worked out from the file's own rows, and is stored only as
+// it's replaced.
+import error
+import server/attachments
+import ./state { Revision, State }
+
+fn current(state: State, project: Str, id: Str) -> Revision {
+  state.file(project, id).as_revision()
+}
+
+// Call this just before a file gets its next revision.
+pub fn keep_current(edit state: State, project: Str, id: Str) {
+  revision = current(state, project, id)
+  state.revisions.insert((project, id, state.file(project, id).revision), revision)
+}
+
+// Fails with 404 unless the file has this revision, whether it's the current one or an earlier one.
+pub fn find(state: State, project: Str, id: Str, number: Int) -> Revision {
+  file = error.found(state.files.get((project, id)))
+  if number == file.revision { return current(state, project, id) }
+  error.found(state.revisions.get((project, id, number)))
+}
+
+pub fn kept_bytes(revision: Revision) -> attachments.File {
+  revision.bytes else fail error.new(410, "a lead has discarded its bytes", code: "discarded")
+}

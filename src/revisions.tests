@@ -1,0 +1,76 @@
+import server/scenarios { Reply, kill, start, wait }
+import ./scenes { Office, begin_revision, upload_revision, with_server }
+import ./sheet { first_sheet, mended_sheet }
+
+with scenarios
+
+fn listed(page: Reply, field: Str) -> Text {
+  List
+    .filled_by(page.int_at("revisions.size"), i => page.json_at("revisions.{i}.{field}"))
+    .join(" ")
+}
+
+test "every revision is listed and downloads, even after a crash" {
+  with_server(() => {
+    sheet = mended_sheet()
+    if each(false, true) {
+      kill()
+      start([])
+    }
+
+    page = sheet.get("revisions")
+    expect listed(page, "revision") == "2 1" and listed(page, "size") == "6 5"
+    expect listed(page, "kept") == "true true"
+    expect sheet.get("revisions/1/content").body == "first"
+    expect sheet.get("revisions/2/content").body == "second"
+    for number in ["0", "3", "-1", "x"] {
+      expect sheet.get("revisions/{number}/content").status() == 404
+    }
+  })
+}
+
+test "a revision is listed the same before and after another member replaces it" {
+  with_server(() => {
+    sheet = first_sheet()
+    Office { url, ana, .. } = sheet.office
+    (file, before) = (ana.get(sheet.url), sheet.get("revisions"))
+    for field in ["revision", "author", "uploaded", "size", "sha256"] {
+      expect before.json_at("revisions.0.{field}") == file.json_at(field)
+    }
+
+    wait(1s)
+    expect ana.put(sheet.url, begin_revision(ana, url, 1, [])).status() == 200
+    after = sheet.get("revisions")
+    expect after.json_at("revisions.1") == before.json_at("revisions.0")
+    expect listed(after, "author") == `"ana" "beto"`
+  })
+}
+
+test "each revision is on one page, even if more arrive between pages" {
+  with_server(() => {
+    sheet = mended_sheet()
+    count = each(2, 4)
+    for replaces in 2..count { _ = sheet.revise(replaces, "more", []) }
+    limit = each(1..=4)
+    var from = ""
+    for i, numbers in List.filled_by(count, i => "{count - i}").chunks(limit).list() {
+      page = sheet.get("revisions?limit={limit}&from={from}")
+      expect listed(page, "revision") == numbers.join(" ")
+      expect page.body.contains("next") == not numbers.has("1")
+      if not numbers.has("1") { from = page.text_at("next") }
+      expect sheet.revise(count + i, "meanwhile", []).status() == 200
+    }
+  })
+}
+
+test "a cursor that isn't from this history gets its first page" {
+  with_server(() => {
+    sheet = mended_sheet()
+    Office { url, ana, .. } = sheet.office
+    _ = upload_revision(ana, url, sheet.floor, 1, [])
+    other = ana.get("{url}/files/{sheet.floor}/revisions?limit=1").text_at("next")
+    for from in [other, "1", "x"] {
+      expect listed(sheet.get("revisions?from={from}"), "revision") == "2 1"
+    }
+  })
+}

@@ -1,0 +1,43 @@
+// Helpers for the scenes about one drawing's revisions.
+import json
+import server/scenarios { Reply }
+import ./scenes { Office, make_move, open_office, send_content, sent_links, upload }
+
+// The sheet's link before and after base moves to arq/base.
+pub const old_link: List<(Text, Text)> = [("floor", "../base/terreo.dwg")]
+pub const new_link: List<(Text, Text)> = [("floor", "../arq/base/terreo.dwg")]
+
+// Beto's folhas/01.dwg, whose address is `url`. `floor` is the id of Ana's base/terreo.dwg.
+pub data Sheet { office: Office, url: Text, floor: Text }
+
+// It holds "first", and has the old link.
+pub fn first_sheet() -> Sheet {
+  office = open_office()
+  floor = upload(office.ana, office.url, "base/terreo.dwg").text_at("id")
+  body = json.object()
+    .put("path", "folhas/01.dwg")
+    .put("content", send_content(office.beto, office.url, "first"))
+    .put("links", sent_links(old_link))
+  id = office.beto.post("{office.url}/files", body.finish()).text_at("id")
+  Sheet { url: "{office.url}/files/{id}", office, floor }
+}
+
+// The floor has moved, and revision 2, which holds "second", has closed the repair.
+pub fn mended_sheet() -> Sheet {
+  sheet = first_sheet()
+  make_move(sheet.office, [("base", "arq/base")])
+  expect sheet.revise(1, "second", new_link).json_at("open_repairs") == "[]"
+  sheet
+}
+
+// Beto uploads the revision after `replaces`.
+pub fn Sheet.revise(self, replaces: Int, bytes: Str, links: List<(Text, Text)>) -> Reply {
+  body = json.object()
+    .put("replaces", replaces)
+    .put("content", send_content(@office.beto, @office.url, bytes))
+    .put("links", sent_links(links))
+  @office.beto.put(@url, body.finish())
+}
+
+// Ana reads a route under the sheet.
+pub fn Sheet.get(self, route: Str) -> Reply { @office.ana.get("{@url}/{route}") }
