@@ -2,10 +2,25 @@
 // it's replaced.
 import error
 import server/attachments
-import ./state { Revision, State }
+import ./catalog
+import ./paths { Link }
+import ./state { OldLink, Revision, State }
 
 fn current(state: State, project: Str, id: Str) -> Revision {
-  state.file(project, id).as_revision()
+  state.file(project, id).as_revision(current_links(state, project, id))
+}
+
+// A drawing's links, each with the file that it belongs to now.
+fn current_links(state: State, project: Str, drawing: Str) -> Map<Text, OldLink> {
+  references = catalog.links_of(state, project, drawing)
+  layout = catalog.layout_for(state, project, references.map(link => link.path), [drawing])
+  var links = Map<Text, OldLink>()
+  for link in references {
+    opened = layout.resolve(drawing, Link.read(link.path))?.file
+    links[link.name] = OldLink { path: link.path, target: link.repair_target else opened }
+  }
+
+  links
 }
 
 // Call this just before a file gets its next revision.

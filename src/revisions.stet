@@ -1,16 +1,18 @@
 // The routes for a file's history.
 import error
+import format { Flat }
 import json { Json }
 import server/http { Request, SignedIn }
 import server/verbs { Verbs }
 import ./access
-import ./files
+import ./files { FileName }
 import ./history
 import ./paging { Paging }
 import ./state { Revision, State }
 
 pub fn add_routes(edit router: http.Router<Text>) {
   router.read("GET /projects/:project/files/:id/revisions", list)
+  router.read("GET /projects/:project/files/:id/revisions/:number", show)
   router.stream("GET /projects/:project/files/:id/revisions/:number/content", download)
 }
 
@@ -52,7 +54,10 @@ fn page_of(state: State, project: Str, id: Str, paging: Paging) -> RevisionsPage
   file = error.found(state.files.get((project, id)))
   last_shown = paging.from.strip_prefix("{id}-")?.to_int()
   var revisions = List<Summary>()
-  if last_shown is none { revisions.push(summary(file.revision, file.as_revision())) }
+  if last_shown is none {
+    revisions.push(summary(file.revision, file.as_revision(Map())))
+  }
+
   for row in state.revisions.all()
       .under((project, id))
       .before((project, id, last_shown else file.revision))
@@ -65,6 +70,30 @@ fn page_of(state: State, project: Str, id: Str, paging: Paging) -> RevisionsPage
   }
 
   RevisionsPage { revisions, next: none }
+}
+
+data LinkView { name: Text, path: Text, target: FileName? }
+LinkView is Json { writes_null = true }
+
+data RevisionView is Json { summary: Flat<Summary>, links: List<LinkView> }
+
+fn show(
+  caller: SignedIn<Text>,
+  request: Request,
+  project: Str,
+  id: Str,
+  number: Int,
+) -> RevisionView {
+  access.read(caller, request, project, (state, member) => {
+    revision = history.find(state, member.project, id, number)
+    links = revision.links.map((name, link) => {
+      target =
+        link.target.map(file => FileName { id: file, path: state.file(member.project, file).path })
+      LinkView { name, path: link.path, target }
+    })
+
+    RevisionView { summary: Flat(summary(number, revision)), links }
+  })
 }
 
 fn download(

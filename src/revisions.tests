@@ -1,5 +1,7 @@
 import server/scenarios { Reply, kill, start, wait }
-import ./scenes { Office, begin_revision, upload_revision, with_server }
+import ./scenes {
+  Office, begin_revision, make_move, move_body, upload, upload_revision, with_server,
+}
 import ./sheet { first_sheet, mended_sheet }
 
 with scenarios
@@ -23,7 +25,13 @@ test "every revision is listed and downloads, even after a crash" {
     expect listed(page, "kept") == "true true"
     expect sheet.get("revisions/1/content").body == "first"
     expect sheet.get("revisions/2/content").body == "second"
+    floor = json.object().put("id", sheet.floor).put("path", "arq/base/terreo.dwg")
+    link =
+      json.object().put("name", "floor").put("path", "../base/terreo.dwg").object("target", floor)
+    expect sheet.get("revisions/1").json_at("links") == "[{link.finish()}]"
+    expect sheet.get("revisions/1").int_at("size") == 5
     for number in ["0", "3", "-1", "x"] {
+      expect sheet.get("revisions/{number}").status() == 404
       expect sheet.get("revisions/{number}/content").status() == 404
     }
   })
@@ -72,5 +80,40 @@ test "a cursor that isn't from this history gets its first page" {
     for from in [other, "1", "x"] {
       expect listed(sheet.get("revisions?from={from}"), "revision") == "2 1"
     }
+  })
+}
+
+test "a link's target is its repair's, or else what it opens, until its revision is replaced" {
+  with_server(() => {
+    sheet = first_sheet()
+    Office { url, ana, .. } = sheet.office
+    _ = sheet.revise(1, "second", [
+      ("floor", "../base/terreo.dwg"),
+      ("logo", "logo.png"),
+      ("roof", "teto.dwg"),
+    ])
+    _ = upload(ana, url, "estudo/terreo.dwg")
+    make_move(sheet.office, [("base", "arq"), ("estudo", "base")])
+    expect sheet.get("revisions/2").json_at("links.2.target") == "null"
+    roof = upload(ana, url, "folhas/teto.dwg").text_at("id")
+    current = sheet.get("revisions/2")
+    expect current.text_at("links.0.target.id") == sheet.floor
+    expect current.json_at("links.1.target") == "null"
+      and current.text_at("links.2.target.id") == roof
+
+    // From here on, only the targets' paths change.
+    _ = sheet.revise(2, "third", [])
+    _ = upload(ana, url, "folhas/logo.png")
+    make_move(sheet.office, [("folhas/teto.dwg", "cobertura.dwg")])
+    expect sheet.get("revisions/2").body == current.body.replace("folhas/teto.dwg", "cobertura.dwg")
+  })
+}
+
+test "an earlier revision's links are in no preview, and hold no upload" {
+  with_server(() => {
+    Office { url, ana, .. } = mended_sheet().office
+    preview = ana.post("{url}/previews", move_body([("arq", "obra")]))
+    expect preview.int_at("links.size") == 1 and preview.int_at("broken") == 1
+    expect upload(ana, url, "base/terreo.dwg").status() == 201
   })
 }

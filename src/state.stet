@@ -102,6 +102,9 @@ pub LinkIndexes is store.Indexes<LinkKey, StoredLink> {
 // A revision's project, its file and its number.
 pub type RevisionKey = (ProjectId, FileId, Int)
 
+// `target` is the file that the link belonged to when its revision was replaced.
+pub data OldLink { path: LinkPath, target: FileId? }
+
 // What a file was until it was replaced. `bytes` is none once a lead has discarded them.
 pub data Revision {
   author: Person,
@@ -109,15 +112,17 @@ pub data Revision {
   size: Int,
   sha256: Text,
   bytes: attachments.File?,
+  links: Map<Text, OldLink>,  // by their names
 }
 
-pub fn File.as_revision(self) -> Revision {
+pub fn File.as_revision(self, take links: Map<Text, OldLink>) -> Revision {
   Revision {
     author: @author,
     uploaded: @uploaded,
     size: @bytes.blob.size,
     sha256: @bytes.sha256,
     bytes: @bytes,
+    links,
   }
 }
 
