@@ -1,5 +1,5 @@
 // The stored data.
-part state_rules
+part state_rules, history_rules
 
 import json { Json }
 import server/attachments

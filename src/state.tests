@@ -1,5 +1,6 @@
 // These break each of `State.rules` on purpose. The routes never do, so nothing else would notice
 // if a rule were weakened.
+import ./history
 import ./moves { Step }
 
 fn new_project() -> Project {
@@ -67,6 +68,12 @@ fn is_allowed_in(before: State, member: Str, make_edit: fn(edit State)) -> Bool 
   tx.broken_rule is none
 }
 
+// Puts a file in project "p". If that replaces a revision, it keeps the old one, as a route has to.
+fn State.put_file(edit self, id: Str, take file: File) {
+  if file.revision != @file("p", id).revision { history.keep_current(edit self, "p", id) }
+  @files.put(("p", id), file)
+}
+
 test "a member creates at most 1,000 projects" {
   expect is_allowed("lia", state => for i in 1..1_000 { state.projects.put("{i}", new_project()) })
   expect not is_allowed(
@@ -107,8 +114,10 @@ test "only a member adds a file or changes a link" {
   member = each("ana", "stranger")
   expect is_allowed(member, state => state.save_file("p", "new", new_file("x.dwg"), []))
     == (member == "ana")
-  expect is_allowed(member, state => state.save_file("p", "sheet", new_file("01.dwg", 2), []))
-    == (member == "ana")
+  expect is_allowed(member, state => {
+    history.keep_current(edit state, "p", "sheet")
+    state.save_file("p", "sheet", new_file("01.dwg", 2), [])
+  }) == (member == "ana")
 }
 
 test "a link isn't dropped or rewritten while its drawing stays at its revision" {
@@ -134,9 +143,9 @@ test "a drawing's links change with its own next revision, and with nothing else
     match saved {
       :nothing => {}
       :same_revision => state.files.put(("p", "sheet"), new_file("01.dwg"))
-      :earlier_revision => state.files.put(("p", "sheet"), new_file("01.dwg", 0))
-      :next_revision => state.files.put(("p", "sheet"), new_file("01.dwg", 2))
-      :other_file => state.files.put(("p", "base"), new_file("base/terreo.dwg", 2))
+      :earlier_revision => state.put_file("sheet", new_file("01.dwg", 0))
+      :next_revision => state.put_file("sheet", new_file("01.dwg", 2))
+      :other_file => state.put_file("base", new_file("base/terreo.dwg", 2))
       :move => {
         state.files.put(("p", "sheet"), new_file("02.dwg"))
         state.approve_move()
@@ -178,7 +187,7 @@ test "a file's bytes, author and upload time change with its next revision, and 
   (file_edit, revision, is_moved) = (each(FileEdit.all), each(0..=3), each(true, false))
   path: FilePath = if is_moved { "x.dwg" } else { "base/terreo.dwg" }
   expect is_allowed("lia", state => {
-    state.files.put(("p", "base"), new_file(path, revision).edited(file_edit))
+    state.put_file("base", new_file(path, revision).edited(file_edit))
     if is_moved { state.approve_move() }
   }) == (revision == 2 or (revision == 1 and file_edit is :nothing))
 }
@@ -239,6 +248,7 @@ test "even a lead moves a file or the search folders only by approving a move th
 
 fn may_close_repair(revision: Int, name: LinkName, path: LinkPath) -> Bool {
   is_allowed("ana", state => {
+    if revision > 1 { history.keep_current(edit state, "p", "sheet") }
     state.save_file("p", "sheet", new_file("01.dwg", revision), [NamedLink { name, path }])
     state.repairs.remove(floor_link())
   })
@@ -282,7 +292,7 @@ test "a project has a quota of files, links, repairs and proposals" {
   repair = Repair { target: "base", proposal: "", opened: Moment.epoch() }
   expect has_room_for(10_000 - 2, (state, id) => state.files.put(("p", id), new_file(id)))
   expect has_room_for(50_000 - 1, (state, id) => {
-    state.files.put(("p", "sheet"), new_file("01.dwg", 2))
+    state.put_file("sheet", new_file("01.dwg", 2))
     state.links.put(("p", "sheet", id), StoredLink { path: "x" })
   })
 
@@ -473,4 +483,66 @@ test "a held file comes only with a new proposal, of its path and by its author"
   other =
     upload.edited(each(UploadEdit.path, UploadEdit.file(:author), UploadEdit.file(:authors_name)))
   expect not is_allowed("lia", state => state.hold("new", other))
+}
+
+fn first_revision() -> RevisionKey { ("p", "sheet", 1) }
+
+// The sheet is at revision 2.
+fn state_with_history() -> State {
+  var state = example_state()
+  state.put_file("sheet", new_file("01.dwg", 2))
+  state
+}
+
+type RevisionEdit = nothing | author | uploaded | size | sha256 | other_bytes | no_bytes
+
+fn State.edit_first_revision(edit self, revision_edit: RevisionEdit) {
+  _ = @revisions.update(first_revision(), revision => match revision_edit {
+    :nothing => {}
+    :author => revision.author.name = "beto"
+    :uploaded => revision.uploaded += 1s
+    :size => revision.size += 1
+    :sha256 => revision.sha256 = "0"
+    :other_bytes => revision.bytes = attachments.fake_file("other")
+    :no_bytes => revision.bytes = none
+  })
+}
+
+test "a revision isn't replaced unless it goes into the history as it was" {
+  expect not is_allowed("lia", state => state.files.put(("p", "sheet"), new_file("01.dwg", 2)))
+  revision_edit = each(RevisionEdit.all)
+  expect is_allowed("lia", state => {
+    state.put_file("sheet", new_file("01.dwg", 2))
+    state.edit_first_revision(revision_edit)
+  }) == (revision_edit is :nothing)
+}
+
+test "an earlier revision isn't edited" {
+  (member, revision_edit) = (each("lia", "ana", "stranger", ""), each(RevisionEdit.all))
+  expect is_allowed_in(
+    state_with_history(),
+    member,
+    state => state.edit_first_revision(revision_edit),
+  ) == (revision_edit is :nothing)
+}
+
+test "an earlier revision isn't removed, and its links aren't forgotten" {
+  before = state_with_history()
+  expect not is_allowed_in(before, "lia", state => state.revisions.remove(first_revision()))
+  is_dropped = each(true, false)
+  expect not is_allowed_in(before, "lia", state => {
+    _ = state.revisions.update(first_revision(), revision => {
+      if is_dropped { revision.links = Map() } else { revision.links["floor"].target = none }
+    })
+  })
+}
+
+test "the history gains no revision but the one that's being replaced" {
+  (number, is_replacing) = (each(0, 2), each(true, false))
+  expect not is_allowed("lia", state => {
+    if is_replacing { state.put_file("sheet", new_file("01.dwg", 2)) }
+    state.revisions.put(("p", "sheet", number), new_file("01.dwg").as_revision(Map()))
+  })
+
+  expect not is_allowed("lia", state => history.keep_current(edit state, "p", "sheet"))
 }

@@ -7,7 +7,7 @@ pub State is saved_state.Stored {
 
   fn rules(before: State, after: State, edit tx: Tx) {
     // A new table won't compile until it's listed here. Give it a line in `is_by_a_member`.
-    State { projects, contents: _, files, links, proposals, repairs, held, revisions: _ } = after
+    State { projects, contents: _, files, links, proposals, repairs, held, revisions } = after
 
     by_a_member = is_by_a_member(before, after, tx)
     kept_by_a_member = tx.keeps_rule("only its members change what's in a project", by_a_member)
@@ -112,6 +112,22 @@ pub State is saved_state.Stored {
       held_as_sent,
     )
     proved require kept_held_as_sent
+
+    goes_into_history = files.all_changes(before.files, (key, old_file, new_file) => {
+      was = old_file else return true
+      new_file?.revision == was.revision
+        or (revisions.get((key.0, key.1, was.revision)) is some(revision) and revision.is_of(was))
+    })
+
+    kept_goes_into_history = tx.keeps_rule("a revision that's replaced is kept", goes_into_history)
+    proved require kept_goes_into_history
+
+    history_stays = revisions.all_changes(before.revisions, (key, old_row, _) => {
+      old_row is none and is_replaced(before, after, key)
+    })
+
+    kept_history_stays = tx.keeps_rule("an earlier revision stays as it was", history_stays)
+    proved require kept_history_stays
 
     guard_quotas(before, after, edit tx)
 
