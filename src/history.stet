@@ -3,8 +3,9 @@
 import error
 import server/attachments
 import ./catalog
+import ./layout { FileId }
 import ./paths { Link }
-import ./state { OldLink, Revision, State }
+import ./state { LinkKey, OldLink, Revision, State }
 
 fn current(state: State, project: Str, id: Str) -> Revision {
   state.file(project, id).as_revision(current_links(state, project, id))
@@ -38,4 +39,13 @@ pub fn find(state: State, project: Str, id: Str, number: Int) -> Revision {
 
 pub fn kept_bytes(revision: Revision) -> attachments.File {
   revision.bytes else fail error.new(410, "a lead has discarded its bytes", code: "discarded")
+}
+
+// The file that a link of the drawing's current revision belonged to, the last time that the
+// drawing had it with this very text.
+pub fn remembered_target(state: State, key: LinkKey, path: Str) -> FileId? {
+  (project, drawing, name) = key
+  rows = state.revisions.all_with_key(it => it.link, (project, drawing, name, path))
+  newest = rows.reversed().limit(1).keys()
+  try state.revisions.read(try newest.first(), revision => revision.links.get(name)?.target)
 }

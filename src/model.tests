@@ -6,7 +6,10 @@ import server/scenarios { Reply }
 import ./scenes { Office, move_body, open_office, upload, upload_revision, with_server }
 
 type Links = List<(Text, Text)>
-data Drawing { path: Text, links: Links, revision: Int = 1 }
+
+// `earlier` has the links of each earlier revision, from the first.
+data Drawing { path: Text, links: Links, revision: Int = 1, earlier: List<List<OldLink>> = [] }
+data OldLink { name: Text, path: Text, target: Text? }
 
 // A drawing's id and a link's name.
 type LinkId = (Text, Text)
@@ -252,15 +255,55 @@ fn Run.move(edit self, steps: List<(Text, Text)>, pace: Pace, search: List<Text>
   if is_possible { @hold(reply.text_at("id"), change, pace) }
 }
 
-fn Run.revise(edit self, id: Str, links: Links) {
-  current = @model.files[id]
-  expect upload_revision(@office.ana, @office.url, id, current.revision, links).status() == 200
-  @model.files[id] = Drawing { path: current.path, links, revision: current.revision + 1 }
-  for (name, link) in links {
-    if @model.repairs.get((id, name)) == @model.reached(id, link) {
-      _ = @model.repairs.swap_remove((id, name))
+// The links of every revision of a drawing, up to the current one.
+fn Model.history(self, id: Str) -> List<List<OldLink>> {
+  current = @files[id].links.map(((name, path)) => {
+    OldLink { name, path, target: @repairs.get((id, name)) else @reached(id, path) }
+  })
+
+  @files[id].earlier + [current]
+}
+
+// Each of the new revision's links comes with its remembered target.
+fn Model.save_revision(edit self, id: Str, links: [OldLink], relinked: [Text]) {
+  @files[id].earlier = @history(id)
+  @files[id].links = links.map(link => (copy link.name, copy link.path))
+  @files[id].revision += 1
+  for link in links {
+    key: LinkId = (id, link.name)
+    reaches = @reached(id, link.path)
+    if @repairs.has(key) {
+      if @repairs[key] == reaches { _ = @repairs.swap_remove(key) }
+    } else if link.target is some(target) and target != reaches and not relinked.has(link.name) {
+      @repairs[key] = target
     }
   }
+}
+
+fn Run.revise(edit self, id: Str, links: Links, relinked: List<Text>? = none) {
+  replaces = @model.files[id].revision
+  expect upload_revision(@office.ana, @office.url, id, replaces, links, relinked).status() == 200
+  seen = @model.history(id).flat_map(revision => copy revision)
+  remembered = links.map(((name, path)) => {
+    OldLink {
+      name,
+      path,
+      target: seen.last_where(it => it.name == name and it.path == path)?.target,
+    }
+  })
+
+  @model.save_revision(id, remembered, relinked else [])
+}
+
+// Uploads the links of any revision again.
+fn Run.upload_old_copy(edit self, id: Str, pick: Pick, is_relinked: Bool) {
+  history = @model.history(id)
+  links = history[pick % history.size]
+  @revise(id, links.map(link => (copy link.name, copy link.path)), last_name(links, is_relinked))
+}
+
+fn last_name(links: [OldLink], is_wanted: Bool) -> List<Text> {
+  if is_wanted and links.last() is some(link) { [link.name] } else { [] }
 }
 
 // Does what the repair list says, which has to close all of the drawing's repairs.
@@ -299,6 +342,19 @@ fn Run.compare(self) {
 
   expect ana.get("{url}/proposals").int_at("proposals.size") == @waiting.size
   for proposal in @waiting { _ = @look(proposal.id, proposal.change) }
+}
+
+fn Run.compare_histories(self) {
+  for id, _ in @model.files {
+    for at, links in @model.history(id) {
+      shown = @office.ana.get("{@office.url}/files/{id}/revisions/{at + 1}")
+      expect links == List.filled_by(shown.int_at("links.size"), i => OldLink {
+        name: shown.text_at("links.{i}.name"),
+        path: shown.text_at("links.{i}.path"),
+        target: id_at(shown, "links.{i}.target"),
+      })
+    }
+  }
 }
 
 // So few names make links collide often. The one file at a/c gets in the way of a folder.
@@ -342,6 +398,7 @@ type Action =
   | add(Place, Written, Written, Pace)
   | revise(Pick, Written, Written)
   | drop_link(Pick)
+  | upload_old_copy(Pick, Pick, Bool)
   | move_file(Pick, Place, Pace)
   | swap_files(Pick, Pick, Pace)
   | move_folder(Source, Folder, Pace)
@@ -366,6 +423,7 @@ fn Run.act(edit self, action: Action) {
     :add(place, one, two, pace) => @add(places[place], two_links(one, two), pace)
     :revise(file, one, two) => @revise(@file(file), two_links(one, two))
     :drop_link(file) => @revise(@file(file), copy @model.files[@file(file)].links.last_items(1))
+    :upload_old_copy(file, pick, is_relinked) => @upload_old_copy(@file(file), pick, is_relinked)
     :move_file(file, to, pace) => @move([(@path(file), places[to])], pace)
     :swap_files(a, b, pace) => @move([(@path(a), @path(b)), (@path(b), @path(a))], pace)
     :move_folder(from, to, pace) => @move([(folders[from], folders[to])], pace)
@@ -403,5 +461,14 @@ test "the server agrees with a plain model" (actions: Actions, last_pick: Pick) 
       run.act(:approve(last_pick))
       run.compare()
     }
+
+    // Old copies come back after those moves have been mended.
+    for id in run.model.files.keys() {
+      run.apply_repairs(id)
+      run.upload_old_copy(id, last_pick, false)
+    }
+
+    run.compare()
+    run.compare_histories()
   })
 }

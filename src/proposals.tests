@@ -177,10 +177,11 @@ test "a preview is stale once the same link belongs to another file" {
     (_, sheet) = upload_floor(office)
     other = upload(ana, url, "estudo/terreo.dwg").text_at("id")
     preview = expect_stale(office, propose(ana, url, [("folhas", "arq/folhas")]), () => {
-      // The link is away while the floors trade places, so it gets no repair.
+      // The link is away while the floors trade places, and comes back relinked, so it gets no
+      // repair.
       _ = upload_revision(ana, url, sheet, 1, [])
       make_move(office, [("base", "estudo"), ("estudo", "base")])
-      _ = upload_revision(ana, url, sheet, 2, [("floor", "../base/terreo.dwg")])
+      _ = upload_revision(ana, url, sheet, 2, [("floor", "../base/terreo.dwg")], ["floor"])
     })
 
     expect preview.int_at("links.size") == 1 and preview.text_at("links.0.outcome") == "broken"

@@ -5,6 +5,7 @@ import server/verbs { Verbs }
 import ./access { Member }
 import ./catalog
 import ./files { FileName }
+import ./history
 import ./layout { Layout }
 import ./paging { PageSize }
 import ./paths { Link, LinkPath }
@@ -15,7 +16,23 @@ pub fn add_routes(edit router: http.Router<Text>) {
   router.read("GET /projects/:project/repairs", list)
 }
 
-// Call this when a drawing has been uploaded again.
+// Opens a repair for each old link that has come back in the drawing's new revision, and doesn't
+// open the file that it belonged to. Call this before `close_mended`, so that a link which had a
+// repair is judged by that alone.
+pub fn open_for_old_links(edit state: State, project: Str, drawing: Str, now: Moment) {
+  links = catalog.links_of(state, project, drawing)
+  layout = catalog.layout_for(state, project, links.map(link => link.path), [drawing])
+  for link in links {
+    key: LinkKey = (project, drawing, link.name)
+    if link.repair_target is not none or state.links.get(key)?.is_relinked == true { continue }
+    target = history.remembered_target(state, key, link.path) else continue
+    if layout.resolve(drawing, Link.read(link.path))?.file != target {
+      state.repairs.insert(key, Repair { target, proposal: none, opened: now })
+    }
+  }
+}
+
+// Call this when a drawing has a new revision.
 pub fn close_mended(edit state: State, project: Str, drawing: Str) {
   // It closes each repair whose link now opens its target, and no other.
   claim every key: LinkKey {
@@ -66,7 +83,7 @@ data RepairView {
   reaches: FileName?,
   target: FileName,
   suggested: LinkPath,
-  proposal: Text,
+  proposal: Text?,
   opened: Moment,
 }
 

@@ -54,12 +54,13 @@ pub fn begin_revision(
   url: Str,
   replaces: Int,
   links: List<(Text, Text)>,
+  relinked: List<Text>? = none,
 ) -> Text {
-  json.object()
+  body = json.object()
     .put("replaces", replaces)
     .put("content", send_content(client, url, client.name))
     .put("links", sent_links(links))
-    .finish()
+  if relinked is some(names) { body.put("relinked", names).finish() } else { body.finish() }
 }
 
 pub fn upload(client: TestClient, url: Str, path: Str, links: List<(Text, Text)> = []) -> Reply {
@@ -72,8 +73,9 @@ pub fn upload_revision(
   id: Str,
   replaces: Int,
   links: List<(Text, Text)>,
+  relinked: List<Text>? = none,
 ) -> Reply {
-  client.put("{url}/files/{id}", begin_revision(client, url, replaces, links))
+  client.put("{url}/files/{id}", begin_revision(client, url, replaces, links, relinked))
 }
 
 // Beto uploads base/terreo.dwg, and Ana uploads folhas/01.dwg, whose link "floor" leads to it.

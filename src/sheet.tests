@@ -31,13 +31,22 @@ pub fn mended_sheet() -> Sheet {
 }
 
 // Beto uploads the revision after `replaces`.
-pub fn Sheet.revise(self, replaces: Int, bytes: Str, links: List<(Text, Text)>) -> Reply {
+pub fn Sheet.revise(
+  self,
+  replaces: Int,
+  bytes: Str,
+  links: List<(Text, Text)>,
+  relinked: List<Text> = [],
+) -> Reply {
   body = json.object()
     .put("replaces", replaces)
     .put("content", send_content(@office.beto, @office.url, bytes))
     .put("links", sent_links(links))
+    .put("relinked", relinked)
   @office.beto.put(@url, body.finish())
 }
 
 // Ana reads a route under the sheet.
 pub fn Sheet.get(self, route: Str) -> Reply { @office.ana.get("{@url}/{route}") }
+
+pub fn Sheet.repairs(self) -> Reply { @office.ana.get("{@office.url}/repairs") }

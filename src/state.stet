@@ -89,7 +89,8 @@ pub type Links = List<NamedLink>
 // A link's project, its drawing and its name.
 pub type LinkKey = (ProjectId, FileId, Text)
 
-pub data StoredLink { path: LinkPath }
+// `is_relinked` if this revision's author meant it as it stands, whatever it once belonged to.
+pub data StoredLink { path: LinkPath, is_relinked: Bool = false }
 
 pub data LinkIndexes { file_name: store.Index<(ProjectId, Key)> }
 
@@ -126,9 +127,20 @@ pub fn File.as_revision(self, take links: Map<Text, OldLink>) -> Revision {
   }
 }
 
+// A link's key, and its text.
+pub type WrittenLink = (ProjectId, FileId, Text, Text)
+
+pub data RevisionIndexes { link: store.Index<WrittenLink> }
+
+pub RevisionIndexes is store.Indexes<RevisionKey, Revision> {
+  fn add_keys(edit self, key: RevisionKey, revision: Revision) {
+    for name, link in revision.links { @link.add((key.0, key.1, name, link.path)) }
+  }
+}
+
 // An open repair, which has its link's key. `target` is the file that the link reached before
-// `proposal` was approved.
-pub data Repair { target: FileId, proposal: Text, opened: Moment }
+// `proposal` was approved. For an old link that came back, there's no proposal.
+pub data Repair { target: FileId, proposal: Text?, opened: Moment }
 
 // A new file. Once it's held, `reached` has the first file that each of its links would have opened
 // since it was sent.
@@ -193,7 +205,8 @@ pub type State {
   pub proposals: store.Table<RowKey, Proposal, store.InMemory, ProposalIndexes> = store.Table(),
   pub repairs: store.Table<LinkKey, Repair> = store.Table(),
   pub held: store.Table<RowKey, Upload, store.InMemory, HeldIndexes> = store.Table(),
-  pub revisions: store.Table<RevisionKey, Revision> = store.Table(),
+  pub revisions: store.Table<RevisionKey, Revision, store.InMemory, RevisionIndexes> =
+    store.Table(),
 }
 
 pub State is store.Tables
@@ -217,11 +230,21 @@ pub fn State.file(self, project: Str, id: Str) -> File {
   @files.get((project, id)) else panic("a file is never removed")
 }
 
-pub fn State.save_file(edit self, project: Str, id: Str, take file: File, links: [NamedLink]) {
+pub fn State.save_file(
+  edit self,
+  project: Str,
+  id: Str,
+  take file: File,
+  links: [NamedLink],
+  relinked: Set<Text> = Set(),
+) {
   @files.put((project, id), file)
   _ = @links.remove_range(:under((project, id)))
   for link in links {
-    @links.put((project, id, link.name), StoredLink { path: link.path })
+    @links.put((project, id, link.name), StoredLink {
+      path: link.path,
+      is_relinked: relinked.has(link.name),
+    })
   }
 }
 

@@ -12,7 +12,7 @@ import ./plans
 import ./proposals
 import ./repairs
 import ./sites
-import ./state { database, File, LinkKey, Links, Proposal, RowKey, State, Upload }
+import ./state { database, File, LinkKey, Links, NamedLink, Proposal, RowKey, State, Upload }
 
 pub fn add_routes(edit router: http.Router<Text>) {
   router.write("POST /projects/:project/files", add)
@@ -45,7 +45,13 @@ fn add(caller: SignedIn<Text>, request: Request, project: Str, new: NewFile) -> 
 }
 
 // `replaces` is the revision that the author started from, so that nobody overwrites unseen work.
-data Revision is Json { replaces: Int, content: Text, links: Links }
+// `relinked` names the links that they mean as they stand, whatever those once belonged to.
+data NewRevision is Json {
+  replaces: Int,
+  content: Text,
+  links: Links,
+  relinked: List<Text>? = none,
+}
 
 // A revision stays at its file's path, so it can't capture a link, and is never held.
 fn revise(
@@ -53,7 +59,7 @@ fn revise(
   request: Request,
   project: Str,
   id: Str,
-  new: Revision,
+  new: NewRevision,
 ) -> Response {
   access.write(caller, request, project, (state, tx, member) => {
     current = error.found(state.files.get(member.key(id)))
@@ -61,6 +67,7 @@ fn revise(
       fail error.conflict("the file is at revision {current.revision}", code: "stale_revision")
     }
 
+    relinked = checked_names(new.relinked else [], new.links)
     bytes = contents.claim_bytes(edit state, member, new.content)
     file = File {
       ..current,
@@ -70,12 +77,28 @@ fn revise(
       bytes,
     }
 
-    save_revision(edit state, member.project, id, file, new.links)
+    save_revision(edit state, member.project, id, file, new.links, relinked)
     http.json_of(200, files.view(state, member, id))
   })
 }
 
-fn save_revision(edit state: State, project: Str, id: Str, take file: File, links: Links) {
+fn checked_names(relinked: [Text], links: [NamedLink]) -> Set<Text> {
+  names = Set.of(relinked)
+  if not names.all(name => links.any(link => link.name == name)) {
+    fail error.with_field(error.bad_request("must only name this revision's links"), "relinked")
+  }
+
+  names
+}
+
+fn save_revision(
+  edit state: State,
+  project: Str,
+  id: Str,
+  file: File,
+  links: Links,
+  relinked: Set<Text>,
+) {
   proved require state.files.row((project, id)) is some(current)
     and file.path == current.path
     and file.revision > current.revision
@@ -95,7 +118,8 @@ fn save_revision(edit state: State, project: Str, id: Str, take file: File, link
 
   spec before = state
   history.keep_current(edit state, project, id)
-  state.save_file(project, id, file, links)
+  state.save_file(project, id, file, links, relinked)
+  repairs.open_for_old_links(edit state, project, id, file.uploaded)
   repairs.close_mended(edit state, project, id)
   prove every other: Text {
     sites.is_harmless(sites.of(before, other), sites.of(state, other))
