@@ -69,6 +69,7 @@ fn keep_from(kind: Outsider, secret: Secret) {
     body = `{"replaces":1,"content":"none","links":[]}`
     for project in [url, own] {
       _ = outsider.put("{project}/files/{sheet}", body)
+      _ = outsider.post("{project}/files/{sheet}/restore", `{"replaces":2,"revision":1}`)
       _ = outsider.post("{project}/proposals/{proposal.text_at("id")}/reject", "")
     }
   })

@@ -37,15 +37,28 @@ pub fn find(state: State, project: Str, id: Str, number: Int) -> Revision {
   error.found(state.revisions.get((project, id, number)))
 }
 
+// The same, but it refuses the current revision.
+pub fn find_earlier(state: State, project: Str, id: Str, number: Int) -> Revision {
+  if state.files.get((project, id))?.revision == number {
+    fail error.conflict("that's the file's current revision", code: "is_current")
+  }
+
+  error.found(state.revisions.get((project, id, number)))
+}
+
 pub fn kept_bytes(revision: Revision) -> attachments.File {
   revision.bytes else fail error.new(410, "a lead has discarded its bytes", code: "discarded")
 }
 
-// The file that a link of the drawing's current revision belonged to, the last time that the
-// drawing had it with this very text.
+// The file that a link of a drawing's current revision belonged to in an earlier one.
 pub fn remembered_target(state: State, key: LinkKey, path: Str) -> FileId? {
   (project, drawing, name) = key
-  rows = state.revisions.all_with_key(it => it.link, (project, drawing, name, path))
-  newest = rows.reversed().limit(1).keys()
-  try state.revisions.read(try newest.first(), revision => revision.links.get(name)?.target)
+  number = try (state.file(project, drawing).restored_from else newest_with(state, key, path))
+  try state.revisions.read((project, drawing, number), revision => revision.links.get(name)?.target)
+}
+
+// The number of the newest earlier revision that has this link, with this very text.
+fn newest_with(state: State, key: LinkKey, path: Str) -> Int? {
+  rows = state.revisions.all_with_key(it => it.link, (key.0, key.1, key.2, path))
+  rows.reversed().limit(1).keys().first().map(found => found.2)
 }

@@ -10,6 +10,7 @@ fn is_replaced(before: State, after: State, key: RevisionKey) -> Bool {
 fn Revision.is_of(self, file: File) -> Bool {
   @author == file.author
     and @uploaded == file.uploaded
+    and @restored_from == file.restored_from
     and @bytes == file.bytes
     and @size == file.bytes.blob.size
     and @sha256 == file.bytes.sha256

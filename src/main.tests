@@ -5,7 +5,8 @@ import server/request_search
 import server/scenarios { Reply, anonymous }
 import ./scenes {
   Office, approval, begin_revision, begin_upload, look_and_approve, make_move, move_body,
-  open_office, propose, send_content, sign_up, upload, upload_floor, upload_revision, with_server,
+  open_office, propose, restore_body, send_content, sign_up, upload, upload_floor, upload_revision,
+  with_server,
 }
 
 test "whoever creates a project is its lead" with scenarios {
@@ -113,6 +114,7 @@ fn set_up_customer(name: Str) -> Customer {
   links: List<(Text, Text)> = [("base", "../{name}/base.dwg")]
   sheet = upload(author, url, "sheets/{name}.dwg", links).text_at("id")
   expect upload_revision(author, url, sheet, 1, links).status() == 200
+  expect author.post("{url}/files/{sheet}/restore", restore_body(2, 1)).status() == 200
   _ = send_content(author, url, "{name} drawing")
   expect author.post("{url}/previews", move_body([(name, "{name}/moved")])).status() == 200
   expect look_and_approve(lead, propose(author, url, [(name, "{name}/moved")])).status() == 200

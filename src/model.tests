@@ -1,9 +1,11 @@
-// Runs generated uploads, moves, decisions and repairs on the real server and on a plain model, and
-// compares them after each one. The model is written from SPEC.md and NOTES.md, and calls none of
-// the code.
+// Runs generated uploads, restores, moves, decisions and repairs on the real server and on a plain
+// model, and compares them after each one. The model is written from SPEC.md and NOTES.md, and
+// calls none of the code.
 import json
 import server/scenarios { Reply }
-import ./scenes { Office, move_body, open_office, upload, upload_revision, with_server }
+import ./scenes {
+  Office, move_body, open_office, restore_body, upload, upload_revision, with_server,
+}
 
 type Links = List<(Text, Text)>
 
@@ -302,6 +304,18 @@ fn Run.upload_old_copy(edit self, id: Str, pick: Pick, is_relinked: Bool) {
   @revise(id, links.map(link => (copy link.name, copy link.path)), last_name(links, is_relinked))
 }
 
+fn Run.restore(edit self, id: Str, pick: Pick, is_relinked: Bool) {
+  history = @model.history(id)
+  number = pick % history.size + 1
+  relinked = last_name(history[number - 1], is_relinked)
+  reply = @office.ana.post(
+    "{@office.url}/files/{id}/restore",
+    restore_body(history.size, number, relinked),
+  )
+  expect reply.status() == if number < history.size { 200 } else { 409 }
+  if number < history.size { @model.save_revision(id, history[number - 1], relinked) }
+}
+
 fn last_name(links: [OldLink], is_wanted: Bool) -> List<Text> {
   if is_wanted and links.last() is some(link) { [link.name] } else { [] }
 }
@@ -399,6 +413,7 @@ type Action =
   | revise(Pick, Written, Written)
   | drop_link(Pick)
   | upload_old_copy(Pick, Pick, Bool)
+  | restore(Pick, Pick, Bool)
   | move_file(Pick, Place, Pace)
   | swap_files(Pick, Pick, Pace)
   | move_folder(Source, Folder, Pace)
@@ -424,6 +439,7 @@ fn Run.act(edit self, action: Action) {
     :revise(file, one, two) => @revise(@file(file), two_links(one, two))
     :drop_link(file) => @revise(@file(file), copy @model.files[@file(file)].links.last_items(1))
     :upload_old_copy(file, pick, is_relinked) => @upload_old_copy(@file(file), pick, is_relinked)
+    :restore(file, pick, is_relinked) => @restore(@file(file), pick, is_relinked)
     :move_file(file, to, pace) => @move([(@path(file), places[to])], pace)
     :swap_files(a, b, pace) => @move([(@path(a), @path(b)), (@path(b), @path(a))], pace)
     :move_folder(from, to, pace) => @move([(folders[from], folders[to])], pace)
@@ -463,9 +479,9 @@ test "the server agrees with a plain model" (actions: Actions, last_pick: Pick) 
     }
 
     // Old copies come back after those moves have been mended.
-    for id in run.model.files.keys() {
+    for i, id in run.model.files.keys() {
       run.apply_repairs(id)
-      run.upload_old_copy(id, last_pick, false)
+      if i % 2 == 0 { run.upload_old_copy(id, last_pick, false) } else { run.restore(id, 0, false) }
     }
 
     run.compare()

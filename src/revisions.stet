@@ -16,7 +16,15 @@ pub fn add_routes(edit router: http.Router<Text>) {
   router.stream("GET /projects/:project/files/:id/revisions/:number/content", download)
 }
 
-data Summary { revision: Int, author: Text, uploaded: Moment, size: Int, sha256: Text, kept: Bool }
+data Summary {
+  revision: Int,
+  author: Text,
+  uploaded: Moment,
+  size: Int,
+  sha256: Text,
+  kept: Bool,
+  restored_from: Int?,
+}
 
 Summary is Json { writes_null = true }
 
@@ -28,6 +36,7 @@ fn summary(number: Int, revision: Revision) -> Summary {
     size: revision.size,
     sha256: revision.sha256,
     kept: revision.bytes is not none,
+    restored_from: revision.restored_from,
   }
 }
 

@@ -78,6 +78,11 @@ pub fn upload_revision(
   client.put("{url}/files/{id}", begin_revision(client, url, replaces, links, relinked))
 }
 
+pub fn restore_body(replaces: Int, revision: Int, relinked: List<Text>? = none) -> Text {
+  body = json.object().put("replaces", replaces).put("revision", revision)
+  if relinked is some(names) { body.put("relinked", names).finish() } else { body.finish() }
+}
+
 // Beto uploads base/terreo.dwg, and Ana uploads folhas/01.dwg, whose link "floor" leads to it.
 // Returns their ids, in that order.
 pub fn upload_floor(office: Office) -> (Text, Text) {

@@ -1,7 +1,7 @@
 // Helpers for the scenes about one drawing's revisions.
 import json
 import server/scenarios { Reply }
-import ./scenes { Office, make_move, open_office, send_content, sent_links, upload }
+import ./scenes { Office, make_move, open_office, restore_body, send_content, sent_links, upload }
 
 // The sheet's link before and after base moves to arq/base.
 pub const old_link: List<(Text, Text)> = [("floor", "../base/terreo.dwg")]
@@ -44,6 +44,11 @@ pub fn Sheet.revise(
     .put("links", sent_links(links))
     .put("relinked", relinked)
   @office.beto.put(@url, body.finish())
+}
+
+// Ana restores a revision.
+pub fn Sheet.restore(self, replaces: Int, revision: Int, relinked: List<Text>? = none) -> Reply {
+  @office.ana.post("{@url}/restore", restore_body(replaces, revision, relinked))
 }
 
 // Ana reads a route under the sheet.

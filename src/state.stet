@@ -55,13 +55,15 @@ pub ContentIndexes is store.Indexes<RowKey, Content> {
 
 pub data Person { id: MemberId, name: Text }
 
-// A file keeps its id wherever it's moved. Its author is whoever uploaded this revision.
+// A file keeps its id wherever it's moved. Its author is whoever uploaded or restored this
+// revision.
 pub data File {
   path: FilePath,
   revision: Int,
   author: Person,
   uploaded: Moment,
   bytes: attachments.File,
+  restored_from: Int? = none,
 }
 
 pub data FileIndexes { path: store.Index<(ProjectId, Text)>, name: store.Index<(ProjectId, Key)> }
@@ -113,6 +115,7 @@ pub data Revision {
   size: Int,
   sha256: Text,
   bytes: attachments.File?,
+  restored_from: Int?,
   links: Map<Text, OldLink>,  // by their names
 }
 
@@ -123,6 +126,7 @@ pub fn File.as_revision(self, take links: Map<Text, OldLink>) -> Revision {
     size: @bytes.blob.size,
     sha256: @bytes.sha256,
     bytes: @bytes,
+    restored_from: @restored_from,
     links,
   }
 }

@@ -494,7 +494,7 @@ fn state_with_history() -> State {
   state
 }
 
-type RevisionEdit = nothing | author | uploaded | size | sha256 | other_bytes | no_bytes
+type RevisionEdit = nothing | author | uploaded | size | sha256 | source | other_bytes | no_bytes
 
 fn State.edit_first_revision(edit self, revision_edit: RevisionEdit) {
   _ = @revisions.update(first_revision(), revision => match revision_edit {
@@ -503,6 +503,7 @@ fn State.edit_first_revision(edit self, revision_edit: RevisionEdit) {
     :uploaded => revision.uploaded += 1s
     :size => revision.size += 1
     :sha256 => revision.sha256 = "0"
+    :source => revision.restored_from = 0
     :other_bytes => revision.bytes = attachments.fake_file("other")
     :no_bytes => revision.bytes = none
   })

@@ -1,4 +1,6 @@
-// The second half of an upload, which gives bytes a path and a list of links.
+// The routes that add a file or give it a revision. Each is the second half of an upload, which
+// gives bytes a path and a list of links, or else a restore, which takes those from the file's
+// history.
 import error
 import json { Json }
 import server/http { Accepted, Created, Reply, Request, Response, SignedIn }
@@ -17,6 +19,7 @@ import ./state { database, File, LinkKey, Links, NamedLink, Proposal, RowKey, St
 pub fn add_routes(edit router: http.Router<Text>) {
   router.write("POST /projects/:project/files", add)
   router.write("PUT /projects/:project/files/:id", revise)
+  router.write("POST /projects/:project/files/:id/restore", restore)
 }
 
 data NewFile is Json { path: FilePath, content: Text, links: Links }
@@ -62,11 +65,7 @@ fn revise(
   new: NewRevision,
 ) -> Response {
   access.write(caller, request, project, (state, tx, member) => {
-    current = error.found(state.files.get(member.key(id)))
-    if new.replaces != current.revision {
-      fail error.conflict("the file is at revision {current.revision}", code: "stale_revision")
-    }
-
+    current = file_at_revision(state, member.key(id), new.replaces)
     relinked = checked_names(new.relinked else [], new.links)
     bytes = contents.claim_bytes(edit state, member, new.content)
     file = File {
@@ -75,11 +74,49 @@ fn revise(
       author: member.person(),
       uploaded: tx.now,
       bytes,
+      restored_from: none,
     }
 
     save_revision(edit state, member.project, id, file, new.links, relinked)
     http.json_of(200, files.view(state, member, id))
   })
+}
+
+data Restore is Json { replaces: Int, revision: Int, relinked: List<Text>? = none }
+
+fn restore(
+  caller: SignedIn<Text>,
+  request: Request,
+  project: Str,
+  id: Str,
+  wanted: Restore,
+) -> Response {
+  access.write(caller, request, project, (state, tx, member) => {
+    current = file_at_revision(state, member.key(id), wanted.replaces)
+    chosen = history.find_earlier(state, member.project, id, wanted.revision)
+    file = File {
+      ..current,
+      revision: current.revision + 1,
+      author: member.person(),
+      uploaded: tx.now,
+      bytes: history.kept_bytes(chosen),
+      restored_from: wanted.revision,
+    }
+
+    links = chosen.links.map((name, link) => NamedLink { name, path: link.path })
+    relinked = checked_names(wanted.relinked else [], links)
+    save_revision(edit state, member.project, id, file, links, relinked)
+    http.json_of(200, files.view(state, member, id))
+  })
+}
+
+fn file_at_revision(state: State, key: RowKey, revision: Int) -> File {
+  file = error.found(state.files.get(key))
+  if file.revision != revision {
+    fail error.conflict("the file is at revision {file.revision}", code: "stale_revision")
+  }
+
+  file
 }
 
 fn checked_names(relinked: [Text], links: [NamedLink]) -> Set<Text> {
