@@ -3,8 +3,8 @@ import json
 import server/scenarios { Reply, TestClient }
 import server/two_worlds
 import ./scenes {
-  Office, look_and_approve, make_move, move_body, open_office, propose, send_content, sent_links,
-  sign_up, upload_floor, upload_revision, with_server,
+  Office, look_and_approve, make_move, move_body, open_office, propose, restore_body, send_content,
+  sent_links, sign_up, upload_floor, upload_revision, with_server,
 }
 
 with scenarios
@@ -28,7 +28,9 @@ type Secret = new_files | changes
 // and stet can't hold much over 150,000 of those requests in a run. So a run has one outsider and
 // one kind of secret, and its files have few sizes and hashes between them.
 fn keep_from(kind: Outsider, secret: Secret) {
-  two_worlds.run(with_server, worlds => {
+  // It would follow each of this route's combinations with dozens of reads, so the scene tries it.
+  discard = "DELETE /projects/:project/files/:id/revisions/:number/content"
+  two_worlds.run(with_server, except: [discard], worlds => {
     office = open_office()
     Office { url, lia, ana, beto } = office
     _ = add_file(beto, url, "base/terreo.dwg")
@@ -59,6 +61,8 @@ fn keep_from(kind: Outsider, secret: Secret) {
       :changes => {
         expect upload_revision(lia, url, sheet, 1, [("floor", "../base/terreo.dwg")]).status()
           == 200
+        expect lia.post("{url}/files/{sheet}/restore", restore_body(2, 1)).status() == 200
+        expect lia.delete("{url}/files/{sheet}/revisions/1/content").status() == 204
         expect look_and_approve(lia, waiting).status() == 200
         expect lia.delete("{url}/members/ana").status() == 204
         lia.post("{url}/moves", move_body([("folhas", "cortes")]))
@@ -69,7 +73,11 @@ fn keep_from(kind: Outsider, secret: Secret) {
     body = `{"replaces":1,"content":"none","links":[]}`
     for project in [url, own] {
       _ = outsider.put("{project}/files/{sheet}", body)
-      _ = outsider.post("{project}/files/{sheet}/restore", `{"replaces":2,"revision":1}`)
+      _ = outsider.post("{project}/files/{sheet}/restore", restore_body(3, 2))
+      for number in 0..=4 {
+        _ = outsider.delete("{project}/files/{sheet}/revisions/{number}/content")
+      }
+
       _ = outsider.post("{project}/proposals/{proposal.text_at("id")}/reject", "")
     }
   })

@@ -50,6 +50,13 @@ pub fn kept_bytes(revision: Revision) -> attachments.File {
   revision.bytes else fail error.new(410, "a lead has discarded its bytes", code: "discarded")
 }
 
+// The store frees the bytes once no other row has them, as a restored revision's may.
+pub fn discard(edit state: State, project: Str, id: Str, number: Int) {
+  revision = find_earlier(state, project, id, number)
+  if revision.bytes is none { return }
+  state.revisions.put((project, id, number), Revision { ..revision, bytes: none })
+}
+
 // The file that a link of a drawing's current revision belonged to in an earlier one.
 pub fn remembered_target(state: State, key: LinkKey, path: Str) -> FileId? {
   (project, drawing, name) = key

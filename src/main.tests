@@ -127,6 +127,7 @@ fn set_up_customer(name: Str) -> Customer {
     refused: [
       (author, "PUT DELETE /projects/:project/members/:name"),
       (author, "POST /projects/:project/proposals/:id/approve"),
+      (author, "DELETE /projects/:project/files/:id/revisions/:number/content"),
     ],
   }
 }

@@ -2,7 +2,7 @@
 import error
 import format { Flat }
 import json { Json }
-import server/http { Request, SignedIn }
+import server/http { Request, Response, SignedIn }
 import server/verbs { Verbs }
 import ./access
 import ./files { FileName }
@@ -14,6 +14,7 @@ pub fn add_routes(edit router: http.Router<Text>) {
   router.read("GET /projects/:project/files/:id/revisions", list)
   router.read("GET /projects/:project/files/:id/revisions/:number", show)
   router.stream("GET /projects/:project/files/:id/revisions/:number/content", download)
+  router.write("DELETE /projects/:project/files/:id/revisions/:number/content", discard)
 }
 
 data Summary {
@@ -119,4 +120,17 @@ fn download(
   })
 
   files.send(request, path, bytes, edit out)
+}
+
+fn discard(
+  caller: SignedIn<Text>,
+  request: Request,
+  project: Str,
+  id: Str,
+  number: Int,
+) -> Response {
+  access.write_as_lead(caller, request, project, (state, _, lead) => {
+    history.discard(edit state, lead.project, id, number)
+    http.empty(204)
+  })
 }

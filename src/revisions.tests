@@ -1,8 +1,10 @@
-import server/scenarios { Reply, kill, start, wait }
+import tasks
+import server/scenarios { Reply, becomes_true, count_files_containing, kill, start, wait }
 import ./scenes {
-  Office, begin_revision, make_move, move_body, upload, upload_revision, with_server,
+  Office, begin_revision, make_move, move_body, restore_body, sign_up, upload, upload_revision,
+  with_server,
 }
-import ./sheet { first_sheet, mended_sheet }
+import ./sheet { first_sheet, mended_sheet, new_link, old_link }
 
 with scenarios
 
@@ -115,5 +117,76 @@ test "an earlier revision's links are in no preview, and hold no upload" {
     preview = ana.post("{url}/previews", move_body([("arq", "obra")]))
     expect preview.int_at("links.size") == 1 and preview.int_at("broken") == 1
     expect upload(ana, url, "base/terreo.dwg").status() == 201
+  })
+}
+
+test "a lead discards an earlier revision's bytes, and all else about it stays" {
+  with_server(() => {
+    sheet = mended_sheet()
+    _ = sheet.restore(2, 1)
+    before = sheet.get("revisions/1").body
+    refused = sheet.office.ana.delete("{sheet.url}/revisions/1/content")
+    expect refused.status() == 403 and refused.text_at("error") == "not_lead"
+    expect [1, 1, 3, 0, 4].map(number => sheet.discard(number).status())
+      == [204, 204, 409, 404, 404]
+    expect sheet.discard(3).text_at("error") == "is_current"
+    if each(false, true) {
+      kill()
+      start([])
+    }
+
+    expect listed(sheet.get("revisions"), "kept") == "true true false"
+    expect sheet.get("revisions/1").body == before.replace(`"kept":true`, `"kept":false`)
+    for reply in [sheet.get("revisions/1/content"), sheet.restore(3, 1)] {
+      expect reply.status() == 410 and reply.text_at("error") == "discarded"
+    }
+
+    expect sheet.get("revisions/3/content").body == "first"
+    expect sheet.revise(3, "4", new_link).json_at("open_repairs") == "[]"
+    expect sheet.discard(3).status() == 204
+    expect sheet.revise(4, "5", old_link).json_at("open_repairs") == `["floor"]`
+  })
+}
+
+test "bytes leave the disk once every revision that has them is discarded" {
+  with_server(() => {
+    sheet = first_sheet()
+    _ = sheet.revise(1, "a large drawing", [])
+    _ = sheet.restore(2, 1)
+    _ = sheet.restore(3, 2)
+    _ = sheet.restore(4, 1)
+    (one, other) = each((2, 4), (4, 2))
+    expect sheet.discard(one).status() == 204
+    wait(1m)
+    expect sheet.get("revisions/{other}/content").body == "a large drawing"
+    expect count_files_containing("a large drawing") == 1
+    expect sheet.discard(other).status() == 204
+    expect becomes_true(1m, () => count_files_containing("a large drawing") == 0)
+  })
+}
+
+test "a restore that meets a discard gets the whole file, or is refused" {
+  with_server(() => {
+    sheet = mended_sheet()
+    statuses = simulate(only: [], () => tasks.map_index(2, i => {
+      if i == 0 { sheet.restore(2, 1).status() } else { sheet.discard(1).status() }
+    }))
+
+    expect statuses == [200, 204] or statuses == [410, 204]
+    wait(10s)
+    expect sheet.get("content").body == if statuses[0] == 200 { "first" } else { "second" }
+  })
+}
+
+test "an outsider gets 404 from every route of a history" {
+  with_server(() => {
+    url = mended_sheet().url
+    zeca = sign_up("zeca")
+    for route in ["revisions", "revisions/1", "revisions/1/content"] {
+      expect zeca.get("{url}/{route}").status() == 404
+    }
+
+    expect zeca.post("{url}/restore", restore_body(2, 1)).status() == 404
+    expect zeca.delete("{url}/revisions/1/content").status() == 404
   })
 }

@@ -51,6 +51,11 @@ pub fn Sheet.restore(self, replaces: Int, revision: Int, relinked: List<Text>? =
   @office.ana.post("{@url}/restore", restore_body(replaces, revision, relinked))
 }
 
+// Lia discards a revision's bytes.
+pub fn Sheet.discard(self, revision: Int) -> Reply {
+  @office.lia.delete("{@url}/revisions/{revision}/content")
+}
+
 // Ana reads a route under the sheet.
 pub fn Sheet.get(self, route: Str) -> Reply { @office.ana.get("{@url}/{route}") }
 

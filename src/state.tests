@@ -518,13 +518,13 @@ test "a revision isn't replaced unless it goes into the history as it was" {
   }) == (revision_edit is :nothing)
 }
 
-test "an earlier revision isn't edited" {
+test "all that changes in an earlier revision is that a lead discards its bytes" {
   (member, revision_edit) = (each("lia", "ana", "stranger", ""), each(RevisionEdit.all))
   expect is_allowed_in(
     state_with_history(),
     member,
     state => state.edit_first_revision(revision_edit),
-  ) == (revision_edit is :nothing)
+  ) == (revision_edit is :nothing or (revision_edit is :no_bytes and member == "lia"))
 }
 
 test "an earlier revision isn't removed, and its links aren't forgotten" {

@@ -122,11 +122,15 @@ pub State is saved_state.Stored {
     kept_goes_into_history = tx.keeps_rule("a revision that's replaced is kept", goes_into_history)
     proved require kept_goes_into_history
 
-    history_stays = revisions.all_changes(before.revisions, (key, old_row, _) => {
-      old_row is none and is_replaced(before, after, key)
+    history_stays = revisions.all_changes(before.revisions, (key, old_row, new_row) => {
+      was = old_row else return is_replaced(before, after, key)
+      new_row == Revision { ..was, bytes: none } and before.role(key.0, tx.user_id) == :lead
     })
 
-    kept_history_stays = tx.keeps_rule("an earlier revision stays as it was", history_stays)
+    kept_history_stays = tx.keeps_rule(
+      "an earlier revision stays as it was, unless a lead discards its bytes",
+      history_stays,
+    )
     proved require kept_history_stays
 
     guard_quotas(before, after, edit tx)
