@@ -4,7 +4,7 @@ import ./scenes {
   Office, begin_revision, make_move, move_body, restore_body, sign_up, upload, upload_revision,
   with_server,
 }
-import ./sheet { first_sheet, mended_sheet, new_link, old_link }
+import ./sheet { first_sheet, mended_sheet, new_link, old_link, state_without_history }
 
 with scenarios
 
@@ -189,4 +189,13 @@ test "an outsider gets 404 from every route of a history" {
     expect zeca.post("{url}/restore", restore_body(2, 1)).status() == 404
     expect zeca.delete("{url}/revisions/1/content").status() == 404
   })
+}
+
+test "a file that was stored before revisions were kept starts its history at its present one" {
+  var state = state_without_history()
+  expect page_of(state, "p", "sheet", Paging {}).revisions.map(it => it.revision) == [2]
+  history.keep_current(edit state, "p", "sheet")
+  _ = state.files.update(("p", "sheet"), file => { file.revision = 3 })
+  page = page_of(state, "p", "sheet", Paging { limit: 2 })
+  expect page.revisions.map(it => it.revision) == [3, 2] and page.next is none
 }

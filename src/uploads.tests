@@ -1,9 +1,11 @@
 import tasks
+import server/attachments
 import server/scenarios { wait }
 import ./scenes {
   Office, begin_upload, look_and_approve, make_move, open_office, send_content, upload,
   upload_floor, upload_revision, with_server,
 }
+import ./sheet { state_without_history }
 
 with scenarios
 
@@ -186,4 +188,20 @@ test "the longest list of links fits when its accents are escaped, as Python's J
     body = begin_upload(ana, url, "01.dwg", links).replace("é", `\u00e9`)
     expect ana.post("{url}/files", body).status() == 201
   })
+}
+
+test "a file that was stored before revisions were kept remembers nothing older than its present one" {
+  var state = state_without_history()
+  third = File { ..state.file("p", "sheet"), revision: 3, bytes: attachments.fake_file("third") }
+  save_revision(
+    edit state,
+    "p",
+    "sheet",
+    third,
+    [NamedLink { name: "floor", path: "../base/terreo.dwg" }],
+    Set(),
+  )
+  expect state.repairs.size() == 0
+  expect history.find(state, "p", "sheet", 2).bytes == attachments.fake_file("second")
+  expect history.find(state, "p", "sheet", 1) fails error.Error { status: 404, .. }
 }

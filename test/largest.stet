@@ -11,16 +11,16 @@ const floor_count = 9_899
 const sheet_count = 100
 const links_per_sheet = 500
 
-data Link is Json { name: Text, path: Text }
+pub data Link is Json { name: Text, path: Text }
 data Step is Json { from: Text, to: Text }
 data Joined is Json { token: Text }
-data Made is Json { id: Text }
+pub data Made is Json { id: Text }
 data Preview is Json { digest: Text, broken: Int }
 data Repair is Json { drawing: Made, link: Text, suggested: Text }
 data Repairs is Json { repairs: List<Repair> }
 data Revised is Json { open_repairs: List<Text> }
 
-fn start() -> exec.Child {
+pub fn start() -> exec.Child {
   program = settings.program("PROGRAM") else panic("PROGRAM isn't set")
   options = exec.Start { output: :pipe, overrides: exec.any_environment() }
   :started(server) = exec.start(program, options) else panic("the server didn't start")
@@ -28,7 +28,7 @@ fn start() -> exec.Child {
   server
 }
 
-fn timed<T, E>(what: Literal, work: fn() -> T fails E) -> T {
+pub fn timed<T, E>(what: Literal, work: fn() -> T fails E) -> T {
   began = Clock.monotonic()
   answer = work()
   Console.print("{what}: {(Clock.monotonic() - began).ms()} ms")
@@ -42,12 +42,12 @@ fn Names.deep(self, top: Str) -> Text { top + "/{@folder}".repeat(30) }
 
 fn Names.path(self, top: Str, i: Int) -> Text { "{@deep(top)}/{i.zero_pad(4)}{@file}" }
 
-fn send_content(api: web.Client, project: Str, bytes: [u8]) -> Text {
+pub fn send_content(api: web.Client, project: Str, bytes: [u8]) -> Text {
   reply = api.post("/projects/{project}/contents", :bytes("application/octet-stream", bytes))
   json.decode<Made>(reply.body).id
 }
 
-fn upload(api: web.Client, project: Str, path: Str, links: List<Link>) -> Text {
+pub fn upload(api: web.Client, project: Str, path: Str, links: List<Link>) -> Text {
   body = json.object()
     .put("path", path)
     .put("content", send_content(api, project, path))
@@ -96,12 +96,18 @@ fn make_move(api: web.Client, project: Str, steps: List<Step>, search_folders: L
   preview.broken
 }
 
-// Each spelling gets a project of its own.
-pub fn run(spellings: [Names]) {
+pub fn sign_up() -> web.Client {
   url = settings.url("URL") else panic("URL isn't set")
-  var server = start(), client = web.Client { site: web.site(url), timeout: 120s }
+  var client = web.Client { site: web.site(url), timeout: 120s }
   token = client.post_json<Joined>("/join", `{"name":"lia","password":"a long password"}`).token
   client.auth = web.bearer_from_secret(copy token, url)
+  client
+}
+
+// Each spelling gets a project of its own.
+pub fn run(spellings: [Names]) {
+  var server = start()
+  client = sign_up()
   for names in spellings { fill_and_move(edit server, client, names) }
   if exec.stop(server, :term, 30s) is not :exited(0) { panic("the server didn't stop cleanly") }
 }
