@@ -59,6 +59,10 @@ pub fn discard(edit state: State, project: Str, id: Str, number: Int) {
 
 // The file that a link of a drawing's current revision belonged to in an earlier one.
 pub fn remembered_target(state: State, key: LinkKey, path: Str) -> FileId? {
+  claim if state.links.row(key)?.path == path {
+    every file: Text { (result == file) == state.remembers(key, file) }
+  }
+
   (project, drawing, name) = key
   number = try (state.file(project, drawing).restored_from else newest_with(state, key, path))
   try state.revisions.read((project, drawing, number), revision => revision.links.get(name)?.target)
@@ -66,6 +70,12 @@ pub fn remembered_target(state: State, key: LinkKey, path: Str) -> FileId? {
 
 // The number of the newest earlier revision that has this link, with this very text.
 fn newest_with(state: State, key: LinkKey, path: Str) -> Int? {
+  claim if result is some(number) {
+    state.last_had(key, path, number)
+  } else {
+    every number: Int { state.old_link(key, number)?.path != path }
+  }
+
   rows = state.revisions.all_with_key(it => it.link, (key.0, key.1, key.2, path))
   rows.reversed().limit(1).keys().first().map(found => found.2)
 }

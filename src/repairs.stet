@@ -20,15 +20,52 @@ pub fn add_routes(edit router: http.Router<Text>) {
 // open the file that it belonged to. Call this before `close_mended`, so that a link which had a
 // repair is judged by that alone.
 pub fn open_for_old_links(edit state: State, project: Str, drawing: Str, now: Moment) {
+  claim every key: LinkKey {
+    if key.0 == project and key.1 == drawing and (old state).repairs.row(key) is none {
+      is_judged(old state, state.repairs.row(key), key)
+    } else {
+      identical(state.repairs.row(key), (old state).repairs.row(key))
+    }
+  }
+
+  spec before = state
   links = catalog.links_of(state, project, drawing)
   layout = catalog.layout_for(state, project, links.map(link => link.path), [drawing])
-  for link in links {
+  for at, link in links {
+    invariant every key: LinkKey {
+      identical(state.repairs.row(key), before.repairs.row(key))
+        or (key.0 == project
+          and key.1 == drawing
+          and before.repairs.row(key) is none
+          and is_judged(before, state.repairs.row(key), key))
+    }
+
+    invariant every i in 0..at {
+      key: LinkKey = (project, drawing, links[i].name)
+      before.repairs.row(key) is not none or is_judged(before, state.repairs.row(key), key)
+    }
+
+    proof sites.part_is_enough(
+      sites.of(before, project),
+      layout,
+      drawing,
+      link.path,
+      Link.read(link.path),
+    )
     key: LinkKey = (project, drawing, link.name)
     if link.repair_target is not none or state.links.get(key)?.is_relinked == true { continue }
     target = history.remembered_target(state, key, link.path) else continue
     if layout.resolve(drawing, Link.read(link.path))?.file != target {
       state.repairs.insert(key, Repair { target, proposal: none, opened: now })
     }
+  }
+}
+
+// Whether the link has a repair just if it has lost a file, and then to that file.
+spec fn is_judged(state: State, repair: Repair?, key: LinkKey) -> Bool {
+  if repair is some(opened) and not state.has_lost(key, opened.target) { return false }
+  every file: Text {
+    if state.has_lost(key, file) { repair?.target == file }
   }
 }
 

@@ -138,8 +138,23 @@ pub data RevisionIndexes { link: store.Index<WrittenLink> }
 
 pub RevisionIndexes is store.Indexes<RevisionKey, Revision> {
   fn add_keys(edit self, key: RevisionKey, revision: Revision) {
-    for name, link in revision.links { @link.add((key.0, key.1, name, link.path)) }
+    claim every written: WrittenLink {
+      @link.has(written) == ((old @link).has(written) or revision.has_link(key, written))
+    }
+
+    for name, link in revision.links {
+      invariant every written: WrittenLink {
+        is_added = revision.has_link(key, written) and not _rest.has(written.2)
+        @link.has(written) == ((old @link).has(written) or is_added)
+      }
+
+      @link.add((key.0, key.1, name, link.path))
+    }
   }
+}
+
+spec fn Revision.has_link(self, key: RevisionKey, link: WrittenLink) -> Bool {
+  link.0 == key.0 and link.1 == key.1 and @links.get(link.2)?.path == link.3
 }
 
 // An open repair, which has its link's key. `target` is the file that the link reached before

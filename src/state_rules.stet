@@ -144,6 +144,7 @@ pub State is saved_state.Stored {
       proved require every key: RowKey { is_approved_as_held(before, after, key) }
       proved require every key: LinkKey { after.keeps_repair(before, key) }
       proved require every project: Text { after.has_repairs_for_harm(before, project) }
+      proved require after.has_repairs_for_old_links(before)
       proved require every project: Text {
         after.harms_nothing(before, project)
           or any id: Text { approves(before, after, (project, id)) }
@@ -228,17 +229,18 @@ pub spec fn State.harms_nothing(self, before: State, project: Text) -> Bool {
 }
 
 // Whether each link that's been harmed has a repair, which leads to the file that it belongs to,
-// and no other stored link has been given one.
+// and no other stored link has been given one, unless it's an old link that has come back.
 pub spec fn State.has_repairs_for_harm(self, before: State, project: Text) -> Bool {
   (was, now) = (sites.of(before, project), sites.of(self, project))
   every link: Reference {
     if catalog.is_stored(before, project, link) and was.place(link.drawing) is not none {
-      target = @repairs.row((project, link.drawing, link.name))?.target
+      key: LinkKey = (project, link.drawing, link.name)
+      target = @repairs.row(key)?.target
       every owner: Text {
         if sites.harms(was, now, link, owner) {
           target == owner
         } else {
-          target != owner or link.repair_target == owner
+          target != owner or link.repair_target == owner or @comes_back_without(before, key, owner)
         }
       }
     }

@@ -146,6 +146,19 @@ fn save_revision(
     not (key.0 == project and key.1 == id and state.is_correct(key))
   }
 
+  // It opens a repair for each old link that needs one, and for nothing else.
+  claim state.has_repairs_for_old_links(old state)
+  claim every key: LinkKey {
+    if (old state).repairs.row(key) is none and state.repairs.row(key) is some(repair) {
+      state.comes_back_without(old state, key, repair.target)
+    }
+  }
+
+  // Only the links that the author named are let off.
+  claim every name: Text {
+    if state.links.row((project, id, name)) is some(link) { link.is_relinked == relinked.has(name) }
+  }
+
   claim every other: Text { state.harms_nothing(old state, other) }
   claim every other: Text { state.has_repairs_for_harm(old state, other) }
   claim state.differs_only_in(old state, project)
@@ -156,8 +169,15 @@ fn save_revision(
   spec before = state
   history.keep_current(edit state, project, id)
   state.save_file(project, id, file, links, relinked)
+  spec saved = state
   repairs.open_for_old_links(edit state, project, id, file.uploaded)
   repairs.close_mended(edit state, project, id)
+  prove every key: LinkKey {
+    if before.repairs.row(key) is none and state.repairs.row(key) is some(repair) {
+      key.0 == project and key.1 == id and saved.has_lost(key, repair.target)
+    }
+  }
+
   prove every other: Text {
     sites.is_harmless(sites.of(before, other), sites.of(state, other))
   } by {
