@@ -5,6 +5,7 @@ import server/attachments
 import ./catalog
 import ./layout { FileId }
 import ./paths { Link }
+import ./sites
 import ./state { LinkKey, OldLink, Revision, State }
 
 fn current(state: State, project: Str, id: Str) -> Revision {
@@ -13,10 +14,22 @@ fn current(state: State, project: Str, id: Str) -> Revision {
 
 // A drawing's links, each with the file that it belongs to now.
 fn current_links(state: State, project: Str, drawing: Str) -> Map<Text, OldLink> {
+  claim state.has_links((project, drawing), result)
+
   references = catalog.links_of(state, project, drawing)
   layout = catalog.layout_for(state, project, references.map(link => link.path), [drawing])
   var links = Map<Text, OldLink>()
-  for link in references {
+  for at, link in references {
+    invariant every name, added in links { state.has_link((project, drawing, name), added) }
+    invariant every i in 0..at { links.has(references[i].name) }
+
+    proof sites.part_is_enough(
+      sites.of(state, project),
+      layout,
+      drawing,
+      link.path,
+      Link.read(link.path),
+    )
     opened = layout.resolve(drawing, Link.read(link.path))?.file
     links[link.name] = OldLink { path: link.path, target: link.repair_target else opened }
   }
@@ -52,6 +65,8 @@ pub fn kept_bytes(revision: Revision) -> attachments.File {
 
 // The store frees the bytes once no other row has them, as a restored revision's may.
 pub fn discard(edit state: State, project: Str, id: Str, number: Int) {
+  claim state.revisions.differs_only_at((old state).revisions, (project, id, number))
+
   revision = find_earlier(state, project, id, number)
   if revision.bytes is none { return }
   state.revisions.put((project, id, number), Revision { ..revision, bytes: none })

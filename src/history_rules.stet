@@ -23,6 +23,52 @@ pub spec fn State.has_new_revision(self, before: State, key: RowKey) -> Bool {
     and now.revision > was.revision
 }
 
+spec fn State.belongs_to(self, key: LinkKey, file: Text) -> Bool {
+  if @repairs.row(key) is some(repair) { repair.target == file } else { @opens(key, file) }
+}
+
+// Whether this is the stored link's text, with the file that it belongs to now.
+pub spec fn State.has_link(self, key: LinkKey, link: OldLink) -> Bool {
+  @links.row(key)?.path == link.path
+    and every file: Text { (link.target == file) == @belongs_to(key, file) }
+}
+
+// The same for all of a drawing's links.
+pub spec fn State.has_links(self, drawing: RowKey, links: Map<Text, OldLink>) -> Bool {
+  every name: Text {
+    key: LinkKey = (drawing.0, drawing.1, name)
+    if links.get(name) is some(link) { @has_link(key, link) } else { @links.row(key) is none }
+  }
+}
+
+// A revision that's replaced keeps its links, each with the file that it belonged to just then.
+pub spec fn State.keeps_old_links(self, before: State, key: RowKey) -> Bool {
+  was = before.files.row(key) else return true
+  not @has_new_revision(before, key)
+    or (@revisions.row((key.0, key.1, was.revision)) is some(kept)
+      and before.has_links(key, kept.links))
+}
+
+// A restored revision has the very bytes and links of the one that it names.
+pub spec fn State.restores_exactly(self, before: State, key: RowKey) -> Bool {
+  file = @files.row(key) else return true
+  number = file.restored_from else return true
+  not @has_new_revision(before, key)
+    or (before.revisions.row((key.0, key.1, number)) is some(chosen)
+      and chosen.bytes == file.bytes
+      and every name: Text {
+        @links.row((key.0, key.1, name))?.path == chosen.links.get(name)?.path
+      })
+}
+
+// A change that touches an earlier revision does nothing else, so no bytes go as a side effect.
+spec fn is_discarded_alone(before: State, after: State, key: RevisionKey) -> Bool {
+  before.revisions.row(key) is none
+    or identical(after.revisions.row(key), before.revisions.row(key))
+    or (after.revisions.differs_only_at(before.revisions, key)
+      and identical(after, State { ..before, revisions: after.revisions }))
+}
+
 // A link as it was in one of its drawing's earlier revisions.
 pub spec fn State.old_link(self, key: LinkKey, number: Int) -> OldLink? {
   revision = try @revisions.row((key.0, key.1, number))

@@ -129,6 +129,8 @@ fn discard(
   id: Str,
   number: Int,
 ) -> Response {
+  claim before history.discard(_, _, file, chosen) { file == id and chosen == number }
+
   access.write_as_lead(caller, request, project, (state, _, lead) => {
     history.discard(edit state, lead.project, id, number)
     http.empty(204)

@@ -131,6 +131,15 @@ pub fn File.as_revision(self, take links: Map<Text, OldLink>) -> Revision {
   }
 }
 
+pub fn Revision.named_links(self) -> List<NamedLink> {
+  claim every link in result { @links.get(link.name)?.path == link.path }
+  claim every name, _ in @links {
+    any link in result { link.name == name }
+  }
+
+  @links.map((name, link) => NamedLink { name, path: link.path })
+}
+
 // A link's key, and its text.
 pub type WrittenLink = (ProjectId, FileId, Text, Text)
 

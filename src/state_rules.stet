@@ -144,6 +144,9 @@ pub State is saved_state.Stored {
       proved require every key: RowKey { is_approved_as_held(before, after, key) }
       proved require every key: LinkKey { after.keeps_repair(before, key) }
       proved require every project: Text { after.has_repairs_for_harm(before, project) }
+      proved require every key: RowKey { after.keeps_old_links(before, key) }
+      proved require every key: RowKey { after.restores_exactly(before, key) }
+      proved require every key: RevisionKey { is_discarded_alone(before, after, key) }
       proved require after.has_repairs_for_old_links(before)
       proved require every project: Text {
         after.harms_nothing(before, project)

@@ -91,6 +91,11 @@ fn restore(
   id: Str,
   wanted: Restore,
 ) -> Response {
+  // It names the revision that was chosen, so `State.rules` holds it to that one's bytes and links.
+  claim before save_revision(_, _, drawing, saved, _, _) {
+    drawing == id and saved.restored_from == wanted.revision
+  }
+
   access.write(caller, request, project, (state, tx, member) => {
     current = file_at_revision(state, member.key(id), wanted.replaces)
     chosen = history.find_earlier(state, member.project, id, wanted.revision)
@@ -103,7 +108,7 @@ fn restore(
       restored_from: wanted.revision,
     }
 
-    links = chosen.links.map((name, link) => NamedLink { name, path: link.path })
+    links = chosen.named_links()
     relinked = checked_names(wanted.relinked else [], links)
     save_revision(edit state, member.project, id, file, links, relinked)
     http.json_of(200, files.view(state, member, id))
@@ -133,7 +138,7 @@ fn save_revision(
   project: Str,
   id: Str,
   file: File,
-  links: Links,
+  links: [NamedLink],
   relinked: Set<Text>,
 ) {
   proved require state.files.row((project, id)) is some(current)
@@ -154,7 +159,8 @@ fn save_revision(
     }
   }
 
-  // Only the links that the author named are let off.
+  // It stores these links, and only those that the author named are let off.
+  claim state.has_just_links(project, id, links)
   claim every name: Text {
     if state.links.row((project, id, name)) is some(link) { link.is_relinked == relinked.has(name) }
   }
