@@ -156,6 +156,23 @@ fn fill_and_move(edit server: exec.Child, api: web.Client, names: Names) {
     panic("a repair is still open")
   }
 
+  // Its first revision's links all come back broken.
+  restored = timed(
+    "restore",
+    () => api.post_json<Revised>(
+      "/projects/{project}/files/{sheet}/restore",
+      `{"replaces":2,"revision":1}`,
+    ),
+  )
+  if restored.open_repairs.size != links_per_sheet { panic("an old link has no repair") }
+  _ = timed("show", () => api.get("/projects/{project}/files/{sheet}/revisions/1"))
+  _ = timed(
+    "discard",
+    () => api.request("/projects/{project}/files/{sheet}/revisions/2/content", web.Request {
+      method: "DELETE",
+    }),
+  )
+
   // The held links now belong to the floors, so moving those again breaks them.
   _ = make_move(api, project, [Step { from: "b", to: "c" }], [])
   preview = api.get_json<Preview>("/projects/{project}/proposals/{held[0]}/preview?limit=1")
