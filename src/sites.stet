@@ -178,6 +178,8 @@ pub proof fn part_is_enough(site: Site, part: Layout, drawing: Text, text: Str, 
   spec name = link.name
   spec own = part.paths[drawing]
   prove own.keys.size > 0 and site.place(drawing) == own.keys
+
+  // Both have the same search folders, with the same files of this name in them.
   prove every i, folder in site.search_folders { keys_in(folder) == part.search_folders[i].keys }
   prove every folder in part.search_folders { site.agrees_at(part, folder.keys, name) }
 
@@ -185,6 +187,7 @@ pub proof fn part_is_enough(site: Site, part: Layout, drawing: Text, text: Str, 
   if part.resolve(drawing, link) returns found {
     prove link.folder_from(own.folder()) == link.named_from(own.folder())
     if found is some(hit) and hit.via is :path {
+      // The project has that file where the link points, too.
       prove link.named_from(own.folder()) is some(folder) and site.has_at(hit.file, folder, name)
     } else {
       prove if link.named_from(own.folder()) is some(folder) { site.has_none_at(folder, name) }
