@@ -184,6 +184,9 @@ pub fn Plan.carry_out(self, edit state: State, project: Str, proposal: Str, now:
   spec site = sites.of(state, project)
   if @upload is some(upload) {
     state.save_file(project, proposal, upload.file, upload.links)
+
+    // The claim about its links is much slower to prove without this step.
+    prove state.has_just_links(project, proposal, upload.links)
     prove every id, path in @after.paths { sites.of(state, project).has_file(id, path) }
     prove @leads_to(site, sites.of(state, project))
   } else {
