@@ -19,6 +19,7 @@ None.
 11. An old link that comes back opens the file that it belonged to, or has a repair, unless its author
     says it's relinked or it has just mended a repair.
 12. A restore gives back the very bytes and links that I chose.
+13. A suggestion never mixes `/` and `\`, and a link that I wrote with only `\` is never given a `/`.
 
 ## Other rules that a user would notice
 
@@ -41,6 +42,10 @@ None.
 - While its repair is open, a link belongs to its original file, which is the one that it reached before
   it first went wrong. So a later move suggests a path to that file, and an upload that takes the broken
   link's place is a capture.
+- A bare link isn't given its target's name alone if that would open a namesake, beside the drawing or
+  in an earlier search folder. Rule 1 comes first, so it gets the relative path, with `/`.
+- A suggested name isn't reserved. If a namesake gets in its way before the author uploads it, the
+  repair stays open, and then suggests the relative path.
 - A repair stays open if the author drops the link, or if a later move happens to put the file back. So
   an author who no longer wants the link has to upload it correctly once, and then drop it.
 - An approved capture opens repairs that lead back to the old file. To replace a drawing on purpose,
