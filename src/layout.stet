@@ -126,9 +126,9 @@ pub spec fn Layout.has_none_in(self, folders: [Path], name: Str) -> Bool {
   }
 }
 
-// The link that `drawing` should have to reach `target`. It never relies on a search folder, so no
-// new file can capture it.
-pub fn Layout.suggest(self, drawing: Str, target: Str) -> LinkPath {
+// The link that `drawing` should have to reach `target`, in the manner of `written`, which is the
+// one that it has now, if any.
+pub fn Layout.suggest(self, drawing: Str, target: Str, written: LinkPath?) -> LinkPath {
   claim if Link.read(result) returns link and @resolve(drawing, link) returns found {
     points_at(link, @path(drawing), @paths[target])
       and found?.file == target
@@ -140,5 +140,10 @@ pub fn Layout.suggest(self, drawing: Str, target: Str) -> LinkPath {
     if site.includes(self) { site.opens(drawing, result, target) }
   }
 
-  paths.link_between(@path(drawing).folder(), @path(target))
+  relative = paths.link_between(@path(drawing).folder(), @path(target))
+  if written is some(text) and paths.has_only_backslashes(text) {
+    paths.with_backslashes(relative)
+  } else {
+    relative
+  }
 }

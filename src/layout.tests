@@ -39,8 +39,9 @@ test "a path holds one file, or a folder" {
 test "a suggestion reaches its target, even past a namesake in a search folder" {
   files: List<FilePath> = ["folhas/01.dwg", "folhas/x.dwg", "folhas/a/x.dwg", "lib/x.dwg", "x.dwg"]
   layout = layout_of(files, ["lib"])
+  written: LinkPath? = each(none, "a/x.dwg", `a\x.dwg`, "x.dwg")
   for target in files {
-    expect reached(layout, layout.suggest("folhas/01.dwg", target))
+    expect reached(layout, layout.suggest("folhas/01.dwg", target, written))
       == Found { file: target, via: :path }
   }
 }

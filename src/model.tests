@@ -74,6 +74,19 @@ fn Model.reached_from(self, drawing_path: Str, written: Str) -> Text? {
     .map(id => copy id)
 }
 
+// `written` is none if the drawing no longer has the link.
+fn Model.suggestion(self, drawing: Str, written: Text?, target: Str) -> Text {
+  var from = @files[drawing].path.split('/').list(), to = @files[target].path.split('/').list()
+  while from.size > 1 and to.size > 1 and plain(from[0]) == plain(to[0]) {
+    from.remove(0)
+    to.remove(0)
+  }
+
+  is_windows = written is some(text) and text.contains(`\`) and not text.contains("/")
+  separator = if is_windows { `\` } else { "/" }
+  "..{separator}".repeat(from.size - 1) + to.join(separator)
+}
+
 // A held upload has the file that each of its links would first have opened.
 type Change = move(List<(Text, Text)>, List<Text>?) | upload(Drawing, Map<Text, Text>)
 
@@ -184,8 +197,10 @@ fn Run.look(self, id: Str, change: Change) -> Waiting? {
     expect id_at(preview, "links.{i}.target") == (effect.owner else effect.reaches)
     expect id_at(preview, "links.{i}.reaches") == effect.reaches
     expect (preview.json_at("links.{i}.suggested") != "null") == effect.is_harm()
-    if effect.is_harm() {
-      expect next.reached(drawing, preview.text_at("links.{i}.suggested")) == effect.owner
+    if effect.is_harm() and effect.owner is some(owner) {
+      suggested = preview.text_at("links.{i}.suggested")
+      expect next.reached(drawing, suggested) == owner
+      expect suggested == next.suggestion(drawing, effect.path, owner)
     }
   }
 
@@ -349,9 +364,14 @@ fn Run.compare(self) {
   expect listed.int_at("repairs.size") == @model.repairs.size
   for i in 0..@model.repairs.size {
     drawing = listed.text_at("repairs.{i}.drawing.id")
-    target = @model.repairs[(drawing, listed.text_at("repairs.{i}.link"))]
+    name = listed.text_at("repairs.{i}.link")
+    target = @model.repairs[(drawing, name)]
     expect id_at(listed, "repairs.{i}.target") == target
-    expect @model.reached(drawing, listed.text_at("repairs.{i}.suggested")) == target
+    suggested = listed.text_at("repairs.{i}.suggested")
+    expect @model.reached(drawing, suggested) == target
+    written =
+      @model.files[drawing].links.first_where(link => link.0 == name).map(link => copy link.1)
+    expect suggested == @model.suggestion(drawing, written, target)
   }
 
   expect ana.get("{url}/proposals").int_at("proposals.size") == @waiting.size

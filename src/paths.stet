@@ -325,6 +325,13 @@ proof fn walks_up_then_down(start: [[u8]], steps: [[u8]], ups: Int) {
   }
 }
 
+pub fn has_only_backslashes(link: Str) -> Bool { link.has('\\') and not link.has('/') }
+
+// The same link, as it's written on Windows.
+pub fn with_backslashes(link: LinkPath) -> LinkPath {
+  LinkPath.of(link.replace("/", "\\")) else panic("a link may use either separator")
+}
+
 // The same as `steps.join("/")`, but in a form that's proved to split back into those steps.
 fn joined(steps: [Text]) -> Text {
   proved require steps.size > 0

@@ -109,7 +109,7 @@ fn view(state: State, project: Str, plan: Plan, effect: Effect) -> EffectView {
     target: files.name_in(plan.after, effect.target),
     reaches: effect.reaches.map(id => files.name_in(plan.after, id)),
     suggested: if effect.outcome.is_harmful {
-      plan.after.suggest(drawing, effect.target)
+      plan.after.suggest(drawing, effect.target, effect.reference.path)
     } else {
       none
     },

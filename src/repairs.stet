@@ -161,7 +161,7 @@ fn view(state: State, layout: Layout, key: LinkKey, repair: Repair) -> RepairVie
     path,
     reaches: found.map(it => files.name_in(layout, it.file)),
     target: files.name_in(layout, repair.target),
-    suggested: layout.suggest(drawing, repair.target),
+    suggested: layout.suggest(drawing, repair.target, path),
     proposal: repair.proposal,
     opened: repair.opened,
   }

@@ -52,7 +52,7 @@ test "a move that takes a search folder along needs no repairs, and one that doe
     expect ana.get(url).json_at("search_folders") == `["comum"]`
     expect ana.get("{url}/repairs").int_at("repairs.size") == 0
     make_move(office, [("comum", "outro")])
-    expect ana.get("{url}/repairs").text_at("repairs.0.suggested") == "outro/selo.dwg"
+    expect ana.get("{url}/repairs").text_at("repairs.0.suggested") == `outro\selo.dwg`
   })
 }
 
