@@ -127,7 +127,7 @@ pub spec fn Layout.has_none_in(self, folders: [Path], name: Str) -> Bool {
 }
 
 // The link that `drawing` should have to reach `target`, in the manner of `written`, which is the
-// one that it has now, if any.
+// one that it has now, if any. If that's bare, the layout needs every file of the target's name.
 pub fn Layout.suggest(self, drawing: Str, target: Str, written: LinkPath?) -> LinkPath {
   claim if Link.read(result) returns link and @resolve(drawing, link) returns found {
     points_at(link, @path(drawing), @paths[target])
@@ -138,6 +138,12 @@ pub fn Layout.suggest(self, drawing: Str, target: Str, written: LinkPath?) -> Li
   // It does so in the whole project, however few of its files this layout has.
   claim every site: Site {
     if site.includes(self) { site.opens(drawing, result, target) }
+  }
+
+  // The name alone won't do if the target is in no search folder, or if a namesake comes first.
+  if written is some(text) and paths.is_bare(text) {
+    name = paths.bare_link(@path(target))
+    if @resolve(drawing, Link.read(name))?.file == target { return name }
   }
 
   relative = paths.link_between(@path(drawing).folder(), @path(target))

@@ -77,6 +77,11 @@ fn Model.reached_from(self, drawing_path: Str, written: Str) -> Text? {
 // `written` is none if the drawing no longer has the link.
 fn Model.suggestion(self, drawing: Str, written: Text?, target: Str) -> Text {
   var from = @files[drawing].path.split('/').list(), to = @files[target].path.split('/').list()
+  name = to[to.size - 1]
+  is_bare = written is some(text) and not text.contains(`\`) and not text.contains("/")
+  is_in_search_folder = @search.any(folder => @file_at(inside(folder, name)) == target)
+  if is_bare and is_in_search_folder and @reached(drawing, name) == target { return name }
+
   while from.size > 1 and to.size > 1 and plain(from[0]) == plain(to[0]) {
     from.remove(0)
     to.remove(0)

@@ -325,6 +325,15 @@ proof fn walks_up_then_down(start: [[u8]], steps: [[u8]], ups: Int) {
   }
 }
 
+pub fn is_bare(link: Str) -> Bool { not link.has('/') and not link.has('\\') }
+
+// The link that's just this file's name.
+pub fn bare_link(target: Path) -> LinkPath {
+  require target.keys.size > 0
+
+  LinkPath.of(target.names[target.names.size - 1]) else panic("a file's name is a valid link")
+}
+
 pub fn has_only_backslashes(link: Str) -> Bool { link.has('\\') and not link.has('/') }
 
 // The same link, as it's written on Windows.

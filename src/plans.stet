@@ -11,7 +11,7 @@ import ./effects { Effect, Reference }
 import ./held
 import ./layout { Clash, FileId, Layout }
 import ./moves { Move, Refusal }
-import ./paths { FolderPath, Link, name_in, Path }
+import ./paths { FolderPath, Link, LinkPath, name_in, Path }
 import ./sites { Site }
 import ./state { Change, File, Files, LinkKey, NamedLink, Project, Repair, RowKey, State, Upload }
 
@@ -57,7 +57,8 @@ pub fn for_upload(state: State, project: Str, id: Str, upload: Upload) -> Plan {
   involved = at_risk.map(link => link.drawing)
     + at_risk.filter_map(link => link.repair_target)
     + upload.reached.values().filter(file => file != id)  // It may link to itself.
-  before = catalog.layout_for(state, project, links, involved)
+  names = names_to_suggest(state, project, id, upload, at_risk)
+  before = catalog.layout_for(state, project, links + names, involved)
   var places = copy before.paths
   places[id] = path
   after = Layout(places, before.search_folders) catch Clash(_) { panic("the path was free") }
@@ -73,6 +74,32 @@ pub fn for_upload(state: State, project: Str, id: Str, upload: Upload) -> Plan {
   plan = Plan { effects: captures + own_effects, before, after, upload }
   proof upload_is_complete(plan, state, project, id, at_risk, found, own)
   plan
+}
+
+// A preview may give a bare link its target's name, so the plan has to be able to follow that too.
+// It can differ from the link's own if the link has a repair, or is a held drawing's.
+fn names_to_suggest(
+  state: State,
+  project: Str,
+  id: Str,
+  upload: Upload,
+  at_risk: [Reference],
+) -> List<LinkPath> {
+  var targets = Set<FileId>()
+  for link in at_risk {
+    if link.repair_target is some(target) and paths.is_bare(link.path) { targets.add(target) }
+  }
+
+  for link in upload.links {
+    if upload.reached.get(link.name) is some(target) and paths.is_bare(link.path) {
+      targets.add(target)
+    }
+  }
+
+  targets.keys().map(target => {
+    path = if target == id { upload.file.path } else { state.file(project, target).path }
+    paths.bare_link(Path.read(path))
+  })
 }
 
 pub fn for_proposal(state: State, project: Str, id: Str, change: Change) -> Plan {

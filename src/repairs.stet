@@ -8,7 +8,7 @@ import ./files { FileName }
 import ./history
 import ./layout { Layout }
 import ./paging { PageSize }
-import ./paths { Link, LinkPath }
+import ./paths { Link, LinkPath, Path }
 import ./sites { Site }
 import ./state { database, LinkKey, Repair, State }
 
@@ -136,7 +136,14 @@ fn views(state: State, project: Str, repairs: [(LinkKey, Repair)]) -> List<Repai
 
   links = repairs.filter_map(((key, _)) => state.links.get(key)?.path)
   ends = repairs.flat_map(((key, repair)) => [key.1, repair.target])
-  layout = catalog.layout_for(state, project, links, ends)
+
+  // A bare link may be given its target's name, so the layout has to be able to follow that too.
+  names = repairs.filter_map(((key, repair)) => {
+    if not paths.is_bare(try state.links.get(key)?.path) { return none }
+    paths.bare_link(Path.read(state.file(project, repair.target).path))
+  })
+
+  layout = catalog.layout_for(state, project, links + names, ends)
   repairs.map(((key, repair)) => view(state, layout, key, repair))
 }
 

@@ -82,3 +82,96 @@ test "a held file's preview follows the separators of its own links, and of thos
     expect preview.text_at("links.1.outcome") == "broken"
   })
 }
+
+test "a bare link is given its file's new name, as the file spells it" {
+  with_server(() => {
+    sheet = sheet_with(["TERREO.dwg"], ["base", "biblioteca"])
+    expect previewed(sheet, "base/terreo.dwg", "biblioteca/Pav-Térreo.dwg") == ["Pav-Térreo.dwg"]
+    make_move(sheet.office, [("base/terreo.dwg", "biblioteca/Pav-Térreo.dwg")])
+    expect listed(sheet) == ["Pav-Térreo.dwg"]
+    correct = each("Pav-Térreo.dwg", `..\biblioteca\Pav-Térreo.dwg`)
+    expect sheet.revise(1, "second", numbered([correct])).json_at("open_repairs") == "[]"
+  })
+}
+
+test "a preview suggests a name only directly in a search folder that the move would leave" {
+  with_server(() => {
+    sheet = sheet_with(["terreo.dwg"], ["base"])
+    floor = "base/terreo.dwg"
+    expect previewed(sheet, floor, "arq/piso.dwg") == ["../arq/piso.dwg"]
+    expect previewed(sheet, floor, "arq/piso.dwg", ["arq"]) == ["piso.dwg"]
+    expect previewed(sheet, floor, "base/antigos/terreo.dwg") == ["../base/antigos/terreo.dwg"]
+    expect previewed(sheet, floor, "base/piso.dwg", []) == ["../base/piso.dwg"]
+    expect previewed(sheet, floor, "piso.dwg", ["."]) == ["piso.dwg"]
+  })
+}
+
+test "an open repair follows today's search folders, and the link in the current revision" {
+  with_server(() => {
+    sheet = sheet_with(["terreo.dwg"], ["base"])
+    make_move(sheet.office, [("base/terreo.dwg", "arq/piso.dwg")])
+    expect listed(sheet) == ["../arq/piso.dwg"]
+    make_move(sheet.office, [], ["arq"])
+    expect listed(sheet) == ["piso.dwg"]
+    expect sheet.revise(1, "second", numbered([`..\errado\x.dwg`])).status() == 200
+    expect listed(sheet) == [`..\arq\piso.dwg`]
+    expect sheet.revise(2, "third", []).status() == 200
+    expect listed(sheet) == ["../arq/piso.dwg"]
+    expect sheet.restore(3, 1).status() == 200
+    expect listed(sheet) == ["piso.dwg"]
+  })
+}
+
+// In the next three, no link has the floor's new name, so only the suggestion meets its namesake.
+test "a name isn't suggested if it would open a namesake" {
+  with_server(() => {
+    sheet = sheet_with(["terreo.dwg"], ["first", "base", "last"])
+    wanted = upload_each_namesake(sheet)
+    expect previewed(sheet, "base/terreo.dwg", "base/piso.dwg") == [wanted]
+    make_move(sheet.office, [("base/terreo.dwg", "base/piso.dwg")])
+    expect listed(sheet) == [wanted]
+    expect sheet.revise(1, "second", numbered([wanted])).json_at("open_repairs") == "[]"
+  })
+}
+
+test "a held file's preview looks for namesakes of a captured link's target" {
+  with_server(() => {
+    sheet = sheet_with(["terreo.dwg"], ["first", "base", "last"])
+    wanted = upload_each_namesake(sheet)
+    make_move(sheet.office, [("base/terreo.dwg", "base/piso.dwg")])
+    expect proposed(sheet, hold(sheet, "base/terreo.dwg")) == [wanted]
+  })
+}
+
+test "a held file's preview looks for namesakes of its own links' targets" {
+  with_server(() => {
+    sheet = sheet_with(["selo.dwg"], ["first", "base", "last"])
+    wanted = upload_each_namesake(sheet)
+    _ = upload(sheet.office.ana, sheet.office.url, "base/selo.dwg")
+    held = hold(sheet, "folhas/selo.dwg", ["terreo.dwg", "selo.dwg"])  // It links to itself too.
+    make_move(sheet.office, [("base/terreo.dwg", "base/piso.dwg")])
+    expect proposed(sheet, held) == ["../base/selo.dwg", wanted]
+  })
+}
+
+// Uploads a namesake of base/piso.dwg, and returns what a bare link in folhas should then be given.
+fn upload_each_namesake(sheet: Sheet) -> Text {
+  (path, wanted) = each(
+    ("folhas/PISO.dwg", "../base/piso.dwg"),
+    ("first/piso.dwg", "../base/piso.dwg"),
+    ("last/piso.dwg", "piso.dwg"),
+  )
+  expect upload(sheet.office.ana, sheet.office.url, path).status() == 201
+  wanted
+}
+
+test "a name stops being suggested, and mends nothing, once a namesake gets in its way" {
+  with_server(() => {
+    sheet = sheet_with(["terreo.dwg"], ["base"])
+    make_move(sheet.office, [("base/terreo.dwg", "base/piso.dwg")])
+    expect listed(sheet) == ["piso.dwg"]
+    expect upload(sheet.office.ana, sheet.office.url, "folhas/piso.dwg").status() == 201
+    expect listed(sheet) == ["../base/piso.dwg"]
+    expect sheet.revise(1, "second", numbered(["piso.dwg"])).json_at("open_repairs") == `["0"]`
+  })
+}
