@@ -109,6 +109,12 @@ pub fn layout_for(state: State, project: Str, links: [LinkPath], files: [FileId]
   layout_of(state, project, ids.keys())
 }
 
+pub fn bare_link_to(state: State, project: Str, id: Str) -> LinkPath {
+  claim sites.of(state, project).is_named(id, name_in(result))
+
+  paths.bare_link(Path.read(state.file(project, id).path))
+}
+
 fn files_named(state: State, project: Str, name: Str) -> List<FileId> {
   claim every id: Text {
     if sites.of(state, project).is_named(id, name) { result.has(id) }

@@ -34,6 +34,15 @@ pub spec fn Effect.is_true_of(self, was: Site, now: Site) -> Bool {
   }
 }
 
+// Whether a harmed link's target is its repair's, or else a file that had the name that it ends in.
+pub spec fn Effect.has_target_from(self, before: Layout) -> Bool {
+  not @outcome.is_harmful
+    or @reference.repair_target == @target
+    or (before.paths.get(@target) is some(path)
+      and path.keys.size > 0
+      and path.name() == paths.name_in(@reference.path))
+}
+
 // Whether the effects have each of these links that's harmed, and call no other harmed, in any
 // project that the layouts have enough of.
 pub spec fn are_exact(
@@ -92,6 +101,8 @@ pub fn between(before: Layout, after: Layout, references: [Reference]) -> List<E
     }
   }
 
+  claim every effect in result { effect.has_target_from(before) }
+
   // So if the layouts have enough of a project, these are just the links that are harmed in it.
   claim are_exact(result, references, before, after)
 
@@ -99,7 +110,10 @@ pub fn between(before: Layout, after: Layout, references: [Reference]) -> List<E
 }
 
 fn effect_on(reference: Reference, before: Layout, after: Layout) -> Effect? {
-  claim if result is some(effect) { effect.reference == reference }
+  claim if result is some(effect) {
+    effect.reference == reference and effect.has_target_from(before)
+  }
+
   claim every was: Site {
     every now: Site {
       if was.is_served_by(before, reference.path) and now.is_served_by(after, reference.path) {
@@ -144,6 +158,8 @@ fn effect_on(reference: Reference, before: Layout, after: Layout) -> Effect? {
 // For a drawing that has waited to join the project. Its link has been harmed meanwhile if it no
 // longer reaches `target`, the first file that it would have opened.
 pub fn since_sent(reference: Reference, target: FileId, after: Layout) -> Effect? {
+  claim if result is some(effect) { effect.reference == reference and effect.target == target }
+
   reaches = reference.file_in(after)
   if reaches == target { return none }
   Effect {

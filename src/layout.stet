@@ -130,20 +130,29 @@ pub spec fn Layout.has_none_in(self, folders: [Path], name: Str) -> Bool {
 // one that it has now, if any. If that's bare, the layout needs every file of the target's name.
 pub fn Layout.suggest(self, drawing: Str, target: Str, written: LinkPath?) -> LinkPath {
   claim if Link.read(result) returns link and @resolve(drawing, link) returns found {
-    points_at(link, @path(drawing), @paths[target])
-      and found?.file == target
-      and found?.via == :path
+    found?.file == target
+      and ((written is some(text) and paths.is_bare(text))
+        or (points_at(link, @path(drawing), @paths[target]) and found?.via == :path))
   }
 
-  // It does so in the whole project, however few of its files this layout has.
+  // It does so in the whole project, however few of its other files this layout has.
   claim every site: Site {
-    if site.includes(self) { site.opens(drawing, result, target) }
+    if site.includes(self)
+        and (if written is some(text) { site.rivals_are_in(self, text, target) }) {
+      site.opens(drawing, result, target)
+    }
   }
+
+  claim paths.separators_suit(result, written)
 
   // The name alone won't do if the target is in no search folder, or if a namesake comes first.
   if written is some(text) and paths.is_bare(text) {
     name = paths.bare_link(@path(target))
-    if @resolve(drawing, Link.read(name))?.file == target { return name }
+    link = Link.read(name)
+    if @resolve(drawing, link)?.file == target {
+      proof sites.parts_are_enough(self, drawing, name, link)
+      return name
+    }
   }
 
   relative = paths.link_between(@path(drawing).folder(), @path(target))

@@ -277,6 +277,7 @@ pub fn link_between(start: [Key], target: Path) -> LinkPath {
   require target.keys.size > 0
   claim Link.read(result).folder_from(start) is some(folder) and folder == target.folder()
   claim Link.read(result).name == target.name()
+  claim not result.has('\\')
 
   // Someone who follows it by hand gets there too.
   claim folder_in(result, start) == target.folder() and name_in(result) == target.name()
@@ -325,11 +326,18 @@ proof fn walks_up_then_down(start: [[u8]], steps: [[u8]], ups: Int) {
   }
 }
 
+// Whether a suggestion has at most one kind of separator, and no `/` if its link has only `\`.
+pub spec fn separators_suit(suggested: Str, written: Text?) -> Bool {
+  is_from_windows = written is some(link) and link.has('\\') and not link.has('/')
+  not (suggested.has('/') and (suggested.has('\\') or is_from_windows))
+}
+
 pub fn is_bare(link: Str) -> Bool { not link.has('/') and not link.has('\\') }
 
 // The link that's just this file's name.
 pub fn bare_link(target: Path) -> LinkPath {
   require target.keys.size > 0
+  claim name_in(result) == target.name() and is_bare(result)
 
   LinkPath.of(target.names[target.names.size - 1]) else panic("a file's name is a valid link")
 }
@@ -338,6 +346,10 @@ pub fn has_only_backslashes(link: Str) -> Bool { link.has('\\') and not link.has
 
 // The same link, as it's written on Windows.
 pub fn with_backslashes(link: LinkPath) -> LinkPath {
+  claim not result.has('/')
+  claim name_in(result) == name_in(link)
+  claim every start: List<Key> { folder_in(result, start) == folder_in(link, start) }
+
   LinkPath.of(link.replace("/", "\\")) else panic("a link may use either separator")
 }
 

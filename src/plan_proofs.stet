@@ -49,6 +49,15 @@ pub spec fn Plan.is_complete(self, state: State, project: Text) -> Bool {
   }
 }
 
+// Whether the plan has every file that could get in the way of one of its suggestions.
+pub spec fn Plan.has_rivals(self, site: Site) -> Bool {
+  every effect in @effects {
+    if effect.outcome.is_harmful {
+      site.rivals_are_in(@after, effect.reference.path, effect.target)
+    }
+  }
+}
+
 // The row is as it was, or has only been given the path that the plan has for it.
 pub spec fn Plan.has_placed(self, before: Files, after: Files, project: Text, key: RowKey) -> Bool {
   identical(after.row(key), before.row(key))
@@ -167,4 +176,54 @@ proof fn upload_is_complete(
       sites.only_namesakes_matter(site, next, link.drawing, link.path)
     }
   }
+}
+
+// Whether `names` has the name of the link's target, if it's bare and has one. `id` is the
+// upload's.
+spec fn has_name_for(
+  names: [LinkPath],
+  site: Site,
+  id: Text,
+  upload: Upload,
+  link: Str,
+  target: Text?,
+) -> Bool {
+  file = target else return true
+  not paths.is_bare(link) or any name in names {
+    if file == id {
+      paths.keys_in(upload.file.path).last() == name_in(name)
+    } else {
+      site.is_named(file, name_in(name))
+    }
+  }
+}
+
+// A captured link with no repair ends in its target's name. The other targets' are in `names`.
+proof fn upload_has_rivals(
+  plan: Plan,
+  site: Site,
+  id: Text,
+  upload: Upload,
+  at_risk: [Reference],
+  names: [LinkPath],
+  captures: [Effect],
+  own_effects: [Effect],
+) {
+  require identical(plan.upload, some(upload)), plan.starts_from(site, id)
+  require plan.effects == captures + own_effects
+  require every name in names { site.namesakes_are_in(plan.before, name_in(name)) }
+  require every link in at_risk {
+    site.is_served_by(plan.before, link.path)
+      and has_name_for(names, site, id, upload, link.path, link.repair_target)
+  }
+
+  require every effect in captures {
+    at_risk.has(effect.reference) and effect.has_target_from(plan.before)
+  }
+
+  require every effect in own_effects {
+    has_name_for(names, site, id, upload, effect.reference.path, effect.target)
+  }
+
+  claim plan.has_rivals(site)
 }

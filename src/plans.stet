@@ -19,6 +19,7 @@ pub data Plan { before: Layout, after: Layout, effects: List<Effect>, upload: Up
 
 pub fn for_move(state: State, project: Str, move: Move) -> Plan {
   claim if succeeds { result.is_complete(state, project) }
+  claim if succeeds { result.has_rivals(sites.of(state, project)) }
   claim if succeeds {
     result.upload is none and move.turns(result.before, result.after)
   }
@@ -41,6 +42,7 @@ pub fn moved(before: Layout, move: Move) -> Layout {
 
 pub fn for_upload(state: State, project: Str, id: Str, upload: Upload) -> Plan {
   claim if succeeds { result.is_complete(state, project) }
+  claim if succeeds { result.has_rivals(sites.of(state, project)) }
   claim if succeeds {
     identical(result.upload, some(upload)) and result.starts_from(sites.of(state, project), id)
   }
@@ -58,7 +60,8 @@ pub fn for_upload(state: State, project: Str, id: Str, upload: Upload) -> Plan {
     + at_risk.filter_map(link => link.repair_target)
     + upload.reached.values().filter(file => file != id)  // It may link to itself.
   names = names_to_suggest(state, project, id, upload, at_risk)
-  before = catalog.layout_for(state, project, links + names, involved)
+  links.extend(names)
+  before = catalog.layout_for(state, project, links, involved)
   var places = copy before.paths
   places[id] = path
   after = Layout(places, before.search_folders) catch Clash(_) { panic("the path was free") }
@@ -73,6 +76,7 @@ pub fn for_upload(state: State, project: Str, id: Str, upload: Upload) -> Plan {
   spec found = captures
   plan = Plan { effects: captures + own_effects, before, after, upload }
   proof upload_is_complete(plan, state, project, id, at_risk, found, own)
+  proof upload_has_rivals(plan, sites.of(state, project), id, upload, at_risk, names, found, own)
   plan
 }
 
@@ -85,25 +89,43 @@ fn names_to_suggest(
   upload: Upload,
   at_risk: [Reference],
 ) -> List<LinkPath> {
-  var targets = Set<FileId>()
-  for link in at_risk {
-    if link.repair_target is some(target) and paths.is_bare(link.path) { targets.add(target) }
+  spec site = sites.of(state, project)
+  claim every link in at_risk {
+    has_name_for(result, site, id, upload, link.path, link.repair_target)
   }
 
-  for link in upload.links {
+  claim every link in upload.links {
+    has_name_for(result, site, id, upload, link.path, upload.reached.get(link.name))
+  }
+
+  bare_targets(upload, at_risk).map(target => {
+    if target == id { return paths.bare_link(Path.read(upload.file.path)) }
+    catalog.bare_link_to(state, project, target)
+  })
+}
+
+fn bare_targets(upload: Upload, at_risk: [Reference]) -> List<FileId> {
+  claim every link in at_risk {
+    if link.repair_target is some(target) and paths.is_bare(link.path) { result.has(target) }
+  }
+
+  claim every link in upload.links {
     if upload.reached.get(link.name) is some(target) and paths.is_bare(link.path) {
-      targets.add(target)
+      result.has(target)
     }
   }
 
-  targets.keys().map(target => {
-    path = if target == id { upload.file.path } else { state.file(project, target).path }
-    paths.bare_link(Path.read(path))
-  })
+  repaired =
+    at_risk.filter_map(link => if paths.is_bare(link.path) { link.repair_target } else { none })
+  own = upload.links
+    .filter(link => paths.is_bare(link.path))
+    .filter_map(link => upload.reached.get(link.name))
+  Set.of(repaired + own).keys()
 }
 
 pub fn for_proposal(state: State, project: Str, id: Str, change: Change) -> Plan {
   claim if succeeds { result.is_complete(state, project) }
+  claim if succeeds { result.has_rivals(sites.of(state, project)) }
   claim if succeeds { result.starts_from(sites.of(state, project), id) }
   claim if succeeds {
     if change is :move(move) {

@@ -45,6 +45,7 @@ pub data Page is http.Query { from: Size = 0, limit: LinksPerPage = 1_000 }
 
 pub fn of_plan(state: State, project: Str, plan: Plan, page: Page) -> Preview {
   proved require plan.is_complete(state, project)
+  proved require plan.has_rivals(sites.of(state, project))
 
   // In the project as the plan would leave it, each suggestion opens the file that its link belongs
   // to now.
@@ -53,6 +54,8 @@ pub fn of_plan(state: State, project: Str, plan: Plan, page: Page) -> Preview {
       every shown in result.links { shown.is_good_advice(state, project, after) }
     }
   }
+
+  claim every shown in result.links { shown.suits_its_link() }
 
   remaining = plan.effects[min(page.from, plan.effects.size)..]
   Preview {
@@ -76,16 +79,26 @@ spec fn EffectView.is_good_advice(self, state: State, project: Text, after: Site
   }
 
   is_held = state.files.row((project, @drawing.id)) is none
-  after.opens(@drawing.id, path, @target.id) and (belongs_to_target or is_held)
+  is_as_stored = belongs_to_target and state.links.row(key)?.path == @path
+  after.opens(@drawing.id, path, @target.id) and (is_as_stored or is_held)
+}
+
+spec fn EffectView.suits_its_link(self) -> Bool {
+  suggested = @suggested else return true
+  paths.separators_suit(suggested, @path)
 }
 
 fn view(state: State, project: Str, plan: Plan, effect: Effect) -> EffectView {
   claim result.drawing.id == effect.reference.drawing
     and result.link == effect.reference.name
+    and result.path == effect.reference.path
     and result.target.id == effect.target
+  claim result.suits_its_link()
   claim (result.suggested is not none) == effect.outcome.is_harmful
   claim every site: Site {
-    if site.includes(plan.after) and result.suggested is some(path) {
+    if site.includes(plan.after)
+        and site.rivals_are_in(plan.after, effect.reference.path, effect.target)
+        and result.suggested is some(path) {
       site.opens(result.drawing.id, path, effect.target)
     }
   }

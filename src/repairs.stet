@@ -8,7 +8,7 @@ import ./files { FileName }
 import ./history
 import ./layout { Layout }
 import ./paging { PageSize }
-import ./paths { Link, LinkPath, Path }
+import ./paths { Link, LinkPath, name_in }
 import ./sites { Site }
 import ./state { database, LinkKey, Repair, State }
 
@@ -132,25 +132,45 @@ fn views(state: State, project: Str, repairs: [(LinkKey, Repair)]) -> List<Repai
       and shown.link == repairs[i].0.2
       and shown.target.id == repairs[i].1.target
       and sites.of(state, project).opens(shown.drawing.id, shown.suggested, shown.target.id)
+      and paths.separators_suit(shown.suggested, state.links.row(repairs[i].0)?.path)
   }
 
-  links = repairs.filter_map(((key, _)) => state.links.get(key)?.path)
+  var links = repairs.filter_map(((key, _)) => state.links.get(key)?.path)
   ends = repairs.flat_map(((key, repair)) => [key.1, repair.target])
 
   // A bare link may be given its target's name, so the layout has to be able to follow that too.
   names = repairs.filter_map(((key, repair)) => {
     if not paths.is_bare(try state.links.get(key)?.path) { return none }
-    paths.bare_link(Path.read(state.file(project, repair.target).path))
+    catalog.bare_link_to(state, project, repair.target)
   })
 
-  layout = catalog.layout_for(state, project, links + names, ends)
+  links.extend(names)
+  layout = catalog.layout_for(state, project, links, ends)
+  spec site = sites.of(state, project)
+  prove every name in names { site.namesakes_are_in(layout, name_in(name)) }
+  prove every row in repairs {
+    if state.links.row(row.0) is some(link) and paths.is_bare(link.path) {
+      any name in names { site.is_named(row.1.target, name_in(name)) }
+    }
+  }
+
+  prove every row in repairs {
+    if state.links.row(row.0) is some(link) { site.rivals_are_in(layout, link.path, row.1.target) }
+  }
+
   repairs.map(((key, repair)) => view(state, layout, key, repair))
 }
 
 fn view(state: State, layout: Layout, key: LinkKey, repair: Repair) -> RepairView {
   claim result.drawing.id == key.1 and result.link == key.2 and result.target.id == repair.target
+  claim paths.separators_suit(result.suggested, state.links.row(key)?.path)
   claim every site: Site {
-    if site.includes(layout) { site.opens(key.1, result.suggested, repair.target) }
+    if site.includes(layout)
+        and (if state.links.row(key) is some(link) {
+          site.rivals_are_in(layout, link.path, repair.target)
+        }) {
+      site.opens(key.1, result.suggested, repair.target)
+    }
   }
 
   claim if Link.read(result.suggested) returns link
@@ -186,6 +206,11 @@ fn page_of(state: State, member: Member, wanted: Wanted) -> RepairsPage {
   claim every shown in result.repairs {
     state.repairs.row((member.project, shown.drawing.id, shown.link)) is some(repair)
       and sites.of(state, member.project).opens(shown.drawing.id, shown.suggested, repair.target)
+  }
+
+  claim every shown in result.repairs {
+    written = state.links.row((member.project, shown.drawing.id, shown.link))?.path
+    paths.separators_suit(shown.suggested, written)
   }
 
   rows = state.repairs.all().under(member.project)

@@ -72,6 +72,16 @@ pub spec fn Site.is_served_by(self, part: Layout, link: Str) -> Bool {
   @includes(part) and @namesakes_are_in(part, name_in(link))
 }
 
+// Whether the layout has the files that could get in the way of a suggestion for this link. Only a
+// bare one has any, since it may be given its target's name alone.
+pub spec fn Site.rivals_are_in(self, part: Layout, link: Str, target: Text) -> Bool {
+  if paths.is_bare(link) and part.paths.get(target) is some(path) and path.keys.size > 0 {
+    @namesakes_are_in(part, path.name())
+  } else {
+    true
+  }
+}
+
 // Whether a change harms a link that belongs to `owner`: it comes to open another file, or none. A
 // link belongs to the target of its open repair, or else to the file that it opens.
 pub spec fn harms(before: Site, after: Site, link: Reference, owner: Text) -> Bool {
