@@ -12,7 +12,7 @@ const sheet_count = 100
 const links_per_sheet = 500
 
 pub data Link is Json { name: Text, path: Text }
-data Step is Json { from: Text, to: Text }
+pub data Step is Json { from: Text, to: Text }
 data Joined is Json { token: Text }
 pub data Made is Json { id: Text }
 data Preview is Json { digest: Text, broken: Int }
@@ -55,11 +55,14 @@ pub fn upload(api: web.Client, project: Str, path: Str, links: List<Link>) -> Te
   api.post_json<Made>("/projects/{project}/files", body.finish()).id
 }
 
-// A sheet's links to floors in the folder `top`.
+// A sheet's links to floors in the folder `top`. Every other one is written with backslashes.
 fn Names.links(self, top: Str, sheet: Int) -> List<Link> {
-  List.filled_by(links_per_sheet, i => Link {
-    name: "{i}".pad_start(255, 'x'),
-    path: "../".repeat(31) + @path(top, (sheet * links_per_sheet + i) % floor_count),
+  List.filled_by(links_per_sheet, i => {
+    path = "../".repeat(31) + @path(top, (sheet * links_per_sheet + i) % floor_count)
+    Link {
+      name: "{i}".pad_start(255, 'x'),
+      path: if i % 2 == 0 { path } else { path.replace("/", `\`) },
+    }
   })
 }
 
@@ -71,7 +74,12 @@ fn upload_sheet(api: web.Client, project: Str, names: Names, sheet: Int) -> Text
 }
 
 // Tries a move, proposes it, previews it and approves it. Returns how many links it harmed.
-fn make_move(api: web.Client, project: Str, steps: List<Step>, search_folders: List<Text>) -> Int {
+pub fn make_move(
+  api: web.Client,
+  project: Str,
+  steps: List<Step>,
+  search_folders: List<Text>,
+) -> Int {
   body = json.object().put("steps", steps).put("search_folders", search_folders).finish()
   tried = timed("try", () => api.request("/projects/{project}/previews?limit=10000", web.Request {
     method: "POST",
