@@ -132,6 +132,7 @@ fn effect_on(reference: Reference, before: Layout, after: Layout) -> Effect? {
 
   // Each layout's answer is the whole project's.
   prove sites.all_open(before, reference.drawing, reference.path, reached) by {
+    // That's because it has every file of the link's name.
     sites.parts_are_enough(before, reference.drawing, reference.path, link)
   }
 

@@ -146,6 +146,8 @@ fn views(state: State, project: Str, repairs: [(LinkKey, Repair)]) -> List<Repai
 
   links.extend(names)
   layout = catalog.layout_for(state, project, links, ends)
+
+  // It has the files of each of those names, and so all that could get in a suggestion's way.
   spec site = sites.of(state, project)
   prove every name in names { site.namesakes_are_in(layout, name_in(name)) }
   prove every row in repairs {
