@@ -20,6 +20,7 @@ None.
     says it's relinked or it has just mended a repair.
 12. A restore gives back the very bytes and links that I chose.
 13. A suggestion never mixes `/` and `\`, and a link that I wrote with only `\` is never given a `/`.
+14. A lead can add any account to a project, and remove any member but its last lead, by that person's name.
 
 ## Other rules that a user would notice
 
@@ -77,6 +78,7 @@ None.
 - A restored revision shares its bytes with the one that it came from, so their room is freed once both
   are discarded. The same bytes, uploaded twice, count twice.
 - Any lead may add any account to their project, without that person's consent.
+- An account's name may look like an email address, but nothing checks that the address is its owner's.
 - A removed member's files, repairs and waiting proposals stay in the project. A repeat of one of their
   earlier `Idempotency-Key`s, in any project, gets `already_done` in place of the first reply.
 - Files, projects and accounts can't be deleted. So an author can use up a project's 10,000 files for good.

@@ -16,5 +16,5 @@ limits src/main.stet
   only src/joining may use settings.Secret.expose
   // The library has many ways to make an account, and only the one that `POST /join` takes is open.
   only src/accounts may use members.sign_up_by_name
-  nobody may use server/members except members.sign_up_by_name, members.log_in_by_name, members.log_out, members.identify_caller, members.Members.get, members.Members.by_name
+  nobody may use server/members except members.sign_up_by_name, members.log_in_by_name, members.log_out, members.identify_caller, members.Members.get, members.Members.any_by_name
   nobody may use server/password_reset, server/social_login

@@ -2,6 +2,8 @@
 import error
 import json { Json }
 import server/http { Created, Reply, Request, Response, SignedIn }
+import server/members
+import server/saved_state { Tx }
 import server/verbs { Verbs }
 import ./access
 import ./paging { Paging }
@@ -55,6 +57,9 @@ fn show(caller: SignedIn<Text>, request: Request, project: Str) -> ProjectView {
   })
 }
 
+// This server sends no mail, so a name that looks like an address is a name like any other.
+fn account_named(tx: Tx, name: Str) -> members.Member { error.found(tx.members.any_by_name(name)) }
+
 data NewSeat is Json { role: Role }
 
 fn set_member(
@@ -65,7 +70,7 @@ fn set_member(
   new: NewSeat,
 ) -> Response {
   access.write_as_lead(caller, request, project, (state, tx, lead) => {
-    account = error.found(tx.members.by_name(name))
+    account = account_named(tx, name)
     var changed = state.project(lead.project)
     changed.seats[account.id] = Seat { name: account.name, role: new.role }
     state.projects.put(lead.project, changed)
@@ -75,7 +80,7 @@ fn set_member(
 
 fn remove_member(caller: SignedIn<Text>, request: Request, project: Str, name: Str) -> Response {
   access.write_as_lead(caller, request, project, (state, tx, lead) => {
-    account = error.found(tx.members.by_name(name))
+    account = account_named(tx, name)
     var changed = state.project(lead.project)
     _ = error.found(changed.seats.swap_remove(account.id))
     state.projects.put(lead.project, changed)
