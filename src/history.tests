@@ -1,11 +1,12 @@
 // Old links that come back, in an upload or a restore.
 import json
 import tasks
-import server/scenarios { kill, start }
+import server/scenarios { kill, start, wait }
 import ./scenes {
-  Office, make_move, move_body, send_content, sent_links, upload, upload_revision, with_server,
+  Office, make_move, move_body, open_office, send_content, sent_links, upload, upload_revision,
+  with_server,
 }
-import ./sheet { first_sheet, mended_sheet, new_link, old_link }
+import ./sheet { Sheet, first_sheet, mended_sheet, new_link, old_link }
 
 with scenarios
 
@@ -207,5 +208,94 @@ test "whatever fails, a restore, its repair and the revision that it replaces ar
     expect sheet.repairs().int_at("repairs.size") == if is_restored { 1 } else { 0 }
     expect sheet.get("revisions").int_at("revisions.size") == if is_restored { 3 } else { 2 }
     expect sheet.get("revisions/2/content").body == "second"
+  })
+}
+
+// The link "x" of s.dwg is a.dwg in revision 1, and `second` in revision 2.
+fn sheet_with_two_floors(second: Str = "b.dwg") -> Sheet {
+  office = open_office()
+  floor = upload(office.ana, office.url, "a.dwg").text_at("id")
+  _ = upload(office.ana, office.url, "b.dwg")
+  id = upload(office.beto, office.url, "s.dwg", [("x", "a.dwg")]).text_at("id")
+  sheet = Sheet { url: "{office.url}/files/{id}", office, floor }
+  expect sheet.revise(1, "2", [("x", second)]).status() == 200
+  sheet
+}
+
+test "a restored link whose path another floor has taken gets a repair to its own" {
+  with_server(() => {
+    sheet = sheet_with_two_floors()
+    make_move(sheet.office, [("a.dwg", "old.dwg"), ("b.dwg", "a.dwg")])
+    wait(1s)
+    restored = sheet.restore(2, 1)
+    expect restored.json_at("open_repairs") == `["x"]`
+    repairs = sheet.repairs()
+    expect repairs.int_at("repairs.size") == 1 and repairs.json_at("repairs.0.proposal") == "null"
+    expect repairs.text_at("repairs.0.reaches.path") == "a.dwg"
+    expect repairs.text_at("repairs.0.target.path") == "old.dwg"
+    expect repairs.text_at("repairs.0.suggested") == "old.dwg"
+    expect repairs.text_at("repairs.0.opened") == restored.text_at("uploaded")
+    expect sheet.revise(3, "4", [("x", "old.dwg")]).json_at("open_repairs") == "[]"
+  })
+}
+
+test "the open repair decides for a link that's uploaded, or restored as relinked" {
+  with_server(() => {
+    sheet = sheet_with_two_floors()
+    make_move(sheet.office, [("a.dwg", "old.dwg"), ("b.dwg", "a.dwg")])
+    saved = if each(true, false) {
+      sheet.restore(2, 1, ["x"])
+    } else {
+      sheet.revise(2, "3", [("x", "a.dwg")])
+    }
+
+    expect saved.json_at("open_repairs") == "[]"
+  })
+}
+
+test "a restored link that opens its own floor isn't told to open another" {
+  with_server(() => {
+    sheet = sheet_with_two_floors()
+    make_move(sheet.office, [("b.dwg", "c.dwg")])
+    expect sheet.restore(2, 1).json_at("open_repairs") == "[]"
+    expect sheet.restore(3, 2).json_at("open_repairs") == `["x"]`
+    expect sheet.repairs().text_at("repairs.0.suggested") == "c.dwg"
+  })
+}
+
+test "when both floors have moved, a restored link's repair leads to its own" {
+  with_server(() => {
+    sheet = sheet_with_two_floors()
+    make_move(sheet.office, [("a.dwg", "old.dwg"), ("b.dwg", "c.dwg")])
+    expect sheet.restore(2, 1).json_at("open_repairs") == `["x"]`
+    expect sheet.repairs().text_at("repairs.0.suggested") == "old.dwg"
+  })
+}
+
+test "a restore leaves a repair as it was, if that leads to the restored link's own floor" {
+  with_server(() => {
+    sheet = sheet_with_two_floors("a.dwg")
+    make_move(sheet.office, [("a.dwg", "old.dwg"), ("b.dwg", "c.dwg")])
+    before = sheet.repairs()
+    wait(1s)
+    expect sheet.restore(2, 1).json_at("open_repairs") == `["x"]`
+    for field in ["target", "proposal", "opened"] {
+      expect sheet.repairs().json_at("repairs.0.{field}") == before.json_at("repairs.0.{field}")
+    }
+  })
+}
+
+test "a repair outlasts a restore whose link is missing, had no target or is relinked" {
+  with_server(() => {
+    sheet = sheet_with_two_floors("nothing.dwg")
+    _ = sheet.revise(2, "3", [])
+    _ = sheet.revise(3, "4", [("x", "b.dwg")])
+    make_move(sheet.office, [("b.dwg", "c.dwg")])
+    before = sheet.repairs()
+    revision = each(1, 2, 3)
+    expect sheet.restore(4, revision, if revision == 1 { ["x"] } else { [] }).status() == 200
+    for field in ["target", "proposal", "opened"] {
+      expect sheet.repairs().json_at("repairs.0.{field}") == before.json_at("repairs.0.{field}")
+    }
   })
 }
