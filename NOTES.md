@@ -10,17 +10,20 @@ None.
 2. No file takes over another file's links until a lead has seen that, and approved it.
 3. Nothing moves without a lead's approval, and a move loses no file.
 4. When an approved change breaks or misdirects a link, its drawing gets a repair.
-5. A repair stays open until the drawing is uploaded, or restored, with a correct link.
+5. A repair stays open until the drawing is uploaded, or restored, with a correct link, or until a restore
+   brings back a link of that name which belonged to another file.
 6. Only a project's members can see or change it.
 7. While a join code is set, nobody gets an account without it.
 8. What a file holds and links to changes only by a new revision.
 9. A proposal that a lead decides on is the one that its proposer sent.
 10. An earlier revision stays exactly as it was, and its bytes go only when a lead discards that very revision.
-11. An old link that comes back opens the file that it belonged to, or has a repair, unless its author
-    says it's relinked or it has just mended a repair.
+11. An old link that comes back in an upload opens the file that it belonged to, or has a repair, unless
+    its author says it's relinked or it has just mended a repair.
 12. A restore gives back the very bytes and links that I chose.
 13. A suggestion never mixes `/` and `\`, and a link that I wrote with only `\` is never given a `/`.
 14. A lead can add any account to a project, and remove any member but its last lead, by that person's name.
+15. A restored link opens the file that it belonged to in that revision, or has a repair that leads there,
+    unless I say it's relinked.
 
 ## Other rules that a user would notice
 

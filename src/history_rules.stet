@@ -61,6 +61,16 @@ pub spec fn State.restores_exactly(self, before: State, key: RowKey) -> Bool {
       })
 }
 
+// A restored link belongs to the file that it did in the restored revision, unless it's relinked.
+// So it opens that file and has no repair, or else its repair leads there.
+pub spec fn State.restores_target(self, before: State, key: LinkKey) -> Bool {
+  number = @files.row((key.0, key.1))?.restored_from else return true
+  target = before.old_link(key, number)?.target else return true
+  not @has_new_revision(before, (key.0, key.1))
+    or @links.row(key)?.is_relinked == true
+    or @belongs_to(key, target)
+}
+
 // A change that touches an earlier revision does nothing else, so no bytes go as a side effect.
 spec fn is_discarded_alone(before: State, after: State, key: RevisionKey) -> Bool {
   before.revisions.row(key) is none

@@ -302,6 +302,17 @@ fn Model.save_revision(edit self, id: Str, links: [OldLink], relinked: [Text]) {
   }
 }
 
+// A restored link belongs to its own target, whichever file its name's repair led to.
+fn Model.restore(edit self, id: Str, links: [OldLink], relinked: [Text]) {
+  @save_revision(id, links, relinked)
+  for link in links {
+    target = link.target else continue
+    if relinked.has(link.name) { continue }
+    _ = @repairs.swap_remove((id, link.name))
+    if @reached(id, link.path) != target { @repairs[(id, link.name)] = target }
+  }
+}
+
 fn Run.revise(edit self, id: Str, links: Links, relinked: List<Text>? = none) {
   replaces = @model.files[id].revision
   expect upload_revision(@office.ana, @office.url, id, replaces, links, relinked).status() == 200
@@ -333,7 +344,7 @@ fn Run.restore(edit self, id: Str, pick: Pick, is_relinked: Bool) {
     restore_body(history.size, number, relinked),
   )
   expect reply.status() == if number < history.size { 200 } else { 409 }
-  if number < history.size { @model.save_revision(id, history[number - 1], relinked) }
+  if number < history.size { @model.restore(id, history[number - 1], relinked) }
 }
 
 fn last_name(links: [OldLink], is_wanted: Bool) -> List<Text> {
@@ -509,6 +520,13 @@ test "the server agrees with a plain model" (actions: Actions, last_pick: Pick) 
       if i % 2 == 0 { run.upload_old_copy(id, last_pick, false) } else { run.restore(id, 0, false) }
     }
 
+    run.compare()
+
+    // They're also restored while their links' names have repairs that lead to other files.
+    for id in run.model.files.keys() { run.revise(id, two_links(0, 1)) }
+    run.move([], :at_once, [])
+    run.act(:swap_files(0, 1, :at_once))
+    for i, id in run.model.files.keys() { run.restore(id, last_pick, i % 3 == 2) }
     run.compare()
     run.compare_histories()
   })

@@ -146,6 +146,7 @@ pub State is saved_state.Stored {
       proved require every project: Text { after.has_repairs_for_harm(before, project) }
       proved require every key: RowKey { after.keeps_old_links(before, key) }
       proved require every key: RowKey { after.restores_exactly(before, key) }
+      proved require every key: LinkKey { after.restores_target(before, key) }
       proved require every key: RevisionKey { is_discarded_alone(before, after, key) }
       proved require after.has_repairs_for_old_links(before)
       proved require every project: Text {
