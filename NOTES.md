@@ -50,7 +50,7 @@ None.
   in an earlier search folder. Rule 1 comes first, so it gets the relative path, with `/`.
 - A suggested name isn't reserved. If a namesake gets in its way before the author uploads it, the
   repair stays open, and then suggests the relative path.
-- A repair stays open if the author drops the link, or if a later move happens to put the file back. So
+- A repair stays open if the author drops the link, or restores a revision that doesn't have it, or if a later move happens to put the file back. So
   an author who no longer wants the link has to upload it correctly once, and then drop it.
 - An approved capture opens repairs that lead back to the old file. To replace a drawing on purpose,
   upload a revision of it.

@@ -106,11 +106,25 @@ pub spec fn State.has_lost(self, key: LinkKey, file: Text) -> Bool {
   @links.row(key)?.is_relinked == false and @remembers(key, file) and not @opens(key, file)
 }
 
-// The same, of a link that has come back since `before`, and had no repair then.
+// Whether this is a restored link that isn't relinked, and that belonged to another file than the
+// one that its name's repair in `before` leads to.
+pub spec fn State.overrules(self, before: State, key: LinkKey) -> Bool {
+  repair = before.repairs.row(key) else return false
+  number = @files.row((key.0, key.1))?.restored_from else return false
+  target = @old_link(key, number)?.target else return false
+  target != repair.target and @links.row(key)?.is_relinked == false
+}
+
+// Whether the link had no repair in `before`, or a restore has since overruled it.
+pub spec fn State.judges_afresh(self, before: State, key: LinkKey) -> Bool {
+  before.repairs.row(key) is none
+    or (@has_new_revision(before, (key.0, key.1)) and @overrules(before, key))
+}
+
+// Whether a link has come back since `before` and has lost this file, with no repair to judge it
+// by.
 pub spec fn State.comes_back_without(self, before: State, key: LinkKey, file: Text) -> Bool {
-  @has_new_revision(before, (key.0, key.1))
-    and before.repairs.row(key) is none
-    and @has_lost(key, file)
+  @has_new_revision(before, (key.0, key.1)) and @judges_afresh(before, key) and @has_lost(key, file)
 }
 
 pub spec fn State.has_repairs_for_old_links(self, before: State) -> Bool {

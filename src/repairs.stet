@@ -16,9 +16,45 @@ pub fn add_routes(edit router: http.Router<Text>) {
   router.read("GET /projects/:project/repairs", list)
 }
 
+// If the drawing's new revision is a restored one, removes each repair that leads to another file
+// than its link belonged to then. Call this before `open_for_old_links`, which judges those afresh.
+pub fn remove_overruled(edit state: State, project: Str, drawing: Str) {
+  claim every key: LinkKey {
+    if key.0 == project and key.1 == drawing and (old state).overrules(old state, key) {
+      state.repairs.row(key) is none
+    } else {
+      identical(state.repairs.row(key), (old state).repairs.row(key))
+    }
+  }
+
+  spec before = state
+  keys =
+    state.repairs.all().under((project, drawing)).keys().filter(key => is_overruled(state, key))
+  for at, key in keys {
+    invariant every other: LinkKey {
+      if keys[..at].has(other) {
+        state.repairs.row(other) is none
+      } else {
+        identical(state.repairs.row(other), before.repairs.row(other))
+      }
+    }
+
+    state.repairs.remove(key)
+  }
+}
+
+fn is_overruled(state: State, key: LinkKey) -> Bool {
+  claim result == state.overrules(state, key)
+
+  link = state.links.get(key) else return false
+  if link.is_relinked or state.file(key.0, key.1).restored_from is none { return false }
+  target = history.remembered_target(state, key, link.path) else return false
+  state.repairs.get(key) is some(repair) and repair.target != target
+}
+
 // Opens a repair for each old link that has come back in the drawing's new revision, and doesn't
-// open the file that it belonged to. Call this before `close_mended`, so that a link which had a
-// repair is judged by that alone.
+// open the file that it belonged to. Call this before `close_mended`, so that a link which still
+// has a repair is judged by that alone.
 pub fn open_for_old_links(edit state: State, project: Str, drawing: Str, now: Moment) {
   claim every key: LinkKey {
     if key.0 == project and key.1 == drawing and (old state).repairs.row(key) is none {

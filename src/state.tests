@@ -276,7 +276,7 @@ test "a link that climbs too far, or is absolute, doesn't close a repair" {
   )
 }
 
-test "a repair's target never changes" {
+test "a repair's target doesn't change without a revision" {
   retargeted = Repair { target: "sheet", proposal: "", opened: Moment.epoch() }
   expect not is_allowed("lia", state => state.repairs.put(floor_link(), retargeted))
 }
@@ -546,4 +546,37 @@ test "the history gains no revision but the one that's being replaced" {
   })
 
   expect not is_allowed("lia", state => history.keep_current(edit state, "p", "sheet"))
+}
+
+test "a restore replaces a repair only with one to the link's own target, unless it's relinked" {
+  // In revision 1 the link belonged to the base, and its repair now leads to another file.
+  var before = state_with_history()
+  before.save_file("p", "other", new_file("x.dwg"), [])
+  repair = Repair { target: "other", proposal: "", opened: Moment.epoch() }
+  before.repairs.put(floor_link(), repair)
+
+  (is_restored, is_relinked) = (each(true, false), each(true, false))
+  (path, target): (LinkPath, Text?) = (
+    each("terreo.dwg", "base/terreo.dwg", "x.dwg"),
+    each(none, some("base"), some("other"), some("sheet")),
+  )
+  is_overruled = is_restored and not is_relinked
+  is_right = if target is none {
+    path == if is_overruled { "base/terreo.dwg" } else { "x.dwg" }
+  } else {
+    is_overruled and target == "base"
+  }
+
+  expect is_allowed_in(before, "ana", state => {
+    state.put_file("sheet", File {
+      ..new_file("01.dwg", 3),
+      restored_from: if is_restored { 1 } else { none },
+    })
+
+    state.links.put(floor_link(), StoredLink { path, is_relinked })
+    state.repairs.remove(floor_link())
+    if target is some(file) {
+      state.repairs.put(floor_link(), Repair { ..repair, target: file, proposal: none })
+    }
+  }) == is_right
 }

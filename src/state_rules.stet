@@ -80,10 +80,15 @@ pub State is saved_state.Stored {
 
     stays_open = repairs.all_changes(before.repairs, (key, old_repair, new_repair) => {
       repair = old_repair else return true
-      new_repair is none and is_mended(before, after, key, repair.target)
+      target = restored_target(before, after, key) else repair.target
+      replacement = new_repair else return is_mended(before, after, key, target)
+      replacement.target == target and target != repair.target
     })
 
-    tx.guard_rule("a repair stays as it is until its drawing comes with a correct link", stays_open)
+    tx.guard_rule(
+      "a repair stays as it is until its drawing comes with a correct link, or another file's is restored",
+      stays_open,
+    )
 
     is_final = proposals.all_old_rows(before.proposals, proposal => proposal.decision is none)
     kept_is_final = tx.keeps_rule("a decision is final", is_final)
@@ -251,9 +256,11 @@ pub spec fn State.has_repairs_for_harm(self, before: State, project: Text) -> Bo
   }
 }
 
-// Whether a repair is as it was, or has closed with a new revision whose link opens its target.
+// Whether a repair is as it was, or has closed with a new revision whose link opens its target. If
+// a restore overrules it, `restores_target` says what takes its place.
 pub spec fn State.keeps_repair(self, before: State, key: LinkKey) -> Bool {
   repair = before.repairs.row(key) else return true
+  if @judges_afresh(before, key) { return true }
   if @repairs.row(key) is not none { return identical(@repairs.row(key), before.repairs.row(key)) }
   was = before.files.row((key.0, key.1)) else return false
   @files.row((key.0, key.1)) is some(now)
@@ -311,6 +318,17 @@ fn approves_a_move(before: State, after: State, project: Str) -> Bool {
       old_row is some(proposal) and proposal.decision is none and proposal.change is :move(_)
     not (key.0 == project and was_waiting_move and new_row?.status() == :approved)
   })
+}
+
+// If this change restores the link, and it isn't relinked, the file that it belonged to then.
+fn restored_target(before: State, after: State, key: LinkKey) -> FileId? {
+  (project, id, name) = key
+  if not is_revised(before, after, (project, id)) or (try after.links.get(key)).is_relinked {
+    return none
+  }
+
+  number = try after.file(project, id).restored_from
+  try before.revisions.read((project, id, number), revision => revision.links.get(name)?.target)
 }
 
 // This follows the link through the files' index, and not through a Layout as the routes do, so

@@ -154,7 +154,7 @@ fn save_revision(
   // It opens a repair for each old link that needs one, and for nothing else.
   claim state.has_repairs_for_old_links(old state)
   claim every key: LinkKey {
-    if (old state).repairs.row(key) is none and state.repairs.row(key) is some(repair) {
+    if state.judges_afresh(old state, key) and state.repairs.row(key) is some(repair) {
       state.comes_back_without(old state, key, repair.target)
     }
   }
@@ -175,11 +175,12 @@ fn save_revision(
   spec before = state
   history.keep_current(edit state, project, id)
   state.save_file(project, id, file, links, relinked)
+  repairs.remove_overruled(edit state, project, id)
   spec saved = state
   repairs.open_for_old_links(edit state, project, id, file.uploaded)
   repairs.close_mended(edit state, project, id)
   prove every key: LinkKey {
-    if before.repairs.row(key) is none and state.repairs.row(key) is some(repair) {
+    if state.judges_afresh(before, key) and state.repairs.row(key) is some(repair) {
       key.0 == project and key.1 == id and saved.has_lost(key, repair.target)
     }
   }
