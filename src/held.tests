@@ -66,3 +66,60 @@ test "a drawing that waits loses no repair that its twin in the project gets" (
     expect repairs_of(ana.get("{url}/repairs"), held) == needed
   })
 }
+
+// The number of the links in a preview, and of the repairs once it's approved.
+fn listed_and_repaired(office: Office, proposal: Str) -> (Int, Int) {
+  listed = office.lia.get("{proposal}/preview").int_at("links.size")
+  expect look_and_approve(office.lia, proposal).status() == 200
+  (listed, office.ana.get("{office.url}/repairs").int_at("repairs.size"))
+}
+
+// Holds f/selo.dwg, whose link reaches nothing yet, and returns its proposal's address.
+fn hold_title_block(office: Office) -> Text {
+  Office { url, ana, .. } = office
+  make_move(office, [], ["lib"])
+  _ = upload(ana, url, "lib/selo.dwg")
+  _ = upload(ana, url, "f/1.dwg", [("selo", "selo.dwg")])
+  make_move(office, [], [])
+  held = upload(ana, url, "f/selo.dwg", [("own", `C:\obra\selo.dwg`)])
+  expect held.status() == 202
+  "{url}/proposals/{held.text_at("id")}"
+}
+
+test "a held drawing's link that comes to open the drawing itself needs no repair" with scenarios {
+  with_server(() => {
+    office = open_office()
+    proposal = hold_title_block(office)
+    make_move(office, [], ["f", "lib"])
+    expect office.lia.get("{proposal}/preview").text_at("links.0.drawing.path") == "f/1.dwg"
+    expect listed_and_repaired(office, proposal) == (1, 1)
+  })
+}
+
+test "a held drawing's link to itself is misdirected once a namesake comes first" with scenarios {
+  with_server(() => {
+    office = open_office()
+    proposal = hold_title_block(office)
+    make_move(office, [], ["f", "lib"])
+    make_move(office, [], ["lib", "f"])
+    preview = office.lia.get("{proposal}/preview")
+    expect preview.int_at("links.size") == 2 and preview.text_at("links.1.outcome") == "misdirected"
+    expect preview.text_at("links.1.target.path") == "f/selo.dwg"
+    expect preview.text_at("links.1.suggested") == "selo.dwg"
+    expect listed_and_repaired(office, proposal) == (2, 2)
+  })
+}
+
+test "a held drawing's link opens the drawing itself, though another has its path for a while"
+    with scenarios {
+  with_server(() => {
+    office = open_office()
+    Office { url, lia, ana, .. } = office
+    proposal = hold_title_block(office)
+    other = upload(ana, url, "f/selo.dwg").text_at("id")
+    expect look_and_approve(lia, "{url}/proposals/{other}").status() == 200
+    make_move(office, [], ["f"])
+    make_move(office, [("f/selo.dwg", "antigo/selo.dwg")])
+    expect listed_and_repaired(office, proposal) == (1, 1)
+  })
+}
