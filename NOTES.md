@@ -24,6 +24,7 @@ None.
 14. A lead can add any account to a project, and remove any member but its last lead, by that person's name.
 15. A restored link opens the file that it belonged to in that revision, or has a repair that leads there,
     unless I say it's relinked.
+16. A held drawing's link belongs to the first file that it would have opened, even if that's the drawing itself.
 
 ## Other rules that a user would notice
 

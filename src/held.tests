@@ -1,12 +1,20 @@
 import server/scenarios { Reply }
-import ./scenes { Office, look_and_approve, make_move, move_body, open_office, upload, with_server }
+import ./scenes {
+  Office, look_and_approve, make_move, move_body, new_project, open_office, upload, with_server,
+}
 
 const folders: List<Text> = ["a", "b", "c"]
 
 type Folder = Int where 0 <= it < 3
 
-// Every file that comes or goes is called x.
-type Event = add(Folder) | move(Folder, Folder) | swap(Folder, Folder) | search(Folder, Folder)
+// Every file that comes or goes is called x. `search_folhas` says whether that folder comes first.
+type Event =
+  | add(Folder)
+  | move(Folder, Folder)
+  | swap(Folder, Folder)
+  | search(Folder, Folder)
+  | search_folhas(Folder, Bool)
+
 type Events = List<Event> where it.size <= 6
 
 // Lia approves whatever needs it. An event that's impossible is refused, and changes nothing.
@@ -18,6 +26,10 @@ fn carry_out(office: Office, event: Event) {
     :swap(a, b) =>
       beto.post("{url}/moves", move_body([(folders[a], folders[b]), (folders[b], folders[a])]))
     :search(a, b) => beto.post("{url}/moves", move_body([], [folders[a], folders[b], "lib"]))
+    :search_folhas(other, is_first) => {
+      listed: List<Text> = ["folhas", folders[other]]
+      beto.post("{url}/moves", move_body([], if is_first { listed } else { listed.reversed() }))
+    }
   }
 
   if reply.status() == 409 or (event is :add(_) and reply.status() == 201) { return }
@@ -64,6 +76,50 @@ test "a drawing that waits loses no repair that its twin in the project gets" (
     }
 
     expect repairs_of(ana.get("{url}/repairs"), held) == needed
+  })
+}
+
+// Sends folhas/x, whose links may come to open it, and lets the events pass. It's held only if it
+// captures a sheet's link. Returns the path of each link's repair target, unless it opens that.
+fn harm_to_namesake(office: Office, is_held: Bool, meanwhile: [Event]) -> Map<Text, Text> {
+  Office { url, lia, ana, .. } = office
+  make_move(office, [], ["lib"])
+  _ = upload(ana, url, "lib/x")
+  if is_held { _ = upload(ana, url, "folhas/01.dwg", [("x", "x")]) }
+  make_move(office, [], [])
+
+  links: List<(Text, Text)> = [("a", "../a/x"), ("b", `C:\b\X`), ("c", "x"), ("d", "../../x")]
+  sent = upload(ana, url, "folhas/x", links)
+  expect sent.status() == if is_held { 202 } else { 201 }
+  id = sent.text_at("id")
+  for event in meanwhile { carry_out(office, event) }
+  if is_held {
+    expect look_and_approve(lia, "{url}/proposals/{id}").status() == 200
+  }
+
+  (shown, targets) = (ana.get("{url}/files/{id}"), repairs_of(ana.get("{url}/repairs"), id))
+  var harmed = Map<Text, Text>()
+  for i, (name, _) in links {
+    target = targets.get(name) else continue
+    if shown.json_at("links.{i}.reaches").contains(target) { continue }
+    harmed[name] = ana.get("{url}/files/{target}").text_at("path")
+  }
+
+  harmed
+}
+
+// The twin is in another project, so that it can have the very same path.
+test "a drawing that waits counts among the files that its own links open, as its twin does" (
+  other: Folder,
+  is_first: Bool,
+  meanwhile: Events,
+) with scenarios {
+  set_time_limit(5m)
+  with_server(() => {
+    office = open_office()
+    events = [Event.search_folhas(other, is_first)] + meanwhile + [Event.search(other, other)]
+    expect harm_to_namesake(office, true, events)
+      == harm_to_namesake(new_project(office.lia, office.ana, office.beto), false, events)
   })
 }
 

@@ -62,12 +62,8 @@ fn walk(drawing_path: Str, link: Str) -> Text? {
 }
 
 fn Model.reached(self, drawing: Str, written: Str) -> Text? {
-  @reached_from(@files[drawing].path, written)
-}
-
-fn Model.reached_from(self, drawing_path: Str, written: Str) -> Text? {
   link = written.replace("\\", "/")
-  if walk(drawing_path, link) is some(path) and @file_at(path) is some(id) { return id }
+  if walk(@files[drawing].path, link) is some(path) and @file_at(path) is some(id) { return id }
   @search
     .filter_map(folder => @file_at(inside(folder, try link.split('/').last())))
     .first()
@@ -164,8 +160,12 @@ data Run { office: Office, model: Model = Model {}, waiting: List<Waiting> = [] 
 fn Run.advance(edit self, take next: Model) {
   for edit proposal in @waiting {
     if edit proposal.change is :upload(drawing, reached) {
+      // It counts among the files that its own links would open, in place of any at its path.
+      var joined = copy next
+      joined.files.retain((_, file) => plain(file.path) != plain(drawing.path))
+      joined.files[proposal.id] = drawing
       for (name, link) in drawing.links {
-        if not reached.has(name) and next.reached_from(drawing.path, link) is some(id) {
+        if not reached.has(name) and joined.reached(proposal.id, link) is some(id) {
           reached[name] = id
         }
       }

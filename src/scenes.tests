@@ -12,8 +12,9 @@ pub fn sign_up(name: Str) -> TestClient {
 // A project whose lead is Lia, with Ana and Beto as authors. `url` is the project's own.
 pub data Office { url: Text, lia: TestClient, ana: TestClient, beto: TestClient }
 
-pub fn open_office() -> Office {
-  (lia, ana, beto) = (sign_up("lia"), sign_up("ana"), sign_up("beto"))
+pub fn open_office() -> Office { new_project(sign_up("lia"), sign_up("ana"), sign_up("beto")) }
+
+pub fn new_project(lia: TestClient, ana: TestClient, beto: TestClient) -> Office {
   url = "/projects/{lia.post("/projects", `{"name":"Ipê"}`).text_at("id")}"
   for name in ["ana", "beto"] {
     expect lia.put("{url}/members/{name}", `{"role":"author"}`).status() == 200
