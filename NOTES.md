@@ -65,9 +65,9 @@ None.
   link's name, text, repair, target or outcome have changed. A new author, a new path for a file that
   stays, or a new text for a suggestion doesn't count. So a move's own list of search folders replaces
   one that was approved meanwhile.
-- A held file has no place in the project yet, and doesn't reserve its path. Each of its links belongs
-  to the first file that it would have opened since it was sent. If one has come to open another, or
-  none, the held file's own preview shows that, and its approval opens a repair.
+- A held file has no place in the project yet, and doesn't reserve its path. A link of its own that leads
+  to that path would open the held file, even while another file is there. If one of its links has come
+  to open another file than its first, or none, its own preview shows that, and its approval opens a repair.
 - A project's held files may have 50,000 links between them. They count toward its own files and links
   only when they're approved, so a full project can hold a file, and then refuses to approve it.
 - Any member may upload the next revision of any file, and so becomes its author.

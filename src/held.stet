@@ -30,8 +30,8 @@ pub fn connect_links(edit state: State, project: Str, new_name: Key?) {
     for link in upload.loose_links() {
       invariant every name, file in upload.reached { reached.get(name) == file }
 
-      if layout.resolve_from(path.folder(), Link.read(link.path)) is some(found) {
-        reached[link.name] = found.file
+      if layout.resolve_held(id, path, Link.read(link.path)) is some(file) {
+        reached[link.name] = file
       }
     }
 

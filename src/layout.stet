@@ -100,17 +100,28 @@ pub fn Layout.resolve(self, drawing: Str, link: Link) -> Found? {
 
   claim if result is none { @has_none_in(@search_folders, link.name) }
 
-  @resolve_from(@path(drawing).folder(), link)
+  @follow(@path(drawing).folder(), link, folder => @file_at(folder, link.name))
 }
 
-// The same for a drawing in the folder `start`, which needn't be in the layout.
-pub inline fn Layout.resolve_from(self, start: [Key], link: Link) -> Found? {
-  if link.folder_from(start) is some(folder) and @file_at(folder, link.name) is some(file) {
+// The file that a link would open if its drawing, which isn't in the layout, were at `place`. The
+// drawing counts among the files, in place of any that's there.
+pub fn Layout.resolve_held(self, drawing: Str, place: Path, link: Link) -> FileId? {
+  found = @follow(place.folder(), link, folder => {
+    if place.folder() == folder and place.name() == link.name { return drawing }
+    @file_at(folder, link.name)
+  })
+
+  found?.file
+}
+
+// Follows a link from the folder `start`. `file_in` gives the file of its name that a folder has.
+inline fn Layout.follow(self, start: [Key], link: Link, file_in: fn([Key]) -> FileId?) -> Found? {
+  if link.folder_from(start) is some(folder) and file_in(folder) is some(file) {
     return Found { file, via: :path }
   }
 
   for folder in @search_folders {
-    if @file_at(folder.keys, link.name) is some(file) { return Found { file, via: :search_folder } }
+    if file_in(folder.keys) is some(file) { return Found { file, via: :search_folder } }
   }
 
   none
