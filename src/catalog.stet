@@ -1,7 +1,7 @@
 // Reads a project's rows into the plain values that layout.stet and effects.stet work on.
 import ./effects { Reference }
 import ./layout { Clash, FileId, Layout }
-import ./paths { Link, LinkPath, name_in, Path }
+import ./paths { FilePath, Key, keys_in, Link, LinkPath, name_in, Path }
 import ./sites
 import ./state { LinkKey, State, StoredLink }
 
@@ -81,32 +81,62 @@ pub fn whole_layout(state: State, project: Str) -> Layout {
   layout_of(state, project, state.files.all().under(project).keys().map(key => key.1))
 }
 
-// A layout with just these files, and those that these links could reach. It resolves the links as
-// the whole layout would, because a link only ever reaches a file that has the name it ends in.
-pub fn layout_for(state: State, project: Str, links: [LinkPath], files: [FileId]) -> Layout {
+// A link, and the path of its drawing, which needn't be in the project yet.
+pub data Lookup { from: FilePath, link: LinkPath }
+
+// A layout with these files, and those that these links could open, so that it resolves the links as
+// the whole layout would.
+pub fn layout_for(state: State, project: Str, lookups: [Lookup], files: [FileId]) -> Layout {
   spec site = sites.of(state, project)
   claim site.includes(result)
   claim every id in files { result.paths.has(id) }
-  claim every link in links { site.namesakes_are_in(result, name_in(link)) }
+  claim every lookup in lookups { site.candidates_are_in(result, keys_in(lookup.from), lookup.link) }
 
+  search_folders = paths.read_all(state.project(project).search_folders)
   var ids = Set.of(files)
-  names = Set.of(links.map(link => Link.read(link).name))
-  for name in names {
-    invariant every id in files { ids.has(id) }
-    invariant every done in names {
-      _rest.has(done) or every id: Text {
-        if site.is_named(id, done) { ids.has(id) }
-      }
-    }
-
-    ids.extend(files_named(state, project, name))
-  }
-
-  prove every link in links {
-    any name in names { name == name_in(link) }
+  for name, group in lookups.group_by(lookup => Link.read(lookup.link).name) {
+    ids.extend(candidates(state, project, search_folders, name, group))
   }
 
   layout_of(state, project, ids.keys())
+}
+
+// The same for a stored drawing, and some of its links.
+pub fn layout_around(state: State, project: Str, drawing: Str, links: [Reference]) -> Layout {
+  claim result.paths.has(drawing)
+  claim every link in links { sites.of(state, project).is_served_by(result, drawing, link.path) }
+
+  from = state.file(project, drawing).path
+  layout_for(state, project, links.map(link => Lookup { from, link: link.path }), [drawing])
+}
+
+// Has each file that these links, which all end in `name`, could open. If few files have that name,
+// it's quicker to take them all than to look in each folder.
+fn candidates(
+  state: State,
+  project: Str,
+  search_folders: [Path],
+  name: Str,
+  lookups: [Lookup],
+) -> List<FileId> {
+  if state.files.count_by(it => it.name, (project, name)) <= lookups.size + search_folders.size {
+    return files_named(state, project, name)
+  }
+
+  folders = search_folders.map(folder => copy folder.keys) + lookups.flat_map(it => it.folders())
+  folders.flat_map(folder => files_at(state, project, folder, name))
+}
+
+// The drawing's own folder, and the one that its link's path leads to.
+fn Lookup.folders(self) -> List<List<Key>> {
+  start = copy Path.read(@from).folder()
+  folder = Link.read(@link).folder_from(start) else return [start]
+  [start, folder]
+}
+
+fn files_at(state: State, project: Str, folder: [Key], name: Key) -> List<FileId> {
+  place = (project, paths.sort_key(folder + [name]))
+  state.files.all_with_key(it => it.path, place).keys().map(key => key.1)
 }
 
 pub fn bare_link_to(state: State, project: Str, id: Str) -> LinkPath {

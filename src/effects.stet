@@ -54,7 +54,8 @@ pub spec fn are_exact(
   (every effect in effects { references.has(effect.reference) }) and every was: Site {
     every now: Site {
       if every link in references {
-        was.is_served_by(before, link.path) and now.is_served_by(after, link.path)
+        was.is_served_by(before, link.drawing, link.path)
+          and now.is_served_by(after, link.drawing, link.path)
       } {
         (every effect in effects { effect.is_true_of(was, now) }) and every link in references {
           every owner: Text {
@@ -116,7 +117,8 @@ fn effect_on(reference: Reference, before: Layout, after: Layout) -> Effect? {
 
   claim every was: Site {
     every now: Site {
-      if was.is_served_by(before, reference.path) and now.is_served_by(after, reference.path) {
+      if was.is_served_by(before, reference.drawing, reference.path)
+          and now.is_served_by(after, reference.drawing, reference.path) {
         if result is some(effect) {
           effect.is_true_of(was, now)
         } else {
@@ -132,7 +134,7 @@ fn effect_on(reference: Reference, before: Layout, after: Layout) -> Effect? {
 
   // Each layout's answer is the whole project's.
   prove sites.all_open(before, reference.drawing, reference.path, reached) by {
-    // That's because it has every file of the link's name.
+    // That's because it has every file that the link could open.
     sites.parts_are_enough(before, reference.drawing, reference.path, link)
   }
 

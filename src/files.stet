@@ -77,7 +77,7 @@ fn link_views(state: State, project: Str, drawing: Str) -> List<LinkView> {
   }
 
   references = catalog.links_of(state, project, drawing)
-  layout = catalog.layout_for(state, project, references.map(link => link.path), [drawing])
+  layout = catalog.layout_around(state, project, drawing, references)
   references.map(link => {
     proof sites.part_is_enough(
       sites.of(state, project),

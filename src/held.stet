@@ -1,5 +1,5 @@
 // Keeps track of which file each link of a held drawing belongs to.
-import ./catalog
+import ./catalog { Lookup }
 import ./paths { Key, Link, Path }
 import ./state { RowKey, State, Upload }
 
@@ -18,7 +18,10 @@ pub fn connect_links(edit state: State, project: Str, new_name: Key?) {
     state.held.all().under(project).to_list()
   }
 
-  missing = uploads.flat_map(((_, upload)) => upload.loose_links().map(link => link.path))
+  missing = uploads.flat_map(((_, upload)) => {
+    upload.loose_links().map(link => Lookup { from: upload.file.path, link: link.path })
+  })
+
   if missing.is_empty() { return }
   layout = catalog.layout_for(state, project, missing, [])
 

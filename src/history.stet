@@ -17,7 +17,7 @@ fn current_links(state: State, project: Str, drawing: Str) -> Map<Text, OldLink>
   claim state.has_links((project, drawing), result)
 
   references = catalog.links_of(state, project, drawing)
-  layout = catalog.layout_for(state, project, references.map(link => link.path), [drawing])
+  layout = catalog.layout_around(state, project, drawing, references)
   var links = Map<Text, OldLink>()
   for at, link in references {
     invariant every name, added in links { state.has_link((project, drawing, name), added) }

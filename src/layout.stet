@@ -138,7 +138,8 @@ pub spec fn Layout.has_none_in(self, folders: [Path], name: Str) -> Bool {
 }
 
 // The link that `drawing` should have to reach `target`, in the manner of `written`, which is the
-// one that it has now, if any. If that's bare, the layout needs every file of the target's name.
+// one that it has now, if any. If that's bare, the layout needs every file that the target's name
+// alone could open.
 pub fn Layout.suggest(self, drawing: Str, target: Str, written: LinkPath?) -> LinkPath {
   claim if Link.read(result) returns link and @resolve(drawing, link) returns found {
     found?.file == target
@@ -149,7 +150,7 @@ pub fn Layout.suggest(self, drawing: Str, target: Str, written: LinkPath?) -> Li
   // It does so in the whole project, however few of its other files this layout has.
   claim every site: Site {
     if site.includes(self)
-        and (if written is some(text) { site.rivals_are_in(self, text, target) }) {
+        and (if written is some(text) { site.rivals_are_in(self, drawing, text, target) }) {
       site.opens(drawing, result, target)
     }
   }

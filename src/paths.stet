@@ -338,6 +338,7 @@ pub fn is_bare(link: Str) -> Bool { not link.has('/') and not link.has('\\') }
 pub fn bare_link(target: Path) -> LinkPath {
   require target.keys.size > 0
   claim name_in(result) == target.name() and is_bare(result)
+  claim every start: List<Key> { folder_in(result, start) == start }
 
   LinkPath.of(target.names[target.names.size - 1]) else panic("a file's name is a valid link")
 }

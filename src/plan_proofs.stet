@@ -53,7 +53,7 @@ pub spec fn Plan.is_complete(self, state: State, project: Text) -> Bool {
 pub spec fn Plan.has_rivals(self, site: Site) -> Bool {
   every effect in @effects {
     if effect.outcome.is_harmful {
-      site.rivals_are_in(@after, effect.reference.path, effect.target)
+      site.rivals_are_in(@after, effect.reference.drawing, effect.reference.path, effect.target)
     }
   }
 }
@@ -150,7 +150,8 @@ proof fn upload_is_complete(
   require effects.are_exact(captures, at_risk, plan.before, plan.after)
   require every effect in own_effects { effect.reference.drawing == id }
   require every link in at_risk {
-    catalog.is_stored(state, project, link) and site.is_served_by(plan.before, link.path)
+    catalog.is_stored(state, project, link)
+      and site.is_served_by(plan.before, link.drawing, link.path)
   }
 
   require every link: Reference {
@@ -167,35 +168,38 @@ proof fn upload_is_complete(
   } by {
     prove every file: Text { file == id or next.place(file) == site.place(file) }
     prove next.place(id) == plan.after.paths[id].keys
-    prove every link in at_risk { next.is_served_by(plan.after, link.path) }
+    prove every link in at_risk { next.is_served_by(plan.after, link.drawing, link.path) }
     prove every link: Reference {
       if name_in(link.path) != plan.after.paths[id].name() and link.drawing != id {
         every owner: Text { not sites.harms(site, next, link, owner) }
       }
     } by {
-      sites.only_namesakes_matter(site, next, link.drawing, link.path)
+      sites.only_candidates_matter(site, next, link.drawing, link.path)
     }
   }
 }
 
-// Whether `names` has the name of the link's target, if it's bare and has one. `id` is the
-// upload's.
+// Whether `names` has the name of the link's target, from its drawing, if it's bare and has one.
+// `id` is the upload's.
 spec fn has_name_for(
-  names: [LinkPath],
+  names: [Lookup],
   site: Site,
   id: Text,
   upload: Upload,
+  drawing: Text,
   link: Str,
   target: Text?,
 ) -> Bool {
   file = target else return true
   not paths.is_bare(link) or any name in names {
-    if file == id {
-      paths.keys_in(upload.file.path).last() == name_in(name)
-    } else {
-      site.is_named(file, name_in(name))
-    }
+    place_of(site, id, upload, drawing) == keys_in(name.from)
+      and place_of(site, id, upload, file) is some(keys)
+      and keys.last() == name_in(name.link)
   }
+}
+
+spec fn place_of(site: Site, id: Text, upload: Upload, file: Text) -> [[u8]]? {
+  if file == id { keys_in(upload.file.path) } else { site.place(file) }
 }
 
 // A captured link with no repair ends in its target's name. The other targets' are in `names`.
@@ -205,16 +209,19 @@ proof fn upload_has_rivals(
   id: Text,
   upload: Upload,
   at_risk: [Reference],
-  names: [LinkPath],
+  names: [Lookup],
   captures: [Effect],
   own_effects: [Effect],
 ) {
   require identical(plan.upload, some(upload)), plan.starts_from(site, id)
   require plan.effects == captures + own_effects
-  require every name in names { site.namesakes_are_in(plan.before, name_in(name)) }
+  require every name in names {
+    site.candidates_are_in(plan.before, keys_in(name.from), name.link)
+  }
+
   require every link in at_risk {
-    site.is_served_by(plan.before, link.path)
-      and has_name_for(names, site, id, upload, link.path, link.repair_target)
+    site.is_served_by(plan.before, link.drawing, link.path)
+      and has_name_for(names, site, id, upload, link.drawing, link.path, link.repair_target)
   }
 
   require every effect in captures {
@@ -222,7 +229,8 @@ proof fn upload_has_rivals(
   }
 
   require every effect in own_effects {
-    has_name_for(names, site, id, upload, effect.reference.path, effect.target)
+    effect.reference.drawing == id
+      and has_name_for(names, site, id, upload, id, effect.reference.path, effect.target)
   }
 
   claim plan.has_rivals(site)

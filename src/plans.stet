@@ -6,12 +6,12 @@ import error
 import json { Json }
 import sha256
 import server/store
-import ./catalog
+import ./catalog { Lookup }
 import ./effects { Effect, Reference }
 import ./held
 import ./layout { Clash, FileId, Layout }
 import ./moves { Move, Refusal }
-import ./paths { FolderPath, Link, LinkPath, name_in, Path }
+import ./paths { FilePath, FolderPath, keys_in, Link, name_in, Path }
 import ./sites { Site }
 import ./state { Change, File, Files, LinkKey, NamedLink, Project, Repair, RowKey, State, Upload }
 
@@ -54,14 +54,14 @@ pub fn for_upload(state: State, project: Str, id: Str, upload: Upload) -> Plan {
   }
 
   at_risk = catalog.links_ending_in(state, project, path.name())
-  var links = upload.links.map(link => link.path)
-  if at_risk.first() is some(link) { links.push(link.path) }  // They all end in the same name.
+  var lookups = upload.links.map(link => Lookup { from: upload.file.path, link: link.path })
+    + at_risk.map(link => Lookup { from: state.file(project, link.drawing).path, link: link.path })
   involved = at_risk.map(link => link.drawing)
     + at_risk.filter_map(link => link.repair_target)
     + upload.reached.values().filter(file => file != id)  // It may link to itself.
   names = names_to_suggest(state, project, id, upload, at_risk)
-  links.extend(names)
-  before = catalog.layout_for(state, project, links, involved)
+  lookups.extend(names)
+  before = catalog.layout_for(state, project, lookups, involved)
   var places = copy before.paths
   places[id] = path
   after = Layout(places, before.search_folders) catch Clash(_) { panic("the path was free") }
@@ -88,38 +88,50 @@ fn names_to_suggest(
   id: Str,
   upload: Upload,
   at_risk: [Reference],
-) -> List<LinkPath> {
+) -> List<Lookup> {
   spec site = sites.of(state, project)
   claim every link in at_risk {
-    has_name_for(result, site, id, upload, link.path, link.repair_target)
+    has_name_for(result, site, id, upload, link.drawing, link.path, link.repair_target)
   }
 
   claim every link in upload.links {
-    has_name_for(result, site, id, upload, link.path, upload.reached.get(link.name))
+    has_name_for(result, site, id, upload, id, link.path, upload.reached.get(link.name))
   }
 
-  bare_targets(upload, at_risk).map(target => {
-    if target == id { return paths.bare_link(Path.read(upload.file.path)) }
-    catalog.bare_link_to(state, project, target)
+  bare_targets(id, upload, at_risk).map(((drawing, target)) => Lookup {
+    from: path_of(state, project, id, upload, drawing),
+    link: paths.bare_link(Path.read(path_of(state, project, id, upload, target))),
   })
 }
 
-fn bare_targets(upload: Upload, at_risk: [Reference]) -> List<FileId> {
+// `file` is a stored file's id, or else it's `id`, which is the upload's.
+fn path_of(state: State, project: Str, id: Str, upload: Upload, file: Str) -> FilePath {
+  if file == id { upload.file.path } else { state.file(project, file).path }
+}
+
+// Each drawing that has a bare link which belongs to a file, with that file.
+fn bare_targets(id: Str, upload: Upload, at_risk: [Reference]) -> List<(FileId, FileId)> {
   claim every link in at_risk {
-    if link.repair_target is some(target) and paths.is_bare(link.path) { result.has(target) }
+    if link.repair_target is some(target) and paths.is_bare(link.path) {
+      result.has((link.drawing, target))
+    }
   }
 
   claim every link in upload.links {
     if upload.reached.get(link.name) is some(target) and paths.is_bare(link.path) {
-      result.has(target)
+      result.has((id, target))
     }
   }
 
-  repaired =
-    at_risk.filter_map(link => if paths.is_bare(link.path) { link.repair_target } else { none })
-  own = upload.links
+  repaired: List<(FileId, FileId)> = at_risk.filter_map(link => if paths.is_bare(link.path) {
+    (link.drawing, try link.repair_target)
+  } else {
+    none
+  })
+
+  own: List<(FileId, FileId)> = upload.links
     .filter(link => paths.is_bare(link.path))
-    .filter_map(link => upload.reached.get(link.name))
+    .filter_map(link => (id, try upload.reached.get(link.name)))
   Set.of(repaired + own).keys()
 }
 

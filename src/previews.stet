@@ -97,7 +97,9 @@ fn view(state: State, project: Str, plan: Plan, effect: Effect) -> EffectView {
   claim (result.suggested is not none) == effect.outcome.is_harmful
   claim every site: Site {
     if site.includes(plan.after)
-        and site.rivals_are_in(plan.after, effect.reference.path, effect.target)
+        and site.rivals_are_in(
+          plan.after, effect.reference.drawing, effect.reference.path, effect.target,
+        )
         and result.suggested is some(path) {
       site.opens(result.drawing.id, path, effect.target)
     }

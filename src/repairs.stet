@@ -3,7 +3,7 @@ import json { Json }
 import server/http { Request, SignedIn }
 import server/verbs { Verbs }
 import ./access { Member }
-import ./catalog
+import ./catalog { Lookup }
 import ./files { FileName }
 import ./history
 import ./layout { Layout }
@@ -66,7 +66,7 @@ pub fn open_for_old_links(edit state: State, project: Str, drawing: Str, now: Mo
 
   spec before = state
   links = catalog.links_of(state, project, drawing)
-  layout = catalog.layout_for(state, project, links.map(link => link.path), [drawing])
+  layout = catalog.layout_around(state, project, drawing, links)
   for at, link in links {
     invariant every key: LinkKey {
       identical(state.repairs.row(key), before.repairs.row(key))
@@ -118,7 +118,7 @@ pub fn close_mended(edit state: State, project: Str, drawing: Str) {
 
   spec before = state
   links = catalog.links_of(state, project, drawing).filter(link => link.repair_target is not none)
-  layout = catalog.layout_for(state, project, links.map(link => link.path), [drawing])
+  layout = catalog.layout_around(state, project, drawing, links)
   for at, link in links {
     invariant every key: LinkKey {
       identical(state.repairs.row(key), before.repairs.row(key))
@@ -171,32 +171,21 @@ fn views(state: State, project: Str, repairs: [(LinkKey, Repair)]) -> List<Repai
       and paths.separators_suit(shown.suggested, state.links.row(repairs[i].0)?.path)
   }
 
-  var links = repairs.filter_map(((key, _)) => state.links.get(key)?.path)
+  lookups = repairs.flat_map(((key, repair)) => lookups_for(state, project, key, repair))
   ends = repairs.flat_map(((key, repair)) => [key.1, repair.target])
-
-  // A bare link may be given its target's name, so the layout has to be able to follow that too.
-  names = repairs.filter_map(((key, repair)) => {
-    if not paths.is_bare(try state.links.get(key)?.path) { return none }
-    catalog.bare_link_to(state, project, repair.target)
-  })
-
-  links.extend(names)
-  layout = catalog.layout_for(state, project, links, ends)
-
-  // It has the files of each of those names, and so all that could get in a suggestion's way.
-  spec site = sites.of(state, project)
-  prove every name in names { site.namesakes_are_in(layout, name_in(name)) }
-  prove every row in repairs {
-    if state.links.row(row.0) is some(link) and paths.is_bare(link.path) {
-      any name in names { site.is_named(row.1.target, name_in(name)) }
-    }
-  }
-
-  prove every row in repairs {
-    if state.links.row(row.0) is some(link) { site.rivals_are_in(layout, link.path, row.1.target) }
-  }
-
+  layout = catalog.layout_for(state, project, lookups, ends)
   repairs.map(((key, repair)) => view(state, layout, key, repair))
+}
+
+// A bare link may be given its target's name, so a layout has to be able to follow that too.
+fn lookups_for(state: State, project: Str, key: LinkKey, repair: Repair) -> List<Lookup> {
+  link = state.links.get(key)?.path else return []
+  from = state.file(project, key.1).path
+  if not paths.is_bare(link) { return [Lookup { from, link }] }
+  [
+    Lookup { from, link },
+    Lookup { from, link: catalog.bare_link_to(state, project, repair.target) },
+  ]
 }
 
 fn view(state: State, layout: Layout, key: LinkKey, repair: Repair) -> RepairView {
@@ -205,7 +194,7 @@ fn view(state: State, layout: Layout, key: LinkKey, repair: Repair) -> RepairVie
   claim every site: Site {
     if site.includes(layout)
         and (if state.links.row(key) is some(link) {
-          site.rivals_are_in(layout, link.path, repair.target)
+          site.rivals_are_in(layout, key.1, link.path, repair.target)
         }) {
       site.opens(key.1, result.suggested, repair.target)
     }

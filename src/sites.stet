@@ -61,25 +61,62 @@ pub spec fn Site.is_named(self, id: Text, name: [u8]) -> Bool {
   @place(id) is some(keys) and keys.size > 0 and keys[keys.size - 1] == name
 }
 
-pub spec fn Site.namesakes_are_in(self, part: Layout, name: [u8]) -> Bool {
+// Whether the layout has the file of this name that's in this folder, if there is one.
+pub spec fn Site.is_known_at(self, part: Layout, folder: [[u8]], name: [u8]) -> Bool {
   every id: Text {
-    if @is_named(id, name) { part.paths.has(id) }
+    if @has_at(id, folder, name) { part.paths.has(id) }
   }
 }
 
-// Whether the layout has enough of the project to follow this link.
-pub spec fn Site.is_served_by(self, part: Layout, link: Str) -> Bool {
-  @includes(part) and @namesakes_are_in(part, name_in(link))
+// The same for each folder where a drawing in `start` looks for a name that has no path.
+pub spec fn Site.is_known_near(self, part: Layout, start: [[u8]], name: [u8]) -> Bool {
+  @is_known_at(part, start, name)
+    and every folder in @search_folders { @is_known_at(part, keys_in(folder), name) }
+}
+
+// Whether the layout has each file that this link could open from a drawing at `place`, and each
+// that its name alone could.
+pub spec fn Site.candidates_are_in(self, part: Layout, place: [[u8]], link: Str) -> Bool {
+  if place.size == 0 { return true }
+  start = place[..place.size - 1]
+  @is_known_near(part, start, name_in(link))
+    and if folder_in(link, start) is some(folder) { @is_known_at(part, folder, name_in(link)) }
+}
+
+// Whether the layout has enough of the project to follow this link of one of its drawings.
+pub spec fn Site.is_served_by(self, part: Layout, drawing: Text, link: Str) -> Bool {
+  @includes(part)
+    and if part.paths.get(drawing) is some(path) { @candidates_are_in(part, path.keys, link) }
 }
 
 // Whether the layout has the files that could get in the way of a suggestion for this link. Only a
 // bare one has any, since it may be given its target's name alone.
-pub spec fn Site.rivals_are_in(self, part: Layout, link: Str, target: Text) -> Bool {
-  if paths.is_bare(link) and part.paths.get(target) is some(path) and path.keys.size > 0 {
-    @namesakes_are_in(part, path.name())
+pub spec fn Site.rivals_are_in(self, part: Layout, drawing: Text, link: Str, target: Text) -> Bool {
+  if paths.is_bare(link)
+      and part.paths.get(drawing) is some(own)
+      and own.keys.size > 0
+      and part.paths.get(target) is some(path)
+      and path.keys.size > 0 {
+    @is_known_near(part, own.folder(), path.name())
   } else {
     true
   }
+}
+
+// Whether a link in `drawing` looks for its file at this place, by its path or by a search.
+pub spec fn Site.looks_at(self, drawing: Text, link: Str, place: [[u8]]?) -> Bool {
+  keys = place else return false
+  keys.size > 0
+    and keys[keys.size - 1] == name_in(link)
+    and (@points_to(drawing, link, keys[..keys.size - 1]) or @searches(keys[..keys.size - 1]))
+}
+
+pub spec fn Site.points_to(self, drawing: Text, link: Str, folder: [[u8]]) -> Bool {
+  @place(drawing) is some(keys) and keys.size > 0 and folder_in(link, keys[..keys.size - 1]) == folder
+}
+
+pub spec fn Site.searches(self, folder: [[u8]]) -> Bool {
+  any listed in @search_folders { keys_in(listed) == folder }
 }
 
 // Whether a change harms a link that belongs to `owner`: it comes to open another file, or none. A
@@ -98,18 +135,19 @@ pub spec fn harms(before: Site, after: Site, link: Reference, owner: Text) -> Bo
     }
 }
 
-// Whether the files with a link's name, its drawing and the search folders are where they were.
+// Whether a link's drawing and the search folders are where they were, and no file has come to or
+// gone from a place where it looks.
 pub spec fn are_alike_for(before: Site, after: Site, drawing: Text, link: Str) -> Bool {
   before.place(drawing) == after.place(drawing)
     and paths.are_same(before.search_folders, after.search_folders)
     and every id: Text {
       before.place(id) == after.place(id)
-        or not (before.is_named(id, name_in(link)) or after.is_named(id, name_in(link)))
+        or not (before.looks_at(drawing, link, before.place(id)) or before.looks_at(drawing, link, after.place(id)))
     }
 }
 
 // No other file matters to a link.
-pub proof fn only_namesakes_matter(before: Site, after: Site, drawing: Text, link: Str) {
+pub proof fn only_candidates_matter(before: Site, after: Site, drawing: Text, link: Str) {
   require are_alike_for(before, after, drawing, link)
   claim every id: Text {
     before.opens(drawing, link, id) == after.opens(drawing, link, id)
@@ -143,7 +181,7 @@ pub proof fn staying_is_harmless(before: Site, after: Site) {
   prove every link: Reference {
     every owner: Text { not harms(before, after, link, owner) }
   } by {
-    only_namesakes_matter(before, after, link.drawing, link.path)
+    only_candidates_matter(before, after, link.drawing, link.path)
   }
 }
 
@@ -156,7 +194,7 @@ spec fn are_alike_at(before: Site, after: Site, folder: [[u8]], name: [u8]) -> B
 // Whether the link opens `file` in every project that the layout has enough of.
 pub spec fn all_open(part: Layout, drawing: Text, link: Str, file: Text?) -> Bool {
   part.paths.has(drawing) and every site: Site {
-    if site.is_served_by(part, link) {
+    if site.is_served_by(part, drawing, link) {
       every id: Text { site.opens(drawing, link, id) == (file == id) }
     }
   }
@@ -168,7 +206,7 @@ pub proof fn parts_are_enough(part: Layout, drawing: Text, text: Str, link: Link
 
   if part.resolve(drawing, link) returns found {
     prove every site: Site {
-      if site.is_served_by(part, text) {
+      if site.is_served_by(part, drawing, text) {
         every id: Text { site.opens(drawing, text, id) == (found?.file == id) }
       }
     } by {
@@ -177,10 +215,10 @@ pub proof fn parts_are_enough(part: Layout, drawing: Text, text: Str, link: Link
   }
 }
 
-// A layout with every file of a link's name resolves it as the whole project does.
+// A layout with every file that a link could open resolves it as the whole project does.
 pub proof fn part_is_enough(site: Site, part: Layout, drawing: Text, text: Str, link: Link) {
   require link.is_written(text)
-  require site.is_served_by(part, text), part.paths.has(drawing)
+  require site.is_served_by(part, drawing, text), part.paths.has(drawing)
   claim if part.resolve(drawing, link) returns found {
     every id: Text { (found?.file == id) == site.opens(drawing, text, id) }
   }
@@ -227,6 +265,6 @@ spec fn Site.agrees_at(self, part: Layout, folder: [Key], name: Key) -> Bool {
 }
 
 proof fn same_files_at(site: Site, part: Layout, folder: [Key], name: Key) {
-  require site.includes(part), site.namesakes_are_in(part, name)
+  require site.includes(part), site.is_known_at(part, folder, name)
   claim site.agrees_at(part, folder, name)
 }
