@@ -47,20 +47,44 @@ pub fn all_links(state: State, project: Str) -> List<Reference> {
   links
 }
 
-// The links that end in this name, which are the only ones that can reach a file that has it.
-pub fn links_ending_in(state: State, project: Str, name: Str) -> List<Reference> {
-  claim every found in result {
-    is_stored(state, project, found) and name_in(found.path) == name
-  }
-
+// Has each link that would look for its file at `path`, in the order of their keys. No other link
+// can be captured by a new file there.
+pub fn links_at_risk(state: State, project: Str, path: Path) -> List<Reference> {
+  require path.keys.size > 0
+  spec site = sites.of(state, project)
+  claim every found in result { is_stored(state, project, found) }
   claim every key: LinkKey {
-    if key.0 == project and state.links.row(key) is some(link) and name_in(link.path) == name {
+    if key.0 == project and state.links.row(key) is some(link) and site.looks_at(key.1, link.path, path.keys) {
       is_listed(state, key, result)
     }
   }
 
-  rows = state.links.all_with_key(it => it.file_name, (project, name))
-  rows.to_list().map(((key, stored)) => reference(state, key, stored))
+  search_folders = paths.read_all(state.project(project).search_folders)
+  keys = if search_folders.any(folder => folder.keys == path.folder()) {
+    state.links.all_with_key(it => it.file_name, (project, path.name())).keys()
+  } else {
+    var found = List<LinkKey>()
+    for depth in 0..path.keys.size {
+      found.extend(links_descending(state, project, path.keys[..depth], path.keys[depth..]))
+    }
+
+    found.sorted()
+  }
+
+  keys.map(key => reference(state, key, state.links.get(key) else panic("an index has only stored links")))
+}
+
+// Has each link whose drawing is somewhere in the folder `top`, and whose descent is `keys`. It
+// goes through that folder's files, or through all such links if those are fewer.
+fn links_descending(state: State, project: Str, top: [Key], keys: [Key]) -> List<LinkKey> {
+  descent: (Text, Text) = (project, paths.sort_key(keys))
+  inside: (Text, Text) = (project, paths.sort_key(top))
+  if state.links.count_by(it => it.descent, descent) <= state.files.all_by(it => it.path).with_prefix(inside).count() {
+    return state.links.all_with_key(it => it.descent, descent).keys()
+  }
+
+  drawings = state.files.all_by(it => it.path).with_prefix(inside).keys()
+  drawings.flat_map(drawing => state.links.all_with_key(it => it.descent, descent).under(drawing).keys())
 }
 
 fn reference(state: State, key: LinkKey, stored: StoredLink) -> Reference {

@@ -132,8 +132,8 @@ proof fn move_is_complete(plan: Plan, state: State, project: Text, links: [Refer
   }
 }
 
-// A new file is only tried on the links that end in its name, and it makes no difference to the
-// rest.
+// A new file is only tried on the links that would look for a file at its path, and it makes no
+// difference to the rest.
 proof fn upload_is_complete(
   plan: Plan,
   state: State,
@@ -156,7 +156,7 @@ proof fn upload_is_complete(
 
   require every link: Reference {
     if catalog.is_stored(state, project, link)
-        and name_in(link.path) == plan.after.paths[id].name() {
+        and site.looks_at(link.drawing, link.path, plan.after.paths[id].keys) {
       at_risk.has(link)
     }
   }
@@ -170,7 +170,8 @@ proof fn upload_is_complete(
     prove next.place(id) == plan.after.paths[id].keys
     prove every link in at_risk { next.is_served_by(plan.after, link.drawing, link.path) }
     prove every link: Reference {
-      if name_in(link.path) != plan.after.paths[id].name() and link.drawing != id {
+      if not site.looks_at(link.drawing, link.path, plan.after.paths[id].keys)
+          and link.drawing != id {
         every owner: Text { not sites.harms(site, next, link, owner) }
       }
     } by {

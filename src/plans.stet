@@ -53,7 +53,7 @@ pub fn for_upload(state: State, project: Str, id: Str, upload: Upload) -> Plan {
     fail refused(Refusal { reason: :path_taken, path: upload.file.path })
   }
 
-  at_risk = catalog.links_ending_in(state, project, path.name())
+  at_risk = catalog.links_at_risk(state, project, path)
   var lookups = upload.links.map(link => Lookup { from: upload.file.path, link: link.path })
     + at_risk.map(link => Lookup { from: state.file(project, link.drawing).path, link: link.path })
   involved = at_risk.map(link => link.drawing)

@@ -94,11 +94,15 @@ pub type LinkKey = (ProjectId, FileId, Text)
 // `is_relinked` if this revision's author meant it as it stands, whatever it once belonged to.
 pub data StoredLink { path: LinkPath, is_relinked: Bool = false }
 
-pub data LinkIndexes { file_name: store.Index<(ProjectId, Key)> }
+// `descent` is the part of a relative link that's left once it has climbed, such as base/planta.dwg
+// for ../base/planta.dwg. Unlike the place that it leads to, that doesn't change with a move.
+pub data LinkIndexes { file_name: store.Index<(ProjectId, Key)>, descent: store.Index<(ProjectId, Text)> }
 
 pub LinkIndexes is store.Indexes<LinkKey, StoredLink> {
-  fn add_keys(edit self, key: LinkKey, link: StoredLink) {
-    @file_name.add((key.0, Link.read(link.path).name))
+  fn add_keys(edit self, key: LinkKey, stored: StoredLink) {
+    link = Link.read(stored.path)
+    @file_name.add((key.0, link.name))
+    if not link.is_absolute { @descent.add((key.0, paths.sort_key(link.folders + [link.name]))) }
   }
 }
 
