@@ -47,47 +47,7 @@ pub fn all_links(state: State, project: Str) -> List<Reference> {
   links
 }
 
-// Has each link that would look for its file at `path`, in the order of their keys. No other link
-// can be captured by a new file there.
-pub fn links_at_risk(state: State, project: Str, path: Path) -> List<Reference> {
-  require path.keys.size > 0
-  spec site = sites.of(state, project)
-  claim every found in result { is_stored(state, project, found) }
-  claim every key: LinkKey {
-    if key.0 == project and state.links.row(key) is some(link) and site.looks_at(key.1, link.path, path.keys) {
-      is_listed(state, key, result)
-    }
-  }
-
-  search_folders = paths.read_all(state.project(project).search_folders)
-  keys = if search_folders.any(folder => folder.keys == path.folder()) {
-    state.links.all_with_key(it => it.file_name, (project, path.name())).keys()
-  } else {
-    var found = List<LinkKey>()
-    for depth in 0..path.keys.size {
-      found.extend(links_descending(state, project, path.keys[..depth], path.keys[depth..]))
-    }
-
-    found.sorted()
-  }
-
-  keys.map(key => reference(state, key, state.links.get(key) else panic("an index has only stored links")))
-}
-
-// Has each link whose drawing is somewhere in the folder `top`, and whose descent is `keys`. It
-// goes through that folder's files, or through all such links if those are fewer.
-fn links_descending(state: State, project: Str, top: [Key], keys: [Key]) -> List<LinkKey> {
-  descent: (Text, Text) = (project, paths.sort_key(keys))
-  inside: (Text, Text) = (project, paths.sort_key(top))
-  if state.links.count_by(it => it.descent, descent) <= state.files.all_by(it => it.path).with_prefix(inside).count() {
-    return state.links.all_with_key(it => it.descent, descent).keys()
-  }
-
-  drawings = state.files.all_by(it => it.path).with_prefix(inside).keys()
-  drawings.flat_map(drawing => state.links.all_with_key(it => it.descent, descent).under(drawing).keys())
-}
-
-fn reference(state: State, key: LinkKey, stored: StoredLink) -> Reference {
+pub fn reference(state: State, key: LinkKey, stored: StoredLink) -> Reference {
   Reference {
     drawing: key.1,
     name: key.2,
@@ -108,18 +68,43 @@ pub fn whole_layout(state: State, project: Str) -> Layout {
 // A link, and the path of its drawing, which needn't be in the project yet.
 pub data Lookup { from: FilePath, link: LinkPath }
 
-// A layout with these files, and those that these links could open, so that it resolves the links as
-// the whole layout would.
+// A layout with these files, and those that these links could open, so that it resolves the links
+// as the whole layout would.
 pub fn layout_for(state: State, project: Str, lookups: [Lookup], files: [FileId]) -> Layout {
   spec site = sites.of(state, project)
   claim site.includes(result)
   claim every id in files { result.paths.has(id) }
-  claim every lookup in lookups { site.candidates_are_in(result, keys_in(lookup.from), lookup.link) }
+  claim every lookup in lookups {
+    site.candidates_are_in(result, keys_in(lookup.from), lookup.link)
+  }
 
   search_folders = paths.read_all(state.project(project).search_folders)
   var ids = Set.of(files)
-  for name, group in lookups.group_by(lookup => Link.read(lookup.link).name) {
+  groups = lookups.group_by(lookup => Link.read(lookup.link).name)
+  prove every lookup in lookups {
+    any name, group in groups { name == name_in(lookup.link) and group.has(lookup) }
+  }
+
+  for name, group in groups {
+    invariant every id in files { ids.has(id) }
+    invariant every done, served in groups {
+      _rest.has(done) or every lookup in served {
+        every id: Text {
+          if name_in(lookup.link) == done
+              and site.is_candidate(id, keys_in(lookup.from), lookup.link) {
+            ids.has(id)
+          }
+        }
+      }
+    }
+
     ids.extend(candidates(state, project, search_folders, name, group))
+  }
+
+  prove every lookup in lookups {
+    every id: Text {
+      if site.is_candidate(id, keys_in(lookup.from), lookup.link) { ids.has(id) }
+    }
   }
 
   layout_of(state, project, ids.keys())
@@ -128,7 +113,9 @@ pub fn layout_for(state: State, project: Str, lookups: [Lookup], files: [FileId]
 // The same for a stored drawing, and some of its links.
 pub fn layout_around(state: State, project: Str, drawing: Str, links: [Reference]) -> Layout {
   claim result.paths.has(drawing)
-  claim every link in links { sites.of(state, project).is_served_by(result, drawing, link.path) }
+  claim every link in links {
+    sites.of(state, project).is_served_by(result, drawing, link.path)
+  }
 
   from = state.file(project, drawing).path
   layout_for(state, project, links.map(link => Lookup { from, link: link.path }), [drawing])
@@ -143,22 +130,49 @@ fn candidates(
   name: Str,
   lookups: [Lookup],
 ) -> List<FileId> {
+  spec site = sites.of(state, project)
+  proved require paths.are_written(search_folders, site.search_folders)
+  claim every lookup in lookups {
+    every id: Text {
+      if name_in(lookup.link) == name and site.is_candidate(id, keys_in(lookup.from), lookup.link) {
+        result.has(id)
+      }
+    }
+  }
+
   if state.files.count_by(it => it.name, (project, name)) <= lookups.size + search_folders.size {
     return files_named(state, project, name)
   }
 
-  folders = search_folders.map(folder => copy folder.keys) + lookups.flat_map(it => it.folders())
-  folders.flat_map(folder => files_at(state, project, folder, name))
+  searched = search_folders.flat_map(folder => files_at(state, project, folder.keys, name))
+  prove every i, folder in site.search_folders {
+    every id: Text {
+      if site.has_at(id, keys_in(folder), name) {
+        site.has_at(id, search_folders[i].keys, name) and searched.has(id)
+      }
+    }
+  }
+
+  searched + lookups.flat_map(lookup => files_on_path(state, project, lookup))
 }
 
-// The drawing's own folder, and the one that its link's path leads to.
-fn Lookup.folders(self) -> List<List<Key>> {
-  start = copy Path.read(@from).folder()
-  folder = Link.read(@link).folder_from(start) else return [start]
-  [start, folder]
+// The files of a link's name that are beside its drawing, and where its path leads.
+fn files_on_path(state: State, project: Str, lookup: Lookup) -> List<FileId> {
+  claim every id: Text {
+    if sites.of(state, project).is_on_path(id, keys_in(lookup.from), lookup.link) { result.has(id) }
+  }
+
+  (from, link) = (Path.read(lookup.from), Link.read(lookup.link))
+  beside = files_at(state, project, from.folder(), link.name)
+  folder = link.folder_from(from.folder()) else return beside
+  beside + files_at(state, project, folder, link.name)
 }
 
 fn files_at(state: State, project: Str, folder: [Key], name: Key) -> List<FileId> {
+  claim every id: Text {
+    if sites.of(state, project).has_at(id, folder, name) { result.has(id) }
+  }
+
   place = (project, paths.sort_key(folder + [name]))
   state.files.all_with_key(it => it.path, place).keys().map(key => key.1)
 }

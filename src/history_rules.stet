@@ -7,7 +7,7 @@ fn is_replaced(before: State, after: State, key: RevisionKey) -> Bool {
 }
 
 // This doesn't call `File.as_revision`, or a slip there would change the rule along with the code.
-fn Revision.is_of(self, file: File) -> Bool {
+pub fn Revision.is_of(self, file: File) -> Bool {
   @author == file.author
     and @uploaded == file.uploaded
     and @restored_from == file.restored_from

@@ -150,7 +150,27 @@ pub fn Path.name(self) -> Str { @keys[@keys.size - 1] }
 
 // A path's keys as one text, for an index. A folder's is a prefix of those of all that's inside it,
 // and of no others.
-pub fn sort_key(keys: [Key]) -> Text { keys.map(key => "{key}/").join("") }
+pub fn sort_key(keys: [Key]) -> Text {
+  claim result == sort_key_in(keys)
+
+  keys.map(key => "{key}/").join("")
+}
+
+// The same, for claims.
+pub spec fn sort_key_in(keys: [[u8]]) -> [u8] {
+  opaque
+  keys.flat_map(key => key + "/")
+}
+
+pub spec fn encloses(folder: [[u8]], inside: [[u8]]) -> Bool { folder.is_prefix_of(inside) }
+
+pub proof fn sort_keys_nest(folder: [[u8]], inside: [[u8]]) {
+  require encloses(folder, inside)
+  claim sort_key_in(folder).is_prefix_of(sort_key_in(inside))
+
+  prove inside == folder + inside[folder.size..]
+  prove sort_key_in(inside) == sort_key_in(folder) + sort_key_in(inside[folder.size..])
+}
 
 // Whether this is `outer`, or something inside it.
 pub fn Path.is_within(self, outer: Path) -> Bool {
@@ -202,6 +222,48 @@ pub spec fn name_in(link: Str) -> [u8] {
   key_in(steps_in(link).last() else [])
 }
 
+// The folders that a link's steps go down through, and don't come back out of.
+spec fn descended(steps: [[u8]]) -> [[u8]] {
+  step = steps.last() else return []
+  below = descended(steps[..steps.size - 1])
+  if step == "" or step == "." { return below }
+  if step != ".." { return below + [key_in(step)] }
+  if below.size == 0 { below } else { below[..below.size - 1] }
+}
+
+// The keys of what's left of a link once it has climbed, or none if it's absolute.
+pub spec fn descent_in(link: Str) -> [[u8]]? {
+  opaque
+  steps = steps_in(link)
+  if steps.size == 0 or steps[0] == "" or steps[0].has(':') { return none }
+  descended(steps[..steps.size - 1]) + [name_in(link)]
+}
+
+// Whether the link leads to `place` by climbing from `start` to this depth, and then descending.
+pub spec fn turns_at(link: Str, start: [[u8]], place: [[u8]], depth: Int) -> Bool {
+  0 <= depth < place.size and encloses(place[..depth], start) and descent_in(link) == place[depth..]
+}
+
+pub proof fn every_link_turns(link: Str, start: [[u8]], place: [[u8]]) {
+  require place.size > 0
+  require folder_in(link, start) == place[..place.size - 1]
+    and name_in(link) == place[place.size - 1]
+  claim any depth in 0..place.size { turns_at(link, start, place, depth) }
+
+  spec steps = steps_in(link)
+  walk_ends_in_descent(start, steps[..steps.size - 1])
+  prove turns_at(link, start, place, place.size - 1 - descended(steps[..steps.size - 1]).size)
+}
+
+proof fn walk_ends_in_descent(start: [[u8]], steps: [[u8]]) {
+  claim if walked(start, steps) is some(here) {
+    depth = here.size - descended(steps).size
+    0 <= depth <= start.size and here == start[..depth] + descended(steps)
+  }
+
+  if steps.size > 0 { walk_ends_in_descent(start, steps[..steps.size - 1]) }
+}
+
 // Whether this means what the text says, whichever folder its drawing is in.
 pub spec fn Link.is_written(self, text: Str) -> Bool {
   @name == name_in(text) and every start: List<Key> { @named_from(start) == folder_in(text, start) }
@@ -209,6 +271,8 @@ pub spec fn Link.is_written(self, text: Str) -> Bool {
 
 pub fn Link.read(text: LinkPath) -> Link {
   claim result.is_written(text)
+  claim result.is_absolute == (descent_in(text) is none)
+  claim result.is_absolute or descent_in(text) == result.folders + [result.name]
 
   Link.of_steps(text.replace("\\", "/").split('/').list())
 }
@@ -224,6 +288,8 @@ fn Link.of_steps(steps: [Str]) -> Link {
   require steps.size > 0
   claim result.name == key_in(steps[steps.size - 1])
   claim every start: List<Key> { result.named_from(start) == folder_named(start, steps) }
+  claim result.is_absolute == (steps[0] == "" or steps[0].has(':'))
+  claim result.folders == descended(steps[..steps.size - 1])
 
   claim every n in 0..steps.size {
     if go_up_then_down(steps, n) {
@@ -238,6 +304,7 @@ fn Link.of_steps(steps: [Str]) -> Link {
   var ups: Size = 0, folders = List<Key>()
   for at, step in steps[..steps.size - 1] {
     invariant every start: List<Key> { walked(start, steps[..at]) == climbed(start, ups, folders) }
+    invariant folders == descended(steps[..at])
     invariant every n in 0..steps.size {
       if go_up_then_down(steps, n) {
         ups == min(at, n)

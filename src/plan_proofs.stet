@@ -151,6 +151,7 @@ proof fn upload_is_complete(
   require every effect in own_effects { effect.reference.drawing == id }
   require every link in at_risk {
     catalog.is_stored(state, project, link)
+      and plan.before.paths.has(link.drawing)
       and site.is_served_by(plan.before, link.drawing, link.path)
   }
 
@@ -168,6 +169,16 @@ proof fn upload_is_complete(
   } by {
     prove every file: Text { file == id or next.place(file) == site.place(file) }
     prove next.place(id) == plan.after.paths[id].keys
+    prove paths.are_same(site.search_folders, next.search_folders)
+    prove every link in at_risk {
+      every file: Text {
+        place = plan.before.paths[link.drawing].keys
+        if file != id and next.is_candidate(file, place, link.path) {
+          site.is_candidate(file, place, link.path)
+        }
+      }
+    }
+
     prove every link in at_risk { next.is_served_by(plan.after, link.drawing, link.path) }
     prove every link: Reference {
       if not site.looks_at(link.drawing, link.path, plan.after.paths[id].keys)
@@ -221,7 +232,8 @@ proof fn upload_has_rivals(
   }
 
   require every link in at_risk {
-    site.is_served_by(plan.before, link.drawing, link.path)
+    plan.before.paths.has(link.drawing)
+      and site.is_served_by(plan.before, link.drawing, link.path)
       and has_name_for(names, site, id, upload, link.drawing, link.path, link.repair_target)
   }
 
@@ -235,4 +247,41 @@ proof fn upload_has_rivals(
   }
 
   claim plan.has_rivals(site)
+
+  prove paths.are_written(plan.after.search_folders, site.search_folders)
+  prove every file, path in plan.after.paths { place_of(site, id, upload, file) == path.keys }
+  prove every name in names {
+    site.candidates_are_in(plan.after, keys_in(name.from), name.link)
+  }
+
+  prove every effect in plan.effects {
+    if effect.outcome.is_harmful {
+      site.rivals_are_in(plan.after, effect.reference.drawing, effect.reference.path, effect.target)
+    }
+  } by {
+    spec link = effect.reference
+    if paths.is_bare(link.path)
+        and plan.after.paths.has(link.drawing)
+        and plan.after.paths.has(effect.target) {
+      if has_name_for(names, site, id, upload, link.drawing, link.path, effect.target) {
+        prove every name in names {
+          if plan.after.paths[link.drawing].keys == keys_in(name.from)
+              and plan.after.paths[effect.target].keys.last() == name_in(name.link) {
+            site.rivals_are_in(plan.after, link.drawing, link.path, effect.target)
+          }
+        } by {
+          sites.rivals_are_candidates(
+            site, plan.after, link.drawing, link.path, effect.target, name.link,
+          )
+        }
+      } else {
+        prove at_risk.has(link)
+          and effect.has_target_from(plan.before)
+          and link.repair_target != effect.target
+        sites.rivals_are_candidates(
+          site, plan.after, link.drawing, link.path, effect.target, link.path,
+        )
+      }
+    }
+  }
 }

@@ -6,6 +6,7 @@ import error
 import json { Json }
 import sha256
 import server/store
+import ./captures
 import ./catalog { Lookup }
 import ./effects { Effect, Reference }
 import ./held
@@ -53,7 +54,7 @@ pub fn for_upload(state: State, project: Str, id: Str, upload: Upload) -> Plan {
     fail refused(Refusal { reason: :path_taken, path: upload.file.path })
   }
 
-  at_risk = catalog.links_at_risk(state, project, path)
+  at_risk = captures.links_at_risk(state, project, path)
   var lookups = upload.links.map(link => Lookup { from: upload.file.path, link: link.path })
     + at_risk.map(link => Lookup { from: state.file(project, link.drawing).path, link: link.path })
   involved = at_risk.map(link => link.drawing)
@@ -71,10 +72,10 @@ pub fn for_upload(state: State, project: Str, id: Str, upload: Upload) -> Plan {
     effects.since_sent(reference, try upload.reached.get(link.name), after)
   })
 
-  captures = effects.between(before, after, at_risk)
+  captured = effects.between(before, after, at_risk)
   spec own = own_effects
-  spec found = captures
-  plan = Plan { effects: captures + own_effects, before, after, upload }
+  spec found = captured
+  plan = Plan { effects: captured + own_effects, before, after, upload }
   proof upload_is_complete(plan, state, project, id, at_risk, found, own)
   proof upload_has_rivals(plan, sites.of(state, project), id, upload, at_risk, names, found, own)
   plan

@@ -8,7 +8,7 @@ import ./files { FileName }
 import ./history
 import ./layout { Layout }
 import ./paging { PageSize }
-import ./paths { Link, LinkPath, name_in }
+import ./paths { keys_in, Link, LinkPath, name_in }
 import ./sites { Site }
 import ./state { database, LinkKey, Repair, State }
 
@@ -174,11 +174,48 @@ fn views(state: State, project: Str, repairs: [(LinkKey, Repair)]) -> List<Repai
   lookups = repairs.flat_map(((key, repair)) => lookups_for(state, project, key, repair))
   ends = repairs.flat_map(((key, repair)) => [key.1, repair.target])
   layout = catalog.layout_for(state, project, lookups, ends)
+
+  // It has all that could get in a suggestion's way.
+  spec site = sites.of(state, project)
+  prove every row in repairs {
+    if state.links.row(row.0) is some(link) and paths.is_bare(link.path) {
+      any lookup in lookups {
+        site.place(row.0.1) == keys_in(lookup.from)
+          and site.is_named(row.1.target, name_in(lookup.link))
+      }
+    }
+  }
+
+  prove every row in repairs {
+    if state.links.row(row.0) is some(link) {
+      site.rivals_are_in(layout, row.0.1, link.path, row.1.target)
+    }
+  } by {
+    if state.links.row(row.0) is some(link) {
+      prove every lookup in lookups {
+        if site.place(row.0.1) == keys_in(lookup.from)
+            and site.is_named(row.1.target, name_in(lookup.link)) {
+          site.rivals_are_in(layout, row.0.1, link.path, row.1.target)
+        }
+      } by {
+        sites.rivals_are_candidates(site, layout, row.0.1, link.path, row.1.target, lookup.link)
+      }
+    }
+  }
+
   repairs.map(((key, repair)) => view(state, layout, key, repair))
 }
 
 // A bare link may be given its target's name, so a layout has to be able to follow that too.
 fn lookups_for(state: State, project: Str, key: LinkKey, repair: Repair) -> List<Lookup> {
+  spec site = sites.of(state, project)
+  claim if state.links.row(key) is some(link) and paths.is_bare(link.path) {
+    any lookup in result {
+      site.place(key.1) == keys_in(lookup.from)
+        and site.is_named(repair.target, name_in(lookup.link))
+    }
+  }
+
   link = state.links.get(key)?.path else return []
   from = state.file(project, key.1).path
   if not paths.is_bare(link) { return [Lookup { from, link }] }

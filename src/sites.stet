@@ -61,32 +61,46 @@ pub spec fn Site.is_named(self, id: Text, name: [u8]) -> Bool {
   @place(id) is some(keys) and keys.size > 0 and keys[keys.size - 1] == name
 }
 
-// Whether the layout has the file of this name that's in this folder, if there is one.
-pub spec fn Site.is_known_at(self, part: Layout, folder: [[u8]], name: [u8]) -> Bool {
-  every id: Text {
-    if @has_at(id, folder, name) { part.paths.has(id) }
-  }
+pub spec fn Site.is_inside(self, id: Text, folder: [[u8]]) -> Bool {
+  @place(id) is some(keys) and paths.encloses(folder, keys)
 }
 
-// The same for each folder where a drawing in `start` looks for a name that has no path.
-pub spec fn Site.is_known_near(self, part: Layout, start: [[u8]], name: [u8]) -> Bool {
-  @is_known_at(part, start, name)
-    and every folder in @search_folders { @is_known_at(part, keys_in(folder), name) }
+// Whether the file has this name, and is in a search folder.
+pub spec fn Site.is_searched(self, id: Text, name: [u8]) -> Bool {
+  any folder in @search_folders { @has_at(id, keys_in(folder), name) }
 }
 
-// Whether the layout has each file that this link could open from a drawing at `place`, and each
-// that its name alone could.
-pub spec fn Site.candidates_are_in(self, part: Layout, place: [[u8]], link: Str) -> Bool {
-  if place.size == 0 { return true }
+// Whether the file has the link's name, and is beside a drawing at `place` or where the link's path
+// leads from there.
+pub spec fn Site.is_on_path(self, id: Text, place: [[u8]], link: Str) -> Bool {
+  if place.size == 0 { return false }
   start = place[..place.size - 1]
-  @is_known_near(part, start, name_in(link))
-    and if folder_in(link, start) is some(folder) { @is_known_at(part, folder, name_in(link)) }
+  @has_at(id, start, name_in(link))
+    or (folder_in(link, start) is some(folder) and @has_at(id, folder, name_in(link)))
+}
+
+// Whether this link could open the file from a drawing at `place`, or its name alone could.
+pub spec fn Site.is_candidate(self, id: Text, place: [[u8]], link: Str) -> Bool {
+  @is_on_path(id, place, link) or @is_searched(id, name_in(link))
+}
+
+pub spec fn Site.candidates_are_in(self, part: Layout, place: [[u8]], link: Str) -> Bool {
+  every id: Text {
+    if @is_candidate(id, place, link) { part.paths.has(id) }
+  }
 }
 
 // Whether the layout has enough of the project to follow this link of one of its drawings.
 pub spec fn Site.is_served_by(self, part: Layout, drawing: Text, link: Str) -> Bool {
   @includes(part)
     and if part.paths.get(drawing) is some(path) { @candidates_are_in(part, path.keys, link) }
+}
+
+// Whether the layout has the file of this name that's in this folder, if there is one.
+pub spec fn Site.is_known_at(self, part: Layout, folder: [[u8]], name: [u8]) -> Bool {
+  every id: Text {
+    if @has_at(id, folder, name) { part.paths.has(id) }
+  }
 }
 
 // Whether the layout has the files that could get in the way of a suggestion for this link. Only a
@@ -97,7 +111,8 @@ pub spec fn Site.rivals_are_in(self, part: Layout, drawing: Text, link: Str, tar
       and own.keys.size > 0
       and part.paths.get(target) is some(path)
       and path.keys.size > 0 {
-    @is_known_near(part, own.folder(), path.name())
+    @is_known_at(part, own.folder(), path.name())
+      and every folder in part.search_folders { @is_known_at(part, folder.keys, path.name()) }
   } else {
     true
   }
@@ -112,7 +127,9 @@ pub spec fn Site.looks_at(self, drawing: Text, link: Str, place: [[u8]]?) -> Boo
 }
 
 pub spec fn Site.points_to(self, drawing: Text, link: Str, folder: [[u8]]) -> Bool {
-  @place(drawing) is some(keys) and keys.size > 0 and folder_in(link, keys[..keys.size - 1]) == folder
+  @place(drawing) is some(keys)
+    and keys.size > 0
+    and folder_in(link, keys[..keys.size - 1]) == folder
 }
 
 pub spec fn Site.searches(self, folder: [[u8]]) -> Bool {
@@ -142,7 +159,8 @@ pub spec fn are_alike_for(before: Site, after: Site, drawing: Text, link: Str) -
     and paths.are_same(before.search_folders, after.search_folders)
     and every id: Text {
       before.place(id) == after.place(id)
-        or not (before.looks_at(drawing, link, before.place(id)) or before.looks_at(drawing, link, after.place(id)))
+        or not (before.looks_at(drawing, link, before.place(id))
+          or before.looks_at(drawing, link, after.place(id)))
     }
 }
 
@@ -267,4 +285,19 @@ spec fn Site.agrees_at(self, part: Layout, folder: [Key], name: Key) -> Bool {
 proof fn same_files_at(site: Site, part: Layout, folder: [Key], name: Key) {
   require site.includes(part), site.is_known_at(part, folder, name)
   claim site.agrees_at(part, folder, name)
+}
+
+// A layout that can follow any link with the target's name has all that could get in its way.
+pub proof fn rivals_are_candidates(
+  site: Site,
+  part: Layout,
+  drawing: Text,
+  link: Str,
+  target: Text,
+  other: Str,
+) {
+  require paths.are_written(part.search_folders, site.search_folders)
+  require part.paths.get(drawing) is some(own) and site.candidates_are_in(part, own.keys, other)
+  require part.paths.get(target) is some(path) and path.keys.last() == name_in(other)
+  claim site.rivals_are_in(part, drawing, link, target)
 }

@@ -66,14 +66,32 @@ pub data File {
   restored_from: Int? = none,
 }
 
-pub data FileIndexes { path: store.Index<(ProjectId, Text)>, name: store.Index<(ProjectId, Key)> }
+// `place` has the same keys as `path`, each as one text, since a proof can only follow a search by
+// prefix in those.
+pub data FileIndexes {
+  path: store.Index<(ProjectId, Text)>,
+  place: store.Index<Text>,
+  name: store.Index<(ProjectId, Key)>,
+}
 
 pub FileIndexes is store.Indexes<RowKey, File> {
   fn add_keys(edit self, key: RowKey, file: File) {
     path = Path.read(file.path)
     @path.add_unique((key.0, paths.sort_key(path.keys)))
+    @place.add(place_key(key.0, path.keys))
     @name.add((key.0, path.name()))
   }
+}
+
+pub fn place_key(project: Str, keys: [Key]) -> Text {
+  claim result == place_key_in(project, keys)
+
+  "{project}/{paths.sort_key(keys)}"
+}
+
+pub spec fn place_key_in(project: Str, keys: [[u8]]) -> [u8] {
+  opaque
+  project.bytes + "/" + paths.sort_key_in(keys)
 }
 
 pub type Files = store.Table<RowKey, File, store.InMemory, FileIndexes>
@@ -96,13 +114,18 @@ pub data StoredLink { path: LinkPath, is_relinked: Bool = false }
 
 // `descent` is the part of a relative link that's left once it has climbed, such as base/planta.dwg
 // for ../base/planta.dwg. Unlike the place that it leads to, that doesn't change with a move.
-pub data LinkIndexes { file_name: store.Index<(ProjectId, Key)>, descent: store.Index<(ProjectId, Text)> }
+pub data LinkIndexes {
+  file_name: store.Index<(ProjectId, Key)>,
+  descent: store.Index<(ProjectId, Text, FileId)>,
+}
 
 pub LinkIndexes is store.Indexes<LinkKey, StoredLink> {
   fn add_keys(edit self, key: LinkKey, stored: StoredLink) {
     link = Link.read(stored.path)
     @file_name.add((key.0, link.name))
-    if not link.is_absolute { @descent.add((key.0, paths.sort_key(link.folders + [link.name]))) }
+    if not link.is_absolute {
+      @descent.add((key.0, paths.sort_key(link.folders + [link.name]), key.1))
+    }
   }
 }
 

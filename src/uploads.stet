@@ -159,6 +159,20 @@ fn save_revision(
     }
   }
 
+  // It stores this file, and the one that it replaces goes into the history.
+  claim state.files.differs_only_at((old state).files, (project, id))
+  claim identical(state.files.row((project, id)), some(file))
+  claim (old state).files.row((project, id)) is some(was)
+    and (old state).revisions.row((project, id, was.revision)) is none
+    and state.revisions.differs_only_at((old state).revisions, (project, id, was.revision))
+    and state.revisions.row((project, id, was.revision)) is some(kept)
+    and kept.is_of(was)
+    and (old state).has_links((project, id), kept.links)
+  claim every key: LinkKey {
+    (key.0 == project and key.1 == id)
+      or identical(state.links.row(key), (old state).links.row(key))
+  }
+
   // It stores these links, and only those that the author named are let off.
   claim state.has_just_links(project, id, links)
   claim every name: Text {
