@@ -1,4 +1,5 @@
 import server/attachments
+import ./moves { Step }
 import ./paths { FilePath }
 import ./state { Person }
 
@@ -12,6 +13,18 @@ fn new_upload(path: Str, links: [Text]) -> Upload {
   }
 
   Upload { file, links: links.map(link => NamedLink { name: link, path: link }) }
+}
+
+fn new_state(search_folders: List<FolderPath>) -> State {
+  var state = State {}
+  state.projects.insert("p", Project {
+    name: "Ipê",
+    created_by: "lia",
+    seats: Map(),
+    search_folders,
+  })
+
+  state
 }
 
 // Where a house keeps a file.
@@ -57,16 +70,47 @@ test "however an estate is laid out, its other houses add nothing to the work of
   house: House,
   has_search_folders: Bool,
 ) {
-  var state = State {}
-  search_folders: List<FolderPath> = if has_search_folders { ["lib", "casas"] } else { [] }
-  state.projects.insert("p", Project {
-    name: "Ipê",
-    created_by: "lia",
-    seats: Map(),
-    search_folders,
-  })
-
+  var state = new_state(if has_search_folders { ["lib", "casas"] } else { [] })
   var files_read = List<Int>()
   for number in 0..20 { files_read.push(add_house(edit state, house, number)) }
   expect files_read[19] == files_read[10]
+}
+
+// Carries out a change as its approval would, and returns its plan.
+fn approve(edit state: State, id: Str, take plan: Plan) -> Plan {
+  plan.carry_out(edit state, "p", id, Moment.epoch())
+  state.held.remove(("p", id))
+  plan
+}
+
+fn add_file(edit state: State, id: Str, path: Str, links: List<Text> = []) {
+  _ = approve(edit state, id, for_upload(state, "p", id, new_upload(path, links)))
+}
+
+// The first version (1dd2c47) only saved the files that a held drawing's links reached when it was
+// sent. So this is what it left for one whose files all came later.
+fn hold_as_first_version(edit state: State, path: Str, links: List<Text>) {
+  state.held.insert(("p", "held"), new_upload(path, links))
+}
+
+fn approve_held(edit state: State) -> Plan {
+  upload = state.held.get(("p", "held")) else panic("it's held")
+  approve(edit state, "held", for_upload(state, "p", "held", upload))
+}
+
+test "a drawing that's been held since the first version gets a repair if its floor is swapped" {
+  var state = new_state(["lib"])
+  add_file(edit state, "selo", "lib/selo.dwg")
+  add_file(edit state, "sheet", "f/1.dwg", ["selo.dwg"])
+  add_file(edit state, "floor", "base/terreo.dwg")
+  add_file(edit state, "other", "novo/terreo.dwg")
+  hold_as_first_version(edit state, "f/selo.dwg", ["../base/terreo.dwg"])
+
+  steps = [Step { from: "base", to: "antigo" }, Step { from: "novo", to: "base" }]
+  _ = approve(edit state, "move", for_move(state, "p", Move { steps }))
+  plan = approve_held(edit state)
+  expect plan.effects.map(effect => effect.outcome) == [:misdirected, :misdirected]
+  expect plan.after.suggest("held", plan.effects[1].target, plan.effects[1].reference.path)
+    == "../antigo/terreo.dwg"
+  expect state.repairs.all().values().map(repair => repair.target) == ["floor", "selo"]
 }
