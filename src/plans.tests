@@ -114,3 +114,57 @@ test "a drawing that's been held since the first version gets a repair if its fl
     == "../antigo/terreo.dwg"
   expect state.repairs.all().values().map(repair => repair.target) == ["floor", "selo"]
 }
+
+const folders: List<FilePath> = ["a", "b", "lib"]
+
+type Folder = Int where 0 <= it < 3
+
+// Every file that comes or moves is called x.
+type Event = add(Folder) | move(Folder, Folder) | swap(Folder, Folder) | search(Folder, Folder)
+type Events = List<Event> where it.size <= 5
+
+fn Event.plan(self, state: State, id: Str) -> Plan {
+  move = match self {
+    :add(at) => return for_upload(state, "p", id, new_upload("{folders[at]}/x", []))
+    :move(from, to) => Move { steps: [Step { from: folders[from], to: folders[to] }] }
+    :swap(a, b) => Move {
+      steps: [Step { from: folders[a], to: folders[b] }, Step { from: folders[b], to: folders[a] }],
+    }
+    :search(a, b) => Move { search_folders: [folders[a], folders[b]] }
+  }
+
+  for_move(state, "p", move)
+}
+
+// An event that's impossible is refused, and changes nothing.
+fn carry_out_all(edit state: State, stage: Str, events: Events) {
+  for i, event in events {
+    plan = event.plan(state, "{stage}{i}") catch error.Error { status: 409, .. } { continue }
+    _ = approve(edit state, "{stage}{i}", plan)
+  }
+}
+
+// The target of each of a drawing's repairs, by its link's name, unless the link opens that.
+fn lost_targets(state: State, drawing: Str) -> Map<Text, FileId> {
+  whole = catalog.whole_layout(state, "p")
+  Map.of_pairs(catalog.links_of(state, "p", drawing).filter_map(link => {
+    target = try link.repair_target
+    if whole.resolve(drawing, Link.read(link.path))?.file == target { return none }
+    (copy link.name, target)
+  }))
+}
+
+// The twin joins the project at the upgrade, so its links belong to the files that they open then.
+test "whatever came before an upgrade, a held drawing loses no repair that its twin gets after it" (
+  earlier: Events,
+  later: Events,
+) {
+  var state = new_state(["lib"])
+  carry_out_all(edit state, "earlier", earlier)
+  links: List<Text> = ["../a/x", `..\B\X`, "x"]
+  add_file(edit state, "twin", "f/twin.dwg", links)
+  hold_as_first_version(edit state, "f/selo.dwg", links)
+  carry_out_all(edit state, "later", later)
+  _ = approve_held(edit state)
+  expect lost_targets(state, "held") == lost_targets(state, "twin")
+}
