@@ -3,9 +3,10 @@ import ./catalog { Lookup }
 import ./paths { Key, Link, Path }
 import ./state { RowKey, State, Upload }
 
-// Gives each link that belongs to no file the one that it would open now, so that a later change
-// can't harm it unseen. If all that's changed is one new file, `new_name` is its name.
-pub fn connect_links(edit state: State, project: Str, new_name: Key?) {
+// A held link with no saved file belongs to the one that it would open now. Call this to save that
+// just before files are added or moved, so that the change can't harm it unseen, whichever version
+// left it unsaved. If all that will change is one new file, `new_name` is its name.
+pub fn save_targets(edit state: State, project: Str, new_name: Key?) {
   claim every key: RowKey {
     key.0 == project or identical(state.held.row(key), (old state).held.row(key))
   }

@@ -209,8 +209,8 @@ pub fn Plan.digest(self) -> Text {
   codec.hex(hash.digest())
 }
 
-// Adds or moves the files, opens a repair for each link that's harmed, and connects the links of
-// held drawings that now reach a file.
+// Adds or moves the files, and opens a repair for each link that's harmed. Held drawings' links
+// keep the files that they belonged to.
 pub fn Plan.carry_out(self, edit state: State, project: Str, proposal: Str, now: Moment) {
   proved require @starts_from(sites.of(state, project), proposal)
   proved require @is_complete(state, project)
@@ -244,6 +244,7 @@ pub fn Plan.carry_out(self, edit state: State, project: Str, proposal: Str, now:
 
   spec before = state
   spec site = sites.of(state, project)
+  held.save_targets(edit state, project, @upload.map(it => copy Path.read(it.file.path).name()))
   if @upload is some(upload) {
     state.save_file(project, proposal, upload.file, upload.links)
 
@@ -263,7 +264,6 @@ pub fn Plan.carry_out(self, edit state: State, project: Str, proposal: Str, now:
   }
 
   @open_repairs(edit state.repairs, project, proposal, now)
-  held.connect_links(edit state, project, @upload.map(it => copy Path.read(it.file.path).name()))
   prove @foresees(before, project, sites.of(state, project))
   prove every other: Text {
     if other != project {

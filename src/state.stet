@@ -198,15 +198,15 @@ spec fn Revision.has_link(self, key: RevisionKey, link: WrittenLink) -> Bool {
 pub data Repair { target: FileId, proposal: Text?, opened: Moment }
 
 // A new file. Once it's held, `reached` has the first file that each of its links would have opened
-// since it was sent.
+// since it was sent. A link that isn't in there yet belongs to the one that it would open now.
 pub data Upload { file: File, links: List<NamedLink>, reached: Map<Text, FileId> = Map() }
 
-// The links that belong to no file yet.
+// The links that have no file in `reached`.
 pub fn Upload.loose_links(self) -> List<NamedLink> {
   @links.filter(link => not @reached.has(link.name))
 }
 
-// Whether it's the same upload, though more of its links may have come to belong to a file.
+// Whether it's the same upload, though more of its links' files may have been saved.
 pub fn Upload.continues(self, earlier: Upload) -> Bool {
   @file == earlier.file
     and @links == earlier.links
@@ -329,7 +329,7 @@ pub const database = saved_state.Database<State>.new()
 pub const max_file_bytes = 2 << 30
 
 pub const options = saved_state.Options {
-  // At the quotas, one approval can open 50,000 repairs and connect as many held links.
+  // At the quotas, one approval can open 50,000 repairs and save as many held links' files.
   max_change_bytes: 128 << 20,
 
   // Each project is an owner.

@@ -1,6 +1,6 @@
 // Runs the built server on the largest project that the quotas allow: 10,000 files with the longest
 // and deepest paths, and 50,000 links, every one of which a single move breaks. That move also
-// connects the 50,000 links of the held files.
+// saves the files that the 50,000 links of the held files have just come to belong to.
 import exec
 import json { Json }
 import settings
@@ -126,7 +126,7 @@ fn fill_and_move(edit server: exec.Child, api: web.Client, names: Names) {
   _ = upload(api, project, "lib/selo.dwg", [])
   _ = timed(
     "floors",
-    () => tasks.map_index(floor_count, 8, i => upload(api, project, names.path("a", i), [])),
+    () => tasks.map_index(floor_count, 8, i => upload(api, project, names.path("z", i), [])),
   )
   _ = timed(
     "sheets",
@@ -134,8 +134,10 @@ fn fill_and_move(edit server: exec.Child, api: web.Client, names: Names) {
   )
 
   held = timed("held", () => tasks.map_index(sheet_count, 4, i => {
-    upload(api, project, "{names.deep("f")}/selo.dwg", names.links("b", i))
+    upload(api, project, "{names.deep("f")}/selo.dwg", names.links("a", i))
   }))
+
+  if make_move(api, project, [Step { from: "z", to: "a" }], ["lib"]) != 0 { panic("a link was broken") }
 
   search_folders = List.filled_by(20, i => "{names.deep("a")}/{i}")
   steps = [Step { from: "a", to: "b" }, Step { from: "f", to: "g" }]
@@ -181,7 +183,7 @@ fn fill_and_move(edit server: exec.Child, api: web.Client, names: Names) {
     }),
   )
 
-  // The held links now belong to the floors, so moving those again breaks them.
+  // The held links still belong to the floors, wherever those go.
   _ = make_move(api, project, [Step { from: "b", to: "c" }], [])
   preview = api.get_json<Preview>("/projects/{project}/proposals/{held[0]}/preview?limit=1")
   if preview.broken != links_per_sheet { panic("a held file's preview missed some links") }
