@@ -1,7 +1,9 @@
 // Keeps track of which file each link of a held drawing belongs to.
 import ./catalog { Lookup }
-import ./paths { Key, Link, Path }
-import ./state { RowKey, State, Upload }
+import ./layout { FileId, Layout }
+import ./paths { Key, keys_in, Link, name_in, Path }
+import ./sites { Site }
+import ./state { NamedLink, RowKey, State, Upload }
 
 // A held link with no saved file belongs to the one that it would open now. Call this to save that
 // just before files are added or moved, so that the change can't harm it unseen, whichever version
@@ -12,35 +14,131 @@ pub fn save_targets(edit state: State, project: Str, new_name: Key?) {
   }
 
   claim every key: RowKey { state.keeps_held(old state, key) }
+  claim every key: RowKey { state.saves_true_targets(old state, key) }
 
-  uploads: List<(RowKey, Upload)> = if new_name is some(name) {
-    state.held.all_with_key(it => it.missing_name, (project, name)).to_list()
-  } else {
-    state.held.all().under(project).to_list()
+  // Each link that the change could affect has its file saved, if it belongs to one.
+  claim every id: Text {
+    if (old state).held.row((project, id)) is some(was)
+        and state.held.row((project, id)) is some(now) {
+      every link: NamedLink {
+        if was.has_link(link) and (new_name is none or new_name == name_in(link.path)) {
+          was.is_saved_in(now.reached, sites.of(old state, project), id, link)
+        }
+      }
+    }
   }
 
-  missing = uploads.flat_map(((_, upload)) => {
-    upload.loose_links().map(link => Lookup { from: upload.file.path, link: link.path })
-  })
-
+  uploads = unsaved(state, project, new_name)
+  missing = uploads.flat_map(((_, upload)) => lookups_for(upload))
   if missing.is_empty() { return }
   layout = catalog.layout_for(state, project, missing, [])
 
-  // Each is put back under its own key.
-  prove every row in uploads { identical(state.held.row((project, row.0.1)), some(row.1)) }
-  for ((_, id), upload) in uploads {
-    var reached = copy upload.reached
-    path = Path.read(upload.file.path)
-    for link in upload.loose_links() {
-      invariant every name, file in upload.reached { reached.get(name) == file }
+  spec before = state
+  spec site = sites.of(state, project)
+  prove every row in uploads { is_served(site, layout, row.1) }
+  for at, (key, upload) in uploads {
+    invariant every other: RowKey {
+      identical(state.held.row(other), before.held.row(other))
+        or (other.0 == project
+          and is_complete(site, other.1, before.held.row(other), state.held.row(other)))
+    }
 
-      if layout.resolve_held(id, path, Link.read(link.path)) is some(file) {
-        reached[link.name] = file
+    invariant every i in 0..at {
+      is_complete(site, uploads[i].0.1, before.held.row(uploads[i].0), state.held.row(uploads[i].0))
+    }
+
+    reached = targets(layout, key.1, upload)
+    if reached != upload.reached { state.held.put(key, Upload { ..upload, reached }) }
+  }
+}
+
+// Has each held drawing that has a link with no saved file, and with this name if one is given.
+fn unsaved(state: State, project: Str, name: Key?) -> List<(RowKey, Upload)> {
+  claim every row in result {
+    row.0.0 == project and identical(state.held.row(row.0), some(row.1))
+  }
+
+  claim every key: RowKey {
+    if key.0 == project and state.held.row(key) is some(upload) {
+      every link in upload.links {
+        if not upload.reached.has(link.name) and (name is none or name == name_in(link.path)) {
+          any row in result { row.0 == key }
+        }
+      }
+    }
+  }
+
+  wanted = name else return state.held.all().under(project).to_list()
+  state.held.all_with_key(it => it.missing_name, (project, wanted)).to_list()
+}
+
+fn lookups_for(upload: Upload) -> List<Lookup> {
+  claim every link in upload.links {
+    upload.reached.has(link.name) or result.has(Lookup { from: upload.file.path, link: link.path })
+  }
+
+  upload.loose_links().map(link => Lookup { from: upload.file.path, link: link.path })
+}
+
+// The file that each of a held drawing's links belongs to, by the link's name.
+fn targets(layout: Layout, id: Str, upload: Upload) -> Map<Text, FileId> {
+  claim every name, file in upload.reached { result.get(name) == file }
+  claim every site: Site {
+    if is_served(site, layout, upload) {
+      every link: NamedLink {
+        if upload.has_link(link) { upload.is_saved_in(result, site, id, link) }
+      }
+    }
+  }
+
+  var reached = copy upload.reached
+  path = Path.read(upload.file.path)
+  for at, link in upload.links {
+    invariant every name, file in upload.reached { reached.get(name) == file }
+    invariant every name, _ in reached {
+      upload.reached.has(name) or any i in 0..at { upload.links[i].name == name }
+    }
+
+    invariant every site: Site {
+      if is_served(site, layout, upload) {
+        every i in 0..at {
+          if upload.has_link(upload.links[i]) {
+            upload.is_saved_in(reached, site, id, upload.links[i])
+          }
+        }
       }
     }
 
-    if reached.size > upload.reached.size {
-      state.held.put((project, id), Upload { ..upload, reached })
+    if upload.reached.has(link.name) { continue }
+    parsed = Link.read(link.path)
+    found = layout.resolve_held(id, path, parsed)
+    prove every site: Site {
+      if is_served(site, layout, upload) {
+        every file: Text {
+          (found == file) == site.would_open(id, path.keys, link.path, file)
+        }
+      }
+    } by {
+      sites.part_is_enough_if_held(site, layout, id, path, link.path, parsed)
     }
+
+    if found is some(file) { reached[link.name] = file }
+  }
+
+  reached
+}
+
+// Whether the layout has enough of the project to follow each link that has no saved file.
+spec fn is_served(site: Site, layout: Layout, upload: Upload) -> Bool {
+  site.includes(layout) and every link in upload.links {
+    upload.reached.has(link.name)
+      or site.candidates_are_in(layout, keys_in(upload.file.path), link.path)
+  }
+}
+
+// Whether it's the same held drawing, with every link's file saved.
+spec fn is_complete(site: Site, id: Text, before: Upload?, after: Upload?) -> Bool {
+  before is some(was) and after is some(now) and now.continues(was) and every link: NamedLink {
+    if was.has_link(link) { was.is_saved_in(now.reached, site, id, link) }
   }
 }

@@ -285,3 +285,43 @@ proof fn upload_has_rivals(
     }
   }
 }
+
+// Carrying out a plan only disturbs those held links whose files it has saved first.
+proof fn held_links_are_safe(plan: Plan, before: State, after: State, project: Text, id: Text) {
+  spec site = sites.of(before, project)
+
+  require plan.starts_from(site, id), plan.leads_to(site, sites.of(after, project))
+  require after.differs_only_in(before, project)
+  require every key: RowKey {
+    after.keeps_held(before, key) and after.saves_true_targets(before, key)
+  }
+
+  require every drawing: Text {
+    if before.held.row((project, drawing)) is some(was)
+        and after.held.row((project, drawing)) is some(now) {
+      every link: NamedLink {
+        if was.has_link(link)
+            and (plan.upload is none or plan.after.paths[id].name() == name_in(link.path)) {
+          was.is_saved_in(now.reached, site, drawing, link)
+        }
+      }
+    }
+  }
+
+  claim every key: RowKey { after.keeps_held_targets(before, key) }
+
+  if plan.upload is not none {
+    spec next = sites.of(after, project)
+    prove every file: Text { file == id or next.place(file) == site.place(file) }
+    prove next.place(id) == plan.after.paths[id].keys
+    prove paths.are_same(site.search_folders, next.search_folders)
+  }
+
+  prove every key: RowKey { after.keeps_held_targets(before, key) } by {
+    if key.0 != project {
+      prove sites.are_alike(sites.of(before, key.0), sites.of(after, key.0))
+    }
+
+    held_targets_stay(before, after, key)
+  }
+}

@@ -14,7 +14,10 @@ import ./layout { Clash, FileId, Layout }
 import ./moves { Move, Refusal }
 import ./paths { FilePath, FolderPath, keys_in, Link, name_in, Path }
 import ./sites { Site }
-import ./state { Change, File, Files, LinkKey, NamedLink, Project, Repair, RowKey, State, Upload }
+import ./state {
+  Change, File, Files, LinkKey, NamedLink, Project, Repair, RowKey, State, Upload,
+  held_targets_stay,
+}
 
 pub data Plan { before: Layout, after: Layout, effects: List<Effect>, upload: Upload? = none }
 
@@ -159,18 +162,6 @@ pub fn for_proposal(state: State, project: Str, id: Str, change: Change) -> Plan
 
 pub fn Plan.is_harmless(self) -> Bool { not @effects.any(effect => effect.outcome.is_harmful) }
 
-// The file that each of a drawing's links would reach, by the link's name.
-pub fn Plan.reached_by(self, drawing: Str, links: [NamedLink]) -> Map<Text, FileId> {
-  var reached = Map<Text, FileId>()
-  for link in links {
-    if @after.resolve(drawing, Link.read(link.path)) is some(found) {
-      reached[link.name] = found.file
-    }
-  }
-
-  reached
-}
-
 // `from` is none for a new file.
 pub data Placement is Json { id: FileId, from: Text?, to: Text }
 
@@ -223,6 +214,8 @@ pub fn Plan.carry_out(self, edit state: State, project: Str, proposal: Str, now:
 
   claim every key: LinkKey { state.keeps_repair(old state, key) }
   claim every key: RowKey { state.keeps_held(old state, key) }
+  claim every key: RowKey { state.keeps_held_targets(old state, key) }
+  claim every key: RowKey { state.saves_true_targets(old state, key) }
 
   // The project becomes what the plan shows.
   claim @leads_to(sites.of(old state, project), sites.of(state, project))
@@ -274,6 +267,7 @@ pub fn Plan.carry_out(self, edit state: State, project: Str, proposal: Str, now:
   }
 
   prove state.has_repairs_for_harm(before, project)
+  proof held_links_are_safe(self, before, state, project, proposal)
 }
 
 fn Plan.move_files(self, edit files: Files, project: Str) {

@@ -92,6 +92,8 @@ pub fn open_for_old_links(edit state: State, project: Str, drawing: Str, now: Mo
     if link.repair_target is not none or state.links.get(key)?.is_relinked == true { continue }
     target = history.remembered_target(state, key, link.path) else continue
     if layout.resolve(drawing, Link.read(link.path))?.file != target {
+      // This step keeps the proof quick.
+      prove every file: Text { before.has_lost(key, file) == (file == target) }
       state.repairs.insert(key, Repair { target, proposal: none, opened: now })
     }
   }

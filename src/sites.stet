@@ -47,6 +47,42 @@ pub spec fn Site.opens(self, drawing: Text, link: Str, id: Text) -> Bool {
   }
 }
 
+// The same for a held drawing, if it were at `place`. It counts among the files, in place of any
+// that's there.
+pub spec fn Site.would_open(self, drawing: Text, place: [[u8]], link: Str, id: Text) -> Bool {
+  opaque
+  if place.size == 0 { return false }
+  name = name_in(link)
+  if folder_in(link, place[..place.size - 1]) is some(folder)
+      and not @would_be_empty(place, folder, name) {
+    return @would_have(drawing, place, id, folder, name)
+  }
+
+  any i, folder in @search_folders {
+    @would_have(drawing, place, id, keys_in(folder), name)
+      and every j in 0..i { @would_be_empty(place, keys_in(@search_folders[j]), name) }
+  }
+}
+
+spec fn is_place(place: [[u8]], folder: [[u8]], name: [u8]) -> Bool {
+  place.size > 0 and place[..place.size - 1] == folder and place[place.size - 1] == name
+}
+
+spec fn Site.would_have(
+  self,
+  drawing: Text,
+  place: [[u8]],
+  id: Text,
+  folder: [[u8]],
+  name: [u8],
+) -> Bool {
+  if is_place(place, folder, name) { id == drawing } else { @has_at(id, folder, name) }
+}
+
+spec fn Site.would_be_empty(self, place: [[u8]], folder: [[u8]], name: [u8]) -> Bool {
+  not is_place(place, folder, name) and @has_none_at(folder, name)
+}
+
 pub spec fn Site.has_file(self, id: Text, path: Path) -> Bool {
   @files.row((@project, id)) is some(file) and path.is_written(file.path)
 }
@@ -300,4 +336,55 @@ pub proof fn rivals_are_candidates(
   require part.paths.get(drawing) is some(own) and site.candidates_are_in(part, own.keys, other)
   require part.paths.get(target) is some(path) and path.keys.last() == name_in(other)
   claim site.rivals_are_in(part, drawing, link, target)
+}
+
+// A layout with every file that a held link could open resolves it as the whole project would.
+pub proof fn part_is_enough_if_held(
+  site: Site,
+  part: Layout,
+  drawing: Text,
+  place: Path,
+  text: Str,
+  link: Link,
+) {
+  require link.is_written(text), place.keys.size > 0
+  require site.includes(part), site.candidates_are_in(part, place.keys, text)
+  claim if part.resolve_held(drawing, place, link) returns found {
+    every id: Text {
+      (found == id) == site.would_open(drawing, place.keys, text, id)
+    }
+  }
+
+  spec name = link.name
+  prove every i, folder in site.search_folders { keys_in(folder) == part.search_folders[i].keys }
+  prove every folder in part.search_folders { site.agrees_at(part, folder.keys, name) }
+  if link.named_from(place.folder()) is some(folder) { same_files_at(site, part, folder, name) }
+}
+
+// Whether the search folders, and the files that have this name, are where they were.
+pub spec fn are_alike_in(before: Site, after: Site, name: [u8]) -> Bool {
+  paths.are_same(before.search_folders, after.search_folders) and every id: Text {
+    before.place(id) == after.place(id)
+      or not (before.is_named(id, name) or after.is_named(id, name))
+  }
+}
+
+// No other file matters to a held link.
+pub proof fn only_namesakes_matter(
+  before: Site,
+  after: Site,
+  drawing: Text,
+  place: [[u8]],
+  link: Str,
+) {
+  require are_alike_in(before, after, name_in(link))
+  claim every id: Text {
+    before.would_open(drawing, place, link, id) == after.would_open(drawing, place, link, id)
+  }
+
+  spec name = name_in(link)
+  prove every folder in before.search_folders { are_alike_at(before, after, keys_in(folder), name) }
+  if place.size > 0 and folder_in(link, place[..place.size - 1]) is some(folder) {
+    prove are_alike_at(before, after, folder, name)
+  }
 }

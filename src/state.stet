@@ -1,5 +1,5 @@
 // The stored data.
-part state_rules, history_rules
+part state_rules, history_rules, held_rules
 
 import json { Json }
 import server/attachments
@@ -10,7 +10,7 @@ import ./effects { Reference }
 import ./layout { FileId }
 import ./moves { Move }
 import ./paths { FilePath, FolderPath, Key, Link, LinkPath, Path }
-import ./sites
+import ./sites { Site }
 
 pub type ProjectId = Text
 pub type MemberId = Text
@@ -221,7 +221,23 @@ pub HeldIndexes is store.Indexes<RowKey, Upload> {
       if @missing_name.has(name) { (old @missing_name).has(name) or name.0 == key.0 }
     }
 
-    for link in upload.loose_links() { @missing_name.add((key.0, Link.read(link.path).name)) }
+    claim every link in upload.links {
+      upload.reached.has(link.name) or every name: Key {
+        if name == paths.name_in(link.path) { @missing_name.has((key.0, name)) }
+      }
+    }
+
+    loose = upload.loose_links()
+    for at, link in loose {
+      invariant every i in 0..at {
+        every name: Key {
+          if name == paths.name_in(loose[i].path) { @missing_name.has((key.0, name)) }
+        }
+      }
+
+      @missing_name.add((key.0, Link.read(link.path).name))
+    }
+
     @links.add_amount(key.0, upload.links.size)
   }
 }
@@ -293,6 +309,8 @@ pub fn State.save_file(
   links: [NamedLink],
   relinked: Set<Text> = Set(),
 ) {
+  claim @has_just_links(project, id, links)
+
   @files.put((project, id), file)
   _ = @links.remove_range(:under((project, id)))
   for link in links {

@@ -147,6 +147,8 @@ pub State is saved_state.Stored {
       proved require every project: Text { has_approved_search_folders(before, after, project) }
       proved require every key: RowKey { arrives_safely(before, after, key) }
       proved require every key: RowKey { is_approved_as_held(before, after, key) }
+      proved require every key: RowKey { after.keeps_held_targets(before, key) }
+      proved require every key: RowKey { after.saves_true_targets(before, key) }
       proved require every key: LinkKey { after.keeps_repair(before, key) }
       proved require every project: Text { after.has_repairs_for_harm(before, project) }
       proved require every key: RowKey { after.keeps_old_links(before, key) }

@@ -14,7 +14,9 @@ import ./plans
 import ./proposals
 import ./repairs
 import ./sites
-import ./state { database, File, LinkKey, Links, NamedLink, Proposal, RowKey, State, Upload }
+import ./state {
+  database, File, held_targets_stay, LinkKey, Links, NamedLink, Proposal, RowKey, State, Upload,
+}
 
 pub fn add_routes(edit router: http.Router<Text>) {
   router.write("POST /projects/:project/files", add)
@@ -38,11 +40,7 @@ fn add(caller: SignedIn<Text>, request: Request, project: Str, new: NewFile) -> 
 
     proposal = Proposal { change: :upload(new.path), by: member.person(), proposed: tx.now }
     state.proposals.insert(member.key(id), proposal)
-    state.held.insert(member.key(id), Upload {
-      ..upload,
-      reached: plan.reached_by(id, upload.links),
-    })
-
+    state.held.insert(member.key(id), upload)
     Accepted(proposals.view(id, proposal)).respond()
   })
 }
@@ -181,6 +179,7 @@ fn save_revision(
 
   claim every other: Text { state.harms_nothing(old state, other) }
   claim every other: Text { state.has_repairs_for_harm(old state, other) }
+  claim every key: RowKey { state.keeps_held_targets(old state, key) }
   claim state.differs_only_in(old state, project)
   claim every key: RowKey {
     state.files.row(key)?.path == (old state).files.row(key)?.path
@@ -189,6 +188,9 @@ fn save_revision(
   spec before = state
   history.keep_current(edit state, project, id)
   state.save_file(project, id, file, links, relinked)
+
+  // The claim about its links isn't proved without this step.
+  prove state.has_just_links(project, id, links)
   repairs.remove_overruled(edit state, project, id)
   spec saved = state
   repairs.open_for_old_links(edit state, project, id, file.uploaded)
@@ -197,6 +199,11 @@ fn save_revision(
     if state.judges_afresh(before, key) and state.repairs.row(key) is some(repair) {
       key.0 == project and key.1 == id and saved.has_lost(key, repair.target)
     }
+  }
+
+  prove every key: RowKey { state.keeps_held_targets(before, key) } by {
+    prove sites.are_alike(sites.of(before, key.0), sites.of(state, key.0))
+    held_targets_stay(before, state, key)
   }
 
   prove every other: Text {

@@ -1,6 +1,6 @@
 // Runs the built server on the largest project that the quotas allow: 10,000 files with the longest
 // and deepest paths, and 50,000 links, every one of which a single move breaks. That move also
-// saves the files that the 50,000 links of the held files have just come to belong to.
+// saves the files that the 50,000 links of the held files belong to.
 import exec
 import json { Json }
 import settings
@@ -126,7 +126,7 @@ fn fill_and_move(edit server: exec.Child, api: web.Client, names: Names) {
   _ = upload(api, project, "lib/selo.dwg", [])
   _ = timed(
     "floors",
-    () => tasks.map_index(floor_count, 8, i => upload(api, project, names.path("z", i), [])),
+    () => tasks.map_index(floor_count, 8, i => upload(api, project, names.path("a", i), [])),
   )
   _ = timed(
     "sheets",
@@ -136,8 +136,6 @@ fn fill_and_move(edit server: exec.Child, api: web.Client, names: Names) {
   held = timed("held", () => tasks.map_index(sheet_count, 4, i => {
     upload(api, project, "{names.deep("f")}/selo.dwg", names.links("a", i))
   }))
-
-  if make_move(api, project, [Step { from: "z", to: "a" }], ["lib"]) != 0 { panic("a link was broken") }
 
   search_folders = List.filled_by(20, i => "{names.deep("a")}/{i}")
   steps = [Step { from: "a", to: "b" }, Step { from: "f", to: "g" }]

@@ -1,0 +1,90 @@
+// The terms that the rule on a held drawing's links uses.
+part of state
+
+// Whether the drawing has this link, and no other by its name.
+pub spec fn Upload.has_link(self, link: NamedLink) -> Bool {
+  @links.has(link) and every other in @links { other.name != link.name or other == link }
+}
+
+// A link of the held drawing `id` belongs to the file that's been saved for it, or else to the one
+// that it would open.
+pub spec fn Upload.belongs_to(self, site: Site, id: Text, link: NamedLink, file: Text) -> Bool {
+  if @reached.get(link.name) is some(first) { return first == file }
+  site.would_open(id, paths.keys_in(@file.path), link.path, file)
+}
+
+// Whether `saved` has just the file that the link belongs to, if any.
+pub spec fn Upload.is_saved_in(
+  self,
+  saved: Map<Text, FileId>,
+  site: Site,
+  id: Text,
+  link: NamedLink,
+) -> Bool {
+  every file: Text {
+    (saved.get(link.name) == file) == @belongs_to(site, id, link, file)
+  }
+}
+
+// While a drawing is held, a link that belongs to a file goes on belonging to it. So that's the
+// first one that it would have opened.
+pub spec fn State.keeps_held_targets(self, before: State, key: RowKey) -> Bool {
+  was = before.held.row(key) else return true
+  now = @held.row(key) else return true
+  every link: NamedLink {
+    every file: Text {
+      if was.has_link(link) and was.belongs_to(sites.of(before, key.0), key.1, link, file) {
+        now.belongs_to(sites.of(self, key.0), key.1, link, file)
+      }
+    }
+  }
+}
+
+// Nor is a file saved for a held link unless it already belongs to it.
+pub spec fn State.saves_true_targets(self, before: State, key: RowKey) -> Bool {
+  now = @held.row(key) else return true
+  was = before.held.row(key) else return now.reached.is_empty()
+  every link: NamedLink {
+    if was.has_link(link) and now.reached.has(link.name) {
+      was.is_saved_in(now.reached, sites.of(before, key.0), key.1, link)
+    }
+  }
+}
+
+// A change is safe for a held link if its file was saved first, or no file of its name came or
+// went.
+pub proof fn held_targets_stay(before: State, after: State, key: RowKey) {
+  spec was_site = sites.of(before, key.0)
+  spec now_site = sites.of(after, key.0)
+
+  require after.keeps_held(before, key), after.saves_true_targets(before, key)
+  require if before.held.row(key) is some(was) and after.held.row(key) is some(now) {
+    every link: NamedLink {
+      not was.has_link(link)
+        or was.is_saved_in(now.reached, was_site, key.1, link)
+        or sites.are_alike_in(was_site, now_site, paths.name_in(link.path))
+    }
+  }
+
+  claim after.keeps_held_targets(before, key)
+
+  if before.held.row(key) is some(was) and after.held.row(key) is some(now) {
+    prove every link: NamedLink {
+      if sites.are_alike_in(was_site, now_site, paths.name_in(link.path)) {
+        every file: Text {
+          place = paths.keys_in(was.file.path)
+          was_site.would_open(key.1, place, link.path, file)
+            == now_site.would_open(key.1, place, link.path, file)
+        }
+      }
+    } by {
+      sites.only_namesakes_matter(
+        was_site,
+        now_site,
+        key.1,
+        paths.keys_in(was.file.path),
+        link.path,
+      )
+    }
+  }
+}
