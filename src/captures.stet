@@ -48,7 +48,6 @@ fn links_pointing_to(state: State, project: Str, path: Path) -> List<LinkKey> {
 
   var found = List<LinkKey>()
   for depth in 0..path.keys.size {
-    invariant every key in found { key.0 == project }
     invariant every key: LinkKey {
       every done in 0..depth {
         if descends(state, project, key, paths.sort_key_in(path.keys[done..]))
@@ -96,7 +95,6 @@ fn links_descending(state: State, project: Str, top: [Key], keys: [Key]) -> List
   var found = List<LinkKey>()
   drawings = files_inside(state, project, top)
   for at, drawing in drawings {
-    invariant every key in found { key.0 == project }
     invariant every key: LinkKey {
       if descends(state, project, key, descent) and drawings[..at].has(key.1) { found.has(key) }
     }

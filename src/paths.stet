@@ -167,9 +167,6 @@ pub spec fn encloses(folder: [[u8]], inside: [[u8]]) -> Bool { folder.is_prefix_
 pub proof fn sort_keys_nest(folder: [[u8]], inside: [[u8]]) {
   require encloses(folder, inside)
   claim sort_key_in(folder).is_prefix_of(sort_key_in(inside))
-
-  prove inside == folder + inside[folder.size..]
-  prove sort_key_in(inside) == sort_key_in(folder) + sort_key_in(inside[folder.size..])
 }
 
 // Whether this is `outer`, or something inside it.

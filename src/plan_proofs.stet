@@ -250,9 +250,6 @@ proof fn upload_has_rivals(
 
   prove paths.are_written(plan.after.search_folders, site.search_folders)
   prove every file, path in plan.after.paths { place_of(site, id, upload, file) == path.keys }
-  prove every name in names {
-    site.candidates_are_in(plan.after, keys_in(name.from), name.link)
-  }
 
   prove every effect in plan.effects {
     if effect.outcome.is_harmful {
@@ -269,12 +266,9 @@ proof fn upload_has_rivals(
               and plan.after.paths[effect.target].keys.last() == name_in(name.link) {
             site.rivals_are_in(plan.after, link.drawing, link.path, effect.target)
           }
-        } by {
-          sites.rivals_are_candidates(
-            site, plan.after, link.drawing, link.path, effect.target, name.link,
-          )
         }
       } else {
+        // It had no repair, so it opened its target, and has that file's name.
         prove at_risk.has(link)
           and effect.has_target_from(plan.before)
           and link.repair_target != effect.target
@@ -313,15 +307,9 @@ proof fn held_links_are_safe(plan: Plan, before: State, after: State, project: T
   if plan.upload is not none {
     spec next = sites.of(after, project)
     prove every file: Text { file == id or next.place(file) == site.place(file) }
-    prove next.place(id) == plan.after.paths[id].keys
-    prove paths.are_same(site.search_folders, next.search_folders)
   }
 
   prove every key: RowKey { after.keeps_held_targets(before, key) } by {
-    if key.0 != project {
-      prove sites.are_alike(sites.of(before, key.0), sites.of(after, key.0))
-    }
-
     held_targets_stay(before, after, key)
   }
 }

@@ -192,17 +192,6 @@ fn views(state: State, project: Str, repairs: [(LinkKey, Repair)]) -> List<Repai
     if state.links.row(row.0) is some(link) {
       site.rivals_are_in(layout, row.0.1, link.path, row.1.target)
     }
-  } by {
-    if state.links.row(row.0) is some(link) {
-      prove every lookup in lookups {
-        if site.place(row.0.1) == keys_in(lookup.from)
-            and site.is_named(row.1.target, name_in(lookup.link)) {
-          site.rivals_are_in(layout, row.0.1, link.path, row.1.target)
-        }
-      } by {
-        sites.rivals_are_candidates(site, layout, row.0.1, link.path, row.1.target, lookup.link)
-      }
-    }
   }
 
   repairs.map(((key, repair)) => view(state, layout, key, repair))

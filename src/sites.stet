@@ -279,7 +279,6 @@ pub proof fn part_is_enough(site: Site, part: Layout, drawing: Text, text: Str, 
 
   spec name = link.name
   spec own = part.paths[drawing]
-  prove own.keys.size > 0 and site.place(drawing) == own.keys
 
   // Both have the same search folders, with the same files of this name in them.
   prove every i, folder in site.search_folders { keys_in(folder) == part.search_folders[i].keys }
