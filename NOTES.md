@@ -11,7 +11,7 @@ None.
 3. Nothing moves without a lead's approval, and a move loses no file.
 4. When an approved change breaks or misdirects a link, its drawing gets a repair.
 5. A repair stays open until the drawing is uploaded, or restored, with a correct link, or until a restore
-   brings back a link of that name which belonged to another file.
+   brings back a link of that name which belonged to another file, and isn't relinked.
 6. Only a project's members can see or change it.
 7. While a join code is set, nobody gets an account without it.
 8. What a file holds and links to changes only by a new revision.

@@ -1,5 +1,7 @@
 # Reviews
 
+Bugs 1 to 4 below have since been fixed, and so have the owner's cases 2 and 13.
+
 ## 2027-01-08, of 263a6c9
 
 Two bugs were found. No suggestion opened a wrong file when it was given, no data was lost, and
