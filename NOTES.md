@@ -51,8 +51,9 @@ None.
   in an earlier search folder. Rule 1 comes first, so it gets the relative path, with `/`.
 - A suggested name isn't reserved. If a namesake gets in its way before the author uploads it, the
   repair stays open, and then suggests the relative path.
-- A repair stays open if the author drops the link, or restores a revision that doesn't have it, or if a later move happens to put the file back. So
-  an author who no longer wants the link has to upload it correctly once, and then drop it.
+- A repair stays open if the author drops the link, or restores a revision that doesn't have it, or if a
+  later move happens to put the file back. So an author who no longer wants the link has to upload it
+  correctly once, and then drop it.
 - An approved capture opens repairs that lead back to the old file. To replace a drawing on purpose,
   upload a revision of it.
 - A move's steps happen at once. It's refused if a step's `from` has no file, if two steps move one file,
