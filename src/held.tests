@@ -1,6 +1,7 @@
 import server/scenarios { Reply }
 import ./scenes {
-  Office, look_and_approve, make_move, move_body, new_project, open_office, upload, with_server,
+  Office, look_and_approve, make_move, move_body, new_project, open_office, propose, upload,
+  with_server,
 }
 
 const folders: List<Text> = ["a", "b", "c"]
@@ -128,6 +129,29 @@ fn listed_and_repaired(office: Office, proposal: Str) -> (Int, Int) {
   listed = office.lia.get("{proposal}/preview").int_at("links.size")
   expect look_and_approve(office.lia, proposal).status() == 200
   (listed, office.ana.get("{office.url}/repairs").int_at("repairs.size"))
+}
+
+test "a held file stays behind when its folder moves, and waits though it now captures nothing"
+    with scenarios {
+  with_server(() => {
+    office = open_office()
+    Office { url, lia, ana, .. } = office
+    make_move(office, [], ["lib"])
+    _ = upload(ana, url, "lib/selo.dwg")
+    _ = upload(ana, url, "f/1.dwg", [("selo", "selo.dwg")])
+    held = upload(ana, url, "f/selo.dwg")
+    expect held.status() == 202
+
+    move = propose(ana, url, [("f", "g")])
+    preview = lia.get("{move}/preview")
+    expect preview.int_at("files.size") == 1 and preview.text_at("files.0.to") == "g/1.dwg"
+    expect look_and_approve(lia, move).status() == 200
+
+    proposal = "{url}/proposals/{held.text_at("id")}"
+    expect lia.get(proposal).text_at("status") == "waiting"
+    expect listed_and_repaired(office, proposal) == (0, 0)
+    expect ana.get("{url}/files/{held.text_at("id")}").text_at("path") == "f/selo.dwg"
+  })
 }
 
 // Holds f/selo.dwg, whose link reaches nothing yet, and returns its proposal's address.

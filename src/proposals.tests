@@ -249,6 +249,21 @@ test "a preview isn't stale when only a suggestion's text has changed" {
   })
 }
 
+test "a preview isn't stale when only a drawing's author has changed, and the repair is theirs" {
+  with_server(() => {
+    office = open_office()
+    Office { url, lia, ana, .. } = office
+    (_, sheet) = upload_floor(office)
+    proposal = propose(ana, url, [("base", "arq")])
+    body = approval(lia, proposal)
+    expect upload_revision(lia, url, sheet, 1, [("floor", "../base/terreo.dwg")]).status() == 200
+    expect lia.get("{proposal}/preview").text_at("links.0.author") == "lia"
+    expect lia.post("{proposal}/approve", body).status() == 200
+    expect lia.get("{url}/repairs?mine=true").int_at("repairs.size") == 1
+    expect ana.get("{url}/repairs?mine=true").int_at("repairs.size") == 0
+  })
+}
+
 test "one move's digest doesn't approve another" {
   with_server(() => {
     office = open_office()

@@ -1,8 +1,8 @@
 import tasks
-import server/scenarios
+import server/scenarios { wait }
 import ./scenes {
-  Office, approval, make_move, open_office, propose, send_content, upload, upload_floor,
-  upload_revision, with_server,
+  Office, approval, look_and_approve, make_move, open_office, propose, send_content, upload,
+  upload_floor, upload_revision, with_server,
 }
 
 with scenarios
@@ -36,6 +36,44 @@ test "a suggestion follows both files through later moves, whatever the link rea
     repairs = ana.get("{url}/repairs")
     expect repairs.int_at("repairs.size") == 1 and repairs.text_at("repairs.0.target.id") == base
     expect repairs.text_at("repairs.0.suggested") == "../../b/terreo.dwg"
+  })
+}
+
+test "a repair keeps its proposal and its time when a later move misdirects its link" {
+  with_server(() => {
+    office = open_office()
+    Office { url, lia, ana, .. } = office
+    _ = upload_floor(office)
+    move = look_and_approve(lia, propose(ana, url, [("base", "arq")])).text_at("id")
+    first = ana.get("{url}/repairs")
+    expect first.text_at("repairs.0.proposal") == move
+
+    expect upload(ana, url, "novo/terreo.dwg").status() == 201
+    wait(1s)
+    make_move(office, [("novo", "base"), ("arq", "obra")])
+    later = ana.get("{url}/repairs")
+    expect later.int_at("repairs.size") == 1 and later.text_at("repairs.0.proposal") == move
+    expect later.text_at("repairs.0.opened") == first.text_at("repairs.0.opened")
+    expect later.text_at("repairs.0.reaches.path") == "base/terreo.dwg"
+    expect later.text_at("repairs.0.suggested") == "../obra/terreo.dwg"
+  })
+}
+
+test "a removed member's repair stays listed, and her move can still be approved" {
+  with_server(() => {
+    office = open_office()
+    Office { url, lia, ana, .. } = office
+    _ = upload_floor(office)
+    make_move(office, [("base", "arq")])
+    proposal = propose(ana, url, [("arq", "obra")])
+    expect lia.delete("{url}/members/ana").status() == 204
+    expect lia.get("{url}/repairs").text_at("repairs.0.author") == "ana"
+    expect lia.get("{url}/repairs?mine=true").int_at("repairs.size") == 0
+
+    approved = look_and_approve(lia, proposal)
+    expect approved.status() == 200
+    expect approved.text_at("by") == "ana" and approved.text_at("decided_by") == "lia"
+    expect lia.get("{url}/repairs").text_at("repairs.0.suggested") == "../obra/terreo.dwg"
   })
 }
 

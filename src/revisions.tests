@@ -39,6 +39,19 @@ test "every revision is listed and downloads, even after a crash" {
   })
 }
 
+test "every revision downloads under the name that its file has now" {
+  with_server(() => {
+    sheet = first_sheet()
+    Office { url, ana, .. } = sheet.office
+    expect upload_revision(ana, url, sheet.floor, 1, []).status() == 200
+    make_move(sheet.office, [("base/terreo.dwg", "base/piso.dwg")])
+    for route in ["content", "revisions/1/content"] {
+      download = ana.get("{url}/files/{sheet.floor}/{route}")
+      expect download.header("content-disposition").contains(`filename="piso.dwg"`)
+    }
+  })
+}
+
 test "a revision is listed the same before and after another member replaces it" {
   with_server(() => {
     sheet = first_sheet()
@@ -145,6 +158,27 @@ test "a lead discards an earlier revision's bytes, and all else about it stays" 
     expect sheet.revise(3, "4", new_link).json_at("open_repairs") == "[]"
     expect sheet.discard(3).status() == 204
     expect sheet.revise(4, "5", old_link).json_at("open_repairs") == `["floor"]`
+  })
+}
+
+test "a discard is refused for its caller first, and a restore for its revision before `relinked`" {
+  with_server(() => {
+    sheet = first_sheet()
+    expect sheet.revise(1, "second", old_link).status() == 200
+    for number in [2, 9] {
+      refused = sheet.office.ana.delete("{sheet.url}/revisions/{number}/content")
+      expect refused.status() == 403 and refused.text_at("error") == "not_lead"
+    }
+
+    expect sheet.discard(1).status() == 204
+    for (number, status, code) in [
+      (1, 410, "discarded"),
+      (2, 409, "is_current"),
+      (9, 404, "not_found"),
+    ] {
+      refused = sheet.restore(2, number, ["roof"])
+      expect refused.status() == status and refused.text_at("error") == code
+    }
   })
 }
 

@@ -1,7 +1,7 @@
 // Scenes about how a suggestion is written, in previews and in the repair list.
 import server/scenarios { Reply }
 import ./scenes {
-  look_and_approve, make_move, move_body, open_office, propose, upload, with_server,
+  Office, look_and_approve, make_move, move_body, open_office, propose, upload, with_server,
 }
 import ./sheet { Sheet }
 
@@ -67,6 +67,20 @@ test "a link that names a folder gets a relative path, though a search folder fo
     expect previewed(sheet, "base/terreo.dwg", "base/piso.dwg")
       == [`..\base\piso.dwg`, "../base/piso.dwg"]
     expect previewed(sheet, "base/terreo.dwg", "folhas/piso.dwg") == ["piso.dwg", "piso.dwg"]
+  })
+}
+
+test "a link that only Windows could follow reaches nothing, and gets no suggestion" {
+  with_server(() => {
+    sheet = sheet_with(["C:terreo.dwg", "terreo.dwg.", `C:\terreo.dwg`], ["base"])
+    Office { url, ana, .. } = sheet.office
+    shown = ana.get(sheet.url)
+    expect shown.json_at("links.0.reaches") == "null" and shown.json_at("links.1.reaches") == "null"
+    expect shown.text_at("links.2.via") == "search_folder"
+
+    preview = ana.post("{url}/previews", move_body([("base", "arq")]))
+    expect preview.text_at("links.0.link") == "2" and preview.text_at("links.0.outcome") == "broken"
+    expect suggestions(preview, "links") == [`..\arq\terreo.dwg`]
   })
 }
 

@@ -56,6 +56,35 @@ test "a namesake that no link would reach isn't held" {
   })
 }
 
+test "among many houses, a floor is held only for the links whose paths lead to it" {
+  with_server(() => {
+    office = open_office()
+    Office { url, lia, ana, .. } = office
+    make_move(office, [], ["lib"])
+    _ = upload(ana, url, "lib/planta.dwg")
+    for house in 1..=5 {
+      _ = upload(ana, url, "casas/{house}/folhas/01.dwg", [("floor", "../base/planta.dwg")])
+    }
+
+    _ = upload(ana, url, "geral/01.dwg", [("floor", `x\..\..\CASAS\2\base\planta.dwg`)])
+    expect upload(ana, url, "casas/6/base/planta.dwg").status() == 201
+    held = upload(ana, url, "casas/2/base/planta.dwg")
+    expect held.status() == 202
+
+    preview = lia.get("{url}/proposals/{held.text_at("id")}/preview")
+    listed = List.filled_by(preview.int_at("links.size"), i => {
+      ["drawing.path", "outcome", "suggested"]
+        .map(field => preview.text_at("links.{i}.{field}"))
+        .join(" ")
+    })
+
+    expect listed.sorted() == [
+      "casas/2/folhas/01.dwg misdirected ../../../lib/planta.dwg",
+      `geral/01.dwg misdirected ..\lib\planta.dwg`,
+    ]
+  })
+}
+
 test "a stale copy at a moved file's old path is held, since the broken link would open it" {
   with_server(() => {
     office = open_office()
