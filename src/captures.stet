@@ -15,7 +15,7 @@ pub fn links_at_risk(state: State, project: Str, path: Path) -> List<Reference> 
   claim every key: LinkKey {
     if key.0 == project
         and state.links.row(key) is some(link)
-        and site.looks_at(key.1, link.path, path.keys) {
+        and site.looks_at(site.place(key.1), link.path, path.keys) {
       is_listed(state, key, result)
     }
   }
@@ -41,7 +41,7 @@ fn links_pointing_to(state: State, project: Str, path: Path) -> List<LinkKey> {
     if key.0 == project
         and state.links.row(key) is some(link)
         and name_in(link.path) == path.name()
-        and site.points_to(key.1, link.path, path.folder()) {
+        and sites.points_to(site.place(key.1), link.path, path.folder()) {
       result.has(key)
     }
   }
@@ -64,7 +64,7 @@ fn links_pointing_to(state: State, project: Str, path: Path) -> List<LinkKey> {
     if key.0 == project
         and state.links.row(key) is some(link)
         and name_in(link.path) == path.name()
-        and site.points_to(key.1, link.path, path.folder()) {
+        and sites.points_to(site.place(key.1), link.path, path.folder()) {
       found.has(key)
     }
   } by {

@@ -153,13 +153,19 @@ fn candidates(
     }
   }
 
-  searched + lookups.flat_map(lookup => files_on_path(state, project, lookup))
+  searched + lookups.flat_map(lookup => unsearched_candidates(state, project, lookup))
 }
 
-// The files of a link's name that are beside its drawing, and where its path leads.
-fn files_on_path(state: State, project: Str, lookup: Lookup) -> List<FileId> {
+// A link's candidates, apart from those in search folders. They're beside its drawing, and where
+// its path leads.
+fn unsearched_candidates(state: State, project: Str, lookup: Lookup) -> List<FileId> {
+  spec site = sites.of(state, project)
   claim every id: Text {
-    if sites.of(state, project).is_on_path(id, keys_in(lookup.from), lookup.link) { result.has(id) }
+    if site.is_candidate(id, keys_in(lookup.from), lookup.link) {
+      result.has(id) or any folder in site.search_folders {
+        site.has_at(id, keys_in(folder), name_in(lookup.link))
+      }
+    }
   }
 
   (from, link) = (Path.read(lookup.from), Link.read(lookup.link))

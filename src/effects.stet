@@ -133,14 +133,14 @@ fn effect_on(reference: Reference, before: Layout, after: Layout) -> Effect? {
   reaches = after.resolve(reference.drawing, link)?.file
 
   // Each layout's answer is the whole project's.
-  prove sites.all_open(before, reference.drawing, reference.path, reached) by {
+  prove sites.opens_in_every_site(before, reference.drawing, reference.path, reached) by {
     // That's because it has every file that the link could open.
-    sites.parts_are_enough(before, reference.drawing, reference.path, link)
+    sites.resolves_as_every_site_does(before, reference.drawing, reference.path, link)
   }
 
   // The same goes for afterward.
-  prove sites.all_open(after, reference.drawing, reference.path, reaches) by {
-    sites.parts_are_enough(after, reference.drawing, reference.path, link)
+  prove sites.opens_in_every_site(after, reference.drawing, reference.path, reaches) by {
+    sites.resolves_as_every_site_does(after, reference.drawing, reference.path, link)
   }
 
   if reaches == reached { return none }

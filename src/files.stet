@@ -79,7 +79,7 @@ fn link_views(state: State, project: Str, drawing: Str) -> List<LinkView> {
   references = catalog.links_of(state, project, drawing)
   layout = catalog.layout_around(state, project, drawing, references)
   references.map(link => {
-    proof sites.part_is_enough(
+    proof sites.resolves_as_site_does(
       sites.of(state, project),
       layout,
       drawing,

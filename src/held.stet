@@ -119,7 +119,7 @@ fn targets(layout: Layout, id: Str, upload: Upload) -> Map<Text, FileId> {
         }
       }
     } by {
-      sites.part_is_enough_if_held(site, layout, id, path, link.path, parsed)
+      sites.resolves_held_as_site_would(site, layout, id, path, link.path, parsed)
     }
 
     if found is some(file) { reached[link.name] = file }

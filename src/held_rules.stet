@@ -62,7 +62,7 @@ pub proof fn held_targets_stay(before: State, after: State, key: RowKey) {
     every link: NamedLink {
       not was.has_link(link)
         or was.is_saved_in(now.reached, was_site, key.1, link)
-        or sites.are_alike_in(was_site, now_site, paths.name_in(link.path))
+        or sites.have_same_namesakes(was_site, now_site, paths.name_in(link.path))
     }
   }
 
@@ -70,7 +70,7 @@ pub proof fn held_targets_stay(before: State, after: State, key: RowKey) {
 
   if before.held.row(key) is some(was) and after.held.row(key) is some(now) {
     prove every link: NamedLink {
-      if sites.are_alike_in(was_site, now_site, paths.name_in(link.path)) {
+      if sites.have_same_namesakes(was_site, now_site, paths.name_in(link.path)) {
         every file: Text {
           place = paths.keys_in(was.file.path)
           was_site.would_open(key.1, place, link.path, file)

@@ -23,7 +23,7 @@ fn current_links(state: State, project: Str, drawing: Str) -> Map<Text, OldLink>
     invariant every name, added in links { state.has_link((project, drawing, name), added) }
     invariant every i in 0..at { links.has(references[i].name) }
 
-    proof sites.part_is_enough(
+    proof sites.resolves_as_site_does(
       sites.of(state, project),
       layout,
       drawing,

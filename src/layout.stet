@@ -162,7 +162,7 @@ pub fn Layout.suggest(self, drawing: Str, target: Str, written: LinkPath?) -> Li
     name = paths.bare_link(@path(target))
     link = Link.read(name)
     if @resolve(drawing, link)?.file == target {
-      proof sites.parts_are_enough(self, drawing, name, link)
+      proof sites.resolves_as_every_site_does(self, drawing, name, link)
       return name
     }
   }

@@ -157,7 +157,7 @@ proof fn upload_is_complete(
 
   require every link: Reference {
     if catalog.is_stored(state, project, link)
-        and site.looks_at(link.drawing, link.path, plan.after.paths[id].keys) {
+        and site.looks_at(site.place(link.drawing), link.path, plan.after.paths[id].keys) {
       at_risk.has(link)
     }
   }
@@ -181,12 +181,12 @@ proof fn upload_is_complete(
 
     prove every link in at_risk { next.is_served_by(plan.after, link.drawing, link.path) }
     prove every link: Reference {
-      if not site.looks_at(link.drawing, link.path, plan.after.paths[id].keys)
+      if not site.looks_at(site.place(link.drawing), link.path, plan.after.paths[id].keys)
           and link.drawing != id {
         every owner: Text { not sites.harms(site, next, link, owner) }
       }
     } by {
-      sites.only_candidates_matter(site, next, link.drawing, link.path)
+      sites.only_where_it_looks_matters(site, next, link.drawing, link.path)
     }
   }
 }

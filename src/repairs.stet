@@ -81,7 +81,7 @@ pub fn open_for_old_links(edit state: State, project: Str, drawing: Str, now: Mo
       before.repairs.row(key) is not none or is_judged(before, state.repairs.row(key), key)
     }
 
-    proof sites.part_is_enough(
+    proof sites.resolves_as_site_does(
       sites.of(before, project),
       layout,
       drawing,
@@ -135,7 +135,7 @@ pub fn close_mended(edit state: State, project: Str, drawing: Str) {
         or state.repairs.row((project, drawing, links[i].name)) is none
     }
 
-    proof sites.part_is_enough(
+    proof sites.resolves_as_site_does(
       sites.of(before, project),
       layout,
       drawing,

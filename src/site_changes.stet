@@ -24,13 +24,14 @@ pub spec fn is_harmless(before: Site, after: Site) -> Bool {
   }
 }
 
-pub spec fn are_alike(before: Site, after: Site) -> Bool {
+// Whether the search folders and all the files are where they were.
+pub spec fn are_same_everywhere(before: Site, after: Site) -> Bool {
   paths.are_same(before.search_folders, after.search_folders)
     and every id: Text { before.place(id) == after.place(id) }
 }
 
 // Whether the search folders, and the files that have this name, are where they were.
-pub spec fn are_alike_in(before: Site, after: Site, name: [u8]) -> Bool {
+pub spec fn have_same_namesakes(before: Site, after: Site, name: [u8]) -> Bool {
   paths.are_same(before.search_folders, after.search_folders) and every id: Text {
     before.place(id) == after.place(id)
       or not (before.is_named(id, name) or after.is_named(id, name))
@@ -39,39 +40,38 @@ pub spec fn are_alike_in(before: Site, after: Site, name: [u8]) -> Bool {
 
 // Whether a link's drawing and the search folders are where they were, and no file has come to or
 // gone from a place where it looks.
-pub spec fn are_alike_for(before: Site, after: Site, drawing: Text, link: Str) -> Bool {
+pub spec fn are_same_where_link_looks(before: Site, after: Site, drawing: Text, link: Str) -> Bool {
   before.place(drawing) == after.place(drawing)
     and paths.are_same(before.search_folders, after.search_folders)
     and every id: Text {
       before.place(id) == after.place(id)
-        or not (before.looks_at(drawing, link, before.place(id))
-          or before.looks_at(drawing, link, after.place(id)))
+        or not (before.looks_at(before.place(drawing), link, before.place(id))
+          or before.looks_at(before.place(drawing), link, after.place(id)))
     }
 }
 
-spec fn are_alike_at(before: Site, after: Site, folder: [[u8]], name: [u8]) -> Bool {
+spec fn have_same_file_at(before: Site, after: Site, folder: [[u8]], name: [u8]) -> Bool {
   before.has_none_at(folder, name) == after.has_none_at(folder, name) and every id: Text {
     before.has_at(id, folder, name) == after.has_at(id, folder, name)
   }
 }
 
-// No other file matters to a link.
-pub proof fn only_candidates_matter(before: Site, after: Site, drawing: Text, link: Str) {
-  require are_alike_for(before, after, drawing, link)
+pub proof fn only_where_it_looks_matters(before: Site, after: Site, drawing: Text, link: Str) {
+  require are_same_where_link_looks(before, after, drawing, link)
   claim every id: Text {
     before.opens(drawing, link, id) == after.opens(drawing, link, id)
   }
 
   spec name = name_in(link)
-  prove every folder in before.search_folders { are_alike_at(before, after, keys_in(folder), name) }
+  prove every folder in before.search_folders { have_same_file_at(before, after, keys_in(folder), name) }
   if before.place(drawing) is some(keys)
       and keys.size > 0
       and folder_in(link, keys[..keys.size - 1]) is some(folder) {
-    prove are_alike_at(before, after, folder, name)
+    prove have_same_file_at(before, after, folder, name)
   }
 }
 
-// No other file matters to a held link.
+// Only the files that have its name matter to a held link.
 pub proof fn only_namesakes_matter(
   before: Site,
   after: Site,
@@ -79,26 +79,26 @@ pub proof fn only_namesakes_matter(
   place: [[u8]],
   link: Str,
 ) {
-  require are_alike_in(before, after, name_in(link))
+  require have_same_namesakes(before, after, name_in(link))
   claim every id: Text {
     before.would_open(drawing, place, link, id) == after.would_open(drawing, place, link, id)
   }
 
   spec name = name_in(link)
-  prove every folder in before.search_folders { are_alike_at(before, after, keys_in(folder), name) }
+  prove every folder in before.search_folders { have_same_file_at(before, after, keys_in(folder), name) }
   if place.size > 0 and folder_in(link, place[..place.size - 1]) is some(folder) {
-    prove are_alike_at(before, after, folder, name)
+    prove have_same_file_at(before, after, folder, name)
   }
 }
 
 pub proof fn staying_is_harmless(before: Site, after: Site) {
-  require are_alike(before, after)
+  require are_same_everywhere(before, after)
   claim is_harmless(before, after)
 
   // Each link opens what it did.
   prove every link: Reference {
     every owner: Text { not harms(before, after, link, owner) }
   } by {
-    only_candidates_matter(before, after, link.drawing, link.path)
+    only_where_it_looks_matters(before, after, link.drawing, link.path)
   }
 }

@@ -19,28 +19,16 @@ pub spec fn Site.is_known_at(self, part: Layout, folder: [[u8]], name: [u8]) -> 
   }
 }
 
-// Whether the file has this name, and is in a search folder.
-pub spec fn Site.is_searched(self, id: Text, name: [u8]) -> Bool {
-  any folder in @search_folders { @has_at(id, keys_in(folder), name) }
+// A link's candidates are the files at the places where it looks, and also any of its name that's
+// beside its drawing, since that one would get in the way if the name alone were suggested.
+pub spec fn Site.is_candidate(self, id: Text, from: [[u8]], link: Str) -> Bool {
+  @looks_at(from, link, @place(id))
+    or (from.size > 0 and @has_at(id, from[..from.size - 1], name_in(link)))
 }
 
-// Whether the file has the link's name, and is beside a drawing at `place` or where the link's path
-// leads from there.
-pub spec fn Site.is_on_path(self, id: Text, place: [[u8]], link: Str) -> Bool {
-  if place.size == 0 { return false }
-  start = place[..place.size - 1]
-  @has_at(id, start, name_in(link))
-    or (folder_in(link, start) is some(folder) and @has_at(id, folder, name_in(link)))
-}
-
-// Whether this link could open the file from a drawing at `place`, or its name alone could.
-pub spec fn Site.is_candidate(self, id: Text, place: [[u8]], link: Str) -> Bool {
-  @is_on_path(id, place, link) or @is_searched(id, name_in(link))
-}
-
-pub spec fn Site.candidates_are_in(self, part: Layout, place: [[u8]], link: Str) -> Bool {
+pub spec fn Site.candidates_are_in(self, part: Layout, from: [[u8]], link: Str) -> Bool {
   every id: Text {
-    if @is_candidate(id, place, link) { part.paths.has(id) }
+    if @is_candidate(id, from, link) { part.paths.has(id) }
   }
 }
 
@@ -66,7 +54,7 @@ pub spec fn Site.rivals_are_in(self, part: Layout, drawing: Text, link: Str, tar
 }
 
 // Whether the link opens `file` in every project that the layout has enough of.
-pub spec fn all_open(part: Layout, drawing: Text, link: Str, file: Text?) -> Bool {
+pub spec fn opens_in_every_site(part: Layout, drawing: Text, link: Str, file: Text?) -> Bool {
   part.paths.has(drawing) and every site: Site {
     if site.is_served_by(part, drawing, link) {
       every id: Text { site.opens(drawing, link, id) == (file == id) }
@@ -92,7 +80,7 @@ proof fn same_files_at(site: Site, part: Layout, folder: [Key], name: Key) {
 }
 
 // A layout with every file that a link could open resolves it as the whole project does.
-pub proof fn part_is_enough(site: Site, part: Layout, drawing: Text, text: Str, link: Link) {
+pub proof fn resolves_as_site_does(site: Site, part: Layout, drawing: Text, text: Str, link: Link) {
   require link.is_written(text)
   require site.is_served_by(part, drawing, text), part.paths.has(drawing)
   claim if part.resolve(drawing, link) returns found {
@@ -127,9 +115,10 @@ pub proof fn part_is_enough(site: Site, part: Layout, drawing: Text, text: Str, 
   }
 }
 
-pub proof fn parts_are_enough(part: Layout, drawing: Text, text: Str, link: Link) {
+// The same, for code that has only the layout, and doesn't know which project it's part of.
+pub proof fn resolves_as_every_site_does(part: Layout, drawing: Text, text: Str, link: Link) {
   require link.is_written(text), part.paths.has(drawing)
-  claim if part.resolve(drawing, link) returns found { all_open(part, drawing, text, found?.file) }
+  claim if part.resolve(drawing, link) returns found { opens_in_every_site(part, drawing, text, found?.file) }
 
   if part.resolve(drawing, link) returns found {
     prove every site: Site {
@@ -137,13 +126,13 @@ pub proof fn parts_are_enough(part: Layout, drawing: Text, text: Str, link: Link
         every id: Text { site.opens(drawing, text, id) == (found?.file == id) }
       }
     } by {
-      part_is_enough(site, part, drawing, text, link)
+      resolves_as_site_does(site, part, drawing, text, link)
     }
   }
 }
 
 // A layout with every file that a held link could open resolves it as the whole project would.
-pub proof fn part_is_enough_if_held(
+pub proof fn resolves_held_as_site_would(
   site: Site,
   part: Layout,
   drawing: Text,

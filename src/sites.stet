@@ -1,5 +1,8 @@
-// What a stored link opens, said directly of a project's rows. Only claims use this. The code works
-// on a Layout, often of just a few files, and is proved to give these answers.
+// What a link opens, said directly of a project's rows. `Site.opens` is the definition, and
+// `Site.would_open` is the same for a held drawing. A *place* is the keys of a path's names.
+//
+// Only claims use this. The code works on a Layout, often of just a few files, and
+// site_layouts.stet proves that it gives these answers. site_changes.stet says what harms a link.
 part site_changes, site_layouts
 
 import ./effects { Reference }
@@ -93,20 +96,19 @@ spec fn Site.would_be_empty(self, place: [[u8]], folder: [[u8]], name: [u8]) -> 
   not is_place(place, folder, name) and @has_none_at(folder, name)
 }
 
-// Whether a link in `drawing` looks for its file at this place, by its path or by a search.
-pub spec fn Site.looks_at(self, drawing: Text, link: Str, place: [[u8]]?) -> Bool {
+// Whether a link of a drawing at `from` looks for its file at `place`, by its path or by a search.
+// These are all the places that `opens` tries, whether or not a file is there.
+pub spec fn Site.looks_at(self, from: [[u8]]?, link: Str, place: [[u8]]?) -> Bool {
   keys = place else return false
   keys.size > 0
     and keys[keys.size - 1] == name_in(link)
-    and (@points_to(drawing, link, keys[..keys.size - 1]) or @searches(keys[..keys.size - 1]))
+    and (points_to(from, link, keys[..keys.size - 1]) or @searches(keys[..keys.size - 1]))
 }
 
-pub spec fn Site.points_to(self, drawing: Text, link: Str, folder: [[u8]]) -> Bool {
-  @place(drawing) is some(keys)
-    and keys.size > 0
-    and folder_in(link, keys[..keys.size - 1]) == folder
+pub spec fn points_to(from: [[u8]]?, link: Str, folder: [[u8]]) -> Bool {
+  from is some(keys) and keys.size > 0 and folder_in(link, keys[..keys.size - 1]) == folder
 }
 
-pub spec fn Site.searches(self, folder: [[u8]]) -> Bool {
+spec fn Site.searches(self, folder: [[u8]]) -> Bool {
   any listed in @search_folders { keys_in(listed) == folder }
 }

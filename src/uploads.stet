@@ -202,7 +202,7 @@ fn save_revision(
   }
 
   prove every key: RowKey { state.keeps_held_targets(before, key) } by {
-    prove sites.are_alike(sites.of(before, key.0), sites.of(state, key.0))
+    prove sites.are_same_everywhere(sites.of(before, key.0), sites.of(state, key.0))
     held_targets_stay(before, state, key)
   }
 
