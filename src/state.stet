@@ -1,5 +1,7 @@
 // The stored data.
-part state_rules, history_rules, held_rules
+part state_rules
+part rules/captures, rules/held, rules/history, rules/members, rules/moves, rules/old_links
+part rules/proposals, rules/quotas, rules/repairs, rules/revisions
 
 import json { Json }
 import server/attachments
@@ -206,13 +208,6 @@ pub fn Upload.loose_links(self) -> List<NamedLink> {
   @links.filter(link => not @reached.has(link.name))
 }
 
-// Whether it's the same upload, though more of its links' files may have been saved.
-pub fn Upload.continues(self, earlier: Upload) -> Bool {
-  @file == earlier.file
-    and @links == earlier.links
-    and earlier.reached.all((name, file) => @reached.get(name) == file)
-}
-
 pub data HeldIndexes { missing_name: store.Index<(ProjectId, Key)>, links: store.Index<ProjectId> }
 
 pub HeldIndexes is store.Indexes<RowKey, Upload> {
@@ -289,8 +284,6 @@ pub fn State.seat(self, project: Str, member: Str) -> Seat? {
 
 pub fn State.role(self, project: Str, member: Str) -> Role? { @seat(project, member)?.role }
 
-fn State.has_member(self, project: Str, member: Str) -> Bool { @role(project, member) is not none }
-
 // Nothing removes a project, so use this for one that a `Member` or a row names.
 pub fn State.project(self, id: Str) -> Project {
   @projects.get(id) else panic("a project is never removed")
@@ -319,6 +312,16 @@ pub fn State.save_file(
       is_relinked: relinked.has(link.name),
     })
   }
+}
+
+// Whether the drawing has a link by each of these names, and every link of it is one of these.
+pub spec fn State.has_just_links(self, project: Text, drawing: Text, links: [NamedLink]) -> Bool {
+  (every link in links { @links.row((project, drawing, link.name)) is not none })
+    and every name: Text {
+      if @links.row((project, drawing, name)) is some(stored) {
+        any link in links { link.name == name and link.path == stored.path }
+      }
+    }
 }
 
 // Whether other projects' rows are all as they were, along with this one's members.

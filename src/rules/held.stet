@@ -1,5 +1,51 @@
-// The terms that the rule on a held drawing's links uses.
+// A held file stays as it was sent, and each of its links belongs to the first file that it would
+// have opened.
 part of state
+
+fn check_held_files(before: State, after: State, edit tx: Tx) {
+  held_as_sent = after.held.all_changes(before.held, (key, old_row, new_row) => {
+    proposal = after.proposals.get(key)
+    now = new_row else return proposal?.decision is not none
+    if old_row is some(was) { return now.continues(was) }
+    not before.proposals.has(key)
+      and proposal?.change == :upload(now.file.path)
+      and proposal?.by == now.file.author
+  })
+
+  kept_held_as_sent = tx.keeps_rule(
+    "a held file comes with its proposal, and stays as it is until that's decided",
+    held_as_sent,
+  )
+  proved require kept_held_as_sent
+
+  if not tx.skips_proof {
+    proved require every key: RowKey { is_approved_as_held(before, after, key) }
+    proved require every key: RowKey { after.keeps_held_targets(before, key) }
+    proved require every key: RowKey { after.saves_true_targets(before, key) }
+  }
+}
+
+// Whether it's the same upload, though more of its links' files may have been saved.
+pub fn Upload.continues(self, earlier: Upload) -> Bool {
+  @file == earlier.file
+    and @links == earlier.links
+    and earlier.reached.all((name, file) => @reached.get(name) == file)
+}
+
+// Whether the same file is held under this key as before, if any.
+pub spec fn State.keeps_held(self, before: State, key: RowKey) -> Bool {
+  was = before.held.row(key) else return @held.row(key) is none
+  @held.row(key) is some(now) and now.continues(was)
+}
+
+// Approving an upload stores the very file that was held, with its links.
+spec fn is_approved_as_held(before: State, after: State, key: RowKey) -> Bool {
+  is_upload = before.proposals.row(key)?.change is some(:upload(_))
+  not (is_upload and approves(before, after, key))
+    or (before.held.row(key) is some(upload)
+      and identical(after.files.row(key), some(upload.file))
+      and after.has_just_links(key.0, key.1, upload.links))
+}
 
 // Whether the drawing has this link, and no other by its name.
 pub spec fn Upload.has_link(self, link: NamedLink) -> Bool {
