@@ -13,7 +13,7 @@ pub fn save_targets(edit state: State, project: Str, new_name: Key?) {
     key.0 == project or identical(state.held.row(key), (old state).held.row(key))
   }
 
-  claim every key: RowKey { state.keeps_held(old state, key) }
+  claim every key: RowKey { state.keeps_held_file(old state, key) }
   claim every key: RowKey { state.saves_true_targets(old state, key) }
 
   // Each link that the change could affect has its file saved, if it belongs to one.
@@ -21,7 +21,7 @@ pub fn save_targets(edit state: State, project: Str, new_name: Key?) {
     if (old state).held.row((project, id)) is some(was)
         and state.held.row((project, id)) is some(now) {
       every link: NamedLink {
-        if was.has_link(link) and (new_name is none or new_name == name_in(link.path)) {
+        if was.has_unique_link(link) and (new_name is none or new_name == name_in(link.path)) {
           was.is_saved_in(now.reached, sites.of(old state, project), id, link)
         }
       }
@@ -86,7 +86,7 @@ fn targets(layout: Layout, id: Str, upload: Upload) -> Map<Text, FileId> {
   claim every site: Site {
     if is_served(site, layout, upload) {
       every link: NamedLink {
-        if upload.has_link(link) { upload.is_saved_in(result, site, id, link) }
+        if upload.has_unique_link(link) { upload.is_saved_in(result, site, id, link) }
       }
     }
   }
@@ -102,7 +102,7 @@ fn targets(layout: Layout, id: Str, upload: Upload) -> Map<Text, FileId> {
     invariant every site: Site {
       if is_served(site, layout, upload) {
         every i in 0..at {
-          if upload.has_link(upload.links[i]) {
+          if upload.has_unique_link(upload.links[i]) {
             upload.is_saved_in(reached, site, id, upload.links[i])
           }
         }
@@ -139,6 +139,6 @@ spec fn is_served(site: Site, layout: Layout, upload: Upload) -> Bool {
 // Whether it's the same held drawing, with every link's file saved.
 spec fn is_complete(site: Site, id: Text, before: Upload?, after: Upload?) -> Bool {
   before is some(was) and after is some(now) and now.continues(was) and every link: NamedLink {
-    if was.has_link(link) { was.is_saved_in(now.reached, site, id, link) }
+    if was.has_unique_link(link) { was.is_saved_in(now.reached, site, id, link) }
   }
 }

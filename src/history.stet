@@ -14,13 +14,13 @@ fn current(state: State, project: Str, id: Str) -> Revision {
 
 // A drawing's links, each with the file that it belongs to now.
 fn current_links(state: State, project: Str, drawing: Str) -> Map<Text, OldLink> {
-  claim state.has_links((project, drawing), result)
+  claim state.links_match((project, drawing), result)
 
   references = catalog.links_of(state, project, drawing)
   layout = catalog.layout_around(state, project, drawing, references)
   var links = Map<Text, OldLink>()
   for at, link in references {
-    invariant every name, added in links { state.has_link((project, drawing, name), added) }
+    invariant every name, added in links { state.link_matches((project, drawing, name), added) }
     invariant every i in 0..at { links.has(references[i].name) }
 
     proof sites.resolves_as_site_does(

@@ -287,14 +287,14 @@ proof fn held_links_are_safe(plan: Plan, before: State, after: State, project: T
   require plan.starts_from(site, id), plan.leads_to(site, sites.of(after, project))
   require after.differs_only_in(before, project)
   require every key: RowKey {
-    after.keeps_held(before, key) and after.saves_true_targets(before, key)
+    after.keeps_held_file(before, key) and after.saves_true_targets(before, key)
   }
 
   require every drawing: Text {
     if before.held.row((project, drawing)) is some(was)
         and after.held.row((project, drawing)) is some(now) {
       every link: NamedLink {
-        if was.has_link(link)
+        if was.has_unique_link(link)
             and (plan.upload is none or plan.after.paths[id].name() == name_in(link.path)) {
           was.is_saved_in(now.reached, site, drawing, link)
         }

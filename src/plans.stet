@@ -213,7 +213,7 @@ pub fn Plan.carry_out(self, edit state: State, project: Str, proposal: Str, now:
   }
 
   claim every key: LinkKey { state.keeps_repair(old state, key) }
-  claim every key: RowKey { state.keeps_held(old state, key) }
+  claim every key: RowKey { state.keeps_held_file(old state, key) }
   claim every key: RowKey { state.keeps_held_targets(old state, key) }
   claim every key: RowKey { state.saves_true_targets(old state, key) }
 

@@ -177,12 +177,12 @@ pub data RevisionIndexes { link: store.Index<WrittenLink> }
 pub RevisionIndexes is store.Indexes<RevisionKey, Revision> {
   fn add_keys(edit self, key: RevisionKey, revision: Revision) {
     claim every written: WrittenLink {
-      @link.has(written) == ((old @link).has(written) or revision.has_link(key, written))
+      @link.has(written) == ((old @link).has(written) or revision.is_indexed_under(key, written))
     }
 
     for name, link in revision.links {
       invariant every written: WrittenLink {
-        is_added = revision.has_link(key, written) and not _rest.has(written.2)
+        is_added = revision.is_indexed_under(key, written) and not _rest.has(written.2)
         @link.has(written) == ((old @link).has(written) or is_added)
       }
 
@@ -191,7 +191,7 @@ pub RevisionIndexes is store.Indexes<RevisionKey, Revision> {
   }
 }
 
-spec fn Revision.has_link(self, key: RevisionKey, link: WrittenLink) -> Bool {
+spec fn Revision.is_indexed_under(self, key: RevisionKey, link: WrittenLink) -> Bool {
   link.0 == key.0 and link.1 == key.1 and @links.get(link.2)?.path == link.3
 }
 

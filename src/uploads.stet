@@ -165,7 +165,7 @@ fn save_revision(
     and state.revisions.differs_only_at((old state).revisions, (project, id, was.revision))
     and state.revisions.row((project, id, was.revision)) is some(kept)
     and kept.is_of(was)
-    and (old state).has_links((project, id), kept.links)
+    and (old state).links_match((project, id), kept.links)
   claim every key: LinkKey {
     (key.0 == project and key.1 == id)
       or identical(state.links.row(key), (old state).links.row(key))

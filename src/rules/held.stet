@@ -33,7 +33,7 @@ pub fn Upload.continues(self, earlier: Upload) -> Bool {
 }
 
 // Whether the same file is held under this key as before, if any.
-pub spec fn State.keeps_held(self, before: State, key: RowKey) -> Bool {
+pub spec fn State.keeps_held_file(self, before: State, key: RowKey) -> Bool {
   was = before.held.row(key) else return @held.row(key) is none
   @held.row(key) is some(now) and now.continues(was)
 }
@@ -48,7 +48,7 @@ spec fn is_approved_as_held(before: State, after: State, key: RowKey) -> Bool {
 }
 
 // Whether the drawing has this link, and no other by its name.
-pub spec fn Upload.has_link(self, link: NamedLink) -> Bool {
+pub spec fn Upload.has_unique_link(self, link: NamedLink) -> Bool {
   @links.has(link) and every other in @links { other.name != link.name or other == link }
 }
 
@@ -79,7 +79,7 @@ pub spec fn State.keeps_held_targets(self, before: State, key: RowKey) -> Bool {
   now = @held.row(key) else return true
   every link: NamedLink {
     every file: Text {
-      if was.has_link(link) and was.belongs_to(sites.of(before, key.0), key.1, link, file) {
+      if was.has_unique_link(link) and was.belongs_to(sites.of(before, key.0), key.1, link, file) {
         now.belongs_to(sites.of(self, key.0), key.1, link, file)
       }
     }
@@ -91,7 +91,7 @@ pub spec fn State.saves_true_targets(self, before: State, key: RowKey) -> Bool {
   now = @held.row(key) else return true
   was = before.held.row(key) else return now.reached.is_empty()
   every link: NamedLink {
-    if was.has_link(link) and now.reached.has(link.name) {
+    if was.has_unique_link(link) and now.reached.has(link.name) {
       was.is_saved_in(now.reached, sites.of(before, key.0), key.1, link)
     }
   }
@@ -103,10 +103,10 @@ pub proof fn held_targets_stay(before: State, after: State, key: RowKey) {
   spec was_site = sites.of(before, key.0)
   spec now_site = sites.of(after, key.0)
 
-  require after.keeps_held(before, key), after.saves_true_targets(before, key)
+  require after.keeps_held_file(before, key), after.saves_true_targets(before, key)
   require if before.held.row(key) is some(was) and after.held.row(key) is some(now) {
     every link: NamedLink {
-      not was.has_link(link)
+      not was.has_unique_link(link)
         or was.is_saved_in(now.reached, was_site, key.1, link)
         or sites.have_same_namesakes(was_site, now_site, paths.name_in(link.path))
     }

@@ -24,7 +24,7 @@ fn check_history(before: State, after: State, edit tx: Tx) {
   proved require kept_history_stays
 
   if not tx.skips_proof {
-    proved require every key: RowKey { after.keeps_old_links(before, key) }
+    proved require every key: RowKey { after.keeps_replaced_links(before, key) }
     proved require every key: RevisionKey { is_discarded_alone(before, after, key) }
     proved require every key: RowKey { after.restores_exactly(before, key) }
   }
@@ -46,25 +46,25 @@ pub fn Revision.is_of(self, file: File) -> Bool {
 }
 
 // Whether this is the stored link's text, with the file that it belongs to now.
-pub spec fn State.has_link(self, key: LinkKey, link: OldLink) -> Bool {
+pub spec fn State.link_matches(self, key: LinkKey, link: OldLink) -> Bool {
   @links.row(key)?.path == link.path
     and every file: Text { (link.target == file) == @belongs_to(key, file) }
 }
 
 // The same for all of a drawing's links.
-pub spec fn State.has_links(self, drawing: RowKey, links: Map<Text, OldLink>) -> Bool {
+pub spec fn State.links_match(self, drawing: RowKey, links: Map<Text, OldLink>) -> Bool {
   every name: Text {
     key: LinkKey = (drawing.0, drawing.1, name)
-    if links.get(name) is some(link) { @has_link(key, link) } else { @links.row(key) is none }
+    if links.get(name) is some(link) { @link_matches(key, link) } else { @links.row(key) is none }
   }
 }
 
 // A revision that's replaced keeps its links, each with the file that it belonged to just then.
-pub spec fn State.keeps_old_links(self, before: State, key: RowKey) -> Bool {
+pub spec fn State.keeps_replaced_links(self, before: State, key: RowKey) -> Bool {
   was = before.files.row(key) else return true
   not @has_new_revision(before, key)
     or (@revisions.row((key.0, key.1, was.revision)) is some(kept)
-      and before.has_links(key, kept.links))
+      and before.links_match(key, kept.links))
 }
 
 // A restored revision has the very bytes and links of the one that it names.

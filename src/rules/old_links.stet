@@ -5,7 +5,7 @@ part of state
 fn check_old_links(before: State, after: State, tx: Tx) {
   if not tx.skips_proof {
     proved require after.has_repairs_for_old_links(before)
-    proved require every key: LinkKey { after.restores_target(before, key) }
+    proved require every key: LinkKey { after.restored_link_keeps_its_file(before, key) }
   }
 }
 
@@ -19,7 +19,7 @@ pub spec fn State.has_repairs_for_old_links(self, before: State) -> Bool {
 
 // A restored link belongs to the file that it did in the restored revision, unless it's relinked.
 // So it opens that file and has no repair, or else its repair leads there.
-pub spec fn State.restores_target(self, before: State, key: LinkKey) -> Bool {
+pub spec fn State.restored_link_keeps_its_file(self, before: State, key: LinkKey) -> Bool {
   number = @files.row((key.0, key.1))?.restored_from else return true
   target = before.old_link(key, number)?.target else return true
   not @has_new_revision(before, (key.0, key.1))

@@ -4,7 +4,7 @@ part of state
 fn check_repairs(before: State, after: State, edit tx: Tx) {
   stays_open = after.repairs.all_changes(before.repairs, (key, old_repair, new_repair) => {
     repair = old_repair else return true
-    target = restored_target(before, after, key) else repair.target
+    target = target_in_restored_revision(before, after, key) else repair.target
     replacement = new_repair else return is_mended(before, after, key, target)
     replacement.target == target and target != repair.target
   })
@@ -53,7 +53,7 @@ pub spec fn State.has_repairs_for_harm(self, before: State, project: Text) -> Bo
 }
 
 // Whether a repair is as it was, or has closed with a new revision whose link opens its target. If
-// a restore overrules it, `restores_target` says what takes its place.
+// a restore overrules it, `restored_link_keeps_its_file` says what takes its place.
 pub spec fn State.keeps_repair(self, before: State, key: LinkKey) -> Bool {
   repair = before.repairs.row(key) else return true
   if @judges_afresh(before, key) { return true }
@@ -65,7 +65,7 @@ pub spec fn State.keeps_repair(self, before: State, key: LinkKey) -> Bool {
 }
 
 // If this change restores the link, and it isn't relinked, the file that it belonged to then.
-fn restored_target(before: State, after: State, key: LinkKey) -> FileId? {
+fn target_in_restored_revision(before: State, after: State, key: LinkKey) -> FileId? {
   (project, id, name) = key
   if not is_revised(before, after, (project, id)) or (try after.links.get(key)).is_relinked {
     return none
