@@ -1,6 +1,6 @@
 // Reads a project's rows into the plain values that layout.stet and effects.stet work on.
 import ./effects { Reference }
-import ./layout { Clash, FileId, Layout }
+import ./layout { Clash, FileId, Found, Layout }
 import ./paths { FilePath, Key, keys_in, Link, LinkPath, name_in, Path }
 import ./sites
 import ./state { LinkKey, State, StoredLink }
@@ -119,6 +119,35 @@ pub fn layout_around(state: State, project: Str, drawing: Str, links: [Reference
 
   from = state.file(project, drawing).path
   layout_for(state, project, links.map(link => Lookup { from, link: link.path }), [drawing])
+}
+
+// A stored link, and the file that it opens, if any.
+pub data FollowedLink { link: Reference, found: Found? }
+
+// Follows each of a stored drawing's links.
+pub fn follow_links(state: State, project: Str, drawing: Str) -> List<FollowedLink> {
+  spec site = sites.of(state, project)
+  claim every followed in result {
+    is_stored(state, project, followed.link) and followed.link.drawing == drawing
+  }
+
+  claim every followed in result {
+    every id: Text { (followed.found?.file == id) == site.opens(drawing, followed.link.path, id) }
+  }
+
+  claim every key: LinkKey {
+    if key.0 == project and key.1 == drawing and state.links.row(key) is not none {
+      any followed in result { followed.link.name == key.2 }
+    }
+  }
+
+  links = links_of(state, project, drawing)
+  layout = layout_around(state, project, drawing, links)
+  links.map(link => {
+    parsed = Link.read(link.path)
+    proof sites.resolves_as_site_does(site, layout, drawing, link.path, parsed)
+    FollowedLink { link, found: layout.resolve(drawing, parsed) }
+  })
 }
 
 // Has each file that these links, which all end in `name`, could open. If few files have that name,

@@ -5,10 +5,10 @@ import server/attachments
 import server/http { Request, SignedIn }
 import server/verbs { Verbs }
 import ./access { Member }
-import ./catalog
+import ./catalog { FollowedLink }
 import ./layout { FileId, Layout, Via }
 import ./paging { PageSize }
-import ./paths { FolderPath, Link, Path }
+import ./paths { FolderPath, Path }
 import ./sites
 import ./state { database, File, LinkKey, State }
 
@@ -21,7 +21,11 @@ pub fn add_routes(edit router: http.Router<Text>) {
 // How one reply mentions another file.
 pub data FileName is Json { id: FileId, path: Text }
 
-pub fn name_in(layout: Layout, id: Str) -> FileName {
+pub fn FileName.stored(state: State, project: Str, id: Str) -> FileName {
+  FileName { id, path: state.file(project, id).path }
+}
+
+pub fn FileName.in_layout(layout: Layout, id: Str) -> FileName {
   FileName { id, path: layout.path(id).text() }
 }
 
@@ -76,18 +80,9 @@ fn link_views(state: State, project: Str, drawing: Str) -> List<LinkView> {
     }
   }
 
-  references = catalog.links_of(state, project, drawing)
-  layout = catalog.layout_around(state, project, drawing, references)
-  references.map(link => {
-    proof sites.resolves_as_site_does(
-      sites.of(state, project),
-      layout,
-      drawing,
-      link.path,
-      Link.read(link.path),
-    )
-    found = layout.resolve(drawing, Link.read(link.path))
-    reaches = found.map(it => name_in(layout, it.file))
+  catalog.follow_links(state, project, drawing).map(followed => {
+    FollowedLink { link, found } = followed
+    reaches = found.map(it => FileName.stored(state, project, it.file))
     LinkView { name: link.name, path: link.path, reaches, via: found?.via }
   })
 }

@@ -2,10 +2,8 @@
 // it's replaced.
 import error
 import server/attachments
-import ./catalog
+import ./catalog { FollowedLink }
 import ./layout { FileId }
-import ./paths { Link }
-import ./sites
 import ./state { LinkKey, OldLink, Revision, State }
 
 fn current(state: State, project: Str, id: Str) -> Revision {
@@ -16,22 +14,13 @@ fn current(state: State, project: Str, id: Str) -> Revision {
 fn current_links(state: State, project: Str, drawing: Str) -> Map<Text, OldLink> {
   claim state.links_match((project, drawing), result)
 
-  references = catalog.links_of(state, project, drawing)
-  layout = catalog.layout_around(state, project, drawing, references)
+  followed = catalog.follow_links(state, project, drawing)
   var links = Map<Text, OldLink>()
-  for at, link in references {
+  for at, FollowedLink { link, found } in followed {
     invariant every name, added in links { state.link_matches((project, drawing, name), added) }
-    invariant every i in 0..at { links.has(references[i].name) }
+    invariant every i in 0..at { links.has(followed[i].link.name) }
 
-    proof sites.resolves_as_site_does(
-      sites.of(state, project),
-      layout,
-      drawing,
-      link.path,
-      Link.read(link.path),
-    )
-    opened = layout.resolve(drawing, Link.read(link.path))?.file
-    links[link.name] = OldLink { path: link.path, target: link.repair_target else opened }
+    links[link.name] = OldLink { path: link.path, target: link.repair_target else found?.file }
   }
 
   links

@@ -117,12 +117,12 @@ fn view(state: State, project: Str, plan: Plan, effect: Effect) -> EffectView {
     else panic("a drawing is stored, or is the upload")
   EffectView {
     outcome: effect.outcome,
-    drawing: files.name_in(plan.after, drawing),
+    drawing: FileName.in_layout(plan.after, drawing),
     author: file.author.name,
     link: effect.reference.name,
     path: effect.reference.path,
-    target: files.name_in(plan.after, effect.target),
-    reaches: effect.reaches.map(id => files.name_in(plan.after, id)),
+    target: FileName.in_layout(plan.after, effect.target),
+    reaches: effect.reaches.map(id => FileName.in_layout(plan.after, id)),
     suggested: if effect.outcome.is_harmful {
       plan.after.suggest(drawing, effect.target, effect.reference.path)
     } else {

@@ -237,12 +237,12 @@ fn view(state: State, layout: Layout, key: LinkKey, repair: Repair) -> RepairVie
   path = state.links.get(key)?.path
   found = if path is some(text) { layout.resolve(drawing, Link.read(text)) } else { none }
   RepairView {
-    drawing: files.name_in(layout, drawing),
+    drawing: FileName.in_layout(layout, drawing),
     author: state.file(project, drawing).author.name,
     link: name,
     path,
-    reaches: found.map(it => files.name_in(layout, it.file)),
-    target: files.name_in(layout, repair.target),
+    reaches: found.map(it => FileName.in_layout(layout, it.file)),
+    target: FileName.in_layout(layout, repair.target),
     suggested: layout.suggest(drawing, repair.target, path),
     proposal: repair.proposal,
     opened: repair.opened,

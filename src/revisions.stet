@@ -97,8 +97,7 @@ fn show(
   access.read(caller, request, project, (state, member) => {
     revision = history.find(state, member.project, id, number)
     links = revision.links.map((name, link) => {
-      target =
-        link.target.map(file => FileName { id: file, path: state.file(member.project, file).path })
+      target = link.target.map(file => FileName.stored(state, member.project, file))
       LinkView { name, path: link.path, target }
     })
 
