@@ -110,17 +110,6 @@ pub fn layout_for(state: State, project: Str, lookups: [Lookup], files: [FileId]
   layout_of(state, project, ids.keys())
 }
 
-// The same for a stored drawing, and some of its links.
-pub fn layout_around(state: State, project: Str, drawing: Str, links: [Reference]) -> Layout {
-  claim result.paths.has(drawing)
-  claim every link in links {
-    sites.of(state, project).is_served_by(result, drawing, link.path)
-  }
-
-  from = state.file(project, drawing).path
-  layout_for(state, project, links.map(link => Lookup { from, link: link.path }), [drawing])
-}
-
 // A stored link, and the file that it opens, if any.
 pub data FollowedLink { link: Reference, found: Found? }
 
@@ -142,7 +131,8 @@ pub fn follow_links(state: State, project: Str, drawing: Str) -> List<FollowedLi
   }
 
   links = links_of(state, project, drawing)
-  layout = layout_around(state, project, drawing, links)
+  from = state.file(project, drawing).path
+  layout = layout_for(state, project, links.map(link => Lookup { from, link: link.path }), [drawing])
   links.map(link => {
     parsed = Link.read(link.path)
     proof sites.resolves_as_site_does(site, layout, drawing, link.path, parsed)

@@ -1,11 +1,10 @@
-// Gives authors their repair lists, and closes the repairs that they've made.
+// The route that gives authors their repair lists.
 import json { Json }
 import server/http { Request, SignedIn }
 import server/verbs { Verbs }
 import ./access { Member }
 import ./catalog { Lookup }
 import ./files { FileName }
-import ./history
 import ./layout { Layout }
 import ./paging { PageSize }
 import ./paths { keys_in, Link, LinkPath, name_in }
@@ -14,138 +13,6 @@ import ./state { database, LinkKey, Repair, State }
 
 pub fn add_routes(edit router: http.Router<Text>) {
   router.read("GET /projects/:project/repairs", list)
-}
-
-// If the drawing's new revision is a restored one, removes each repair that leads to another file
-// than its link belonged to then. Call this before `open_for_old_links`, which judges those afresh.
-pub fn remove_overruled(edit state: State, project: Str, drawing: Str) {
-  claim every key: LinkKey {
-    if key.0 == project and key.1 == drawing and (old state).overrules(old state, key) {
-      state.repairs.row(key) is none
-    } else {
-      identical(state.repairs.row(key), (old state).repairs.row(key))
-    }
-  }
-
-  spec before = state
-  keys =
-    state.repairs.all().under((project, drawing)).keys().filter(key => is_overruled(state, key))
-  for at, key in keys {
-    invariant every other: LinkKey {
-      if keys[..at].has(other) {
-        state.repairs.row(other) is none
-      } else {
-        identical(state.repairs.row(other), before.repairs.row(other))
-      }
-    }
-
-    state.repairs.remove(key)
-  }
-}
-
-fn is_overruled(state: State, key: LinkKey) -> Bool {
-  claim result == state.overrules(state, key)
-
-  link = state.links.get(key) else return false
-  if link.is_relinked or state.file(key.0, key.1).restored_from is none { return false }
-  target = history.remembered_target(state, key, link.path) else return false
-  state.repairs.get(key) is some(repair) and repair.target != target
-}
-
-// Opens a repair for each old link that has come back in the drawing's new revision, and doesn't
-// open the file that it belonged to. Call this before `close_mended`, so that a link which still
-// has a repair is judged by that alone.
-pub fn open_for_old_links(edit state: State, project: Str, drawing: Str, now: Moment) {
-  claim every key: LinkKey {
-    if key.0 == project and key.1 == drawing and (old state).repairs.row(key) is none {
-      is_judged(old state, state.repairs.row(key), key)
-    } else {
-      identical(state.repairs.row(key), (old state).repairs.row(key))
-    }
-  }
-
-  spec before = state
-  links = catalog.links_of(state, project, drawing)
-  layout = catalog.layout_around(state, project, drawing, links)
-  for at, link in links {
-    invariant every key: LinkKey {
-      identical(state.repairs.row(key), before.repairs.row(key))
-        or (key.0 == project
-          and key.1 == drawing
-          and before.repairs.row(key) is none
-          and is_judged(before, state.repairs.row(key), key))
-    }
-
-    invariant every i in 0..at {
-      key: LinkKey = (project, drawing, links[i].name)
-      before.repairs.row(key) is not none or is_judged(before, state.repairs.row(key), key)
-    }
-
-    proof sites.resolves_as_site_does(
-      sites.of(before, project),
-      layout,
-      drawing,
-      link.path,
-      Link.read(link.path),
-    )
-    key: LinkKey = (project, drawing, link.name)
-    if link.repair_target is not none or state.links.get(key)?.is_relinked == true { continue }
-    target = history.remembered_target(state, key, link.path) else continue
-    if layout.resolve(drawing, Link.read(link.path))?.file != target {
-      // This step keeps the proof quick.
-      prove every file: Text { before.has_lost(key, file) == (file == target) }
-      state.repairs.insert(key, Repair { target, proposal: none, opened: now })
-    }
-  }
-}
-
-// Whether the link has a repair just if it has lost a file, and then to that file.
-spec fn is_judged(state: State, repair: Repair?, key: LinkKey) -> Bool {
-  if repair is some(opened) and not state.has_lost(key, opened.target) { return false }
-  every file: Text {
-    if state.has_lost(key, file) { repair?.target == file }
-  }
-}
-
-// Call this when a drawing has a new revision.
-pub fn close_mended(edit state: State, project: Str, drawing: Str) {
-  // It closes each repair whose link now opens its target, and no other.
-  claim every key: LinkKey {
-    if key.0 == project and key.1 == drawing and (old state).is_correct(key) {
-      state.repairs.row(key) is none
-    } else {
-      identical(state.repairs.row(key), (old state).repairs.row(key))
-    }
-  }
-
-  spec before = state
-  links = catalog.links_of(state, project, drawing).filter(link => link.repair_target is not none)
-  layout = catalog.layout_around(state, project, drawing, links)
-  for at, link in links {
-    invariant every key: LinkKey {
-      identical(state.repairs.row(key), before.repairs.row(key))
-        or (state.repairs.row(key) is none
-          and key.0 == project
-          and key.1 == drawing
-          and before.is_correct(key))
-    }
-
-    invariant every i in 0..at {
-      not before.is_correct((project, drawing, links[i].name))
-        or state.repairs.row((project, drawing, links[i].name)) is none
-    }
-
-    proof sites.resolves_as_site_does(
-      sites.of(before, project),
-      layout,
-      drawing,
-      link.path,
-      Link.read(link.path),
-    )
-    if layout.resolve(drawing, Link.read(link.path))?.file == link.repair_target {
-      state.repairs.remove((project, drawing, link.name))
-    }
-  }
 }
 
 // Only the target is stored. The rest is worked out on each call, so that the suggestion is still

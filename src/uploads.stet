@@ -12,7 +12,7 @@ import ./history
 import ./paths { FilePath }
 import ./plans
 import ./proposals
-import ./repairs
+import ./revision_repairs
 import ./sites
 import ./state {
   database, File, held_targets_stay, LinkKey, Links, NamedLink, Proposal, RowKey, State, Upload,
@@ -191,10 +191,8 @@ fn save_revision(
 
   // The claim about its links isn't proved without this step.
   prove state.has_just_links(project, id, links)
-  repairs.remove_overruled(edit state, project, id)
   spec saved = state
-  repairs.open_for_old_links(edit state, project, id, file.uploaded)
-  repairs.close_mended(edit state, project, id)
+  revision_repairs.update(edit state, project, id, file.uploaded)
   prove every key: LinkKey {
     if state.judges_afresh(before, key) and state.repairs.row(key) is some(repair) {
       key.0 == project and key.1 == id and saved.has_lost(key, repair.target)
