@@ -202,12 +202,6 @@ fn files_at(state: State, project: Str, folder: [Key], name: Key) -> List<FileId
   state.files.all_with_key(it => it.path, place).keys().map(key => key.1)
 }
 
-pub fn bare_link_to(state: State, project: Str, id: Str) -> LinkPath {
-  claim sites.of(state, project).is_named(id, name_in(result))
-
-  paths.bare_link(Path.read(state.file(project, id).path))
-}
-
 fn files_named(state: State, project: Str, name: Str) -> List<FileId> {
   claim every id: Text {
     if sites.of(state, project).is_named(id, name) { result.has(id) }

@@ -103,6 +103,7 @@ pub fn between(before: Layout, after: Layout, references: [Reference]) -> List<E
   }
 
   claim every effect in result { effect.has_target_from(before) }
+  claim every reference in references { before.paths.has(reference.drawing) }
 
   // So if the layouts have enough of a project, these are just the links that are harmed in it.
   claim are_exact(result, references, before, after)

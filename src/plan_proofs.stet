@@ -191,65 +191,52 @@ proof fn upload_is_complete(
   }
 }
 
-// Whether `names` has the name of the link's target, from its drawing, if it's bare and has one.
-// `id` is the upload's.
-spec fn has_name_for(
-  names: [Lookup],
+// Whether the layout is ready for the upload's own links, and for those that it could capture.
+spec fn is_ready_for_upload(
   site: Site,
+  part: Layout,
   id: Text,
   upload: Upload,
-  drawing: Text,
-  link: Str,
-  target: Text?,
+  at_risk: [Reference],
 ) -> Bool {
-  file = target else return true
-  not paths.is_bare(link) or any name in names {
-    place_of(site, id, upload, drawing) == keys_in(name.from)
-      and place_of(site, id, upload, file) is some(keys)
-      and keys.last() == name_in(name.link)
-  }
+  new = NewFile { id, path: upload.file.path }
+  site.includes(part)
+    and (every link in upload.links {
+      suggestions.is_ready(site, new, part, id, link.path, upload.reached.get(link.name))
+    })
+    and every link in at_risk {
+      suggestions.is_ready(site, new, part, link.drawing, link.path, link.repair_target)
+    }
 }
 
-spec fn place_of(site: Site, id: Text, upload: Upload, file: Text) -> [[u8]]? {
-  if file == id { keys_in(upload.file.path) } else { site.place(file) }
-}
-
-// A captured link with no repair ends in its target's name. The other targets' are in `names`.
+// A captured link with no repair ends in its target's name. The layout was given the other targets.
 proof fn upload_has_rivals(
   plan: Plan,
   site: Site,
   id: Text,
   upload: Upload,
   at_risk: [Reference],
-  names: [Lookup],
   captures: [Effect],
   own_effects: [Effect],
 ) {
+  spec new = NewFile { id, path: upload.file.path }
+
   require identical(plan.upload, some(upload)), plan.starts_from(site, id)
   require plan.effects == captures + own_effects
-  require every name in names {
-    site.candidates_are_in(plan.before, keys_in(name.from), name.link)
-  }
-
-  require every link in at_risk {
-    plan.before.paths.has(link.drawing)
-      and site.is_served_by(plan.before, link.drawing, link.path)
-      and has_name_for(names, site, id, upload, link.drawing, link.path, link.repair_target)
-  }
-
+  require is_ready_for_upload(site, plan.before, id, upload, at_risk)
   require every effect in captures {
     at_risk.has(effect.reference) and effect.has_target_from(plan.before)
   }
 
   require every effect in own_effects {
     effect.reference.drawing == id
-      and has_name_for(names, site, id, upload, id, effect.reference.path, effect.target)
+      and suggestions.is_ready(site, new, plan.before, id, effect.reference.path, effect.target)
   }
 
   claim plan.has_rivals(site)
 
   prove paths.are_written(plan.after.search_folders, site.search_folders)
-  prove every file, path in plan.after.paths { place_of(site, id, upload, file) == path.keys }
+  prove every file, path in plan.after.paths { suggestions.place_of(site, new, file) == path.keys }
 
   prove every effect in plan.effects {
     if effect.outcome.is_harmful {
@@ -257,25 +244,18 @@ proof fn upload_has_rivals(
     }
   } by {
     spec link = effect.reference
-    if paths.is_bare(link.path)
-        and plan.after.paths.has(link.drawing)
-        and plan.after.paths.has(effect.target) {
-      if has_name_for(names, site, id, upload, link.drawing, link.path, effect.target) {
-        prove every name in names {
-          if plan.after.paths[link.drawing].keys == keys_in(name.from)
-              and plan.after.paths[effect.target].keys.last() == name_in(name.link) {
-            site.rivals_are_in(plan.after, link.drawing, link.path, effect.target)
-          }
-        }
-      } else {
-        // It had no repair, so it opened its target, and has that file's name.
-        prove at_risk.has(link)
-          and effect.has_target_from(plan.before)
-          and link.repair_target != effect.target
-        sites.rivals_are_candidates(
-          site, plan.after, link.drawing, link.path, effect.target, link.path,
-        )
-      }
+    if plan.after.paths.has(link.drawing)
+        and plan.after.paths.has(effect.target)
+        and not suggestions.is_ready(
+          site, new, plan.before, link.drawing, link.path, effect.target,
+        ) {
+      // It had no repair, so it opened its target, and has that file's name.
+      prove at_risk.has(link)
+        and effect.has_target_from(plan.before)
+        and link.repair_target != effect.target
+      sites.rivals_are_candidates(
+        site, plan.after, link.drawing, link.path, effect.target, link.path,
+      )
     }
   }
 }

@@ -7,7 +7,7 @@ import json { Json }
 import sha256
 import server/store
 import ./captures
-import ./catalog { Lookup }
+import ./catalog
 import ./effects { Effect, Reference }
 import ./held
 import ./layout { Clash, FileId, Layout }
@@ -18,6 +18,7 @@ import ./state {
   Change, File, Files, LinkKey, NamedLink, Project, Repair, RowKey, State, Upload,
   held_targets_stay,
 }
+import ./suggestions { NewFile, Subject }
 
 pub data Plan { before: Layout, after: Layout, effects: List<Effect>, upload: Upload? = none }
 
@@ -58,17 +59,8 @@ pub fn for_upload(state: State, project: Str, id: Str, upload: Upload) -> Plan {
   }
 
   at_risk = captures.links_at_risk(state, project, path)
-  var lookups = upload.links.map(link => Lookup { from: upload.file.path, link: link.path })
-    + at_risk.map(link => Lookup { from: state.file(project, link.drawing).path, link: link.path })
-  involved = at_risk.map(link => link.drawing)
-    + at_risk.filter_map(link => link.repair_target)
-    + upload.reached.values().filter(file => file != id)  // It may link to itself.
-  names = names_to_suggest(state, project, id, upload, at_risk)
-  lookups.extend(names)
-  before = catalog.layout_for(state, project, lookups, involved)
-  var places = copy before.paths
-  places[id] = path
-  after = Layout(places, before.search_folders) catch Clash(_) { panic("the path was free") }
+  before = layout_around(state, project, id, upload, at_risk)
+  after = with_file(before, id, path)
 
   own_effects = upload.links.filter_map(link => {
     reference = Reference { drawing: id, name: link.name, path: link.path }
@@ -80,63 +72,40 @@ pub fn for_upload(state: State, project: Str, id: Str, upload: Upload) -> Plan {
   spec found = captured
   plan = Plan { effects: captured + own_effects, before, after, upload }
   proof upload_is_complete(plan, state, project, id, at_risk, found, own)
-  proof upload_has_rivals(plan, sites.of(state, project), id, upload, at_risk, names, found, own)
+  proof upload_has_rivals(plan, sites.of(state, project), id, upload, at_risk, found, own)
   plan
 }
 
-// A preview may give a bare link its target's name, so the plan has to be able to follow that too.
-// It can differ from the link's own if the link has a repair, or is a held drawing's.
-fn names_to_suggest(
+// As much of the project as it takes to preview an upload's own links, and those that it could
+// capture.
+fn layout_around(
   state: State,
   project: Str,
   id: Str,
   upload: Upload,
   at_risk: [Reference],
-) -> List<Lookup> {
-  spec site = sites.of(state, project)
-  claim every link in at_risk {
-    has_name_for(result, site, id, upload, link.drawing, link.path, link.repair_target)
-  }
+) -> Layout {
+  claim is_ready_for_upload(sites.of(state, project), result, id, upload, at_risk)
 
-  claim every link in upload.links {
-    has_name_for(result, site, id, upload, id, link.path, upload.reached.get(link.name))
-  }
-
-  bare_targets(id, upload, at_risk).map(((drawing, target)) => Lookup {
-    from: path_of(state, project, id, upload, drawing),
-    link: paths.bare_link(Path.read(path_of(state, project, id, upload, target))),
-  })
-}
-
-// `file` is a stored file's id, or else it's `id`, which is the upload's.
-fn path_of(state: State, project: Str, id: Str, upload: Upload, file: Str) -> FilePath {
-  if file == id { upload.file.path } else { state.file(project, file).path }
-}
-
-// Each drawing that has a bare link which belongs to a file, with that file.
-fn bare_targets(id: Str, upload: Upload, at_risk: [Reference]) -> List<(FileId, FileId)> {
-  claim every link in at_risk {
-    if link.repair_target is some(target) and paths.is_bare(link.path) {
-      result.has((link.drawing, target))
-    }
-  }
-
-  claim every link in upload.links {
-    if upload.reached.get(link.name) is some(target) and paths.is_bare(link.path) {
-      result.has((id, target))
-    }
-  }
-
-  repaired: List<(FileId, FileId)> = at_risk.filter_map(link => if paths.is_bare(link.path) {
-    (link.drawing, try link.repair_target)
-  } else {
-    none
+  own = upload.links.map(link => Subject {
+    drawing: id,
+    link: link.path,
+    target: upload.reached.get(link.name),
   })
 
-  own: List<(FileId, FileId)> = upload.links
-    .filter(link => paths.is_bare(link.path))
-    .filter_map(link => (id, try upload.reached.get(link.name)))
-  Set.of(repaired + own).keys()
+  others = at_risk.map(link => Subject {
+    drawing: link.drawing,
+    link: link.path,
+    target: link.repair_target,
+  })
+
+  suggestions.layout_for(state, project, own + others, NewFile { id, path: upload.file.path })
+}
+
+fn with_file(before: Layout, id: Str, path: Path) -> Layout {
+  var places = copy before.paths
+  places[id] = path
+  Layout(places, before.search_folders) catch Clash(_) { panic("the path was free") }
 }
 
 pub fn for_proposal(state: State, project: Str, id: Str, change: Change) -> Plan {

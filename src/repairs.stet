@@ -3,13 +3,13 @@ import json { Json }
 import server/http { Request, SignedIn }
 import server/verbs { Verbs }
 import ./access { Member }
-import ./catalog { Lookup }
 import ./files { FileName }
 import ./layout { Layout }
 import ./paging { PageSize }
-import ./paths { keys_in, Link, LinkPath, name_in }
+import ./paths { Link, LinkPath }
 import ./sites { Site }
 import ./state { database, LinkKey, Repair, State }
+import ./suggestions { Subject }
 
 pub fn add_routes(edit router: http.Router<Text>) {
   router.read("GET /projects/:project/repairs", list)
@@ -40,47 +40,23 @@ fn views(state: State, project: Str, repairs: [(LinkKey, Repair)]) -> List<Repai
       and paths.separators_suit(shown.suggested, state.links.row(repairs[i].0)?.path)
   }
 
-  lookups = repairs.flat_map(((key, repair)) => lookups_for(state, project, key, repair))
-  ends = repairs.flat_map(((key, repair)) => [key.1, repair.target])
-  layout = catalog.layout_for(state, project, lookups, ends)
+  subjects = repairs.map(((key, repair)) => Subject {
+    drawing: key.1,
+    link: state.links.get(key)?.path,
+    target: repair.target,
+  })
+
+  layout = suggestions.layout_for(state, project, subjects, none)
 
   // It has all that could get in a suggestion's way.
-  spec site = sites.of(state, project)
-  prove every row in repairs {
-    if state.links.row(row.0) is some(link) and paths.is_bare(link.path) {
-      any lookup in lookups {
-        site.place(row.0.1) == keys_in(lookup.from)
-          and site.is_named(row.1.target, name_in(lookup.link))
-      }
-    }
-  }
-
-  prove every row in repairs {
+  prove every i, row in repairs {
     if state.links.row(row.0) is some(link) {
-      site.rivals_are_in(layout, row.0.1, link.path, row.1.target)
+      subjects[i].link == link.path
+        and sites.of(state, project).rivals_are_in(layout, row.0.1, link.path, row.1.target)
     }
   }
 
   repairs.map(((key, repair)) => view(state, layout, key, repair))
-}
-
-// A bare link may be given its target's name, so a layout has to be able to follow that too.
-fn lookups_for(state: State, project: Str, key: LinkKey, repair: Repair) -> List<Lookup> {
-  spec site = sites.of(state, project)
-  claim if state.links.row(key) is some(link) and paths.is_bare(link.path) {
-    any lookup in result {
-      site.place(key.1) == keys_in(lookup.from)
-        and site.is_named(repair.target, name_in(lookup.link))
-    }
-  }
-
-  link = state.links.get(key)?.path else return []
-  from = state.file(project, key.1).path
-  if not paths.is_bare(link) { return [Lookup { from, link }] }
-  [
-    Lookup { from, link },
-    Lookup { from, link: catalog.bare_link_to(state, project, repair.target) },
-  ]
 }
 
 fn view(state: State, layout: Layout, key: LinkKey, repair: Repair) -> RepairView {

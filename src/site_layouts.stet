@@ -38,19 +38,20 @@ pub spec fn Site.is_served_by(self, part: Layout, drawing: Text, link: Str) -> B
     and if part.paths.get(drawing) is some(path) { @candidates_are_in(part, path.keys, link) }
 }
 
+// Whether the layout has each file that a drawing at `from` could open by the name of `to` alone.
+pub spec fn Site.can_follow_name(self, part: Layout, from: [[u8]], to: [[u8]]) -> Bool {
+  if from.size == 0 or to.size == 0 { return true }
+  name = to[to.size - 1]
+  @is_known_at(part, from[..from.size - 1], name)
+    and every folder in part.search_folders { @is_known_at(part, folder.keys, name) }
+}
+
 // Whether the layout has the files that could get in the way of a suggestion for this link. Only a
 // bare one has any, since it may be given its target's name alone.
 pub spec fn Site.rivals_are_in(self, part: Layout, drawing: Text, link: Str, target: Text) -> Bool {
-  if paths.is_bare(link)
-      and part.paths.get(drawing) is some(own)
-      and own.keys.size > 0
-      and part.paths.get(target) is some(path)
-      and path.keys.size > 0 {
-    @is_known_at(part, own.folder(), path.name())
-      and every folder in part.search_folders { @is_known_at(part, folder.keys, path.name()) }
-  } else {
-    true
-  }
+  from = part.paths.get(drawing) else return true
+  to = part.paths.get(target) else return true
+  not paths.is_bare(link) or @can_follow_name(part, from.keys, to.keys)
 }
 
 // Whether the link opens `file` in every project that the layout has enough of.
