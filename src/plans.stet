@@ -171,8 +171,11 @@ pub fn Plan.digest(self) -> Text {
 
 // Adds or moves the files, and opens a repair for each link that's harmed. Held drawings' links
 // keep the files that they belonged to.
-pub fn Plan.carry_out(self, edit state: State, project: Str, proposal: Str, now: Moment) {
-  proved require @starts_from(sites.of(state, project), proposal)
+//
+// `id` is the new file's, or the move's. A plan that harms a link always has a proposal, and that
+// has the same id.
+pub fn Plan.carry_out(self, edit state: State, project: Str, id: Str, now: Moment) {
+  proved require @starts_from(sites.of(state, project), id)
   proved require @is_complete(state, project)
 
   // It keeps the store's rules on links and repairs, in this project and in every other.
@@ -192,27 +195,27 @@ pub fn Plan.carry_out(self, edit state: State, project: Str, proposal: Str, now:
   claim if @upload is none {
     every key: RowKey { @has_placed((old state).files, state.files, project, key) }
   } else {
-    state.files.differs_only_at((old state).files, (project, proposal))
-      and identical(state.files.row((project, proposal)), @upload?.file)
+    state.files.differs_only_at((old state).files, (project, id))
+      and identical(state.files.row((project, id)), @upload?.file)
       and identical(state.projects, (old state).projects)
   }
 
   // A new file gets the links that were sent, and no others change.
-  claim if @upload is some(upload) { state.has_just_links(project, proposal, upload.links) }
+  claim if @upload is some(upload) { state.has_just_links(project, id, upload.links) }
   claim every key: LinkKey {
     identical(state.links.row(key), (old state).links.row(key))
-      or (@upload is not none and key.0 == project and key.1 == proposal)
+      or (@upload is not none and key.0 == project and key.1 == id)
   }
 
   spec before = state
   spec site = sites.of(state, project)
   held.save_targets(edit state, project, @upload.map(it => copy Path.read(it.file.path).name()))
   if @upload is some(upload) {
-    state.save_file(project, proposal, upload.file, upload.links)
+    state.save_file(project, id, upload.file, upload.links)
 
     // The claim about its links is much slower to prove without this step.
-    prove state.has_just_links(project, proposal, upload.links)
-    prove every id, path in @after.paths { sites.of(state, project).has_file(id, path) }
+    prove state.has_just_links(project, id, upload.links)
+    prove every file, path in @after.paths { sites.of(state, project).has_file(file, path) }
     prove @leads_to(site, sites.of(state, project))
   } else {
     @move_files(edit state.files, project)
@@ -221,11 +224,11 @@ pub fn Plan.carry_out(self, edit state: State, project: Str, proposal: Str, now:
       search_folders: @search_folders(),
     })
 
-    prove every id, path in @after.paths { sites.of(state, project).has_file(id, path) }
+    prove every file, path in @after.paths { sites.of(state, project).has_file(file, path) }
     prove @leads_to(site, sites.of(state, project))
   }
 
-  @open_repairs(edit state.repairs, project, proposal, now)
+  @open_repairs(edit state.repairs, project, id, now)
   prove @foresees(before, project, sites.of(state, project))
   prove every other: Text {
     if other != project {
@@ -236,7 +239,7 @@ pub fn Plan.carry_out(self, edit state: State, project: Str, proposal: Str, now:
   }
 
   prove state.has_repairs_for_harm(before, project)
-  proof held_links_are_safe(self, before, state, project, proposal)
+  proof held_links_are_safe(self, before, state, project, id)
 }
 
 fn Plan.move_files(self, edit files: Files, project: Str) {
