@@ -202,7 +202,7 @@ spec fn is_ready_for_upload(
   new = NewFile { id, path: upload.file.path }
   site.includes(part)
     and (every link in upload.links {
-      suggestions.is_ready(site, new, part, id, link.path, upload.reached.get(link.name))
+      suggestions.is_ready(site, new, part, id, link.path, upload.saved_targets.get(link.name))
     })
     and every link in at_risk {
       suggestions.is_ready(site, new, part, link.drawing, link.path, link.repair_target)
@@ -260,7 +260,7 @@ proof fn upload_has_rivals(
   }
 }
 
-// Carrying out a plan only disturbs those held links whose files it has saved first.
+// Carrying out a plan only disturbs those held links whose targets it has saved first.
 proof fn held_links_are_safe(plan: Plan, before: State, after: State, project: Text, id: Text) {
   spec site = sites.of(before, project)
 
@@ -276,7 +276,7 @@ proof fn held_links_are_safe(plan: Plan, before: State, after: State, project: T
       every link: NamedLink {
         if was.has_unique_link(link)
             and (plan.upload is none or plan.after.paths[id].name() == name_in(link.path)) {
-          was.is_saved_in(now.reached, site, drawing, link)
+          was.has_target_in(now.saved_targets, site, drawing, link)
         }
       }
     }

@@ -64,7 +64,7 @@ pub fn for_upload(state: State, project: Str, id: Str, upload: Upload) -> Plan {
 
   own_effects = upload.links.filter_map(link => {
     reference = Reference { drawing: id, name: link.name, path: link.path }
-    effects.since_sent(reference, try upload.reached.get(link.name), after)
+    effects.since_sent(reference, try upload.saved_targets.get(link.name), after)
   })
 
   captured = effects.between(before, after, at_risk)
@@ -90,7 +90,7 @@ fn layout_around(
   own = upload.links.map(link => Subject {
     drawing: id,
     link: link.path,
-    target: upload.reached.get(link.name),
+    target: upload.saved_targets.get(link.name),
   })
 
   others = at_risk.map(link => Subject {
@@ -170,7 +170,7 @@ pub fn Plan.digest(self) -> Text {
 }
 
 // Adds or moves the files, and opens a repair for each link that's harmed. Held drawings' links
-// keep the files that they belonged to.
+// keep their targets.
 //
 // `id` is the new file's, or the move's. A plan that harms a link always has a proposal, and that
 // has the same id.

@@ -199,38 +199,43 @@ spec fn Revision.is_indexed_under(self, key: RevisionKey, link: WrittenLink) -> 
 // `proposal` was approved. For an old link that came back, there's no proposal.
 pub data Repair { target: FileId, proposal: Text?, opened: Moment }
 
-// A new file. Once it's held, `reached` has the first file that each of its links would have opened
-// since it was sent. A link that isn't in there yet belongs to the one that it would open now.
-pub data Upload { file: File, links: List<NamedLink>, reached: Map<Text, FileId> = Map() }
+// A new file. While it's held, a link's *target* is the first file that it would have opened.
+// That's put in `saved_targets`, by the link's name, just before a change could make it open
+// another. Until then the link is *unsaved*, and its target is the file that it would open now, if
+// any.
+pub data Upload { file: File, links: List<NamedLink>, saved_targets: Map<Text, FileId> = Map() }
 
-// The links that have no file in `reached`.
-pub fn Upload.loose_links(self) -> List<NamedLink> {
-  @links.filter(link => not @reached.has(link.name))
+// The stored name dates from when these were the files that the links reached as they were sent.
+pub Upload is store.Row { saved_targets as "reached" }
+
+pub fn Upload.unsaved_links(self) -> List<NamedLink> {
+  @links.filter(link => not @saved_targets.has(link.name))
 }
 
-pub data HeldIndexes { missing_name: store.Index<(ProjectId, Key)>, links: store.Index<ProjectId> }
+// `unsaved_name` has the file name that each unsaved link ends in.
+pub data HeldIndexes { unsaved_name: store.Index<(ProjectId, Key)>, links: store.Index<ProjectId> }
 
 pub HeldIndexes is store.Indexes<RowKey, Upload> {
   fn add_keys(edit self, key: RowKey, upload: Upload) {
     claim every name: (ProjectId, Key) {
-      if @missing_name.has(name) { (old @missing_name).has(name) or name.0 == key.0 }
+      if @unsaved_name.has(name) { (old @unsaved_name).has(name) or name.0 == key.0 }
     }
 
     claim every link in upload.links {
-      upload.reached.has(link.name) or every name: Key {
-        if name == paths.name_in(link.path) { @missing_name.has((key.0, name)) }
+      upload.saved_targets.has(link.name) or every name: Key {
+        if name == paths.name_in(link.path) { @unsaved_name.has((key.0, name)) }
       }
     }
 
-    loose = upload.loose_links()
-    for at, link in loose {
+    unsaved = upload.unsaved_links()
+    for at, link in unsaved {
       invariant every i in 0..at {
         every name: Key {
-          if name == paths.name_in(loose[i].path) { @missing_name.has((key.0, name)) }
+          if name == paths.name_in(unsaved[i].path) { @unsaved_name.has((key.0, name)) }
         }
       }
 
-      @missing_name.add((key.0, Link.read(link.path).name))
+      @unsaved_name.add((key.0, Link.read(link.path).name))
     }
 
     @links.add_amount(key.0, upload.links.size)
@@ -350,7 +355,7 @@ pub const database = saved_state.Database<State>.new()
 pub const max_file_bytes = 2 << 30
 
 pub const options = saved_state.Options {
-  // At the quotas, one approval can open 50,000 repairs and save as many held links' files.
+  // At the quotas, one approval can open 50,000 repairs and save as many held links' targets.
   max_change_bytes: 128 << 20,
 
   // Each project is an owner.

@@ -357,7 +357,7 @@ fn new_upload() -> Upload {
     NamedLink { name: "floor", path: "base/terreo.dwg" },
     NamedLink { name: "logo", path: "logo.png" },
   ]
-  Upload { file: new_file("y.dwg"), links, reached: Map.of_pairs([("floor", "base")]) }
+  Upload { file: new_file("y.dwg"), links, saved_targets: Map.of_pairs([("floor", "base")]) }
 }
 
 // Ana has proposed moving base to arq/base, and has sent a drawing that's held.
@@ -445,19 +445,19 @@ fn Upload.edited(self, upload_edit: UploadEdit) -> Upload {
     :link_path => edited.links[1].path = "x.png"
     :link_name => edited.links[1].name = "selo"
     :extra_link => edited.links.push(NamedLink { name: "selo", path: "selo.dwg" })
-    :forgotten => _ = edited.reached.swap_remove("floor")
-    :retargeted => edited.reached["floor"] = "sheet"
+    :forgotten => _ = edited.saved_targets.swap_remove("floor")
+    :retargeted => edited.saved_targets["floor"] = "sheet"
   }
 
   edited
 }
 
-test "all that changes in a held file is that a link which reached nothing comes to belong to one" (
+test "all that changes in a held file is that an unsaved link's target is saved" (
   upload_edit: UploadEdit,
   is_connected: Bool,
 ) {
   var upload = new_upload().edited(upload_edit)
-  if is_connected { upload.reached["logo"] = "base" }
+  if is_connected { upload.saved_targets["logo"] = "base" }
   expect is_allowed_in(
     state_with_anas_proposals(),
     "lia",

@@ -29,7 +29,7 @@ fn check_held_files(before: State, after: State, edit tx: Tx) {
 pub fn Upload.continues(self, earlier: Upload) -> Bool {
   @file == earlier.file
     and @links == earlier.links
-    and earlier.reached.all((name, file) => @reached.get(name) == file)
+    and earlier.saved_targets.all((name, file) => @saved_targets.get(name) == file)
 }
 
 // Whether the same file is held under this key as before, if any.
@@ -52,28 +52,27 @@ pub spec fn Upload.has_unique_link(self, link: NamedLink) -> Bool {
   @links.has(link) and every other in @links { other.name != link.name or other == link }
 }
 
-// A link of the held drawing `id` belongs to the file that's been saved for it, or else to the one
-// that it would open.
+// Whether `file` is the target of this link of the held drawing `id`.
 pub spec fn Upload.belongs_to(self, site: Site, id: Text, link: NamedLink, file: Text) -> Bool {
-  if @reached.get(link.name) is some(first) { return first == file }
+  if @saved_targets.get(link.name) is some(saved) { return saved == file }
   site.would_open(id, paths.keys_in(@file.path), link.path, file)
 }
 
-// Whether `saved` has just the file that the link belongs to, if any.
-pub spec fn Upload.is_saved_in(
+// Whether `targets` has this link's target, or nothing for it if it has none.
+pub spec fn Upload.has_target_in(
   self,
-  saved: Map<Text, FileId>,
+  targets: Map<Text, FileId>,
   site: Site,
   id: Text,
   link: NamedLink,
 ) -> Bool {
   every file: Text {
-    (saved.get(link.name) == file) == @belongs_to(site, id, link, file)
+    (targets.get(link.name) == file) == @belongs_to(site, id, link, file)
   }
 }
 
-// While a drawing is held, a link that belongs to a file goes on belonging to it. So that's the
-// first one that it would have opened.
+// While a drawing is held, a link that has a target keeps it. So that's the first file that it
+// would have opened.
 pub spec fn State.keeps_held_targets(self, before: State, key: RowKey) -> Bool {
   was = before.held.row(key) else return true
   now = @held.row(key) else return true
@@ -86,18 +85,18 @@ pub spec fn State.keeps_held_targets(self, before: State, key: RowKey) -> Bool {
   }
 }
 
-// Nor is a file saved for a held link unless it already belongs to it.
+// Nor is a file saved for a held link unless it's already its target.
 pub spec fn State.saves_true_targets(self, before: State, key: RowKey) -> Bool {
   now = @held.row(key) else return true
-  was = before.held.row(key) else return now.reached.is_empty()
+  was = before.held.row(key) else return now.saved_targets.is_empty()
   every link: NamedLink {
-    if was.has_unique_link(link) and now.reached.has(link.name) {
-      was.is_saved_in(now.reached, sites.of(before, key.0), key.1, link)
+    if was.has_unique_link(link) and now.saved_targets.has(link.name) {
+      was.has_target_in(now.saved_targets, sites.of(before, key.0), key.1, link)
     }
   }
 }
 
-// A change is safe for a held link if its file was saved first, or no file of its name came or
+// A change is safe for a held link if its target was saved first, or no file of its name came or
 // went.
 pub proof fn held_targets_stay(before: State, after: State, key: RowKey) {
   spec was_site = sites.of(before, key.0)
@@ -107,7 +106,7 @@ pub proof fn held_targets_stay(before: State, after: State, key: RowKey) {
   require if before.held.row(key) is some(was) and after.held.row(key) is some(now) {
     every link: NamedLink {
       not was.has_unique_link(link)
-        or was.is_saved_in(now.reached, was_site, key.1, link)
+        or was.has_target_in(now.saved_targets, was_site, key.1, link)
         or sites.have_same_namesakes(was_site, now_site, paths.name_in(link.path))
     }
   }
