@@ -1,21 +1,16 @@
 // What people outside a project can find out about it.
-import json
 import server/scenarios { Reply, TestClient }
 import server/two_worlds
 import ./scenes {
-  Office, look_and_approve, make_move, move_body, open_office, propose, restore_body, send_content,
-  sent_links, sign_up, upload_floor, upload_revision, with_server,
+  Office, look_and_approve, make_move, move_body, open_office, propose, restore_body, sign_up,
+  upload, upload_floor, upload_revision, with_server,
 }
 
 with scenarios
 
 // Uploads a file whose one byte is the client's initial.
 fn add_file(client: TestClient, url: Str, path: Str, links: List<(Text, Text)> = []) -> Reply {
-  body = json.object()
-    .put("path", path)
-    .put("content", send_content(client, url, client.name.first_bytes(1)))
-    .put("links", sent_links(links))
-  client.post("{url}/files", body.finish())
+  upload(client, url, path, links, bytes: client.name.bytes[..1])
 }
 
 type Outsider = stranger | removed_member

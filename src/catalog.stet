@@ -121,7 +121,9 @@ pub fn follow_links(state: State, project: Str, drawing: Str) -> List<FollowedLi
   }
 
   claim every followed in result {
-    every id: Text { (followed.found?.file == id) == site.opens(drawing, followed.link.path, id) }
+    every id: Text {
+      (followed.found?.file == id) == site.opens(drawing, followed.link.path, id)
+    }
   }
 
   claim every key: LinkKey {
@@ -132,7 +134,8 @@ pub fn follow_links(state: State, project: Str, drawing: Str) -> List<FollowedLi
 
   links = links_of(state, project, drawing)
   from = state.file(project, drawing).path
-  layout = layout_for(state, project, links.map(link => Lookup { from, link: link.path }), [drawing])
+  layout =
+    layout_for(state, project, links.map(link => Lookup { from, link: link.path }), [drawing])
   links.map(link => {
     parsed = Link.read(link.path)
     proof sites.resolves_as_site_does(site, layout, drawing, link.path, parsed)

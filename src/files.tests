@@ -1,7 +1,8 @@
 import tasks
 import server/scenarios { day, kill, start, wait }
-import ./scenes { Office, open_office, send_content, upload, with_server }
-import ./state { NamedLink }
+import ./scenes {
+  Office, begin_upload, open_office, send_content, upload, upload_body, with_server,
+}
 
 with scenarios
 
@@ -9,11 +10,7 @@ test "a file's bytes and links come back as they were sent, even after a crash" 
   with_server(() => {
     Office { url, lia, ana, .. } = open_office()
     bytes: List<u8> = [0, 255, 13, 10, 0xc3]
-    body = json.object()
-      .put("path", "Folhas/Térreo.dwg")
-      .put("content", send_content(ana, url, bytes))
-      .put("links", [NamedLink { name: "base", path: `..\base\eixos.dwg` }])
-    id = ana.post("{url}/files", body.finish()).text_at("id")
+    id = upload(ana, url, "Folhas/Térreo.dwg", [("base", `..\base\eixos.dwg`)], bytes).text_at("id")
 
     kill()
     start([])
@@ -48,8 +45,7 @@ test "a new file never replaces a file or a folder, and its bytes can be used af
       ("a/b/x", 201),
       ("y", 404),
     ] {
-      body = json.object().put("path", path).put("content", content).put("links", List<Text>())
-      expect ana.post("{url}/files", body.finish()).status() == status
+      expect ana.post("{url}/files", upload_body(path, content)).status() == status
     }
   })
 }
@@ -77,12 +73,9 @@ test "a drawing has up to 500 links, each with a name of its own" {
 test "bytes that no file took are gone after a day" {
   with_server(() => {
     Office { url, ana, .. } = open_office()
-    body = json.object()
-      .put("path", "x.dwg")
-      .put("content", send_content(ana, url, "a"))
-      .put("links", List<Text>())
+    body = begin_upload(ana, url, "x.dwg")
     wait(day + 1m)
-    expect ana.post("{url}/files", body.finish()).status() == 404
+    expect ana.post("{url}/files", body).status() == 404
   })
 }
 

@@ -1,10 +1,8 @@
 // Old links that come back, in an upload or a restore.
-import json
 import tasks
 import server/scenarios { kill, start, wait }
 import ./scenes {
-  Office, make_move, move_body, open_office, send_content, sent_links, upload, upload_revision,
-  with_server,
+  Office, begin_revision, make_move, move_body, open_office, upload, upload_revision, with_server,
 }
 import ./sheet { Sheet, first_sheet, mended_sheet, new_link, old_link }
 
@@ -58,18 +56,13 @@ test "relinking a name that the revision doesn't have changes nothing" {
     sheet = mended_sheet()
     Office { url, beto, .. } = sheet.office
     before = sheet.get("revisions").body
-    body = json.object()
-      .put("replaces", 2)
-      .put("content", send_content(beto, url, "third"))
-      .put("links", sent_links(old_link))
-      .put("relinked", "NAMES")
-      .finish()
+    body = begin_revision(beto, url, 2, old_link, relinked: ["NAMES"])
     for names in [`["roof"]`, `["floor","Floor"]`, `[""]`] {
-      expect beto.put(sheet.url, body.replace(`"NAMES"`, names)).status() == 400
+      expect beto.put(sheet.url, body.replace(`["NAMES"]`, names)).status() == 400
     }
 
     expect sheet.get("revisions").body == before and sheet.repairs().int_at("repairs.size") == 0
-    expect beto.put(sheet.url, body.replace(`"NAMES"`, "null")).json_at("open_repairs")
+    expect beto.put(sheet.url, body.replace(`["NAMES"]`, "null")).json_at("open_repairs")
       == `["floor"]`
   })
 }

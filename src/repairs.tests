@@ -1,7 +1,7 @@
 import tasks
 import server/scenarios { wait }
 import ./scenes {
-  Office, approval, look_and_approve, make_move, open_office, propose, send_content, upload,
+  Office, approval, begin_revision, look_and_approve, make_move, open_office, propose, upload,
   upload_floor, upload_revision, with_server,
 }
 
@@ -160,9 +160,7 @@ test "a repair that's applied just as its target moves again stays open, or is p
     make_move(office, [("base", "arq")])
     proposal = propose(ana, url, [("arq", "final")])
     digest = approval(lia, proposal)
-    links = `[{"name":"floor","path":"../arq/terreo.dwg"}]`
-    revision =
-      "\{\"replaces\":1,\"content\":\"{send_content(ana, url, "mended")}\",\"links\":{links}}"
+    revision = begin_revision(ana, url, 1, [("floor", "../arq/terreo.dwg")])
     replies = simulate(only: [], () => tasks.map_index(2, i => {
       if i == 0 {
         lia.post("{proposal}/approve", digest)

@@ -21,7 +21,9 @@ pub fn update(edit state: State, project: Str, drawing: Str, now: Moment) {
   for at, FollowedLink { link, found } in followed {
     invariant every key: LinkKey {
       identical(state.repairs.row(key), before.repairs.row(key))
-        or (key.0 == project and key.1 == drawing and is_judged(before, key, state.repairs.row(key)))
+        or (key.0 == project
+          and key.1 == drawing
+          and is_judged(before, key, state.repairs.row(key)))
     }
 
     invariant every i in 0..at {

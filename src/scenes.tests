@@ -28,44 +28,53 @@ pub fn send_content(client: TestClient, url: Str, bytes: [u8]) -> Text {
   client.call_with_bytes("POST", "{url}/contents", bytes).text_at("id")
 }
 
-pub data SentLink is json.Json { name: Text, path: Text }
+data SentLink is json.Json { name: Text, path: Text }
 
-pub fn sent_links(links: [(Text, Text)]) -> List<SentLink> {
+// Each link is a name and a path.
+fn sent_links(links: [(Text, Text)]) -> List<SentLink> {
   links.map(((name, path)) => SentLink { name, path })
 }
 
-// Sends a new file's bytes, which are its path, and returns the body that finishes its upload. Each
-// link is a name and a path.
+pub fn upload_body(path: Str, content: Str, links: List<(Text, Text)> = []) -> Text {
+  json.object().put("path", path).put("content", content).put("links", sent_links(links)).finish()
+}
+
+// Sends a new file's bytes, which are its path by default, and returns the body that finishes its
+// upload.
 pub fn begin_upload(
   client: TestClient,
   url: Str,
   path: Str,
   links: List<(Text, Text)> = [],
+  bytes: [u8]? = none,
 ) -> Text {
-  json.object()
-    .put("path", path)
-    .put("content", send_content(client, url, path))
-    .put("links", sent_links(links))
-    .finish()
+  upload_body(path, send_content(client, url, bytes else path.bytes), links)
 }
 
-// The same for the revision after `replaces`, whose bytes are the client's name.
+// The same for the revision after `replaces`, whose bytes are the client's name by default.
 pub fn begin_revision(
   client: TestClient,
   url: Str,
   replaces: Int,
   links: List<(Text, Text)>,
   relinked: List<Text>? = none,
+  bytes: [u8]? = none,
 ) -> Text {
   body = json.object()
     .put("replaces", replaces)
-    .put("content", send_content(client, url, client.name))
+    .put("content", send_content(client, url, bytes else client.name.bytes))
     .put("links", sent_links(links))
   if relinked is some(names) { body.put("relinked", names).finish() } else { body.finish() }
 }
 
-pub fn upload(client: TestClient, url: Str, path: Str, links: List<(Text, Text)> = []) -> Reply {
-  client.post("{url}/files", begin_upload(client, url, path, links))
+pub fn upload(
+  client: TestClient,
+  url: Str,
+  path: Str,
+  links: List<(Text, Text)> = [],
+  bytes: [u8]? = none,
+) -> Reply {
+  client.post("{url}/files", begin_upload(client, url, path, links, bytes))
 }
 
 pub fn upload_revision(
@@ -75,8 +84,9 @@ pub fn upload_revision(
   replaces: Int,
   links: List<(Text, Text)>,
   relinked: List<Text>? = none,
+  bytes: [u8]? = none,
 ) -> Reply {
-  client.put("{url}/files/{id}", begin_revision(client, url, replaces, links, relinked))
+  client.put("{url}/files/{id}", begin_revision(client, url, replaces, links, relinked, bytes))
 }
 
 pub fn restore_body(replaces: Int, revision: Int, relinked: List<Text>? = none) -> Text {

@@ -1,8 +1,7 @@
 // Helpers for the scenes about one drawing's revisions.
-import json
 import server/attachments
 import server/scenarios { Reply }
-import ./scenes { Office, make_move, open_office, restore_body, send_content, sent_links, upload }
+import ./scenes { Office, begin_revision, make_move, open_office, restore_body, upload }
 import ./state { File, NamedLink, Person, Project, State }
 
 // The sheet's link before and after base moves to arq/base.
@@ -16,11 +15,7 @@ pub data Sheet { office: Office, url: Text, floor: Text }
 pub fn first_sheet() -> Sheet {
   office = open_office()
   floor = upload(office.ana, office.url, "base/terreo.dwg").text_at("id")
-  body = json.object()
-    .put("path", "folhas/01.dwg")
-    .put("content", send_content(office.beto, office.url, "first"))
-    .put("links", sent_links(old_link))
-  id = office.beto.post("{office.url}/files", body.finish()).text_at("id")
+  id = upload(office.beto, office.url, "folhas/01.dwg", old_link, bytes: "first").text_at("id")
   Sheet { url: "{office.url}/files/{id}", office, floor }
 }
 
@@ -40,12 +35,10 @@ pub fn Sheet.revise(
   links: List<(Text, Text)>,
   relinked: List<Text> = [],
 ) -> Reply {
-  body = json.object()
-    .put("replaces", replaces)
-    .put("content", send_content(@office.beto, @office.url, bytes))
-    .put("links", sent_links(links))
-    .put("relinked", relinked)
-  @office.beto.put(@url, body.finish())
+  @office.beto.put(
+    @url,
+    begin_revision(@office.beto, @office.url, replaces, links, relinked, bytes),
+  )
 }
 
 // Ana restores a revision.

@@ -63,7 +63,10 @@ pub proof fn only_where_it_looks_matters(before: Site, after: Site, drawing: Tex
   }
 
   spec name = name_in(link)
-  prove every folder in before.search_folders { have_same_file_at(before, after, keys_in(folder), name) }
+  prove every folder in before.search_folders {
+    have_same_file_at(before, after, keys_in(folder), name)
+  }
+
   if before.place(drawing) is some(keys)
       and keys.size > 0
       and folder_in(link, keys[..keys.size - 1]) is some(folder) {
@@ -85,7 +88,10 @@ pub proof fn only_namesakes_matter(
   }
 
   spec name = name_in(link)
-  prove every folder in before.search_folders { have_same_file_at(before, after, keys_in(folder), name) }
+  prove every folder in before.search_folders {
+    have_same_file_at(before, after, keys_in(folder), name)
+  }
+
   if place.size > 0 and folder_in(link, place[..place.size - 1]) is some(folder) {
     prove have_same_file_at(before, after, folder, name)
   }

@@ -119,7 +119,9 @@ pub proof fn resolves_as_site_does(site: Site, part: Layout, drawing: Text, text
 // The same, for code that has only the layout, and doesn't know which project it's part of.
 pub proof fn resolves_as_every_site_does(part: Layout, drawing: Text, text: Str, link: Link) {
   require link.is_written(text), part.paths.has(drawing)
-  claim if part.resolve(drawing, link) returns found { opens_in_every_site(part, drawing, text, found?.file) }
+  claim if part.resolve(drawing, link) returns found {
+    opens_in_every_site(part, drawing, text, found?.file)
+  }
 
   if part.resolve(drawing, link) returns found {
     prove every site: Site {

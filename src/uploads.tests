@@ -2,8 +2,8 @@ import tasks
 import server/attachments
 import server/scenarios { wait }
 import ./scenes {
-  Office, begin_upload, look_and_approve, make_move, open_office, send_content, upload,
-  upload_floor, upload_revision, with_server,
+  Office, begin_upload, look_and_approve, make_move, open_office, upload, upload_floor,
+  upload_revision, with_server,
 }
 import ./sheet { state_without_history }
 
@@ -181,14 +181,12 @@ test "a revision changes a file's bytes, author and upload time, and a move chan
   with_server(() => {
     office = open_office()
     Office { url, ana, beto, .. } = office
-    new = json.object().put("path", "base/terreo.dwg").put("links", List<Text>())
-    first = ana.post("{url}/files", new.put("content", send_content(ana, url, "a floor")).finish())
+    first = upload(ana, url, "base/terreo.dwg", bytes: "a floor")
     expect first.int_at("revision") == 1
     file = "{url}/files/{first.text_at("id")}"
 
     wait(1s)
-    next = json.object().put("replaces", 1).put("links", List<Text>())
-    revised = beto.put(file, next.put("content", send_content(beto, url, "another floor")).finish())
+    revised = upload_revision(beto, url, first.text_at("id"), 1, [], bytes: "another floor")
     expect revised.int_at("revision") == 2 and revised.text_at("author") == "beto"
     expect revised.text_at("uploaded") != first.text_at("uploaded")
 
