@@ -1,30 +1,9 @@
-import server/attachments
 import ./moves { Step }
 import ./paths { FilePath }
-import ./state { Person }
+import ./rows { new_file, new_state }
 
 fn new_upload(path: Str, links: [Text]) -> Upload {
-  file = File {
-    path: FilePath.of(path) else panic("it's a valid path"),
-    revision: 1,
-    author: Person { id: "ana", name: "ana" },
-    uploaded: Moment.epoch(),
-    bytes: attachments.fake_file(),
-  }
-
-  Upload { file, links: links.map(link => NamedLink { name: link, path: link }) }
-}
-
-fn new_state(search_folders: List<FolderPath>) -> State {
-  var state = State {}
-  state.projects.insert("p", Project {
-    name: "Ipê",
-    created_by: "lia",
-    seats: Map(),
-    search_folders,
-  })
-
-  state
+  Upload { file: new_file(path), links: links.map(link => NamedLink { name: link, path: link }) }
 }
 
 // Where a house keeps a file.

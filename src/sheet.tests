@@ -1,8 +1,9 @@
 // Helpers for the scenes about one drawing's revisions.
 import server/attachments
 import server/scenarios { Reply }
+import ./rows { new_file, new_state }
 import ./scenes { Office, begin_revision, make_move, open_office, restore_body, upload }
-import ./state { File, NamedLink, Person, Project, State }
+import ./state { File, NamedLink, State }
 
 // The sheet's link before and after base moves to arq/base.
 pub const old_link: List<(Text, Text)> = [("floor", "../base/terreo.dwg")]
@@ -58,24 +59,9 @@ pub fn Sheet.repairs(self) -> Reply { @office.ana.get("{@office.url}/repairs") }
 
 // The mended sheet, as the program left it before it kept revisions.
 pub fn state_without_history() -> State {
-  var state = State {}
-  state.projects.insert("p", Project { name: "Ipê", created_by: "lia", seats: Map() })
-  floor = File {
-    path: "arq/base/terreo.dwg",
-    revision: 1,
-    author: Person { id: "ana", name: "ana" },
-    uploaded: Moment.epoch(),
-    bytes: attachments.fake_file(),
-  }
-
-  state.save_file("p", "floor", floor, [])
-  sheet = File {
-    ..floor,
-    path: "folhas/01.dwg",
-    revision: 2,
-    bytes: attachments.fake_file("second"),
-  }
-
+  var state = new_state()
+  state.save_file("p", "floor", new_file("arq/base/terreo.dwg"), [])
+  sheet = File { ..new_file("folhas/01.dwg", 2), bytes: attachments.fake_file("second") }
   state.save_file("p", "sheet", sheet, [NamedLink { name: "floor", path: new_link[0].1 }])
   state
 }

@@ -2,23 +2,10 @@
 // if a rule were weakened.
 import ./history
 import ./moves { Step }
-
-fn new_project() -> Project {
-  seats: Map<MemberId, Seat> = Map.of_pairs([
-    ("lia", Seat { name: "lia", role: :lead }),
-    ("ana", Seat { name: "ana", role: :author }),
-  ])
-
-  Project { name: "Ipê", created_by: "lia", seats }
-}
+import ./rows { new_file, new_project, new_state }
 
 fn new_content(lifetime: Duration) -> Content {
   Content { bytes: attachments.fake_file(), expires: Moment.epoch() + lifetime }
-}
-
-fn new_file(path: FilePath, revision: Int = 1) -> File {
-  author = Person { id: "ana", name: "ana" }
-  File { path, revision, author, uploaded: Moment.epoch(), bytes: attachments.fake_file() }
 }
 
 fn new_proposal(is_approved: Bool?, change: Change = :move(Move {})) -> Proposal {
@@ -35,8 +22,7 @@ fn floor_link() -> LinkKey { ("p", "sheet", "floor") }
 
 // Lia leads the projects "p" and "q", and Ana is an author in them.
 fn example_state() -> State {
-  var state = State {}
-  state.projects.insert("p", new_project())
+  var state = new_state()
   state.contents.insert(("p", "fresh"), new_content(1h))
   state.contents.insert(("p", "expired"), new_content(0s))
   state.save_file("p", "base", new_file("base/terreo.dwg"), [])
