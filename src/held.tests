@@ -1,36 +1,19 @@
+import json
 import server/scenarios { Reply }
+import ./events { Event, Events, Folder }
+import ./paths { FilePath }
 import ./scenes {
-  Office, look_and_approve, make_move, move_body, new_project, open_office, propose, upload,
-  with_server,
+  Office, look_and_approve, make_move, new_project, open_office, propose, upload, with_server,
 }
 
-const folders: List<Text> = ["a", "b", "c"]
-
-type Folder = Int where 0 <= it < 3
-
-// Every file that comes or goes is called x. `search_folhas` says whether that folder comes first.
-type Event =
-  | add(Folder)
-  | move(Folder, Folder)
-  | swap(Folder, Folder)
-  | search(Folder, Folder)
-  | search_folhas(Folder, Bool)
-
-type Events = List<Event> where it.size <= 6
+const folders: List<FilePath> = ["a", "b", "c"]
 
 // Lia approves whatever needs it. An event that's impossible is refused, and changes nothing.
 fn carry_out(office: Office, event: Event) {
   Office { url, lia, beto, .. } = office
-  reply = match event {
-    :add(at) => upload(beto, url, "{folders[at]}/x")
-    :move(from, to) => beto.post("{url}/moves", move_body([(folders[from], folders[to])]))
-    :swap(a, b) =>
-      beto.post("{url}/moves", move_body([(folders[a], folders[b]), (folders[b], folders[a])]))
-    :search(a, b) => beto.post("{url}/moves", move_body([], [folders[a], folders[b], "lib"]))
-    :search_folhas(other, is_first) => {
-      listed: List<Text> = ["folhas", folders[other]]
-      beto.post("{url}/moves", move_body([], if is_first { listed } else { listed.reversed() }))
-    }
+  reply = match event.change(folders, searched_last: ["lib"]) {
+    :upload(path) => upload(beto, url, path)
+    :move(move) => beto.post("{url}/moves", json.encode(move))
   }
 
   if reply.status() == 409 or (event is :add(_) and reply.status() == 201) { return }

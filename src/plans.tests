@@ -1,3 +1,4 @@
+import ./events { Event, Events }
 import ./moves { Step }
 import ./paths { FilePath }
 import ./rows { new_file, new_state }
@@ -96,29 +97,17 @@ test "a drawing that's been held since the first version gets a repair if its fl
 
 const folders: List<FilePath> = ["a", "b", "lib"]
 
-type Folder = Int where 0 <= it < 3
-
-// Every file that comes or moves is called x.
-type Event = add(Folder) | move(Folder, Folder) | swap(Folder, Folder) | search(Folder, Folder)
-type Events = List<Event> where it.size <= 5
-
-fn Event.plan(self, state: State, id: Str) -> Plan {
-  move = match self {
-    :add(at) => return for_upload(state, "p", id, new_upload("{folders[at]}/x", []))
-    :move(from, to) => Move { steps: [Step { from: folders[from], to: folders[to] }] }
-    :swap(a, b) => Move {
-      steps: [Step { from: folders[a], to: folders[b] }, Step { from: folders[b], to: folders[a] }],
-    }
-    :search(a, b) => Move { search_folders: [folders[a], folders[b]] }
+fn plan_for(state: State, id: Str, event: Event) -> Plan {
+  match event.change(folders) {
+    :upload(path) => for_upload(state, "p", id, new_upload(path, []))
+    :move(move) => for_move(state, "p", move)
   }
-
-  for_move(state, "p", move)
 }
 
 // An event that's impossible is refused, and changes nothing.
 fn carry_out_all(edit state: State, stage: Str, events: Events) {
   for i, event in events {
-    plan = event.plan(state, "{stage}{i}") catch error.Error { status: 409, .. } { continue }
+    plan = plan_for(state, "{stage}{i}", event) catch error.Error { status: 409, .. } { continue }
     _ = approve(edit state, "{stage}{i}", plan)
   }
 }
@@ -141,8 +130,8 @@ test "whatever came before an upgrade, a held drawing loses no repair that its t
   var state = new_state(["lib"])
   carry_out_all(edit state, "earlier", earlier)
   links: List<Text> = ["../a/x", `..\B\X`, "x"]
-  add_file(edit state, "twin", "f/twin.dwg", links)
-  hold_as_first_version(edit state, "f/selo.dwg", links)
+  add_file(edit state, "twin", "folhas/twin.dwg", links)
+  hold_as_first_version(edit state, "folhas/selo.dwg", links)
   carry_out_all(edit state, "later", later)
   _ = approve_held(edit state)
   expect lost_targets(state, "held") == lost_targets(state, "twin")
