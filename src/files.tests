@@ -1,10 +1,20 @@
 import tasks
 import server/scenarios { day, kill, start, wait }
 import ./scenes {
-  Office, begin_upload, open_office, send_content, upload, upload_body, with_server,
+  Office, begin_upload, open_office, send_content, sign_up, upload, upload_body, with_server,
 }
 
 with scenarios
+
+test "a member sends a file's bytes, and a stranger can't" {
+  with_server(() => {
+    Office { url, ana, .. } = open_office()
+    sent = ana.call_with_bytes("POST", "{url}/contents", "abc")
+    expect sent.status() == 201 and sent.int_at("size") == 3
+    expect sent.text_at("sha256").starts_with("ba7816bf8f01cfea")
+    expect sign_up("zeca").call_with_bytes("POST", "{url}/contents", "abc").status() == 404
+  })
+}
 
 test "a file's bytes and links come back as they were sent, even after a crash" {
   with_server(() => {

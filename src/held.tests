@@ -1,9 +1,59 @@
+// Scenes about what happens while a drawing is held. uploads.tests has those about what gets held.
 import json
 import server/scenarios { Reply }
 import ./events { Event, Events, Folder }
 import ./paths { FilePath }
 import ./scenes {
-  Office, look_and_approve, make_move, new_project, open_office, propose, upload, with_server,
+  Office, look_and_approve, make_move, new_project, open_office, propose, upload,
+  upload_title_block, with_server,
+}
+
+with scenarios
+
+test "a held drawing gets a repair for a move that was made while it waited" {
+  with_server(() => {
+    office = open_office()
+    Office { url, lia, beto, .. } = office
+    _ = upload_title_block(office)
+    _ = upload(beto, url, "logo/logo.png")
+    held = upload(beto, url, "folhas/selo.dwg", [("logo", "../logo/logo.png")])
+    make_move(office, [("logo", "imagens")])
+
+    proposal = "{url}/proposals/{held.text_at("id")}"
+    expect lia.get("{proposal}/preview").text_at("links.1.author") == "beto"
+    expect look_and_approve(lia, proposal).status() == 200
+    expect beto.get("{url}/repairs?mine=true").text_at("repairs.0.suggested")
+      == "../imagens/logo.png"
+  })
+}
+
+test "a held drawing gets a repair for a file that arrived, and then moved, while it waited" {
+  with_server(() => {
+    office = open_office()
+    Office { url, lia, beto, .. } = office
+    _ = upload_title_block(office)
+    held = upload(beto, url, "folhas/selo.dwg", [("logo", "../logo/logo.png")])
+    _ = upload(beto, url, "logo/logo.png")
+    _ = upload(beto, url, "antigo/logo.png")
+    make_move(office, [("logo", "imagens"), ("antigo", "logo")])
+
+    proposal = "{url}/proposals/{held.text_at("id")}"
+    expect lia.get("{proposal}/preview").int_at("misdirected") == 2  // Ana's link, and Beto's
+    expect look_and_approve(lia, proposal).status() == 200
+    expect beto.get("{url}/repairs?mine=true").text_at("repairs.0.suggested")
+      == "../imagens/logo.png"
+  })
+}
+
+test "a held drawing may link to itself" {
+  with_server(() => {
+    office = open_office()
+    _ = upload_title_block(office)
+    held = upload(office.beto, office.url, "folhas/selo.dwg", [("self", "selo.dwg")])
+    expect look_and_approve(office.lia, "{office.url}/proposals/{held.text_at("id")}").status()
+      == 200
+    expect office.beto.get("{office.url}/repairs?mine=true").int_at("repairs.size") == 0
+  })
 }
 
 const folders: List<FilePath> = ["a", "b", "c"]
@@ -35,7 +85,7 @@ fn repairs_of(listed: Reply, drawing: Str) -> Map<Text, Text> {
 test "a drawing that waits loses no repair that its twin in the project gets" (
   earlier: Events,
   meanwhile: Events,
-) with scenarios {
+) {
   set_time_limit(5m)
   with_server(() => {
     office = open_office()
@@ -97,7 +147,7 @@ test "a drawing that waits counts among the files that its own links open, as it
   other: Folder,
   is_first: Bool,
   meanwhile: Events,
-) with scenarios {
+) {
   set_time_limit(5m)
   with_server(() => {
     office = open_office()
@@ -114,8 +164,7 @@ fn listed_and_repaired(office: Office, proposal: Str) -> (Int, Int) {
   (listed, office.ana.get("{office.url}/repairs").int_at("repairs.size"))
 }
 
-test "a held file stays behind when its folder moves, and waits though it now captures nothing"
-    with scenarios {
+test "a held file stays behind when its folder moves, and waits though it now captures nothing" {
   with_server(() => {
     office = open_office()
     Office { url, lia, ana, .. } = office
@@ -149,7 +198,7 @@ fn hold_title_block(office: Office) -> Text {
   "{url}/proposals/{held.text_at("id")}"
 }
 
-test "a held drawing's link that comes to open the drawing itself needs no repair" with scenarios {
+test "a held drawing's link that comes to open the drawing itself needs no repair" {
   with_server(() => {
     office = open_office()
     proposal = hold_title_block(office)
@@ -159,7 +208,7 @@ test "a held drawing's link that comes to open the drawing itself needs no repai
   })
 }
 
-test "a held drawing's link to itself is misdirected once a namesake comes first" with scenarios {
+test "a held drawing's link to itself is misdirected once a namesake comes first" {
   with_server(() => {
     office = open_office()
     proposal = hold_title_block(office)
@@ -173,8 +222,7 @@ test "a held drawing's link to itself is misdirected once a namesake comes first
   })
 }
 
-test "a held drawing's link opens the drawing itself, though another has its path for a while"
-    with scenarios {
+test "a held drawing's link opens the drawing itself, though another has its path for a while" {
   with_server(() => {
     office = open_office()
     Office { url, lia, ana, .. } = office

@@ -1,5 +1,5 @@
+// Scenes about the whole server: faults, every route at once, the largest bodies and refusals.
 import json
-import tasks
 import server/access_test { Customer }
 import server/request_search
 import server/scenarios { Reply, anonymous }
@@ -7,55 +7,6 @@ import ./scenes {
   Office, approval, begin_revision, begin_upload, look_and_approve, make_move, move_body,
   open_office, propose, restore_body, send_content, sign_up, upload, upload_floor, upload_revision,
   with_server,
-}
-
-test "whoever creates a project is its lead" with scenarios {
-  with_server(() => {
-    lia = sign_up("lia")
-    created = lia.post("/projects", `{"name":"Edifício Ipê"}`)
-    expect created.status() == 201 and created.text_at("name") == "Edifício Ipê"
-    expect created.json_at("members") == `[{"name":"lia","role":"lead"}]`
-    expect lia.post("/projects", `{"name":" "}`).status() == 400
-    expect anonymous().post("/projects", `{"name":"Casa"}`).status() == 401
-  })
-}
-
-test "a lead adds and removes members, and nobody else sees the project" with scenarios {
-  with_server(() => {
-    Office { url, lia, ana, .. } = open_office()
-    expect ana.get(url).int_at("members.size") == 3
-    expect ana.get("/projects").text_at("projects.0.name") == "Ipê"
-    expect ana.put("{url}/members/ana", `{"role":"lead"}`).status() == 403
-    expect ana.delete("{url}/members/beto").status() == 403
-    expect lia.put("{url}/members/nobody", `{"role":"author"}`).status() == 404
-
-    expect lia.delete("{url}/members/ana").status() == 204
-    expect ana.get(url).status() == 404
-    expect ana.get("/projects").int_at("projects.size") == 0
-  })
-}
-
-test "when two leads step down at once, one of them has to stay" with scenarios {
-  with_server(() => {
-    Office { url, lia, ana, .. } = open_office()
-    expect lia.put("{url}/members/ana", `{"role":"lead"}`).status() == 200
-    leads = [lia, ana]
-    statuses = simulate(only: [], () => tasks.map_index(2, i => {
-      leads[i].put("{url}/members/{leads[i].name}", `{"role":"author"}`).status()
-    }))
-
-    expect statuses.sorted() == [200, 409]
-  })
-}
-
-test "a member sends a file's bytes, and a stranger can't" with scenarios {
-  with_server(() => {
-    Office { url, ana, .. } = open_office()
-    sent = ana.call_with_bytes("POST", "{url}/contents", "abc")
-    expect sent.status() == 201 and sent.int_at("size") == 3
-    expect sent.text_at("sha256").starts_with("ba7816bf8f01cfea")
-    expect sign_up("zeca").call_with_bytes("POST", "{url}/contents", "abc").status() == 404
-  })
 }
 
 // This runs once for each crash, power loss, full disk and failed sync that could hit the approval.

@@ -1,8 +1,48 @@
 import json
+import tasks
 import server/scenarios { anonymous, kill, start }
 import ./scenes { Office, open_office, sign_up, with_server }
 
 with scenarios
+
+test "whoever creates a project is its lead" {
+  with_server(() => {
+    lia = sign_up("lia")
+    created = lia.post("/projects", `{"name":"Edifício Ipê"}`)
+    expect created.status() == 201 and created.text_at("name") == "Edifício Ipê"
+    expect created.json_at("members") == `[{"name":"lia","role":"lead"}]`
+    expect lia.post("/projects", `{"name":" "}`).status() == 400
+    expect anonymous().post("/projects", `{"name":"Casa"}`).status() == 401
+  })
+}
+
+test "a lead adds and removes members, and nobody else sees the project" {
+  with_server(() => {
+    Office { url, lia, ana, .. } = open_office()
+    expect ana.get(url).int_at("members.size") == 3
+    expect ana.get("/projects").text_at("projects.0.name") == "Ipê"
+    expect ana.put("{url}/members/ana", `{"role":"lead"}`).status() == 403
+    expect ana.delete("{url}/members/beto").status() == 403
+    expect lia.put("{url}/members/nobody", `{"role":"author"}`).status() == 404
+
+    expect lia.delete("{url}/members/ana").status() == 204
+    expect ana.get(url).status() == 404
+    expect ana.get("/projects").int_at("projects.size") == 0
+  })
+}
+
+test "when two leads step down at once, one of them has to stay" {
+  with_server(() => {
+    Office { url, lia, ana, .. } = open_office()
+    expect lia.put("{url}/members/ana", `{"role":"lead"}`).status() == 200
+    leads = [lia, ana]
+    statuses = simulate(only: [], () => tasks.map_index(2, i => {
+      leads[i].put("{url}/members/{leads[i].name}", `{"role":"author"}`).status()
+    }))
+
+    expect statuses.sorted() == [200, 409]
+  })
+}
 
 test "a lead demotes and removes a member whose name is an email address" {
   with_server(() => {

@@ -102,6 +102,14 @@ pub fn upload_floor(office: Office) -> (Text, Text) {
   (base.text_at("id"), sheet.text_at("id"))
 }
 
+// Ana's folhas/01.dwg finds lib/selo.dwg through a search folder. Returns the sheet's address.
+pub fn upload_title_block(office: Office) -> Text {
+  make_move(office, [], ["first", "lib"])
+  _ = upload(office.beto, office.url, "lib/selo.dwg")
+  sheet = upload(office.ana, office.url, "folhas/01.dwg", [("selo", "selo.dwg")])
+  "{office.url}/files/{sheet.text_at("id")}"
+}
+
 data SentStep is json.Json { from: Text, to: Text }
 
 pub fn move_body(steps: List<(Text, Text)>, search_folders: List<Text>? = none) -> Text {

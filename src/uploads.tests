@@ -3,19 +3,11 @@ import server/attachments
 import server/scenarios { wait }
 import ./scenes {
   Office, begin_upload, look_and_approve, make_move, open_office, upload, upload_floor,
-  upload_revision, with_server,
+  upload_revision, upload_title_block, with_server,
 }
 import ./sheet { state_without_history }
 
 with scenarios
-
-// Ana's folhas/01.dwg finds lib/selo.dwg through a search folder. Returns the sheet's address.
-fn upload_title_block(office: Office) -> Text {
-  make_move(office, [], ["first", "lib"])
-  _ = upload(office.beto, office.url, "lib/selo.dwg")
-  sheet = upload(office.ana, office.url, "folhas/01.dwg", [("selo", "selo.dwg")])
-  "{office.url}/files/{sheet.text_at("id")}"
-}
 
 test "an upload that would capture a link is held, and its approval opens a repair" {
   with_server(() => {
@@ -106,41 +98,6 @@ test "a held upload can't be approved once its path is taken" {
   })
 }
 
-test "a held drawing gets a repair for a move that was made while it waited" {
-  with_server(() => {
-    office = open_office()
-    Office { url, lia, beto, .. } = office
-    _ = upload_title_block(office)
-    _ = upload(beto, url, "logo/logo.png")
-    held = upload(beto, url, "folhas/selo.dwg", [("logo", "../logo/logo.png")])
-    make_move(office, [("logo", "imagens")])
-
-    proposal = "{url}/proposals/{held.text_at("id")}"
-    expect lia.get("{proposal}/preview").text_at("links.1.author") == "beto"
-    expect look_and_approve(lia, proposal).status() == 200
-    expect beto.get("{url}/repairs?mine=true").text_at("repairs.0.suggested")
-      == "../imagens/logo.png"
-  })
-}
-
-test "a held drawing gets a repair for a file that arrived, and then moved, while it waited" {
-  with_server(() => {
-    office = open_office()
-    Office { url, lia, beto, .. } = office
-    _ = upload_title_block(office)
-    held = upload(beto, url, "folhas/selo.dwg", [("logo", "../logo/logo.png")])
-    _ = upload(beto, url, "logo/logo.png")
-    _ = upload(beto, url, "antigo/logo.png")
-    make_move(office, [("logo", "imagens"), ("antigo", "logo")])
-
-    proposal = "{url}/proposals/{held.text_at("id")}"
-    expect lia.get("{proposal}/preview").int_at("misdirected") == 2  // Ana's link, and Beto's
-    expect look_and_approve(lia, proposal).status() == 200
-    expect beto.get("{url}/repairs?mine=true").text_at("repairs.0.suggested")
-      == "../imagens/logo.png"
-  })
-}
-
 test "when a drawing and a namesake arrive at once, the drawing keeps the file that it first reached" {
   with_server(() => {
     office = open_office()
@@ -194,17 +151,6 @@ test "a revision changes a file's bytes, author and upload time, and a move chan
     make_move(office, [("base", "arq/base")])
     expect ana.get(file).body == revised.body.replace("base/", "arq/base/")
     expect ana.get("{file}/content").body == "another floor"
-  })
-}
-
-test "a held drawing may link to itself" {
-  with_server(() => {
-    office = open_office()
-    _ = upload_title_block(office)
-    held = upload(office.beto, office.url, "folhas/selo.dwg", [("self", "selo.dwg")])
-    expect look_and_approve(office.lia, "{office.url}/proposals/{held.text_at("id")}").status()
-      == 200
-    expect office.beto.get("{office.url}/repairs?mine=true").int_at("repairs.size") == 0
   })
 }
 
