@@ -1,10 +1,9 @@
 // Uploads an estate of 1,000 houses that all use the same ten file names, and checks that its last
 // 250 take about as long as the first 250 of one whose names have the house's number in them.
-import exec
 import json { Json }
 import tasks
 import web
-import ./largest { Link, Made, make_move, timed, upload }
+import ./client { Link, Made, make_move, timed, upload }
 
 const floors: List<Text> = ["planta", "eixos", "forro", "piso", "selo"]
 
@@ -25,14 +24,14 @@ fn upload_house(api: web.Client, project: Str, house: Int, suffix: Str) -> Durat
   Clock.monotonic() - began
 }
 
-fn new_project(api: web.Client, search_folders: List<Text>) -> Text {
-  project = api.post_json<Made>("/projects", `{"name":"Ipê"}`).id
+fn project_with(api: web.Client, search_folders: List<Text>) -> Text {
+  project = client.new_project(api)
   _ = make_move(api, project, [], search_folders)
   project
 }
 
 fn compare(api: web.Client, search_folders: List<Text>) {
-  (estate, numbered) = (new_project(api, search_folders), new_project(api, search_folders))
+  (estate, numbered) = (project_with(api, search_folders), project_with(api, search_folders))
   _ = timed("750 houses", () => tasks.map_index(750, 8, i => upload_house(api, estate, i, "")))
 
   // They take turns, so that a busy machine slows both alike.
@@ -50,9 +49,9 @@ fn compare(api: web.Client, search_folders: List<Text>) {
 }
 
 fn main() {
-  server = largest.start()
-  api = largest.sign_up()
+  server = client.start()
+  api = client.sign_up()
   compare(api, [])
   compare(api, ["lib"])
-  if exec.stop(server, :term, 30s) is not :exited(0) { panic("the server didn't stop cleanly") }
+  client.stop(server)
 }

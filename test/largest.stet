@@ -3,37 +3,17 @@
 // saves the files that the 50,000 links of the held files belong to.
 import exec
 import json { Json }
-import settings
 import tasks
 import web
+import ./client { Link, Made, Preview, Step, make_move, send_content, timed, upload }
 
 const floor_count = 9_899
 const sheet_count = 100
 const links_per_sheet = 500
 
-pub data Link is Json { name: Text, path: Text }
-pub data Step is Json { from: Text, to: Text }
-data Joined is Json { token: Text }
-pub data Made is Json { id: Text }
-data Preview is Json { digest: Text, broken: Int }
 data Repair is Json { drawing: Made, link: Text, suggested: Text }
 data Repairs is Json { repairs: List<Repair> }
 data Revised is Json { open_repairs: List<Text> }
-
-pub fn start() -> exec.Child {
-  program = settings.program("PROGRAM") else panic("PROGRAM isn't set")
-  options = exec.Start { output: :pipe, overrides: exec.any_environment() }
-  :started(server) = exec.start(program, options) else panic("the server didn't start")
-  if Exec.stream(server, :output)?.next() is none { panic("the server didn't start") }
-  server
-}
-
-pub fn timed<T, E>(what: Literal, work: fn() -> T fails E) -> T {
-  began = Clock.monotonic()
-  answer = work()
-  Console.print("{what}: {(Clock.monotonic() - began).ms()} ms")
-  answer
-}
 
 // How the project's paths are spelled. Each should come to nearly 400 bytes.
 pub data Names { folder: Text, file: Text }
@@ -41,19 +21,6 @@ pub data Names { folder: Text, file: Text }
 fn Names.deep(self, top: Str) -> Text { top + "/{@folder}".repeat(30) }
 
 fn Names.path(self, top: Str, i: Int) -> Text { "{@deep(top)}/{i.zero_pad(4)}{@file}" }
-
-pub fn send_content(api: web.Client, project: Str, bytes: [u8]) -> Text {
-  reply = api.post("/projects/{project}/contents", :bytes("application/octet-stream", bytes))
-  json.decode<Made>(reply.body).id
-}
-
-pub fn upload(api: web.Client, project: Str, path: Str, links: List<Link>) -> Text {
-  body = json.object()
-    .put("path", path)
-    .put("content", send_content(api, project, path))
-    .put("links", links)
-  api.post_json<Made>("/projects/{project}/files", body.finish()).id
-}
 
 // A sheet's links to floors in the folder `top`. Every other one is written with backslashes.
 fn Names.links(self, top: Str, sheet: Int) -> List<Link> {
@@ -73,55 +40,16 @@ fn upload_sheet(api: web.Client, project: Str, names: Names, sheet: Int) -> Text
   upload(api, project, names.path("f", sheet), links)
 }
 
-// Tries a move, proposes it, previews it and approves it. Returns how many links it harmed.
-pub fn make_move(
-  api: web.Client,
-  project: Str,
-  steps: List<Step>,
-  search_folders: List<Text>,
-) -> Int {
-  body = json.object().put("steps", steps).put("search_folders", search_folders).finish()
-  tried = timed("try", () => api.request("/projects/{project}/previews?limit=10000", web.Request {
-    method: "POST",
-    body: :json(body),
-    max_body: 256 << 20,
-  }))
-
-  id = timed("propose", () => api.post_json<Made>("/projects/{project}/moves", body).id)
-  reply = timed(
-    "preview",
-    () => api.request("/projects/{project}/proposals/{id}/preview?limit=10000", web.Request {
-      max_body: 256 << 20,
-    }),
-  )
-  if reply.body != tried.body { panic("the two previews differ") }
-  preview = json.decode<Preview>(reply.body)
-  approval = json.object().put("digest", preview.digest).finish()
-  _ = timed(
-    "approve",
-    () => api.post_json<Made>("/projects/{project}/proposals/{id}/approve", approval),
-  )
-  preview.broken
-}
-
-pub fn sign_up() -> web.Client {
-  url = settings.url("URL") else panic("URL isn't set")
-  var client = web.Client { site: web.site(url), timeout: 120s }
-  token = client.post_json<Joined>("/join", `{"name":"lia","password":"a long password"}`).token
-  client.auth = web.bearer_from_secret(copy token, url)
-  client
-}
-
 // Each spelling gets a project of its own.
 pub fn run(spellings: [Names]) {
-  var server = start()
-  client = sign_up()
-  for names in spellings { fill_and_move(edit server, client, names) }
-  if exec.stop(server, :term, 30s) is not :exited(0) { panic("the server didn't stop cleanly") }
+  var server = client.start()
+  api = client.sign_up()
+  for names in spellings { fill_and_move(edit server, api, names) }
+  client.stop(server)
 }
 
 fn fill_and_move(edit server: exec.Child, api: web.Client, names: Names) {
-  project = api.post_json<Made>("/projects", `{"name":"Ipê"}`).id
+  project = client.new_project(api)
   _ = make_move(api, project, [], ["lib"])
   _ = upload(api, project, "lib/selo.dwg", [])
   _ = timed(
@@ -144,7 +72,7 @@ fn fill_and_move(edit server: exec.Child, api: web.Client, names: Names) {
 
   // The repairs are really on the disk.
   _ = exec.stop(server, :kill, 0s)
-  server = timed("restart", () => start())
+  server = timed("restart", () => client.start())
   repairs = timed(
     "repairs",
     () => api.get_json<Repairs>("/projects/{project}/repairs?mine=true&limit=1000").repairs,

@@ -1,9 +1,8 @@
 // Gives a drawing 1,000 revisions of 500 links, with no text used twice, and checks that the built
 // server still answers within a second.
-import exec
 import json { Json }
 import web
-import ./largest { Link, Made, send_content, upload }
+import ./client { Link, send_content, upload }
 
 const revision_count = 1_000
 
@@ -16,7 +15,7 @@ fn links(revision: Int) -> List<Link> {
 
 fn within_a_second<T, E>(what: Literal, work: fn() -> T fails E) -> T {
   began = Clock.monotonic()
-  answer = largest.timed(what, work)
+  answer = client.timed(what, work)
   if Clock.monotonic() - began > 1s { panic("that took over a second") }
   answer
 }
@@ -35,9 +34,9 @@ fn revise(api: web.Client, project: Str, sheet: Str, revision: Int) -> Revision 
 }
 
 fn main() {
-  server = largest.start()
-  api = largest.sign_up()
-  project = api.post_json<Made>("/projects", `{"name":"Ipê"}`).id
+  server = client.start()
+  api = client.sign_up()
+  project = client.new_project(api)
   sheet = upload(api, project, "folhas/01.dwg", links(1))
   for revision in 2..revision_count { _ = revise(api, project, sheet, revision) }
   _ = within_a_second("last upload", () => revise(api, project, sheet, revision_count))
@@ -52,5 +51,5 @@ fn main() {
     () => api.get_json<Revisions>("/projects/{project}/files/{sheet}/revisions?limit=1000"),
   )
   if page.revisions.size != 1_000 or page.revisions[0] != restored { panic("the history is wrong") }
-  if exec.stop(server, :term, 30s) is not :exited(0) { panic("the server didn't stop cleanly") }
+  client.stop(server)
 }

@@ -1,10 +1,9 @@
 // Runs the built server on the most work that bare links can make: 50,000 of them lose their file,
 // in the last of 20 search folders, when it takes the name that all the other floors have.
-import exec
 import json { Json }
 import tasks
 import web
-import ./largest { Link, Made, Step, make_move, timed, upload }
+import ./client { Link, Step, make_move, timed, upload }
 
 data Suggestion is Json { suggested: Text }
 data Preview is Json { links: List<Suggestion> }
@@ -27,9 +26,9 @@ fn check_suggestions(api: web.Client, project: Str, held: Str, wanted: Str) {
 }
 
 fn main() {
-  server = largest.start()
-  api = largest.sign_up()
-  project = api.post_json<Made>("/projects", `{"name":"Ipê"}`).id
+  server = client.start()
+  api = client.sign_up()
+  project = client.new_project(api)
   folders = List.filled_by(20, i => deep("s{i}"))
   (from, to) = ("{folders[19]}/térreo.dwg", "{folders[19]}/piso.dwg")
   _ = make_move(api, project, [], folders)
@@ -48,5 +47,5 @@ fn main() {
   // The project's last file gets in the way.
   _ = upload(api, project, "{folders[18]}/piso.dwg", [])
   check_suggestions(api, project, held, "../".repeat(31) + to)
-  if exec.stop(server, :term, 30s) is not :exited(0) { panic("the server didn't stop cleanly") }
+  client.stop(server)
 }
