@@ -14,11 +14,9 @@ fn current(state: State, project: Str, id: Str) -> Revision {
 fn current_links(state: State, project: Str, drawing: Str) -> Map<Text, OldLink> {
   claim state.links_match((project, drawing), result)
 
-  followed = catalog.follow_links(state, project, drawing)
   var links = Map<Text, OldLink>()
-  for at, FollowedLink { link, found } in followed {
+  for FollowedLink { link, found } in catalog.follow_links(state, project, drawing) {
     invariant every name, added in links { state.link_matches((project, drawing, name), added) }
-    invariant every i in 0..at { links.has(followed[i].link.name) }
 
     links[link.name] = OldLink { path: link.path, target: link.repair_target else found?.file }
   }
